@@ -1,0 +1,3 @@
+# plays
+
+Counts broadcasts of archive clips against their licenses.

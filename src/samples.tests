@@ -1,0 +1,28 @@
+// Values for the tests of several modules. Hours and days count from the start of 2027.
+import time
+import ./license { Allowance, License, RepeatChannel, RepeatClause }
+import ./showing { Showing }
+
+pub fn day(number: Int) -> time.Date {
+  time.Date { year: 2027, month: 1, day: 1 }.plus_days(number) else panic("the day is near 2027")
+}
+
+pub fn showing(hour: Int, channel: Str = "One", program: Str = "Sea Wars") -> Showing {
+  at = day(0).start_of_day() + 1h * hour
+  Showing { at, channel, program, date: time.date(at) }
+}
+
+pub fn license(id: Str, plays: Size, last_day: Int = 364, clip: Str = "Convoy") -> License {
+  License {
+    id,
+    clip,
+    channels: :all,
+    first_day: day(0),
+    last_day: day(last_day),
+    plays: :up_to(plays),
+  }
+}
+
+pub fn clause(hours: u32, repeats: Allowance, channel: RepeatChannel = :same) -> RepeatClause {
+  RepeatClause { hours, repeats, channel }
+}
