@@ -4,8 +4,9 @@ import ./showing { Showing }
 
 pub type Stage = aired | planned
 
-// `license` is a position in the account's licenses.
-pub type Cover = charged(license: Size) | uncovered
+// `license` is a position in the account's licenses, and `first` is the position of the entry that
+// began the free period.
+pub type Cover = charged(license: Size) | free(license: Size, first: Size) | uncovered
 
 pub data Entry { showing: Showing, stage: Stage, cover: Cover }
 
@@ -14,6 +15,11 @@ pub type Account {
   pub readonly spent: List<Size>,     // The plays of each license that transmissions have used.
   pub readonly reserved: List<Size>,  // The plays of each license that plans are holding.
   pub readonly entries: List<Entry> = [],
+  repeats: List<Size> = [],  // The free repeats that each entry has had.
+  // No entry before `first_open` has a free period that's open at `clock` or later. This only saves
+  // searching years of entries for each showing.
+  first_open: Size = 0,
+  clock: Moment = Moment.epoch(),
 }
   claim @spent.size == @licenses.size and @reserved.size == @licenses.size
   // Only transmissions spend plays, and only plans reserve them.
@@ -31,6 +37,51 @@ pub type Account {
       license < @licenses.size and @licenses[license].permits(entry.showing)
     }
   }
+  // Every free repeat is one that the contract gives.
+  claim every at, entry in @entries {
+    if entry.cover is :free(license, first) {
+      first < at
+        and license < @licenses.size
+        and is_repeat_of(@entries[first], entry.showing, entry.stage, license, @licenses[license])
+    }
+  }
+  // No free period has more repeats than the contract gives.
+  claim @repeats.size == @entries.size
+  claim every first in 0..@entries.size {
+    @repeats[first] == @entries.count(entry => is_free_after(entry, first))
+  }
+  claim every first, entry in @entries {
+    if entry.cover is :charged(license)
+        and @licenses[license].free_repeats is some(clause)
+        and clause.repeats is :up_to(limit) {
+      @repeats[first] <= limit
+    }
+  }
+  claim @first_open <= @entries.size
+  claim every first in 0..@first_open { not is_open(@entries[first], @licenses, @clock) }
+
+// The contract's terms for a free repeat. `first` has to have been charged, so a free repeat starts
+// no period of its own, and it has to have aired if the repeat has.
+spec fn is_repeat_of(
+  first: Entry,
+  repeat: Showing,
+  stage: Stage,
+  license: Int,
+  terms: License,
+) -> Bool {
+  first.cover is :charged(charged)
+    and charged == license
+    and (if stage == :aired { first.stage == :aired })
+    and terms.permits(repeat)
+    and terms.free_repeats is some(clause)
+    and first.showing.at < repeat.at
+    and repeat.at - first.showing.at <= 1h * clause.hours
+    and (if clause.channel == :same { first.showing.channel == repeat.channel })
+}
+
+spec fn is_free_after(entry: Entry, first: Int) -> Bool {
+  entry.cover is :free(_, began) and began == first
+}
 
 spec fn is_charge(entry: Entry, stage: Stage, license: Int) -> Bool {
   entry.stage == stage and entry.cover is :charged(charged) and charged == license
@@ -83,23 +134,102 @@ fn Account.most_perishable(self, showing: Showing) -> Size? {
   best
 }
 
-// Adds a showing, and covers it if it can be covered.
-pub fn Account.add(edit self, showing: Showing, stage: Stage) {
-  claim @licenses == old @licenses
-  claim if stage == :planned { @spent == old @spent }
+// Whether the entry began a free period that hasn't closed by `now`.
+fn is_open(entry: Entry, licenses: [License], now: Moment) -> Bool {
+  entry.cover is :charged(license)
+    and licenses[license].free_repeats is some(clause)
+    and not clause.has_closed(entry.showing, now)
+}
 
-  cover: Cover = if @most_perishable(showing) is some(license) {
-    :charged(license)
-  } else {
-    :uncovered
+fn Account.set_clock(edit self, now: Moment) {
+  claim @clock == now
+  claim identical(self, Account { ..old self, first_open: @first_open, clock: @clock })
+
+  var first_open: Size = if now < @clock { 0 } else { @first_open }
+  while first_open < @entries.size and not is_open(@entries[first_open], @licenses, now) {
+    first_open += 1
   }
 
-  if cover is :charged(license) {
-    match stage {
-      :aired => @spent[license] += 1
-      :planned => @reserved[license] += 1
+  @first_open = first_open
+  @clock = now
+}
+
+// Whether the contract would make the showing a free repeat of the entry at `first`.
+spec fn Account.can_repeat(self, first: Int, showing: Showing, stage: Stage) -> Bool {
+  0 <= first < @entries.size
+    and @entries[first].cover is :charged(license)
+    and is_repeat_of(@entries[first], showing, stage, license, @licenses[license])
+    and @licenses[license].free_repeats is some(clause)
+    and (if clause.repeats is :up_to(limit) { @repeats[first] < limit })
+}
+
+// Finds the oldest free period that has room for the showing.
+fn Account.free_repeat(self, showing: Showing, stage: Stage) -> Cover? {
+  require @clock == showing.at
+  claim if result is some(cover) {
+    cover is :free(license, first)
+      and @can_repeat(first, showing, stage)
+      and @entries[first].cover == :charged(license)
+  }
+
+  claim if result is none {
+    every first in 0..@entries.size { not @can_repeat(first, showing, stage) }
+  }
+
+  for first in @first_open..@entries.size {
+    entry = @entries[first]
+    :charged(license) = entry.cover else continue
+    terms = @licenses[license]
+    clause = terms.free_repeats else continue
+    if stage == :aired and entry.stage == :planned { continue }
+    if clause.repeats.has_more(@repeats[first])
+        and clause.reaches(entry.showing, showing)
+        and terms.permits(showing) {
+      return :free(license, first)
     }
   }
 
+  none
+}
+
+fn Account.choose_cover(self, showing: Showing, stage: Stage) -> Cover {
+  require @clock == showing.at
+
+  if @free_repeat(showing, stage) is some(free) { return free }
+  :charged(@most_perishable(showing) else return :uncovered)
+}
+
+// Adds a showing, and covers it if it can be covered.
+pub fn Account.add(edit self, showing: Showing, stage: Stage) -> Cover {
+  claim @licenses == old @licenses
+  claim if stage == :planned { @spent == old @spent }
+
+  // The showing gets exactly one entry.
+  claim @entries == old @entries + [Entry { showing, stage, cover: result }]
+
+  // It's free whenever a contract says so.
+  claim every first in 0..(old @entries).size {
+    if (old self).can_repeat(first, showing, stage) { result is :free(_, _) }
+  }
+
+  // It's uncovered only if no license can take it, and no license that can ends before its own.
+  claim every other in 0..@licenses.size {
+    if (old self).can_charge(other, showing) {
+      result is not :uncovered
+        and (if result is :charged(chosen) { not ends_before(@licenses[other], @licenses[chosen]) })
+    }
+  }
+
+  @set_clock(showing.at)
+  cover = @choose_cover(showing, stage)
+  match cover {
+    :charged(license) if stage == :aired => @spent[license] += 1
+    :charged(license) => @reserved[license] += 1
+    :free(_, first) => @repeats[first] += 1
+    :uncovered => {}
+  }
+
   @entries.push(Entry { showing, stage, cover })
+  @repeats.push(0)
+  cover
 }

@@ -1,10 +1,12 @@
-import ./samples { day, license, showing }
+import ./license { RepeatClause }
+import ./samples { clause, contract, day, at_hour }
 
-// Lists each entry's license, or a dash if it's uncovered.
+// Lists each entry's license, which is in parentheses for a free repeat, or a dash if it has none.
 fn Account.summary(self) -> Text {
   @entries
     .map(entry => match entry.cover {
       :charged(charged) => "{@licenses[charged].id}"
+      :free(free, _) => "({@licenses[free].id})"
       :uncovered => "-"
     })
     .join(" ")
@@ -12,34 +14,74 @@ fn Account.summary(self) -> Text {
 
 fn aired(licenses: [License], showings: [Showing]) -> Account {
   var account = Account.new(licenses)
-  for each in showings { account.add(each, :aired) }
+  for each in showings { _ = account.add(each, :aired) }
   account
 }
 
 test "the license that ends first is used up first" {
-  licenses = [license("late", 1), license("soon", 2, last_day: 30)]
-  expect aired(licenses, [showing(1), showing(2), showing(3), showing(4)]).summary()
+  licenses = [contract("late", 1), contract("soon", 2, last_day: 30)]
+  expect aired(licenses, [at_hour(1), at_hour(2), at_hour(3), at_hour(4)]).summary()
     == "soon soon late -"
 }
 
 test "a license for other channels or dates is passed over" {
   licenses = [
-    License { ..license("two", 9, last_day: 1), channels: :only(["Two"]) },
-    License { ..license("february", 9, last_day: 58), first_day: day(31) },
-    license("year", 9),
+    License { ..contract("two", 9, last_day: 1), channels: :only(["Two"]) },
+    License { ..contract("february", 9, last_day: 58), first_day: day(31) },
+    contract("year", 9),
   ]
-  showings = [showing(1), showing(2, "Two"), showing(48, "Two"), showing(800), showing(9000)]
+  showings = [at_hour(1), at_hour(2, "Two"), at_hour(48, "Two"), at_hour(800), at_hour(9000)]
   expect aired(licenses, showings).summary() == "year two year february -"
 }
 
 test "a clip with no license, or no plays, is uncovered" {
-  expect aired([], [showing(1)]).summary() == "-"
-  expect aired([license("A", 0)], [showing(1)]).summary() == "-"
+  expect aired([], [at_hour(1)]).summary() == "-"
+  expect aired([contract("A", 0)], [at_hour(1)]).summary() == "-"
 }
 
 test "plans reserve what's left, and spend nothing" {
-  var account = aired([license("A", 3)], [showing(1)])
-  for hour in 2..5 { account.add(showing(hour), :planned) }
+  var account = aired([contract("A", 3)], [at_hour(1)])
+  for hour in 2..5 { _ = account.add(at_hour(hour), :planned) }
   expect account.summary() == "A A A -"
   expect account.spent == [1] and account.reserved == [2]
+}
+
+fn with_repeats(plays: Size, free_repeats: RepeatClause, last_day: Int = 364) -> License {
+  License { ..contract("A", plays, last_day), free_repeats }
+}
+
+test "a free repeat doesn't start another free period" {
+  showings = [at_hour(0), at_hour(20), at_hour(24), at_hour(25), at_hour(44), at_hour(50)]
+  expect aired([with_repeats(2, clause(24, :unlimited))], showings).summary() == "A (A) (A) A (A) -"
+}
+
+test "a period has only so many repeats, and the last play has its repeats too" {
+  showings = [at_hour(0), at_hour(1), at_hour(2), at_hour(3), at_hour(4)]
+  expect aired([with_repeats(2, clause(24, :up_to(1)))], showings).summary() == "A (A) A (A) -"
+}
+
+test "each channel has a period of its own, unless the contract allows any channel" {
+  showings = [at_hour(0), at_hour(1, "Two"), at_hour(2), at_hour(3, "Two")]
+  expect aired([with_repeats(9, clause(24, :unlimited))], showings).summary() == "A A (A) (A)"
+  expect aired([with_repeats(9, clause(24, :unlimited, :any))], showings).summary()
+    == "A (A) (A) (A)"
+}
+
+test "a repeat after the license has ended isn't free" {
+  licenses = [with_repeats(9, clause(24, :unlimited), last_day: 0)]
+  expect aired(licenses, [at_hour(22), at_hour(23), at_hour(24)]).summary() == "A (A) -"
+}
+
+test "an uncovered showing starts no free period" {
+  licenses = [License { ..with_repeats(9, clause(24, :unlimited)), first_day: day(1) }]
+  expect aired(licenses, [at_hour(23), at_hour(24)]).summary() == "- A"
+}
+
+test "a plan can repeat a transmission, even an old one, but a transmission can't repeat a plan" {
+  var account = aired([with_repeats(9, clause(24, :unlimited))], [at_hour(0), at_hour(100)])
+  _ = account.add(at_hour(5), :planned)
+  _ = account.add(at_hour(200), :planned)
+  _ = account.add(at_hour(201), :planned)
+  _ = account.add(at_hour(202), :aired)
+  expect account.summary() == "A A (A) A (A) A"
 }

@@ -7,12 +7,12 @@ pub fn day(number: Int) -> time.Date {
   time.Date { year: 2027, month: 1, day: 1 }.plus_days(number) else panic("the day is near 2027")
 }
 
-pub fn showing(hour: Int, channel: Str = "One", program: Str = "Sea Wars") -> Showing {
+pub fn at_hour(hour: Int, channel: Str = "One", program: Str = "Sea Wars") -> Showing {
   at = day(0).start_of_day() + 1h * hour
   Showing { at, channel, program, date: time.date(at) }
 }
 
-pub fn license(id: Str, plays: Size, last_day: Int = 364, clip: Str = "Convoy") -> License {
+pub fn contract(id: Str, plays: Size, last_day: Int = 364, clip: Str = "Convoy") -> License {
   License {
     id,
     clip,
