@@ -1,0 +1,51 @@
+import ./samples { day }
+
+fn clip(name: Str) -> Part { Part { kind: :clip, name } }
+fn program(name: Str) -> Part { Part { kind: :program, name } }
+
+fn catalog_of(programs: [(Text, List<Part>)]) -> Catalog {
+  Catalog { programs: Map.of_pairs(programs) }
+}
+
+test "clips are followed through compilations, and one that's reached twice counts once" {
+  catalog = catalog_of([
+    ("Sea", [clip("convoy"), clip("harbor")]),
+    ("Air", [clip("convoy"), clip("raid")]),
+    ("Wars", [program("Sea"), program("Air")]),
+    ("Best", [program("Wars"), clip("parade")]),
+  ])
+  catalog.check()
+  expect catalog.clips_in("Best", day(0)).keys().sorted() == ["convoy", "harbor", "parade", "raid"]
+  expect catalog.clips_in("Sea", day(0)).keys().sorted() == ["convoy", "harbor"]
+  expect catalog.clips_in("News", day(0)).is_empty()
+  expect catalog.holders("Best", "convoy", day(0)) == ["Air", "Sea"]
+}
+
+test "a re-edit changes the clips from its date, in compilations too" {
+  catalog = catalog_of([
+    ("Sea", [Part { ..clip("old"), last_day: day(9) }, Part { ..clip("new"), first_day: day(10) }]),
+    ("Best", [program("Sea")]),
+  ])
+  expect catalog.clips_in("Best", day(9)).keys() == ["old"]
+  expect catalog.clips_in("Best", day(10)).keys() == ["new"]
+}
+
+test "a clip may have the name of a program" {
+  catalog = catalog_of([("Sea", [clip("Sea"), clip("Air")]), ("Air", [clip("raid")])])
+  catalog.check()
+  expect catalog.clips_in("Sea", day(0)).keys().sorted() == ["Air", "Sea"]
+}
+
+test "an unknown program or a loop is a flaw" {
+  expect catalog_of([("Best", [program("Sea")])]).check() fails :unknown_program("Sea", "Best")
+  expect catalog_of([("A", [program("A")])]).check() fails :contains_itself(["A"])
+  expect catalog_of([("A", [program("B")]), ("B", [program("A")]), ("C", [program("A")])])
+    .check() fails :contains_itself(["A", "B"])
+}
+
+test "compilations can nest very deeply" {
+  var catalog = catalog_of([("0", [clip("convoy")])])
+  for depth in 1..=20_000 { catalog.programs["{depth}"] = [program("{depth - 1}")] }
+  catalog.check()
+  expect catalog.clips_in("20000", day(0)).keys() == ["convoy"]
+}
