@@ -1,0 +1,28 @@
+import ./samples { at_hour }
+
+fn shifted(plan: Showing, by: Duration) -> Showing { Showing { ..plan, at: plan.at + by } }
+
+fn still_planned(schedule: [Showing], log: [Showing]) -> List<Showing> {
+  pending(Set.of(schedule), Set.of(log))
+}
+
+test "a plan ends when it airs, up to a quarter of an hour early or late" {
+  plan = at_hour(20)
+  expect still_planned([plan], [shifted(plan, each(0s - 15m, 0s, 15m))]).is_empty()
+  expect still_planned([plan], [shifted(plan, each(0s - 16m, 16m))]) == [plan]
+}
+
+test "one transmission carries out only one plan" {
+  second = shifted(at_hour(20), 10m)
+  expect still_planned([second, at_hour(20)], [at_hour(20)]) == [second]
+}
+
+test "a plan ends when that day's log has other programs before and after it" {
+  log = [at_hour(21, program: "News"), at_hour(19, program: "News")]
+  expect still_planned([at_hour(18), at_hour(20), at_hour(22)], log) == [at_hour(18), at_hour(22)]
+}
+
+test "a plan outlasts the logs of other days and other channels" {
+  log = [at_hour(20), at_hour(68), at_hour(43, "Two"), at_hour(44, "Two"), at_hour(45, "Two")]
+  expect still_planned([at_hour(44)], log) == [at_hour(44)]
+}
