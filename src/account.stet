@@ -192,15 +192,20 @@ fn Account.free_repeat(self, showing: Showing, stage: Stage) -> Cover? {
   none
 }
 
-fn Account.choose_cover(self, showing: Showing, stage: Stage) -> Cover {
+fn Account.choose_cover(self, showing: Showing, stage: Stage, earlier: Size?) -> Cover {
   require @clock == showing.at
 
   if @free_repeat(showing, stage) is some(free) { return free }
+  if earlier is some(license) and license < @licenses.size and @can_charge(license, showing) {
+    return :charged(license)
+  }
+
   :charged(@most_perishable(showing) else return :uncovered)
 }
 
-// Adds a showing, and covers it if it can be covered.
-pub fn Account.add(edit self, showing: Showing, stage: Stage) -> Cover {
+// Adds a showing, and covers it if it can be covered. `earlier` is the license that an earlier run
+// charged it to. It stays there if it can, since the licensor may have been told.
+pub fn Account.add(edit self, showing: Showing, stage: Stage, earlier: Size? = none) -> Cover {
   claim @licenses == old @licenses
   claim if stage == :planned { @spent == old @spent }
 
@@ -212,16 +217,25 @@ pub fn Account.add(edit self, showing: Showing, stage: Stage) -> Cover {
     if (old self).can_repeat(first, showing, stage) { result is :free(_, _) }
   }
 
-  // It's uncovered only if no license can take it, and no license that can ends before its own.
+  // It's uncovered only if no license can take it, and none that can ends before a new charge's.
   claim every other in 0..@licenses.size {
     if (old self).can_charge(other, showing) {
       result is not :uncovered
-        and (if result is :charged(chosen) { not ends_before(@licenses[other], @licenses[chosen]) })
+        and (if result is :charged(chosen) and earlier != chosen {
+          not ends_before(@licenses[other], @licenses[chosen])
+        })
     }
   }
 
+  // A charge doesn't move while its license can take it.
+  claim if earlier is some(kept)
+      and kept < @licenses.size
+      and (old self).can_charge(kept, showing) {
+    result is :free(_, _) or result == :charged(kept)
+  }
+
   @set_clock(showing.at)
-  cover = @choose_cover(showing, stage)
+  cover = @choose_cover(showing, stage, earlier)
   match cover {
     :charged(license) if stage == :aired => @spent[license] += 1
     :charged(license) => @reserved[license] += 1

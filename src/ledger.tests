@@ -1,0 +1,62 @@
+import ./catalog { Part }
+import ./samples { at_hour, clause, contract, day }
+
+fn ledger_with(licenses: [License]) -> Ledger {
+  var ledger = Ledger { licenses: Map.of(licenses, each => (each.id, each)) }
+  ledger.catalog.programs["Sea Wars"] = [Part { kind: :clip, name: "Convoy" }]
+  ledger
+}
+
+fn Ledger.settle(edit self) -> List<Revision> { @remember(@books()) }
+
+fn Ledger.transmit(edit self, hours: [Int]) -> List<Revision> {
+  for hour in hours { @log.add(at_hour(hour)) }
+  @settle()
+}
+
+fn Ledger.outcomes(self) -> List<Outcome> {
+  (@history.get("Convoy") else panic("the clip has aired")).values()
+}
+
+test "a charge stays where it is when a more perishable license turns up" {
+  var ledger = ledger_with([contract("year", 5)])
+  _ = ledger.transmit([1])
+  ledger.licenses["month"] = contract("month", 5, last_day: 30)
+  expect ledger.transmit([2]).is_empty()
+  expect ledger.outcomes() == [:charged("year"), :charged("month")]
+}
+
+test "a new license covers broadcasts that were uncovered" {
+  var ledger = ledger_with([contract("A", 1)])
+  _ = ledger.transmit([1, 2])
+  expect ledger.outcomes() == [:charged("A"), :uncovered]
+  ledger.licenses["B"] = contract("B", 1, last_day: 30)
+  expect ledger.settle().is_empty()
+  expect ledger.outcomes() == [:charged("A"), :charged("B")]
+}
+
+test "a late log makes a charged showing the free repeat that it really was" {
+  var ledger = ledger_with([License { ..contract("A", 5), free_repeats: clause(24, :up_to(1)) }])
+  _ = ledger.transmit([22])
+  expect ledger.transmit([10])
+    == [Revision { clip: "Convoy", showing: at_hour(22), was: :charged("A"), now: :free("A") }]
+}
+
+test "taking a clip out of a program is a revision, unless it's dated" {
+  var ledger = ledger_with([])
+  _ = ledger.transmit([1])
+  ledger.catalog.programs["Sea Wars"] = [Part { kind: :clip, name: "Convoy", last_day: day(0) }]
+  expect ledger.transmit([24]).is_empty() and ledger.outcomes() == [:uncovered]
+  ledger.catalog.programs["Sea Wars"] = []
+  expect ledger.settle()
+    == [Revision { clip: "Convoy", showing: at_hour(1), was: :uncovered, now: none }]
+}
+
+test "a transmission takes the last play, even from an earlier plan" {
+  var ledger = ledger_with([contract("A", 1)])
+  ledger.schedule.add(at_hour(1))
+  _ = ledger.transmit([50])
+  expect ledger.outcomes() == [:charged("A")]
+  expect ledger.books().accounts[0].1.entries[1]
+    == Entry { showing: at_hour(1), stage: :planned, cover: :uncovered }
+}
