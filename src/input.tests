@@ -1,0 +1,69 @@
+import ./samples { clause, contract }
+
+const license_header =
+  "license,clip,channels,from,until,plays,free_repeats,repeat_hours,repeat_channel"
+
+fn read_licenses(text: Str) -> List<License> {
+  var known = Names {}
+  licenses([Sheet { name: "in.csv", text }], edit known).values()
+}
+
+fn license_problem(row: Str) -> Text {
+  _ = read_licenses("{license_header}\n{row}\n") catch e {
+    return e.message.trim_prefix("in.csv: ")
+  }
+
+  "accepted"
+}
+
+test "a spreadsheet's licenses are read, whatever their case, spaces and other columns" {
+  text = "\u{feff}Clip, License ,Notes,Channels,From,Until,Plays,Free repeats,Repeat hours\r\n"
+    + "Convoy,A,\"a, b\",ALL,2027-01-01,2027-12-31, 3 ,,\r\n"
+    + ",,,,,,,,\r\n"
+    + "convoy,B,,Two; One;two,2027-01-01,Perpetual,unlimited,2,24\r\n"
+  expect read_licenses(text) == [
+    contract("A", 3),
+    License {
+      ..contract("B", 0),
+      channels: :only(["One", "Two"]),
+      last_day: none,
+      plays: :unlimited,
+      free_repeats: clause(24, :up_to(2), :same),
+    },
+  ]
+}
+
+test "a blank grants nothing" {
+  expect license_problem("A,c,,2027-01-01,2027-12-31,3,,,") == "line 2: channels can't be blank"
+  expect license_problem("A,c,all,2027-01-01,,3,,,") == "line 2: until can't be blank"
+  expect license_problem("A,c,all,2027-01-01,2027-12-31,,,,") == "line 2: plays can't be blank"
+  expect license_problem("A,c,all,2027-01-01,2027-12-31,3,,24,")
+    == "line 2: free_repeats can't be blank"
+  expect license_problem("A,c,all,2027-01-01,2027-12-31,3,1,,")
+    == "line 2: repeat_hours can't be blank"
+}
+
+test "a mistake in a license is refused with its line" {
+  expect license_problem("A,c,all,2027-02-30,2027-12-31,3,,,")
+    == `line 2: from must be a date such as 2027-01-31, not "2027-02-30"`
+  expect license_problem("A,c,all,2027-02-02,2027-02-01,3,,,") == "line 2: until is before from"
+  plays = each("-1", "1.5", "99999999999999999999")
+  expect license_problem("A,c,all,2027-01-01,perpetual,{plays},,,")
+    == "line 2: plays must be a whole number, or \"unlimited\", not \"{plays}\""
+  expect license_problem("A,c,One;all,2027-01-01,perpetual,1,,,")
+    == `line 2: channels must be "all", or names with ; between them, not "One;all"`
+  expect license_problem("A,c,all,2027-01-01,perpetual,1,1,0,")
+    == `line 2: repeat_hours must be a whole number above 0, not "0"`
+  expect license_problem("A,c,all,2027-01-01,perpetual,1,1,24,Two")
+    == `line 2: repeat_channel must be "same" or "any", not "Two"`
+  expect license_problem("A,c,all,2027-01-01,perpetual,1,,,\na,d,all,2027-01-01,perpetual,1,,,")
+    == "line 3: the license A is listed twice"
+}
+
+test "a file that lacks a column is refused" {
+  expect read_licenses("license,clip\n") fails Problem {
+    message: "in.csv: there's no column named channels",
+  }
+
+  expect read_licenses("") fails Problem { message: "in.csv: there's no column named license" }
+}
