@@ -1,7 +1,9 @@
 // All that's kept between runs, and the accounts that follow from it.
+import bytes { Bytes }
 import ./account { Account, Entry }
 import ./catalog { Catalog }
 import ./license { License }
+import ./names { Names }
 import ./plans
 import ./showing { Showing }
 
@@ -9,12 +11,16 @@ import ./showing { Showing }
 pub type Outcome = charged(Text) | free(Text) | uncovered
 
 pub data Ledger {
+  zone: Text = "UTC",  // The broadcaster's time zone.
+  names: Names = Names {},
   licenses: Map<Text, License> = Map(),
   catalog: Catalog = Catalog {},
   log: Set<Showing> = Set(),
   schedule: Set<Showing> = Set(),
   history: Map<Text, Map<Showing, Outcome>> = Map(),  // By clip, as it was last settled.
 }
+
+pub Ledger is Bytes { is_saved = true }
 
 pub data Books {
   accounts: List<(Text, Account)>,  // By clip, in order of name.
