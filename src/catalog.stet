@@ -48,6 +48,11 @@ pub fn Catalog.holders(self, program: Text, clip: Str, date: time.Date) -> List<
   @programs_in(program, date).keys().filter(name => @parts(name, :clip, date).has(clip)).sorted()
 }
 
+// Those of the programs whose contents nobody has given, in order and once each.
+pub fn Catalog.unlisted(self, names: [Text]) -> List<Text> {
+  Set.of(names).keys().filter(name => not @programs.has(name)).sorted()
+}
+
 // Fails if a part is an unknown program, which might hide clips, or if a program contains itself.
 pub fn Catalog.check(self) {
   var edges = List<(Text, Text)>()

@@ -1,13 +1,86 @@
 // The commands that change the ledger. Each returns what to tell the user.
+import ./clocks { Clocks }
 import ./input
-import ./ledger { Ledger }
+import ./ledger { Ledger, Outcome, Revision }
+import ./problem { Problem }
 import ./sheet { Sheet }
+import ./showing { Showing }
+
+// A summary names this many things of a kind, and counts the rest.
+const max_listed = 10
 
 // A license replaces any that has its id.
-pub fn load_licenses(edit current: Ledger, sheets: [Sheet]) -> Text {
+pub fn load_licenses(edit current: Ledger, sheets: [Sheet], may_revise: Bool) -> Text {
   loaded = input.licenses(sheets, edit current.names)
   added = loaded.count((id, _) => not current.licenses.has(id))
   changed = loaded.count((id, terms) => current.licenses.get(id) is some(was) and was != terms)
   for id, terms in loaded { current.licenses[id] = terms }
   "Read {loaded.size.with_noun("license", "licenses")}: {added} new, {changed} changed.\n"
+    + settle(edit current, may_revise)
+}
+
+// A program's rows replace all that it had.
+pub fn load_programs(edit current: Ledger, sheets: [Sheet], may_revise: Bool) -> Text {
+  loaded = input.programs(sheets, edit current.names)
+  edit listed = current.catalog.programs
+  added = loaded.count((name, _) => not listed.has(name))
+  changed = loaded.count((name, parts) => listed.get(name) is some(was) and was != parts)
+  for name, parts in loaded { listed[name] = parts }
+  current.catalog.check() catch flaw { fail Problem("{flaw}") }
+  "Read {loaded.size.with_noun("program", "programs")}: {added} new, {changed} changed.\n"
+    + settle(edit current, may_revise)
+}
+
+// A late log may revise the showings after it, since it's news of what really happened.
+pub fn load_log(edit current: Ledger, sheets: [Sheet], now: Moment) -> Text {
+  loaded = input.log(sheets, Clocks(current.zone), now, edit current.names)
+  added = loaded.count(aired => not current.log.has(aired))
+  current.log.add_all(loaded)
+  "Read {loaded.size.with_noun("transmission", "transmissions")}: {added} new.\n"
+    + unlisted_note(current, loaded)
+    + settle(edit current, may_revise: true)
+}
+
+fn unlisted_note(current: Ledger, showings: Set<Showing>) -> Text {
+  unlisted = current.catalog.unlisted(showings.map(each => each.program))
+  if unlisted.is_empty() { return "" }
+  var names = unlisted.first_items(max_listed).join(", ")
+  if unlisted.size > max_listed { names += " and {unlisted.size - max_listed} more" }
+  "Taken to have no clips, since their contents aren't listed: {names}\n"
+}
+
+// Charges whatever the change calls for. Every change ends with this.
+fn settle(edit current: Ledger, may_revise: Bool) -> Text {
+  local = Clocks(current.zone)
+  books = current.books()
+  revisions = current.remember(books)
+  if not may_revise and revisions.first() is some(first) {
+    fail Problem(
+      "nothing was changed, since it would revise {broadcasts(revisions.size)} on record. "
+        + "{describe(first, local)}. If the record is wrong, add --correct. "
+        + "Otherwise give a renewed license a new id, or give a re-edit its dates"
+    )
+  }
+
+  var notes = ""
+  if not revisions.is_empty() { notes += "Revised {broadcasts(revisions.size)}:\n" }
+  for revision in revisions.first_items(max_listed) { notes += "  {describe(revision, local)}\n" }
+  if revisions.size > max_listed { notes += "  and {revisions.size - max_listed} more\n" }
+  notes
+}
+
+fn broadcasts(count: Int) -> Text { count.with_noun("clip broadcast", "clip broadcasts") }
+
+fn describe(revision: Revision, local: Clocks) -> Text {
+  "{revision.clip} on {revision.showing.channel} at {local.text(revision.showing.at)} "
+    + "goes from {standing(revision.was)} to {standing(revision.now)}"
+}
+
+fn standing(outcome: Outcome?) -> Text {
+  match outcome {
+    some(:charged(id)) => "charged to {id}"
+    some(:free(id)) => "a free repeat under {id}"
+    some(:uncovered) => "uncovered"
+    none => "off the record"
+  }
 }

@@ -1,9 +1,12 @@
 // Reads the files that librarians load.
 import time
+import ./catalog { Kind, Part }
+import ./clocks { Clocks }
 import ./license { Allowance, Channels, License, RepeatChannel, RepeatClause }
 import ./names { Names }
 import ./problem { Problem }
 import ./sheet { Row, Sheet, each_row }
+import ./showing { Showing }
 
 // A blank never means "no limit", since a cell that was forgotten would then grant rights.
 pub fn licenses(sheets: [Sheet], edit known: Names) -> Map<Text, License> {
@@ -71,4 +74,60 @@ fn repeat_clause(row: Row) -> RepeatClause? {
   }
 
   fail row.misfit("repeat_hours", "a whole number above 0")
+}
+
+// Each row gives one part of a program. The kind "none" lists a program that has no parts.
+pub fn programs(sheets: [Sheet], edit known: Names) -> Map<Text, List<Part>> {
+  var found = Map<Text, List<Part>>()
+  each_row(sheets, ["program", "kind", "name"], row => {
+    edit parts = found.get_or_insert(known.learn(:program, row.required("program")), [])
+    if not row.says("kind", "none") {
+      parts.push(part(row, edit known))
+    } else if row.optional("name") is not none {
+      fail row.misfit("name", "blank if kind is \"none\"")
+    }
+  })
+
+  found
+}
+
+fn part(row: Row, edit known: Names) -> Part {
+  kind = Kind.from_name(row.required("kind").lower_ascii())
+    else fail row.misfit("kind", "\"clip\", \"program\" or \"none\"")
+  name = known.learn(if kind == :clip { :clip } else { :program }, row.required("name"))
+  first_day = row.optional_date("from")
+  last_day = row.optional_date("until")
+  if first_day is some(first) and last_day is some(last) and last < first {
+    fail Problem("until is before from")
+  }
+
+  Part { kind, name, first_day, last_day }
+}
+
+// A log and a schedule have the same columns. Refusing the future stops a schedule that's loaded as
+// a log from spending plays.
+pub fn log(sheets: [Sheet], local: Clocks, now: Moment, edit known: Names) -> Set<Showing> {
+  var found = Set<Showing>()
+  each_row(sheets, showing_columns, row => {
+    aired = read_showing(row, local, edit known)
+    if aired.at > now {
+      fail Problem("{local.text(aired.at)} is in the future, so it belongs in a schedule")
+    }
+
+    found.add(aired)
+  })
+
+  found
+}
+
+const showing_columns: [Str; 3] = ["time", "channel", "program"]
+
+fn read_showing(row: Row, local: Clocks, edit known: Names) -> Showing {
+  at = local.read(row.required("time"))
+  Showing {
+    at,
+    channel: known.learn(:channel, row.required("channel")),
+    program: known.learn(:program, row.required("program")),
+    date: local.date(at),
+  }
 }

@@ -1,4 +1,4 @@
-import ./samples { clause, contract }
+import ./samples { clause, contract, day }
 
 const license_header =
   "license,clip,channels,from,until,plays,free_repeats,repeat_hours,repeat_channel"
@@ -66,4 +66,34 @@ test "a file that lacks a column is refused" {
   }
 
   expect read_licenses("") fails Problem { message: "in.csv: there's no column named license" }
+}
+
+fn read_programs(rows: Str) -> Map<Text, List<Part>> {
+  var known = Names {}
+  programs([Sheet { name: "in.csv", text: "program,kind,name,from,until\n{rows}" }], edit known)
+}
+
+test "a program's rows are gathered, wherever they are" {
+  expect read_programs("Sea,clip,c,,2027-01-03\nNews,none,,,\nSEA,Program,news,2027-01-02,\n")
+    == Map.of_pairs([
+      (
+        "Sea",
+        [
+          Part { kind: :clip, name: "c", last_day: day(2) },
+          Part { kind: :program, name: "News", first_day: day(1) },
+        ],
+      ),
+      ("News", []),
+    ])
+}
+
+test "a mistake in a program is refused" {
+  row = each(
+    "Sea,film,c,,",
+    "Sea,clip,,,",
+    "Sea,none,c,,",
+    ",clip,c,,",
+    "Sea,clip,c,2027-01-02,2027-01-01",
+  )
+  expect read_programs(row) fails Problem { .. }
 }

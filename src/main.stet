@@ -1,5 +1,6 @@
 import cli
 import io
+import printf
 import system
 import ./changes
 import ./clocks { Clocks }
@@ -22,7 +23,13 @@ type Command =
   | remaining         // list the plays left on each license
 
 type Load =
-  | licenses(files: Files)  // add licenses, or amend them
+  | licenses(files: Files, Correction)  // add licenses, or amend them
+  | programs(files: Files, Correction)  // say which clips and programs each program contains
+  | log(files: Files)                   // record transmissions, and charge their clips
+
+data Correction {
+  correct: Bool,  // allow this to change what's on record for past broadcasts
+}
 
 type Files = List<cli.File> where it.size > 0
 
@@ -32,17 +39,41 @@ Options is cli.Cli {
 
 const refused: u8 = 2
 
-fn print(text: Str) { io.with_stdout(add => add(text)) }
+// Names come from other people's files, so they mustn't be able to control the terminal.
+fn print(text: Str) {
+  io.with_stdout(add => for line in text.lines() { add("{printf.replace_control_chars(line)}\n") })
+}
+
+fn current_time(options: Options, current: Ledger) -> Moment {
+  if options.now is some(typed) { Clocks(current.zone).read(typed) } else { Clock.now() }
+}
 
 fn read_sheets(files: [cli.File]) -> List<Sheet> {
   files.map(file => Sheet { name: file.text(), text: io.read_text(file.path()) })
 }
 
-fn load(path: Path, what: Load) -> Text {
+fn load(path: Path, what: Load, options: Options) -> Text {
   match what {
-    :licenses(files) => {
+    :licenses(files, flags) => {
       sheets = read_sheets(files)
-      store.update(path, (edit current) => changes.load_licenses(edit current, sheets))
+      store.update(
+        path,
+        (edit current) => changes.load_licenses(edit current, sheets, flags.correct),
+      )
+    }
+    :programs(files, flags) => {
+      sheets = read_sheets(files)
+      store.update(
+        path,
+        (edit current) => changes.load_programs(edit current, sheets, flags.correct),
+      )
+    }
+    :log(files) => {
+      sheets = read_sheets(files)
+      store.update(
+        path,
+        (edit current) => changes.load_log(edit current, sheets, current_time(options, current)),
+      )
     }
   }
 }
@@ -55,12 +86,11 @@ fn run(options: Options) -> u8 {
       store.create(path, Ledger { zone })
       print("Started a ledger on {zone} time.\n")
     }
-    :load(what) => print(load(path, what))
+    :load(what) => print(load(path, what, options))
     :remaining => {
       current = store.load(path)
-      local = Clocks(current.zone)
-      now = if options.now is some(typed) { local.read(typed) } else { Clock.now() }
-      print(reports.remaining(current.books(), local.date(now)).for_terminal())
+      today = Clocks(current.zone).date(current_time(options, current))
+      print(reports.remaining(current.books(), today).for_terminal())
     }
   }
 

@@ -7,6 +7,14 @@ const licenses_csv = license_header
   + "A,Convoy,One,2027-01-01,2027-06-30,2,1,24\n"
   + "B,Harbor,all,2027-01-01,perpetual,unlimited,,\n"
 
+const programs_csv = """
+  program,kind,name
+  Sea Wars,clip,Convoy
+  Sea Wars,clip,Harbor
+  Best Of,program,Sea Wars
+  News,none,
+  """
+
 // Runs a command at noon on 10 January 2027.
 fn plays(arguments: Str) -> CommandResult { run_command("--now '2027-01-10 12:00' {arguments}") }
 
@@ -21,13 +29,26 @@ fn refusal(message: Str) -> CommandResult {
   CommandResult { exit_code: 2, stderr: "plays: {message}\n" }
 }
 
-// Runs a test's commands on a machine that has a ledger with the sample's licenses.
+// Runs a test's commands on a machine that has a ledger with the sample's licenses and programs.
 fn with_ledger(scene: fn()) {
   scenarios.run(main, autostart: false, files: [("licenses.csv", licenses_csv)], () => {
     expect output("init Europe/London") == "Started a ledger on Europe/London time."
     expect output("load licenses licenses.csv") == "Read 2 licenses: 2 new, 0 changed."
+    write_file("programs.csv", programs_csv)
+    expect output("load programs programs.csv") == "Read 3 programs: 3 new, 0 changed."
     scene()
   })
+}
+
+// Writes a log or a schedule, and returns its name.
+fn showings(rows: [Str], name: Str = "showings.csv") -> Text {
+  write_file(name, "time,channel,program\n{rows.join("\n")}\n")
+  name
+}
+
+// The columns spent, left, reserved and spare of the license A.
+fn balance() -> Text {
+  output("remaining").lines()[1].words().list()[5..9].join(" ")
 }
 
 test "licenses are kept, and one with the same id is amended" with scenarios {
@@ -68,5 +89,90 @@ test "a ledger is never made by accident, or written over" with scenarios {
     expect plays("--ledger licenses.csv load licenses licenses.csv")
       == refusal("the ledger's file is damaged, is from a later version or isn't a ledger")
     expect read_file("licenses.csv") == licenses_csv
+  })
+}
+
+test "a log spends plays once, however often it's loaded" with scenarios {
+  with_ledger(() => {
+    log = showings(["2027-01-02 20:00,one,best of", "2027-01-02 21:00,One,Quiz"])
+    note = "Taken to have no clips, since their contents aren't listed: Quiz"
+    expect output("load log {log}") == "Read 2 transmissions: 2 new.\n{note}"
+    expect output("load log {log} {log}") == "Read 2 transmissions: 0 new.\n{note}"
+    expect balance() == "1 1 0 1"
+  })
+}
+
+test "a schedule can't be loaded as a log" with scenarios {
+  with_ledger(() => {
+    expect plays(
+      "load log {showings(["2027-01-10 12:00,One,Sea Wars", "2027-01-10 12:01,One,News"])}"
+    )
+      == refusal(
+        "showings.csv: line 3: 2027-01-10 12:01 is in the future, so it belongs in a schedule"
+      )
+    expect balance() == "0 2 0 2"
+  })
+}
+
+test "a late log says what it revises" with scenarios {
+  with_ledger(() => {
+    _ = output("load log {showings(["2027-01-03 08:00,One,Sea Wars"])}")
+    expect output("load log {showings(["2027-01-02 20:00,One,Sea Wars"])}") == """
+      Read 1 transmission: 1 new.
+      Revised 1 clip broadcast:
+        Convoy on One at 2027-01-03 08:00 goes from charged to A to a free repeat under A
+      """
+    expect balance() == "1 1 0 1"
+  })
+}
+
+test "a re-edit gives no play back, unless it's a correction" with scenarios {
+  with_ledger(() => {
+    _ = output("load log {showings(["2027-01-02 20:00,One,Sea Wars"])}")
+    write_file("cut.csv", "program,kind,name\nSea Wars,clip,Harbor\n")
+    expect plays("load programs cut.csv") == refusal(
+      "nothing was changed, since it would revise 1 clip broadcast on record. "
+        + "Convoy on One at 2027-01-02 20:00 goes from charged to A to off the record. "
+        + "If the record is wrong, add --correct. "
+        + "Otherwise give a renewed license a new id, or give a re-edit its dates"
+    )
+    write_file(
+      "dated.csv",
+      "program,kind,name,until\nSea Wars,clip,Harbor,\nSea Wars,clip,Convoy,2027-01-05\n",
+    )
+    expect output("load programs dated.csv") == "Read 1 program: 0 new, 1 changed."
+    _ = output("load log {showings(["2027-01-06 20:00,One,Sea Wars"])}")
+    expect balance() == "1 1 0 1"
+    _ = output("load programs --correct cut.csv")
+    expect balance() == "0 2 0 2"
+  })
+}
+
+test "a renewal can't wipe a license's past" with scenarios {
+  with_ledger(() => {
+    _ = output("load log {showings(["2027-01-02 20:00,One,Sea Wars"])}")
+    write_file("renewal.csv", license_header + "A,Convoy,One,2027-07-01,2027-12-31,2,,\n")
+    expect plays("load licenses renewal.csv").stderr.contains("from charged to A to uncovered")
+    expect balance() == "1 1 0 1"
+  })
+}
+
+test "programs that are listed after they aired are charged then" with scenarios {
+  with_ledger(() => {
+    _ = output("load log {showings(["2027-01-02 20:00,One,Quiz"])}")
+    write_file("quiz.csv", "program,kind,name\nQuiz,clip,Convoy\n")
+    _ = output("load programs quiz.csv")
+    expect balance() == "1 1 0 1"
+  })
+}
+
+test "a compilation of an unknown program, or of itself, is refused" with scenarios {
+  with_ledger(() => {
+    write_file("typo.csv", "program,kind,name\nBest Of,program,Sea War\n")
+    expect plays("load programs typo.csv")
+      == refusal("Best Of contains the program Sea War, whose own contents aren't listed")
+    write_file("loop.csv", "program,kind,name\nSea Wars,program,Best Of\n")
+    expect plays("load programs loop.csv")
+      == refusal("a program can't contain itself, but these do: Best Of, Sea Wars")
   })
 }

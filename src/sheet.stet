@@ -50,3 +50,7 @@ pub fn Row.misfit(self, column: Str, expected: Str) -> Problem {
 pub fn Row.date(self, column: Str, expected: Str = "a date such as 2027-01-31") -> time.Date {
   time.Date.parse(@required(column)) else fail @misfit(column, expected)
 }
+
+pub fn Row.optional_date(self, column: Str) -> time.Date? {
+  if @optional(column) is none { none } else { @date(column) }
+}
