@@ -1,7 +1,7 @@
 // The commands that change the ledger. Each returns what to tell the user.
 import ./clocks { Clocks }
 import ./input
-import ./ledger { Ledger, Outcome, Revision }
+import ./ledger { Books, Ledger, Outcome, Revision }
 import ./problem { Problem }
 import ./sheet { Sheet }
 import ./showing { Showing }
@@ -41,6 +41,29 @@ pub fn load_log(edit current: Ledger, sheets: [Sheet], now: Moment) -> Text {
     + settle(edit current, may_revise: true)
 }
 
+// The sheets are the whole coming schedule, unless they're an addition to it. Plans from before
+// `now` stay either way, since they may have aired on a day whose log is still to come.
+pub fn load_schedule(
+  edit current: Ledger,
+  sheets: [Sheet],
+  now: Moment,
+  is_addition: Bool,
+) -> Text {
+  loaded = input.schedule(sheets, Clocks(current.zone), edit current.names)
+  added = loaded.count(plan => not current.schedule.has(plan))
+  size_before = current.schedule.size
+  if not is_addition {
+    current.schedule.retain(plan => plan.at < now or loaded.has(plan))
+  }
+
+  dropped = size_before - current.schedule.size
+  current.schedule.add_all(loaded)
+  "Read {loaded.size.with_noun("planned showing", "planned showings")}: {added} new. "
+    + "Dropped {dropped} from the old schedule.\n"
+    + unlisted_note(current, loaded)
+    + settle(edit current, may_revise: false)
+}
+
 fn unlisted_note(current: Ledger, showings: Set<Showing>) -> Text {
   unlisted = current.catalog.unlisted(showings.map(each => each.program))
   if unlisted.is_empty() { return "" }
@@ -66,7 +89,23 @@ fn settle(edit current: Ledger, may_revise: Bool) -> Text {
   if not revisions.is_empty() { notes += "Revised {broadcasts(revisions.size)}:\n" }
   for revision in revisions.first_items(max_listed) { notes += "  {describe(revision, local)}\n" }
   if revisions.size > max_listed { notes += "  and {revisions.size - max_listed} more\n" }
-  notes
+  notes + warnings(books)
+}
+
+fn warnings(books: Books) -> Text {
+  var text = ""
+  aired = books.uncovered(:aired).size
+  if aired > 0 {
+    text += "Warning: {broadcasts(aired)} went out without cover.\n"
+  }
+
+  planned = Set.of(books.uncovered(:planned).map(use => use.entry.showing)).size
+  if planned > 0 {
+    lacking = planned.with_noun("planned showing lacks", "planned showings lack")
+    text += "Warning: {lacking} cover. See `plays check`.\n"
+  }
+
+  text
 }
 
 fn broadcasts(count: Int) -> Text { count.with_noun("clip broadcast", "clip broadcasts") }

@@ -120,6 +120,12 @@ pub fn log(sheets: [Sheet], local: Clocks, now: Moment, edit known: Names) -> Se
   found
 }
 
+pub fn schedule(sheets: [Sheet], local: Clocks, edit known: Names) -> Set<Showing> {
+  var found = Set<Showing>()
+  each_row(sheets, showing_columns, row => { found.add(read_showing(row, local, edit known)) })
+  found
+}
+
 const showing_columns: [Str; 3] = ["time", "channel", "program"]
 
 fn read_showing(row: Row, local: Clocks, edit known: Names) -> Showing {

@@ -1,6 +1,6 @@
 // All that's kept between runs, and the accounts that follow from it.
 import bytes { Bytes }
-import ./account { Account, Entry }
+import ./account { Account, Entry, Stage }
 import ./catalog { Catalog }
 import ./license { License }
 import ./names { Names }
@@ -26,6 +26,9 @@ pub data Books {
   accounts: List<(Text, Account)>,  // By clip, in order of name.
   pending: List<Showing>,
 }
+
+// One clip in one showing.
+pub data Use { clip: Str, account: read Account, entry: read Entry }
 
 // A recorded broadcast that a change took the cover of, moved or erased.
 pub data Revision { clip: Text, showing: Showing, was: Outcome, now: Outcome? }
@@ -89,6 +92,24 @@ pub fn Ledger.books(self) -> Books {
 
   accounts.sort_by(((clip, _)) => clip[..])
   Books { accounts, pending }
+}
+
+// Lists the uses that `wanted` accepts, in order of time and then of clip.
+pub fn Books.uses(self, wanted: fn(Use) -> Bool) -> List<Use> {
+  var found = List<Use>()
+  for (clip, account) in @accounts {
+    for entry in account.entries {
+      use = Use { clip, account, entry }
+      if wanted(use) { found.push(use) }
+    }
+  }
+
+  found.sort_with((a, b) => a.entry.showing < b.entry.showing)
+  found
+}
+
+pub fn Books.uncovered(self, stage: Stage) -> List<Use> {
+  @uses(use => use.entry.stage == stage and use.entry.cover == :uncovered)
 }
 
 // Remembers what the books say of each transmission, and returns how that differs from before. It

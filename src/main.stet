@@ -21,14 +21,20 @@ type Command =
   | init(zone: Text)  // start a ledger, for a time zone such as Europe/London
   | load(Load)        // add CSV files to the ledger
   | remaining         // list the plays left on each license
+  | check             // list the planned showings that lack cover, and exit with 1 if there are any
 
 type Load =
   | licenses(files: Files, Correction)  // add licenses, or amend them
   | programs(files: Files, Correction)  // say which clips and programs each program contains
   | log(files: Files)                   // record transmissions, and charge their clips
+  | schedule(files: Files, Addition)    // replace the coming schedule, and reserve its plays
 
 data Correction {
   correct: Bool,  // allow this to change what's on record for past broadcasts
+}
+
+data Addition {
+  add: Bool,  // keep the showings that are already planned
 }
 
 type Files = List<cli.File> where it.size > 0
@@ -37,6 +43,7 @@ Options is cli.Cli {
   ledger as "--ledger FILE", now as "--now TIME", command as "COMMAND"
 }
 
+const lacks_cover: u8 = 1
 const refused: u8 = 2
 
 // Names come from other people's files, so they mustn't be able to control the terminal.
@@ -53,29 +60,19 @@ fn read_sheets(files: [cli.File]) -> List<Sheet> {
 }
 
 fn load(path: Path, what: Load, options: Options) -> Text {
-  match what {
-    :licenses(files, flags) => {
-      sheets = read_sheets(files)
-      store.update(
-        path,
-        (edit current) => changes.load_licenses(edit current, sheets, flags.correct),
-      )
+  sheets = read_sheets(match what {
+    :licenses(files, _) | :programs(files, _) | :log(files) | :schedule(files, _) => files
+  })
+
+  store.update(path, (edit current) => {
+    now = current_time(options, current)
+    match what {
+      :licenses(_, flags) => changes.load_licenses(edit current, sheets, flags.correct)
+      :programs(_, flags) => changes.load_programs(edit current, sheets, flags.correct)
+      :log(_) => changes.load_log(edit current, sheets, now)
+      :schedule(_, flags) => changes.load_schedule(edit current, sheets, now, flags.add)
     }
-    :programs(files, flags) => {
-      sheets = read_sheets(files)
-      store.update(
-        path,
-        (edit current) => changes.load_programs(edit current, sheets, flags.correct),
-      )
-    }
-    :log(files) => {
-      sheets = read_sheets(files)
-      store.update(
-        path,
-        (edit current) => changes.load_log(edit current, sheets, current_time(options, current)),
-      )
-    }
-  }
+  })
 }
 
 fn run(options: Options) -> u8 {
@@ -91,6 +88,12 @@ fn run(options: Options) -> u8 {
       current = store.load(path)
       today = Clocks(current.zone).date(current_time(options, current))
       print(reports.remaining(current.books(), today).for_terminal())
+    }
+    :check => {
+      current = store.load(path)
+      report = reports.check(current.books(), Clocks(current.zone))
+      print(report.for_terminal())
+      if not report.rows.is_empty() { return lacks_cover }
     }
   }
 

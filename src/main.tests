@@ -176,3 +176,92 @@ test "a compilation of an unknown program, or of itself, is refused" with scenar
       == refusal("a program can't contain itself, but these do: Best Of, Sea Wars")
   })
 }
+
+test "a schedule reserves plays, and warns of the rerun that would exceed them" with scenarios {
+  with_ledger(() => {
+    plan = showings([
+      "2027-02-01 20:00,One,Sea Wars",
+      "2027-02-02 08:00,One,Sea Wars",
+      "2027-03-01 20:00,One,Best Of",
+      "2027-04-01 20:00,One,Best Of",
+    ])
+    expect output("load schedule {plan}") == """
+      Read 4 planned showings: 4 new. Dropped 0 from the old schedule.
+      Warning: 1 planned showing lacks cover. See `plays check`.
+      """
+    expect balance() == "0 2 2 0"
+    expect plays("check") == CommandResult {
+      exit_code: 1,
+      stdout: """
+        TIME              CHANNEL  PROGRAM  CLIP    PROBLEM
+        2027-04-01 20:00  One      Best Of  Convoy  no plays left on A
+
+        """,
+    }
+  })
+}
+
+test "check says why a showing lacks cover" with scenarios {
+  with_ledger(() => {
+    write_file("quiz.csv", "program,kind,name\nQuiz,clip,Parade\n")
+    _ = output("load programs quiz.csv")
+    plan = showings([
+      "2026-12-31 23:59,One,Sea Wars",
+      "2027-02-01 20:00,Two,Sea Wars",
+      "2027-02-01 20:00,One,Quiz",
+      "2027-06-30 23:30Z,One,Sea Wars",
+    ])
+    _ = output("load schedule {plan}")
+    expect plays("check").stdout == """
+      TIME              CHANNEL  PROGRAM   CLIP    PROBLEM
+      2026-12-31 23:59  One      Sea Wars  Convoy  A is good only from 2027-01-01
+      2026-12-31 23:59  One      Sea Wars  Harbor  B is good only from 2027-01-01
+      2027-02-01 20:00  One      Quiz      Parade  no license
+      2027-02-01 20:00  Two      Sea Wars  Convoy  no license for Two
+      2027-07-01 00:30  One      Sea Wars  Convoy  A is good only until 2027-06-30
+
+      """
+  })
+}
+
+test "a new schedule frees the old one's plays, but not for days that await their log"
+    with scenarios {
+  with_ledger(() => {
+    _ = output(
+      "load schedule {showings(["2027-01-09 20:00,One,Sea Wars", "2027-02-01 20:00,One,Sea Wars"])}"
+    )
+    news = showings(["2027-02-01 20:00,Two,News"])
+    _ = output("load schedule --add {news}")
+    expect balance() == "0 2 2 0"
+    expect output("load schedule {news}")
+      == "Read 1 planned showing: 0 new. Dropped 1 from the old schedule."
+    expect balance() == "0 2 1 1"
+    expect output("check") == "No planned showing lacks cover (2 checked)."
+  })
+}
+
+test "a plan that airs is counted once, even if its schedule is loaded again" with scenarios {
+  with_ledger(() => {
+    plan = showings(["2027-01-09 20:00,One,Sea Wars"], "plan.csv")
+    _ = output("load schedule {plan}")
+    _ = output("load log {showings(["2027-01-09 19:58:30,One,Sea Wars"])}")
+    expect balance() == "1 1 0 1"
+    _ = output("load schedule {plan}")
+    expect balance() == "1 1 0 1"
+  })
+}
+
+test "an unplanned transmission warns of the plan that it leaves without cover" with scenarios {
+  with_ledger(() => {
+    _ = output(
+      "load schedule {showings(["2027-02-01 20:00,One,Sea Wars", "2027-03-01 20:00,One,Sea Wars"])}"
+    )
+    expect output(
+      "load log {showings(["2027-01-02 20:00,One,Sea Wars", "2027-01-02 20:00,Two,Sea Wars"])}"
+    ) == """
+      Read 2 transmissions: 2 new.
+      Warning: 1 clip broadcast went out without cover.
+      Warning: 1 planned showing lacks cover. See `plays check`.
+      """
+  })
+}
