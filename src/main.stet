@@ -4,9 +4,9 @@ import printf
 import system
 import ./changes
 import ./clocks { Clocks }
-import ./ledger { Ledger }
+import ./ledger { Books, Ledger }
 import ./problem { Problem }
-import ./reports
+import ./reports { Report }
 import ./sheet { Sheet }
 import ./store
 
@@ -14,14 +14,19 @@ import ./store
 data Options {
   ledger: cli.File?,  // the file that everything is kept in (default: plays.ledger)
   now: Text?,         // act as if it were this time, such as "2027-01-31 09:00"
+  csv: Bool,          // print a report as CSV, for a spreadsheet
   command: Command,
 }
 
 type Command =
   | init(zone: Text)  // start a ledger, for a time zone such as Europe/London
-  | load(Load)        // add CSV files to the ledger
-  | remaining         // list the plays left on each license
-  | check             // list the planned showings that lack cover, and exit with 1 if there are any
+  | load(Load)  // add CSV files to the ledger
+  | remaining(clip: Text?)  // list the plays left on each license
+  | check  // list the planned showings that lack cover, and exit with 1 if there are any
+  | relicense  // list the clips to relicense or replace
+  | history(clip: Text?)  // list what covered each broadcast of a clip
+  | planned(clip: Text?)  // list what each planned showing of a clip reserves
+  | unlisted  // list the programs whose contents haven't been loaded
 
 type Load =
   | licenses(files: Files, Correction)  // add licenses, or amend them
@@ -48,7 +53,8 @@ const refused: u8 = 2
 
 // Names come from other people's files, so they mustn't be able to control the terminal.
 fn print(text: Str) {
-  io.with_stdout(add => for line in text.lines() { add("{printf.replace_control_chars(line)}\n") })
+  safe = text.split('\n').map(line => printf.replace_control_chars(line)).join("\n")
+  io.with_stdout(add => add(safe))
 }
 
 fn current_time(options: Options, current: Ledger) -> Moment {
@@ -75,6 +81,30 @@ fn load(path: Path, what: Load, options: Options) -> Text {
   })
 }
 
+// The ledger as a report sees it.
+data View { current: Ledger, books: Books, local: Clocks, now: Moment }
+
+fn view(path: Path, options: Options, only_clip: Text?) -> View {
+  current = store.load(path)
+  var books = current.books()
+  if only_clip is some(typed) {
+    name = current.names.find(:clip, typed) else fail Problem("there's no clip named {typed}")
+    books.accounts.retain(((clip, _)) => clip == name)
+  }
+
+  local = Clocks(current.zone)
+  now = current_time(options, current)
+  View { current, books, local, now }
+}
+
+// Returns the number of rows. A note goes to standard error, to keep it out of a saved report.
+fn show(path: Path, options: Options, only_clip: Text?, make: fn(View) -> Report) -> Int {
+  report = make(view(path, options, only_clip))
+  print(if options.csv { report.for_spreadsheet() } else { report.for_terminal() })
+  if report.note is some(note) { io.print_error(note) }
+  report.rows.size
+}
+
 fn run(options: Options) -> u8 {
   path: Path = options.ledger?.path() else "plays.ledger"
   match options.command {
@@ -84,17 +114,18 @@ fn run(options: Options) -> u8 {
       print("Started a ledger on {zone} time.\n")
     }
     :load(what) => print(load(path, what, options))
-    :remaining => {
-      current = store.load(path)
-      today = Clocks(current.zone).date(current_time(options, current))
-      print(reports.remaining(current.books(), today).for_terminal())
-    }
+    :remaining(clip) =>
+      _ = show(path, options, clip, v => reports.remaining(v.books, v.local.date(v.now)))
     :check => {
-      current = store.load(path)
-      report = reports.check(current.books(), Clocks(current.zone))
-      print(report.for_terminal())
-      if not report.rows.is_empty() { return lacks_cover }
+      gaps = show(path, options, none, v => reports.check(v.current, v.books, v.local))
+      if gaps > 0 { return lacks_cover }
     }
+    :relicense => _ = show(path, options, none, v => reports.relicense(v.current, v.books))
+    :history(clip) =>
+      _ = show(path, options, clip, v => reports.showings(v.books, :aired, v.local, v.now))
+    :planned(clip) =>
+      _ = show(path, options, clip, v => reports.showings(v.books, :planned, v.local, v.now))
+    :unlisted => _ = show(path, options, none, v => reports.unlisted(v.current, v.books))
   }
 
   0

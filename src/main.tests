@@ -265,3 +265,83 @@ test "an unplanned transmission warns of the plan that it leaves without cover" 
       """
   })
 }
+
+// Convoy's two plays are gone, one broadcast was on the wrong channel, and more are planned.
+fn overspend() {
+  log = showings([
+    "2027-01-02 20:00,One,Sea Wars",
+    "2027-01-03 08:00,One,Best Of",
+    "2027-01-04 20:00,Two,Sea Wars",
+  ])
+  _ = output("load log {log}")
+  plan = showings([
+    "2027-02-01 20:00,One,Best Of",
+    "2027-03-01 20:00,One,Best Of",
+    "2027-08-01 20:00,One,Sea Wars",
+    "2027-09-01 20:00,Two,Best Of",
+  ])
+  _ = output("load schedule {plan}")
+}
+
+test "history and planned show what covers each showing" with scenarios {
+  with_ledger(() => {
+    overspend()
+    expect output("history convoy") == """
+      TIME              CHANNEL  PROGRAM   CLIP    COVER      LICENSE  DETAIL
+      2027-01-02 20:00  One      Sea Wars  Convoy  charged    A
+      2027-01-03 08:00  One      Best Of   Convoy  free       A        repeats 2027-01-02 20:00 on One
+      2027-01-04 20:00  Two      Sea Wars  Convoy  uncovered           no license for Two
+      """
+    expect output("planned --csv").split('\n').list()[..4] == [
+      "\u{feff}time,channel,program,clip,cover,license,detail",
+      "2027-02-01 20:00,One,Best Of,Convoy,reserved,A,",
+      "2027-02-01 20:00,One,Best Of,Harbor,reserved,B,",
+      "2027-03-01 20:00,One,Best Of,Convoy,uncovered,,no plays left on A",
+    ]
+    expect plays("history Convy") == refusal("there's no clip named Convy")
+  })
+}
+
+test "relicense names the rights to buy and the programs to edit" with scenarios {
+  with_ledger(() => {
+    overspend()
+    expect output("relicense") == """
+      CLIP    CHANNEL  FROM        UNTIL       AIRED  PLANNED  ACTION
+      Convoy  One      2027-03-01  2027-08-01      0        2  relicense, or replace in Sea Wars
+      Convoy  Two      2027-01-04  2027-09-01      1        1  relicense all, or relicense what aired and replace in Sea Wars
+      """
+    write_file(
+      "cut.csv",
+      "program,kind,name,until\nSea Wars,clip,Harbor,\nSea Wars,clip,Convoy,2027-02-28\n",
+    )
+    _ = output("load programs cut.csv")
+    expect output("relicense").lines()[1..]
+      == ["Convoy  Two      2027-01-04  2027-01-04      1        0  relicense"]
+    write_file("new.csv", license_header + "C,Convoy,Two,2027-01-04,2027-01-04,1,,\n")
+    expect output("load licenses new.csv") == "Read 1 license: 1 new, 0 changed."
+    expect output("relicense") == "No clip needs relicensing or replacing."
+  })
+}
+
+test "check owns up to programs that it knows nothing about" with scenarios {
+  with_ledger(() => {
+    _ = output(
+      "load schedule {showings(["2027-02-01 20:00,Two,Sea Warz", "2027-02-01 21:00,Two,News"])}"
+    )
+    expect plays("check") == CommandResult {
+      stdout: "No planned showing lacks cover (2 checked).\n",
+      stderr: "No contents are listed for 1 planned program. See `plays unlisted`.\n",
+    }
+
+    expect output("unlisted") == "PROGRAM   AIRED  PLANNED\nSea Warz      0        1"
+  })
+}
+
+test "a name can't control the terminal or run in a spreadsheet" with scenarios {
+  with_ledger(() => {
+    log = showings(["2027-01-02 20:00,One,=1+1", "2027-01-02 21:00,One,a\u{1b}[2Jb"])
+    printed = output("load log {log}") + output("unlisted") + output("unlisted --csv")
+    expect not printed.contains("\u{1b}")
+    expect output("unlisted --csv").lines()[1] == `"'=1+1","1","0"`
+  })
+}

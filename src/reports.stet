@@ -1,18 +1,34 @@
+import csv
 import time
 import unicode { Align }
+import ./account { Stage }
 import ./clocks { Clocks }
-import ./ledger { Books, Use }
+import ./ledger { Books, Ledger, Use }
 import ./license { Allowance, Channels, License }
 
-pub data Report { headings: List<Text>, rows: List<List<Text>> = [], if_empty: Text }
+pub data Report {
+  headings: List<Text>,
+  rows: List<List<Text>> = [],
+  if_empty: Text,
+  note: Text? = none,
+}
 
-const number_columns: List<Text> = ["plays", "spent", "left", "reserved", "spare"]
+const number_columns: List<Text> = [
+  "plays", "spent", "left", "reserved", "spare", "aired", "planned",
+]
 
 pub fn Report.for_terminal(self) -> Text {
   if @rows.is_empty() { return "{@if_empty}\n" }
   alignments =
     @headings.map(name => if number_columns.has(name) { Align.right } else { Align.left })
   unicode.format_table([@headings.map(name => name.upper_ascii())] + @rows, alignments)
+}
+
+pub fn Report.for_spreadsheet(self) -> Text {
+  var writer = csv.Writer.for_people(',', line_ending: :lf)
+  writer.write_row(@headings)
+  for row in @rows { writer.write_row(row) }
+  "\u{feff}{writer.take_text()}"  // Without this mark, Excel garbles accents.
 }
 
 pub fn remaining(books: Books, today: time.Date) -> Report {
@@ -68,11 +84,17 @@ fn status(terms: License, spent: Int, reserved: Int, today: time.Date) -> Text {
 }
 
 // The planned showings that lack cover, with a row for each clip that's the cause.
-pub fn check(books: Books, local: Clocks) -> Report {
+pub fn check(current: Ledger, books: Books, local: Clocks) -> Report {
+  unknown = current.catalog.unlisted(books.pending.map(plan => plan.program)).size
   Report {
     headings: ["time", "channel", "program", "clip", "problem"],
     rows: books.uncovered(:planned).map(use => showing_cells(use, local) + [why_uncovered(use)]),
     if_empty: "No planned showing lacks cover ({books.pending.size} checked).",
+    note: if unknown > 0 {
+      "No contents are listed for {unknown.with_noun("planned program", "planned programs")}. See `plays unlisted`."
+    } else {
+      none
+    },
   }
 }
 
@@ -104,4 +126,98 @@ fn why_uncovered(use: Use) -> Text {
   }
 
   "no license for {showing.channel}"
+}
+
+// A row for each clip and channel, since that's what a new license would have to name.
+pub fn relicense(current: Ledger, books: Books) -> Report {
+  var gaps = Map<(Text, Text), List<Use>>()
+  for use in books.uses(each => each.entry.cover == :uncovered) {
+    gaps.get_or_insert((use.clip, use.entry.showing.channel), []).push(use)
+  }
+
+  var report = Report {
+    headings: ["clip", "channel", "from", "until", "aired", "planned", "action"],
+    if_empty: "No clip needs relicensing or replacing.",
+  }
+
+  for (clip, channel), uses in gaps {
+    plans = uses.filter(use => use.entry.stage == :planned).map(use => use.entry.showing)
+    aired = uses.size - plans.size
+    holders = plans.flat_map(plan => current.catalog.holders(plan.program, clip, plan.date))
+    report.rows.push([
+      clip,
+      channel,
+      "{uses[0].entry.showing.date}",
+      "{uses[uses.size - 1].entry.showing.date}",
+      "{aired}",
+      "{plans.size}",
+      action(aired > 0, Set.of(holders).keys().sorted()),
+    ])
+  }
+
+  report.rows.sort()
+  report
+}
+
+// It's too late to replace a clip in what has already gone out.
+fn action(has_aired: Bool, holders: [Text]) -> Text {
+  if holders.is_empty() { return "relicense" }
+  replacing = "replace in {holders.join("; ")}"
+  if has_aired {
+    "relicense all, or relicense what aired and {replacing}"
+  } else {
+    "relicense, or {replacing}"
+  }
+}
+
+// What covers each broadcast of a clip, or each planned one.
+pub fn showings(books: Books, stage: Stage, local: Clocks, now: Moment) -> Report {
+  uses = books.uses(use => use.entry.stage == stage)
+  overdue = stage == :planned and uses.any(use => use.entry.showing.at < now)
+  Report {
+    headings: ["time", "channel", "program", "clip", "cover", "license", "detail"],
+    rows: uses.map(use => showing_cells(use, local) + cover_cells(use, local)),
+    if_empty: if stage == :aired {
+      "No broadcasts to list."
+    } else {
+      "No planned showings to list."
+    },
+    note: if overdue {
+      "Plans from before {local.text(now)} reserve plays until a log shows what aired."
+    } else {
+      none
+    },
+  }
+}
+
+fn cover_cells(use: Use, local: Clocks) -> List<Text> {
+  match use.entry.cover {
+    :charged(license) => [
+      if use.entry.stage == :aired { "charged" } else { "reserved" },
+      use.account.licenses[license].id,
+      "",
+    ]
+    :free(license, first) => {
+      began = use.account.entries[first].showing
+      [
+        "free",
+        use.account.licenses[license].id,
+        "repeats {local.text(began.at)} on {began.channel}",
+      ]
+    }
+    :uncovered => ["uncovered", "", why_uncovered(use)]
+  }
+}
+
+// The programs that are taken to have no clips, among which a misspelled title would hide.
+pub fn unlisted(current: Ledger, books: Books) -> Report {
+  var aired = Map<Text, Int>(), planned = Map<Text, Int>()
+  for showing in current.log { aired.increment(showing.program) }
+  for showing in books.pending { planned.increment(showing.program) }
+  Report {
+    headings: ["program", "aired", "planned"],
+    rows: current.catalog.unlisted(aired.keys() + planned.keys())
+      .map(name => [name, "{aired.get(name) else 0}", "{planned.get(name) else 0}"]),
+    if_empty: "Every program's contents are listed.",
+  }
 }
