@@ -64,6 +64,43 @@ pub fn load_schedule(
     + settle(edit current, may_revise: false)
 }
 
+pub fn remove_license(edit current: Ledger, typed_id: Str, may_revise: Bool) -> Text {
+  id = current.names.find(:license, typed_id)
+  if current.licenses.swap_remove(id) is none { fail Problem("there's no license named {id}") }
+  "Removed the license {id}.\n" + settle(edit current, may_revise)
+}
+
+// A showing as it's typed on the command line.
+pub data Slot { time: Text, channel: Text, program: Text }
+
+// This is always a correction, since nothing else takes back a transmission.
+pub fn remove_transmission(edit current: Ledger, slot: Slot) -> Text {
+  if not current.log.swap_remove(slot.showing(current)) {
+    fail Problem("the log has no such transmission")
+  }
+
+  "Removed the transmission.\n" + settle(edit current, may_revise: true)
+}
+
+pub fn remove_plan(edit current: Ledger, slot: Slot) -> Text {
+  if not current.schedule.swap_remove(slot.showing(current)) {
+    fail Problem("the schedule has no such showing")
+  }
+
+  "Removed the planned showing.\n" + settle(edit current, may_revise: false)
+}
+
+fn Slot.showing(self, current: Ledger) -> Showing {
+  local = Clocks(current.zone)
+  at = local.read(@time)
+  Showing {
+    at,
+    channel: current.names.find(:channel, @channel),
+    program: current.names.find(:program, @program),
+    date: local.date(at),
+  }
+}
+
 fn unlisted_note(current: Ledger, showings: Set<Showing>) -> Text {
   unlisted = current.catalog.unlisted(showings.map(each => each.program))
   if unlisted.is_empty() { return "" }

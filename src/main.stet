@@ -2,7 +2,7 @@ import cli
 import io
 import printf
 import system
-import ./changes
+import ./changes { Slot }
 import ./clocks { Clocks }
 import ./ledger { Books, Ledger }
 import ./problem { Problem }
@@ -21,6 +21,7 @@ data Options {
 type Command =
   | init(zone: Text)  // start a ledger, for a time zone such as Europe/London
   | load(Load)  // add CSV files to the ledger
+  | remove(Removal)  // take a mistake out of the ledger
   | remaining(clip: Text?)  // list the plays left on each license
   | check  // list the planned showings that lack cover, and exit with 1 if there are any
   | relicense  // list the clips to relicense or replace
@@ -33,6 +34,11 @@ type Load =
   | programs(files: Files, Correction)  // say which clips and programs each program contains
   | log(files: Files)                   // record transmissions, and charge their clips
   | schedule(files: Files, Addition)    // replace the coming schedule, and reserve its plays
+
+type Removal =
+  | license(id: Text, Correction)                           // remove a license
+  | transmission(time: Text, channel: Text, program: Text)  // remove one that never went out
+  | plan(time: Text, channel: Text, program: Text)          // remove a planned showing
 
 data Correction {
   correct: Bool,  // allow this to change what's on record for past broadcasts
@@ -81,6 +87,16 @@ fn load(path: Path, what: Load, options: Options) -> Text {
   })
 }
 
+fn remove(path: Path, what: Removal) -> Text {
+  store.update(path, (edit current) => match what {
+    :license(id, flags) => changes.remove_license(edit current, id, flags.correct)
+    :transmission(time, channel, program) =>
+      changes.remove_transmission(edit current, Slot { time, channel, program })
+    :plan(time, channel, program) =>
+      changes.remove_plan(edit current, Slot { time, channel, program })
+  })
+}
+
 // The ledger as a report sees it.
 data View { current: Ledger, books: Books, local: Clocks, now: Moment }
 
@@ -88,7 +104,7 @@ fn view(path: Path, options: Options, only_clip: Text?) -> View {
   current = store.load(path)
   var books = current.books()
   if only_clip is some(typed) {
-    name = current.names.find(:clip, typed) else fail Problem("there's no clip named {typed}")
+    name = current.names.find(:clip, typed)
     books.accounts.retain(((clip, _)) => clip == name)
   }
 
@@ -114,6 +130,7 @@ fn run(options: Options) -> u8 {
       print("Started a ledger on {zone} time.\n")
     }
     :load(what) => print(load(path, what, options))
+    :remove(what) => print(remove(path, what))
     :remaining(clip) =>
       _ = show(path, options, clip, v => reports.remaining(v.books, v.local.date(v.now)))
     :check => {

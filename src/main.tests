@@ -345,3 +345,47 @@ test "a name can't control the terminal or run in a spreadsheet" with scenarios 
     expect output("unlisted --csv").lines()[1] == `"'=1+1","1","0"`
   })
 }
+
+test "removing a transmission gives back its play, and its repeat is charged instead"
+    with scenarios {
+  with_ledger(() => {
+    _ = output(
+      "load log {showings(["2027-01-02 20:00,One,Sea Wars", "2027-01-03 08:00,One,Best Of"])}"
+    )
+    expect output("remove transmission '2027-01-02 20:00' one 'sea wars'") == """
+      Removed the transmission.
+      Revised 3 clip broadcasts:
+        Convoy on One at 2027-01-02 20:00 goes from charged to A to off the record
+        Convoy on One at 2027-01-03 08:00 goes from a free repeat under A to charged to A
+        Harbor on One at 2027-01-02 20:00 goes from charged to B to off the record
+      """
+    expect plays("remove transmission '2027-01-02 20:00' One 'Sea Wars'")
+      == refusal("the log has no such transmission")
+    _ = output("remove transmission '2027-01-03 08:00' One 'Best Of'")
+    expect balance() == "0 2 0 2"
+  })
+}
+
+test "an overdue plan holds its play until it's removed" with scenarios {
+  with_ledger(() => {
+    _ = output("load schedule {showings(["2027-01-02 20:00,One,Sea Wars"])}")
+    expect plays("planned").stderr
+      == "Plans from before 2027-01-10 12:00 reserve plays until a log shows what aired.\n"
+    expect plays("remove plan '2027-01-02 20:01' One 'Sea Wars'")
+      == refusal("the schedule has no such showing")
+    expect output("remove plan '2027-01-02 20:00' One 'Sea Wars'") == "Removed the planned showing."
+    expect balance() == "0 2 0 2"
+  })
+}
+
+test "a license that has been charged is removed only as a correction" with scenarios {
+  with_ledger(() => {
+    expect output("remove license b") == "Removed the license B."
+    expect plays("remove license B") == refusal("there's no license named B")
+    _ = output("load log {showings(["2027-01-02 20:00,One,Sea Wars"])}")
+    expect plays("remove license A").stderr.contains("add --correct")
+    expect balance() == "1 1 0 1"
+    expect output("remove license A --correct")
+      .ends_with("2 clip broadcasts went out without cover.")
+  })
+}
