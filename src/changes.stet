@@ -1,7 +1,7 @@
 // The commands that change the ledger. Each returns what to tell the user.
 import ./clocks { Clocks }
 import ./input
-import ./ledger { Books, Ledger, Outcome, Revision }
+import ./ledger { Books, Ledger, Outcome, Revision, keeps_past }
 import ./problem { Problem }
 import ./sheet { Sheet }
 import ./showing { Showing }
@@ -111,6 +111,8 @@ fn unlisted_note(current: Ledger, showings: Set<Showing>) -> Text {
 
 // Charges whatever the change calls for. Every change ends with this.
 fn settle(edit current: Ledger, may_revise: Bool) -> Text {
+  claim if succeeds and not may_revise { keeps_past(old current.history, current.history) }
+
   local = Clocks(current.zone)
   books = current.books()
   revisions = current.remember(books)

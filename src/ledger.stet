@@ -10,6 +10,20 @@ import ./showing { Showing }
 // What a broadcast of a clip came to, with its license's id.
 pub type Outcome = charged(Text) | free(Text) | uncovered
 
+// The outcome of every broadcast, by clip.
+pub type History = Map<Text, Map<Showing, Outcome>>
+
+// Every broadcast is still on record, and each that was covered has the same cover.
+pub spec fn keeps_past(before: History, after: History) -> Bool {
+  every clip, outcomes in before {
+    every showing, was in outcomes {
+      after.get(clip) is some(latest)
+        and latest.get(showing) is some(now)
+        and (was == :uncovered or now == was)
+    }
+  }
+}
+
 pub data Ledger {
   zone: Text = "UTC",  // The broadcaster's time zone.
   names: Names = Names {},
@@ -17,7 +31,7 @@ pub data Ledger {
   catalog: Catalog = Catalog {},
   log: Set<Showing> = Set(),
   schedule: Set<Showing> = Set(),
-  history: Map<Text, Map<Showing, Outcome>> = Map(),  // By clip, as it was last settled.
+  history: History = Map(),  // As it was last settled.
 }
 
 pub Ledger is Bytes { is_saved = true }
@@ -115,6 +129,8 @@ pub fn Books.uncovered(self, stage: Stage) -> List<Use> {
 // Remembers what the books say of each transmission, and returns how that differs from before. It
 // isn't a revision when an uncovered broadcast gains cover, since that's what relicensing is for.
 pub fn Ledger.remember(edit self, books: Books) -> List<Revision> {
+  claim if result.is_empty() { keeps_past(old @history, @history) }
+
   var history = Map<Text, Map<Showing, Outcome>>()
   for (clip, account) in books.accounts {
     for entry in account.entries {
@@ -128,10 +144,9 @@ pub fn Ledger.remember(edit self, books: Books) -> List<Revision> {
   revised
 }
 
-fn revisions(
-  before: Map<Text, Map<Showing, Outcome>>,
-  after: Map<Text, Map<Showing, Outcome>>,
-) -> List<Revision> {
+fn revisions(before: History, after: History) -> List<Revision> {
+  claim if result.is_empty() { keeps_past(before, after) }
+
   var found = List<Revision>()
   for clip, outcomes in before {
     for showing, was in outcomes {

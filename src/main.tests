@@ -1,5 +1,7 @@
 // These tests run the real main on a simulated machine.
-import server/scenarios { CommandResult, read_file, run_command, write_file }
+import server/scenarios {
+  CommandResult, check_all_or_nothing, check_concurrent, read_file, run_command, write_file,
+}
 
 const license_header = "license,clip,channels,from,until,plays,free_repeats,repeat_hours\n"
 
@@ -387,5 +389,62 @@ test "a license that has been charged is removed only as a correction" with scen
     expect balance() == "1 1 0 1"
     expect output("remove license A --correct")
       .ends_with("2 clip broadcasts went out without cover.")
+  })
+}
+
+table Sample     | arguments: Str {
+  first_log      | "load log first.csv"
+  second_log     | "load log second.csv"
+  schedule       | "load schedule first.csv"
+  remove_license | "remove license A"
+  history        | "history"
+}
+
+fn Sample.command(self) -> Text { "--now '2027-01-10 12:00' {@arguments}" }
+
+const state_reports: List<Text> = ["history", "--now '2027-01-10 12:00' remaining"]
+
+fn write_logs() {
+  _ = showings(["2027-01-02 20:00,One,Sea Wars"], "first.csv")
+  _ = showings(["2027-01-03 08:00,One,Best Of", "2027-01-05 20:00,One,Best Of"], "second.csv")
+}
+
+test "two commands at once act as if one ran after the other" (first: Sample, second: Sample)
+    with scenarios {
+  with_ledger(() => {
+    write_logs()
+    check_concurrent(first.command(), second.command(), reads: state_reports)
+  })
+}
+
+test "whatever fails, a log is loaded whole or not at all" with scenarios {
+  with_ledger(() => {
+    write_logs()
+    _ = output(Sample.first_log.arguments)
+    check_all_or_nothing(Sample.second_log.command(), reads: state_reports)
+  })
+}
+
+table Input | text: Str {
+  licenses  | licenses_csv
+  programs  | programs_csv
+  log       | "time,channel,program\n2027-01-02T20:00:01+01:00,One,\"Sea Wars\"\n"
+  schedule  | "time,channel,program\n9999-12-31 23:59,One,Best Of\n0000-01-01 00:00,One,Best Of\n"
+}
+
+test "a damaged file is loaded or refused, and the ledger still works" (
+  input: Input,
+  position: u16,
+  new_byte: u8?,
+) with scenarios {
+  var damaged = copy input.text.bytes
+  index = Int(position) % damaged.size
+  if new_byte is some(byte) { damaged[index] = byte } else { damaged.truncate(index) }
+  with_ledger(() => {
+    before = output("remaining")
+    write_file("damaged.csv", damaged)
+    ran = plays("load {input.name} damaged.csv")
+    if ran.exit_code != 0 { expect ran.exit_code == 2 and output("remaining") == before }
+    _ = output("relicense")
   })
 }
