@@ -19,3 +19,28 @@
 5. A planned showing only reserves a play. Nothing but a real transmission spends one.
 6. What has been used isn't forgotten or counted twice, whether a log is loaded again, a program is
    re-edited or the power fails.
+
+## Other rules
+- Of licenses that end on the same day, an unlimited one is charged first, then the one with the
+  fewest channels, and then the first by id. A perpetual license comes last.
+- A charge stays on its license when a more perishable one is loaded later.
+- A license that's loaded later covers past broadcasts that were uncovered, if its dates allow.
+- A log that comes late is counted in its place in time. It can make a later showing free, or take the
+  play that it had, and the load says what it revised.
+- A free repeat is used before any play, and comes from the oldest period that has room.
+- A transmission takes a play even if a plan had reserved it. Plans reserve what's left, earliest first.
+- A plan stops reserving when the log shows its program on its channel within 15 minutes of its time,
+  or has that channel's transmissions on both sides of it that day. Until then it holds its plays, even
+  after its time has passed or a new schedule has been loaded. `remove plan` frees them.
+- Rows with the same time, to the second, and the same channel and program are one showing.
+- A log with a time in the future is refused.
+- A showing's date is the calendar day on which it starts. A free period counts real hours, across a
+  change of the clocks. A time that the clocks show twice needs an offset, and one that they skip is
+  refused.
+- A program's dated parts go by the date of the broadcast, so a compilation follows a re-edit of its
+  programs. If it keeps an old cut, list that cut as a program of its own.
+- A part with no dates counts for past broadcasts too. A program can't contain itself, or a program
+  that isn't listed.
+- Names are printed as they were first spelled.
+- An expired license still shows the plays that it didn't use, with the status "expired".
+- `relicense` counts every uncovered showing, including any that a new contract might make a free repeat.

@@ -1,3 +1,90 @@
 # plays
 
-Counts broadcasts of archive clips against their licenses.
+Counts broadcasts of archive clips against their licenses. Load your licenses, what each program
+contains, the transmission logs and the coming schedule. It follows each clip through programs and
+compilations, charges each broadcast to the license that ends first, and warns before a rerun would
+go out without cover.
+
+Build it with `stet release -o out/plays`, and put out/ on your PATH.
+
+## Try it
+
+    plays init Europe/London
+    plays load licenses demo/licenses.csv
+    plays load programs demo/programs.csv
+    plays load log demo/log.csv
+    plays load schedule demo/schedule.csv
+    plays check
+
+```text
+TIME              CHANNEL  PROGRAM        CLIP             PROBLEM
+2027-02-20 20:00  One      The War Years  Victory parade   PA-52 is good only until 2027-01-31
+2027-03-06 20:00  One      Sea Wars       Atlantic convoy  no plays left on NR-188
+```
+
+| Report | What it lists |
+|-|-|
+| `plays check` | planned showings that lack cover, and why |
+| `plays remaining [CLIP]` | each license's plays: spent, left, reserved by plans, and spare after those |
+| `plays relicense` | the clips to relicense or replace, with channels, dates and the programs to edit |
+| `plays history [CLIP]` | each broadcast of a clip: charged, free or uncovered |
+| `plays planned [CLIP]` | the same for the schedule |
+| `plays unlisted` | programs whose contents you haven't loaded. They count as having no clips, so look here for misspelled titles |
+
+Add `--csv` for a spreadsheet. Everything is kept in plays.ledger, or in the file that `--ledger`
+names. `--now "2027-01-08 09:00"` stands in for the clock. The exit code is 1 if `check` finds a
+showing that lacks cover, and 2 if a command is refused or fails.
+
+## The files
+They're UTF-8 CSV with a header, as in demo/. Other columns are ignored, and so is the case of
+names. `load` takes several files at once, and one mistake in them means that nothing is loaded.
+
+**Licenses** have a row each. One with an id that's already loaded amends it.
+
+| Column | Holds |
+|-|-|
+| license, clip | the license's id, and the clip's name |
+| channels | names such as `One;Two`, or `all` |
+| from, until | the first and last days, such as `2027-01-31`. `until` may be `perpetual` |
+| plays | a number, or `unlimited` |
+| free_repeats, repeat_hours | optional: how many repeats are free (or `unlimited`), within how many hours of a charged showing |
+| repeat_channel | optional: `same`, which is the default, or `any` of the license's channels |
+
+**Programs** have a row for each part: `program`, `kind` (`clip` or `program`) and `name`. The kind
+`none` lists a program with no archive clips. Loading a program replaces all of its rows. To replace
+a clip, keep its row with an `until` date, and add the new clip with a `from` date.
+
+**Logs and schedules** have `time`, `channel` and `program`. A time such as `2027-01-31 20:00` is in
+the ledger's time zone, unless it has an offset. Logs can overlap and come in any order. A schedule
+replaces the whole coming schedule, on every channel, unless you pass `--add`.
+
+## Mending mistakes
+A change to licenses or programs is refused if it would move or erase a past charge. Pass `--correct`
+if the record really is wrong. To take something out:
+
+    plays remove plan "2027-03-06 20:00" One "Sea Wars"
+    plays remove transmission "2027-01-05 20:00" Two "Coming Home"
+    plays remove license PA-52
+
+NOTES.md has the finer rules, such as when a plan stops reserving plays.
+
+## What's proved, and what's tested
+**Proved,** for any licenses and showings that a clip's account is given:
+- Each showing is charged to one license, recorded as a free repeat or left uncovered.
+- No license is used outside its channels or dates. Its spent and reserved plays add up to no more
+  than it has, and equal the transmissions and plans that are charged to it.
+- A free repeat follows a charged showing on the same license, within the contract's hours, channels
+  and number of repeats. So it never follows from another free repeat. A showing is free whenever
+  such a period has room for it.
+- A showing is uncovered only if no suitable license has a play to spare. A new charge goes to a
+  suitable license that no other suitable one ends before.
+- Plans spend nothing, and are counted only after every transmission.
+
+**Checked on every change:** only a log, removing a transmission or `--correct` can take a broadcast
+off the record or change a cover that it has.
+
+**Only tested:** finding the clips in a program, and handing each account its licenses and showings;
+breaking ties between licenses; deciding which plans the log has overtaken; reading files and times;
+the reports; and that a crash, a power cut or two runs at once leave the ledger whole. The charges
+are also compared with a separate, slow model. Each command takes up to about 2 seconds and 750 MB
+on five years of five channels, with 876,000 clip broadcasts.

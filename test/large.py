@@ -1,0 +1,77 @@
+#!/usr/bin/env python3
+# Runs every command on five years of five channels, and checks the totals.
+import csv
+import io
+import os
+import subprocess
+import time
+from datetime import datetime, timedelta
+
+PROGRAMS, CLIPS, CHANNELS, DAYS, PLANNED_DAYS, PLAYS = 2000, 6000, 5, 5 * 365, 60, 80
+START = datetime(2022, 1, 1)
+
+
+def write(name, header, rows):
+    with open(name, "w", newline="") as file:
+        csv.writer(file).writerows([header.split(","), *rows])
+
+
+def plays(*arguments, exit_code=0):
+    began = time.monotonic()
+    command = [os.environ["PROGRAM"], "--now", "2027-01-01 00:00", *arguments]
+    ran = subprocess.run(command, capture_output=True, encoding="utf-8-sig")
+    assert ran.returncode == exit_code, (arguments, ran.returncode, ran.stderr)
+    print(f"{time.monotonic() - began:5.1f} s  {' '.join(arguments)}")
+    return ran.stdout
+
+
+def report(name, exit_code=0):
+    return list(csv.DictReader(io.StringIO(plays(name, "--csv", exit_code=exit_code))))
+
+
+# A program goes out every hour on each channel, and every one has the station's ident in it.
+def showings(first_day, days):
+    return [
+        (START + timedelta(hours=hour), f"channel {channel}", f"program {(hour + 7 * channel) % PROGRAMS}")
+        for hour in range(24 * first_day, 24 * (first_day + days))
+        for channel in range(CHANNELS)
+    ]
+
+
+write("licenses.csv", "license,clip,channels,from,until,plays,free_repeats,repeat_hours,repeat_channel", [
+    ("ident", "ident", "all", "2022-01-01", "perpetual", "unlimited", "unlimited", 720, "same"),
+    *[(f"L{n}", f"clip {n}", "all", "2022-01-01", "2027-12-31", PLAYS, n % 2, 24, "any") for n in range(CLIPS)],
+])
+write("programs.csv", "program,kind,name", [
+    ("opening", "clip", "ident"),
+    *[(f"program {n}", "program", "opening") for n in range(PROGRAMS)],
+    *[(f"program {n % PROGRAMS}", "clip", f"clip {n}") for n in range(CLIPS)],
+])
+log, schedule = showings(0, DAYS), showings(DAYS, PLANNED_DAYS)
+write("log.csv", "time,channel,program", log)
+write("schedule.csv", "time,channel,program", schedule)
+
+plays("init", "UTC")
+for kind in ["licenses", "programs", "log", "schedule"]:
+    plays("load", kind, f"{kind}.csv")
+
+history, planned, remaining = report("history"), report("planned"), report("remaining")
+assert len(history) == 4 * len(log) and len(planned) == 4 * len(schedule)
+
+
+def count(rows, cover):
+    return sum(row["cover"] == cover for row in rows)
+
+
+def total(rows, column):
+    return sum(int(row[column]) for row in rows)
+
+
+assert total(remaining, "spent") == count(history, "charged")
+assert total(remaining, "reserved") == count(planned, "reserved")
+assert all(int(row["spent"]) + int(row["reserved"]) <= PLAYS for row in remaining if row["clip"] != "ident")
+gaps = report("relicense")
+assert total(gaps, "aired") == count(history, "uncovered") > 0
+assert total(gaps, "planned") == count(planned, "uncovered") == len(report("check", exit_code=1)) > 0
+assert report("unlisted") == []
+plays("remove", "transmission", "2022-01-01 00:00", "channel 0", "program 0")
