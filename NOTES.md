@@ -32,6 +32,8 @@
 - A plan stops reserving when the log shows its program on its channel within 15 minutes of its time,
   or has that channel's transmissions on both sides of it that day. Until then it holds its plays, even
   after its time has passed or a new schedule has been loaded. `remove plan` frees them.
+- A transmission carries out only one plan: the earliest that it fits and that no earlier transmission
+  carried out. One at a plan's very time is on neither side of it.
 - Rows with the same time, to the second, and the same channel and program are one showing.
 - A log with a time in the future is refused.
 - A showing's date is the calendar day on which it starts. A free period counts real hours, across a

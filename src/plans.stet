@@ -26,7 +26,7 @@ pub fn pending(schedule: Set<Showing>, log: Set<Showing>) -> List<Showing> {
       continue
     }
 
-    if logged.get((plan.channel, plan.date)) is some((first, last)) and first <= plan.at <= last {
+    if logged.get((plan.channel, plan.date)) is some((first, last)) and first < plan.at < last {
       continue
     }
 

@@ -26,3 +26,11 @@ test "a plan outlasts the logs of other days and other channels" {
   log = [at_hour(20), at_hour(68), at_hour(43, "Two"), at_hour(44, "Two"), at_hour(45, "Two")]
   expect still_planned([at_hour(44)], log) == [at_hour(44)]
 }
+
+test "a transmission at a plan's very time isn't on both sides of it" {
+  expect still_planned([at_hour(20)], [at_hour(20, program: "News")]) == [at_hour(20)]
+
+  // Nor does it end that plan once it has carried out an earlier one.
+  second = shifted(at_hour(20), 10m)
+  expect still_planned([at_hour(20), second], [second]) == [second]
+}
