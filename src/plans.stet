@@ -1,47 +1,176 @@
 // Which planned showings are still waiting to happen, as far as the log can tell.
 import time
-import ./showing { Showing }
+import ./showing { Showing, in_order, is_in_order }
+
+part proofs/plans
 
 // Programs seldom start on the dot.
 const slack = 15m
+
+// Whether the transmission could be the one that was planned.
+spec fn fits(aired: Showing, plan: Showing) -> Bool {
+  aired.channel == plan.channel
+    and aired.program == plan.program
+    and aired.at - plan.at <= 15m
+    and plan.at - aired.at <= 15m
+}
+
+// Whether that day's log for the plan's channel has transmissions on both sides of it.
+spec fn is_passed_over(plan: Showing, log: Set<Showing>) -> Bool {
+  (any aired in log {
+    aired.channel == plan.channel and aired.date == plan.date and aired.at < plan.at
+  })
+    and any aired in log {
+      aired.channel == plan.channel and aired.date == plan.date and plan.at < aired.at
+    }
+}
+
+// Transmissions, each with the plan that it carried out.
+type Pairs = SpecMap<Showing, Showing>
+
+spec fn is_one_to_one(pairs: Pairs) -> Bool {
+  every a, for_a in pairs {
+    every b, for_b in pairs {
+      if for_a == for_b { a == b }
+    }
+  }
+}
+
+// A plan waits unless it was passed over, or a transmission of its own carried it out. If it waits,
+// each transmission that fits it went to an earlier plan.
+spec fn explains(
+  carried_out: Pairs,
+  waiting: [Showing],
+  plans: [Showing],
+  log: Set<Showing>,
+) -> Bool {
+  opaque
+  is_in_order(waiting)
+    and is_one_to_one(carried_out)
+    and (every aired, plan in carried_out {
+      log.has(aired) and plans.has(plan) and fits(aired, plan) and not waiting.has(plan)
+    })
+    and (every plan in plans {
+      waiting.has(plan)
+        or is_passed_over(plan, log)
+        or any aired in log { carried_out.get(aired) == plan }
+    })
+    and every plan in waiting {
+      plans.has(plan) and not is_passed_over(plan, log) and every aired in log {
+        if fits(aired, plan) { carried_out.get(aired) is some(other) and other < plan }
+      }
+    }
+}
+
+pub spec fn are_pending(waiting: [Showing], schedule: Set<Showing>, log: Set<Showing>) -> Bool {
+  opaque
+  any carried_out: Pairs { explains(carried_out, waiting, schedule.keys(), log) }
+}
 
 // Returns the plans that still reserve plays, in order. The passing of time doesn't end a plan,
 // since it may have aired on a day whose log hasn't been loaded. Only the log does, by showing that
 // it aired, or that its channel showed other things.
 pub fn pending(schedule: Set<Showing>, log: Set<Showing>) -> List<Showing> {
-  claim every plan in result { schedule.has(plan) }
+  claim are_pending(result, schedule, log)
+  claim is_in_order(result) and every plan in result { schedule.has(plan) }
 
-  var starts = Map<(Text, Text), Deque<Moment>>()
-  var logged = Map<(Text, time.Date), (Moment, Moment)>()
-  for aired in log.keys().sorted() {
-    starts.get_or_insert((aired.channel, aired.program), Deque()).push_back(aired.at)
-    edit span = logged.get_or_insert((aired.channel, aired.date), (aired.at, aired.at))
-    span.1 = aired.at
+  // A rerun that's still to come is never dropped.
+  claim every plan in schedule {
+    if every aired in log { plan.at - aired.at > 15m } { result.has(plan) }
   }
 
+  logged = logged_spans(log)
+  var unmatched = by_channel_and_program(log)
   var waiting = List<Showing>()
-  for plan in schedule.keys().sorted() {
-    if edit starts.get((plan.channel, plan.program)) is some(times)
-        and take_match(edit times, plan.at) {
+  spec var carried_out = SpecMap<Showing, Showing>()
+  plans = in_order(schedule)
+  for at, plan in plans {
+    invariant explains(carried_out, waiting, plans[..at], log)
+    invariant are_queued(unmatched, log.keys())
+    invariant holds_the_rest(unmatched, carried_out, log, plans[..at])
+
+    prove plans[..at + 1] == plans[..at] + [plan]
+
+    if edit unmatched.get((plan.channel, plan.program)) is some(queue)
+        and take_match(edit queue, plan.at) is some(aired) {
+      proof carry_out(carried_out, waiting, plans[..at], log, plan, aired)
+      spec carried_out = carried_out.with_entry(aired, plan)
       continue
     }
 
     if logged.get((plan.channel, plan.date)) is some((first, last)) and first < plan.at < last {
+      proof pass_over(carried_out, waiting, plans[..at], log, plan)
       continue
     }
 
+    proof keep_waiting(carried_out, waiting, plans[..at], log, plan)
     waiting.push(plan)
   }
 
+  proof later_plans_wait(carried_out, waiting, plans, log)
+  proof same_schedule(carried_out, waiting, plans, schedule, log)
   waiting
 }
 
-// Removes the transmission that carried out a plan, so that it can't carry out a second one too.
-fn take_match(edit times: Deque<Moment>, planned: Moment) -> Bool {
-  while times.first() is some(aired) and aired <= planned + slack {
-    _ = times.pop_front()
-    if aired >= planned - slack { return true }
+// The first and last transmissions of each channel on each day.
+fn logged_spans(log: Set<Showing>) -> Map<(Text, time.Date), (Moment, Moment)> {
+  claim every aired in log {
+    result.get((aired.channel, aired.date)) is some((first, last)) and first <= aired.at <= last
   }
 
-  false
+  claim every day, span in result {
+    (any aired in log { (aired.channel, aired.date) == day and aired.at == span.0 })
+      and any aired in log { (aired.channel, aired.date) == day and aired.at == span.1 }
+  }
+
+  var spans = Map<(Text, time.Date), (Moment, Moment)>()
+  for aired in log {
+    edit span = spans.get_or_insert((aired.channel, aired.date), (aired.at, aired.at))
+    span = (min(span.0, aired.at), max(span.1, aired.at))
+  }
+
+  spans
+}
+
+type Queues = Map<(Text, Text), Deque<Showing>>
+
+fn by_channel_and_program(log: Set<Showing>) -> Queues {
+  claim are_queued(result, log.keys()) and every aired in log { is_queued(aired, result) }
+
+  var queues: Queues = Map()
+  sorted = in_order(log)
+  for at, aired in sorted {
+    invariant are_queued(queues, sorted[..at])
+    invariant every each in sorted[..at] { is_queued(each, queues) }
+
+    queues.get_or_insert((aired.channel, aired.program), Deque()).push_back(aired)
+  }
+
+  queues
+}
+
+// Removes the transmission that carried out a plan, so that it can't carry out a second one too.
+fn take_match(edit queue: Deque<Showing>, planned: Moment) -> Showing? {
+  proved require is_in_order(queue.items())
+  claim is_in_order(queue.items())
+  claim every aired in queue { (old queue).has(aired) }
+  claim every aired in old queue {
+    queue.has(aired) or result == aired or planned - aired.at > 15m
+  }
+
+  claim if result is some(aired) {
+    (old queue).has(aired)
+      and not queue.has(aired)
+      and aired.at - planned <= 15m
+      and planned - aired.at <= 15m
+  } else {
+    every aired in queue { aired.at - planned > 15m }
+  }
+
+  while queue.first() is some(next) and next.at - planned <= slack {
+    aired = queue.remove(0)
+    if planned - aired.at <= slack { return aired }
+  }
+
+  none
 }

@@ -10,3 +10,17 @@ pub data Showing {
 
 // Showings sort by time. The names break ties, so that the order of a file's rows doesn't matter.
 pub Showing is Ordered
+
+// In order of time, and none twice.
+pub spec fn is_in_order(showings: [Showing]) -> Bool {
+  every later in 0..showings.size {
+    every earlier in 0..later { showings[earlier] < showings[later] }
+  }
+}
+
+pub fn in_order(showings: Set<Showing>) -> List<Showing> {
+  claim is_in_order(result)
+  claim every showing: Showing { result.has(showing) == showings.has(showing) }
+
+  showings.keys().sorted()
+}
