@@ -37,6 +37,14 @@ pub type Account {
       license < @licenses.size and @licenses[license].permits(entry.showing)
     }
   }
+  // Nothing is uncovered while a license that permits it has a play to spare.
+  claim every entry in @entries {
+    every license, terms in @licenses {
+      if entry.cover == :uncovered and terms.permits(entry.showing) {
+        terms.plays is :up_to(plays) and @spent[license] + @reserved[license] == plays
+      }
+    }
+  }
   // Every free repeat is one that the contract gives.
   claim every at, entry in @entries {
     if entry.cover is :free(license, first) {
@@ -85,6 +93,48 @@ spec fn is_free_after(entry: Entry, first: Int) -> Bool {
 
 spec fn is_charge(entry: Entry, stage: Stage, license: Int) -> Bool {
   entry.stage == stage and entry.cover is :charged(charged) and charged == license
+}
+
+// Whether the license can take the showing, after the charges in `before`.
+spec fn has_play_for(showing: Showing, license: Int, licenses: [License], before: [Entry]) -> Bool {
+  0 <= license < licenses.size
+    and licenses[license].permits(showing)
+    and (if licenses[license].plays is :up_to(plays) {
+      before.count(each => is_charge(each, :aired, license))
+          + before.count(each => is_charge(each, :planned, license))
+        < plays
+    })
+}
+
+// Whether the free period that began at `first` can take the entry, after the repeats in `before`.
+spec fn has_repeat_for(entry: Entry, first: Int, licenses: [License], before: [Entry]) -> Bool {
+  before.get(first) is some(began)
+    and began.cover is :charged(license)
+    and licenses.get(license) is some(terms)
+    and is_repeat_of(began, entry.showing, entry.stage, license, terms)
+    and terms.free_repeats is some(clause)
+    and (if clause.repeats is :up_to(limit) {
+      before.count(each => is_free_after(each, first)) < limit
+    })
+}
+
+// Whether the entry has the cover that's due to it after those in `before`. That's a free repeat,
+// or else the license of its `earlier` charge, or else the license that ends first, or else none.
+pub spec fn is_due(entry: Entry, earlier: Size?, licenses: [License], before: [Entry]) -> Bool {
+  opaque
+  if entry.cover is :free(_, first) { return has_repeat_for(entry, first, licenses, before) }
+  if any first in 0..before.size { has_repeat_for(entry, first, licenses, before) } { return false }
+  if earlier is some(kept) and has_play_for(entry.showing, kept, licenses, before) {
+    return entry.cover == :charged(kept)
+  }
+
+  every other in 0..licenses.size {
+    if has_play_for(entry.showing, other, licenses, before) {
+      entry.cover is :charged(chosen)
+        and has_play_for(entry.showing, chosen, licenses, before)
+        and not ends_before(licenses[other], licenses[chosen])
+    }
+  }
 }
 
 pub fn Account.new(licenses: [License]) -> Account {
@@ -211,6 +261,8 @@ pub fn Account.add(edit self, showing: Showing, stage: Stage, earlier: Size? = n
 
   // The showing gets exactly one entry.
   claim @entries == old @entries + [Entry { showing, stage, cover: result }]
+
+  claim is_due(Entry { showing, stage, cover: result }, earlier, @licenses, old @entries)
 
   // It's free whenever a contract says so.
   claim every first in 0..(old @entries).size {

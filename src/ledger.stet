@@ -1,6 +1,6 @@
 // All that's kept between runs, and the accounts that follow from it.
 import bytes { Bytes }
-import ./account { Account, Entry, Stage }
+import ./account { Account, Entry, Stage, is_due }
 import ./catalog { Catalog }
 import ./license { License }
 import ./names { Names }
@@ -57,11 +57,36 @@ pub fn outcome(account: Account, entry: Entry) -> Outcome {
   }
 }
 
+// The license that the record has a transmission charged to.
+spec fn charge_on_record(
+  entry: Entry,
+  licenses: [License],
+  record: Map<Showing, Outcome>,
+) -> Size? {
+  if entry.stage == :aired and record.get(entry.showing) is some(:charged(id)) {
+    licenses.find_where(license => license.id == id)
+  } else {
+    none
+  }
+}
+
+// Each entry has the cover that's due to it in its turn, given the clip's record.
+spec fn follows_rules(
+  entries: [Entry],
+  licenses: [License],
+  record: Map<Showing, Outcome>,
+) -> Bool {
+  every at, entry in entries {
+    is_due(entry, charge_on_record(entry, licenses, record), licenses, entries[..at])
+  }
+}
+
 // Every transmission is counted before any plan, even an earlier one, so plans can't affect them.
 fn Usage.account(self, history: Map<Showing, Outcome>) -> Account {
   claim result.licenses == @licenses
   claim result.entries.map(entry => entry.showing) == @aired + @planned
   claim every at, entry in result.entries { (entry.stage == :aired) == (at < @aired.size) }
+  claim follows_rules(result.entries, @licenses, history)
 
   var account = Account.new(@licenses)
   for showing in @aired {
