@@ -4,8 +4,10 @@ import ./account { Account, Entry, Stage, is_due }
 import ./catalog { Catalog }
 import ./license { License }
 import ./names { Names }
-import ./plans
-import ./showing { Showing }
+import ./plans { are_pending }
+import ./showing { Showing, in_order, is_in_order }
+
+part rules/ledger, proofs/ledger
 
 // What a broadcast of a clip came to, with its license's id.
 pub type Outcome = charged(Text) | free(Text) | uncovered
@@ -47,7 +49,7 @@ pub data Use { clip: Str, account: read Account, entry: read Entry }
 // A recorded broadcast that a change took the cover of, moved or erased.
 pub data Revision { clip: Text, showing: Showing, was: Outcome, now: Outcome? }
 
-data Usage { licenses: List<License> = [], aired: List<Showing> = [], planned: List<Showing> = [] }
+data Usage { licenses: List<License>, aired: List<Showing>, planned: List<Showing> }
 
 pub fn outcome(account: Account, entry: Entry) -> Outcome {
   match entry.cover {
@@ -57,40 +59,16 @@ pub fn outcome(account: Account, entry: Entry) -> Outcome {
   }
 }
 
-// The license that the record has a transmission charged to.
-spec fn charge_on_record(
-  entry: Entry,
-  licenses: [License],
-  record: Map<Showing, Outcome>,
-) -> Size? {
-  if entry.stage == :aired and record.get(entry.showing) is some(:charged(id)) {
-    licenses.find_where(license => license.id == id)
-  } else {
-    none
-  }
-}
-
-// Each entry has the cover that's due to it in its turn, given the clip's record.
-spec fn follows_rules(
-  entries: [Entry],
-  licenses: [License],
-  record: Map<Showing, Outcome>,
-) -> Bool {
-  every at, entry in entries {
-    is_due(entry, charge_on_record(entry, licenses, record), licenses, entries[..at])
-  }
-}
-
 // Every transmission is counted before any plan, even an earlier one, so plans can't affect them.
-fn Usage.account(self, history: Map<Showing, Outcome>) -> Account {
+fn Usage.account(self, record: read Map<Showing, Outcome>?) -> Account {
   claim result.licenses == @licenses
   claim result.entries.map(entry => entry.showing) == @aired + @planned
   claim every at, entry in result.entries { (entry.stage == :aired) == (at < @aired.size) }
-  claim follows_rules(result.entries, @licenses, history)
+  claim follows_rules(result.entries, @licenses, record)
 
   var account = Account.new(@licenses)
   for showing in @aired {
-    earlier = if history.get(showing) is some(:charged(id)) {
+    earlier = if record?.get(showing) is some(:charged(id)) {
       @licenses.find_where(license => license.id == id)
     } else {
       none
@@ -105,32 +83,89 @@ fn Usage.account(self, history: Map<Showing, Outcome>) -> Account {
 
 // The accounts are worked out again in time order, so a log that comes late takes its true place.
 pub fn Ledger.books(self) -> Books {
-  var usages = Map<Text, Usage>()
-  for license in @licenses.values().sorted_by(each => each.id) {
-    usages.get_or_insert(license.clip, Usage {}).licenses.push(license)
-  }
-
-  for showing in @log.keys().sorted() {
-    for clip in @catalog.clips_in(showing.program, showing.date) {
-      usages.get_or_insert(clip, Usage {}).aired.push(showing)
-    }
-  }
+  claim @is_booked_in(result)
 
   pending = plans.pending(@schedule, @log)
-  for showing in pending {
-    for clip in @catalog.clips_in(showing.program, showing.date) {
-      usages.get_or_insert(clip, Usage {}).planned.push(showing)
+  log = in_order(@log)
+  licenses = @licenses_by_clip()
+  var aired = @by_clip(log), planned = @by_clip(pending)
+  clips = all_names(licenses.keys(), aired.keys(), planned.keys())
+  prove every clip: Text {
+    if @needs_account(clip, pending) { clips.has(clip) }
+  } by {
+    picking_keeps_order(self, clip, log)
+    picking_keeps_order(self, clip, pending)
+  }
+
+  var accounts = List<(Text, Account)>()
+  for at, clip in clips {
+    invariant accounts.map(each => each.0) == clips[..at]
+    invariant every (done, account) in accounts { @is_account_of(done, account, pending) }
+    invariant every next in at..clips.size {
+      (aired.get(clips[next]) else []) == @showings_of(clips[next], log)
+        and (planned.get(clips[next]) else []) == @showings_of(clips[next], pending)
+    }
+
+    // Removing the showings frees them as their accounts grow.
+    usage = Usage {
+      licenses: licenses.get(clip) else [],
+      aired: aired.swap_remove(clip) else [],
+      planned: planned.swap_remove(clip) else [],
+    }
+
+    account = usage.account(@history.get(clip))
+    proof usage_gives_entries(self, clip, usage, account.entries, log, pending)
+    accounts.push((clip, account))
+  }
+
+  Books { accounts, pending }
+}
+
+// In order, and once each.
+fn all_names(a: [Text], b: [Text], c: [Text]) -> List<Text> {
+  claim result.all_distinct(name => name)
+  claim every name: Text {
+    result.has(name) == (a.has(name) or b.has(name) or c.has(name))
+  }
+
+  Set.of(a + b + c).keys().sorted()
+}
+
+fn Ledger.licenses_by_clip(self) -> Map<Text, List<License>> {
+  claim every clip: Text { is_permutation(result.get(clip) else [], @licenses_of(clip)) }
+
+  by_id = @licenses.values().sorted_by(terms => terms.id)
+  prove every clip: Text {
+    is_permutation(by_id.filter(terms => terms.clip == clip), @licenses_of(clip))
+  } by {
+    permutation_filter(by_id, @licenses.values(), terms => terms.clip == clip)
+  }
+
+  by_id.group_by(terms => terms.clip)
+}
+
+fn Ledger.by_clip(self, showings: [Showing]) -> Map<Text, List<Showing>> {
+  claim every clip: Text { (result.get(clip) else []) == @showings_of(clip, showings) }
+
+  var found = Map<Text, List<Showing>>()
+  for at, showing in showings {
+    invariant every clip: Text {
+      (found.get(clip) else []) == @showings_of(clip, showings[..at])
+    }
+
+    clips = @catalog.clips_in(showing.program, showing.date)
+    for clip in clips {
+      invariant every other: Text {
+        (found.get(other) else [])
+          == @showings_of(other, showings[..at])
+            + if @shows(showing, other) and not _rest.has(other) { [showing] } else { [] }
+      }
+
+      found.get_or_insert(clip, []).push(showing)
     }
   }
 
-  no_history = Map<Showing, Outcome>()
-  var accounts = List<(Text, Account)>()
-  for clip, usage in take usages {
-    accounts.push((clip, usage.account(@history.get(clip) else no_history)))
-  }
-
-  accounts.sort_by(((clip, _)) => clip[..])
-  Books { accounts, pending }
+  found
 }
 
 // Lists the uses that `wanted` accepts, in order of time and then of clip.

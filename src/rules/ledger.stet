@@ -1,0 +1,118 @@
+// What it means for the books to be right. The claims in ledger.stet are in these terms.
+part of ledger
+
+// Whether the clip goes out in the showing, however deep in a compilation.
+pub spec fn Ledger.shows(self, showing: Showing, clip: Text) -> Bool {
+  @catalog.carries(showing.program, clip, showing.date)
+}
+
+// The entries are every transmission of the clip and then every plan for it, each once and in
+// order.
+spec fn Ledger.enters_all(self, clip: Text, entries: [Entry], pending: [Showing]) -> Bool {
+  opaque
+  (every later in 0..entries.size {
+    every earlier in 0..later { comes_before(entries[earlier], entries[later]) }
+  })
+    and (every entry in entries { @is_owed(clip, entry.showing, entry.stage, pending) })
+    and every showing: Showing {
+      every stage: Stage {
+        if @is_owed(clip, showing, stage, pending) {
+          any entry in entries { entry.showing == showing and entry.stage == stage }
+        }
+      }
+    }
+}
+
+spec fn comes_before(a: Entry, b: Entry) -> Bool {
+  if a.stage == b.stage { a.showing < b.showing } else { a.stage == :aired }
+}
+
+spec fn Ledger.is_owed(
+  self,
+  clip: Text,
+  showing: Showing,
+  stage: Stage,
+  pending: [Showing],
+) -> Bool {
+  @shows(showing, clip) and if stage == :aired { @log.has(showing) } else { pending.has(showing) }
+}
+
+// The license that the record has a transmission charged to.
+spec fn charge_on_record(
+  entry: Entry,
+  licenses: [License],
+  record: read Map<Showing, Outcome>?,
+) -> Size? {
+  if entry.stage == :aired and record?.get(entry.showing) is some(:charged(id)) {
+    licenses.find_where(license => license.id == id)
+  } else {
+    none
+  }
+}
+
+// Each entry has the cover that's due to it in its turn, given the clip's record.
+spec fn follows_rules(
+  entries: [Entry],
+  licenses: [License],
+  record: read Map<Showing, Outcome>?,
+) -> Bool {
+  every at, entry in entries {
+    is_due(entry, charge_on_record(entry, licenses, record), licenses, entries[..at])
+  }
+}
+
+spec fn Ledger.licenses_of(self, clip: Text) -> [License] {
+  @licenses.values().filter(terms => terms.clip == clip)
+}
+
+spec fn Ledger.is_account_of(self, clip: Text, account: Account, pending: [Showing]) -> Bool {
+  opaque
+  is_permutation(account.licenses, @licenses_of(clip))
+    and @enters_all(clip, account.entries, pending)
+    and follows_rules(account.entries, account.licenses, @history.get(clip))
+}
+
+// The books have the right plans, and one right account for each clip that's licensed or shown.
+pub spec fn Ledger.is_booked_in(self, books: Books) -> Bool {
+  opaque
+  are_pending(books.pending, @schedule, @log)
+    and books.accounts.all_distinct(each => each.0)
+    and (every (clip, account) in books.accounts { @is_account_of(clip, account, books.pending) })
+    and every clip: Text {
+      if @needs_account(clip, books.pending) {
+        any each in books.accounts { each.0 == clip }
+      }
+    }
+}
+
+spec fn Ledger.needs_account(self, clip: Text, pending: [Showing]) -> Bool {
+  @licenses_of(clip).size > 0
+    or (any aired in @log { @shows(aired, clip) })
+    or any plan in pending { @shows(plan, clip) }
+}
+
+// A licensor is never underpaid, and no broadcast is paid for twice or made up.
+pub proof fn each_broadcast_counts_once(
+  current: Ledger,
+  books: Books,
+  showing: Showing,
+  clip: Text,
+) {
+  require current.is_booked_in(books)
+  claim books.accounts
+      .filter(each => each.0 == clip)
+      .sum(
+        each => each.1.entries.count(entry => entry.stage == :aired and entry.showing == showing)
+      )
+    == if current.log.has(showing) and current.shows(showing, clip) { 1 } else { 0 }
+
+  own = books.accounts.filter(each => each.0 == clip)
+  prove own.size <= 1
+  prove if current.log.has(showing) and current.shows(showing, clip) { own.size == 1 }
+  if own.first() is some((_, account)) {
+    prove current.is_account_of(clip, account, books.pending)
+    prove current.enters_all(clip, account.entries, books.pending)
+    ordered_entries_differ(account.entries, showing)
+    prove own.size == 1
+  }
+}
