@@ -111,11 +111,15 @@ fn unlisted_note(current: Ledger, showings: Set<Showing>) -> Text {
 
 // Charges whatever the change calls for. Every change ends with this.
 fn settle(edit current: Ledger, may_revise: Bool) -> Text {
+  claim identical(current, Ledger { ..old current, history: current.history })
+  claim if succeeds { current.is_settled_from(old current.history) }
   claim if succeeds and not may_revise { keeps_past(old current.history, current.history) }
 
   local = Clocks(current.zone)
   books = current.books()
+  spec before = current
   revisions = current.remember(books)
+  prove identical(Ledger { ..current, history: before.history }, before)
   if not may_revise and revisions.first() is some(first) {
     fail Problem(
       "nothing was changed, since it would revise {broadcasts(revisions.size)} on record. "

@@ -189,23 +189,64 @@ pub fn Books.uncovered(self, stage: Stage) -> List<Use> {
 // Remembers what the books say of each transmission, and returns how that differs from before. It
 // isn't a revision when an uncovered broadcast gains cover, since that's what relicensing is for.
 pub fn Ledger.remember(edit self, books: Books) -> List<Revision> {
-  claim if result.is_empty() { keeps_past(old @history, @history) }
+  proved require @is_booked_in(books)
+  claim identical(self, Ledger { ..old self, history: @history })
+  claim books.are_recorded_in(@history)
+  claim @has_every_broadcast()
+  claim result.is_empty() == keeps_past(old @history, @history)
 
-  var history = Map<Text, Map<Showing, Outcome>>()
-  for (clip, account) in books.accounts {
-    for entry in account.entries {
-      if entry.stage == :planned { continue }
-      history.get_or_insert(clip, Map()).put(entry.showing, outcome(account, entry))
-    }
-  }
-
+  proof booked_entries_are_ordered(self, books)
+  history = books.history()
+  proof record_has_every_broadcast(self, books, history)
   revised = revisions(@history, history)
   @history = history
   revised
 }
 
+fn Books.history(self) -> History {
+  proved require @accounts.all_distinct(each => each.0)
+  proved require every (_, account) in @accounts { are_ordered(account.entries) }
+  claim @are_recorded_in(result)
+
+  var history = Map<Text, Map<Showing, Outcome>>()
+  for at, (clip, account) in @accounts {
+    invariant every (done, its) in @accounts[..at] { is_record_of(history.get(done), its) }
+    invariant every done, _ in history {
+      any each in @accounts[..at] { each.0 == done }
+    }
+
+    record = record_of(account)
+    if not record.is_empty() { history[clip] = record }
+  }
+
+  history
+}
+
+fn record_of(account: Account) -> Map<Showing, Outcome> {
+  proved require are_ordered(account.entries)
+  claim is_record_of(result, account)
+  claim if result.is_empty() { is_record_of(none, account) }
+
+  var record = Map<Showing, Outcome>()
+  for at, entry in account.entries {
+    invariant every done in account.entries[..at] {
+      if done.stage == :aired {
+        record.get(done.showing) is some(was) and is_outcome_of(was, done, account)
+      }
+    }
+
+    invariant every showing, _ in record {
+      any done in account.entries[..at] { done.stage == :aired and done.showing == showing }
+    }
+
+    if entry.stage == :aired { record[entry.showing] = outcome(account, entry) }
+  }
+
+  record
+}
+
 fn revisions(before: History, after: History) -> List<Revision> {
-  claim if result.is_empty() { keeps_past(before, after) }
+  claim result.is_empty() == keeps_past(before, after)
 
   var found = List<Revision>()
   for clip, outcomes in before {

@@ -41,10 +41,7 @@ proof fn usage_gives_entries(
 }
 
 proof fn ordered_entries_differ(entries: [Entry], showing: Showing) {
-  require every later in 0..entries.size {
-    every earlier in 0..later { comes_before(entries[earlier], entries[later]) }
-  }
-
+  require are_ordered(entries)
   claim entries.count(entry => entry.stage == :aired and entry.showing == showing)
     == if any entry in entries { entry.stage == :aired and entry.showing == showing } {
       1
@@ -53,4 +50,32 @@ proof fn ordered_entries_differ(entries: [Entry], showing: Showing) {
     }
 
   if entries.size > 0 { ordered_entries_differ(entries[..entries.size - 1], showing) }
+}
+
+proof fn booked_entries_are_ordered(current: Ledger, books: Books) {
+  require current.is_booked_in(books)
+  claim books.accounts.all_distinct(each => each.0)
+  claim every (_, account) in books.accounts { are_ordered(account.entries) }
+}
+
+proof fn record_has_every_broadcast(current: Ledger, books: Books, history: History) {
+  require current.is_booked_in(books), books.are_recorded_in(history)
+  claim Ledger { ..current, history }.has_every_broadcast()
+
+  prove every clip: Text {
+    every showing: Showing {
+      (history.get(clip)?.get(showing) is not none)
+        == (current.log.has(showing) and current.shows(showing, clip))
+    }
+  } by {
+    if books.accounts.first_where(each => each.0 == clip) is some((_, account)) {
+      prove current.is_account_of(clip, account, books.pending)
+      prove current.enters_all(clip, account.entries, books.pending)
+      prove is_record_of(history.get(clip), account)
+      prove current.is_owed(clip, showing, :aired, books.pending)
+        == any entry in account.entries { entry.stage == :aired and entry.showing == showing }
+    } else {
+      prove not current.needs_account(clip, books.pending)
+    }
+  }
 }

@@ -1,4 +1,5 @@
-// What it means for the books to be right. The claims in ledger.stet are in these terms.
+// What it means for the books and the history to be right. The claims in ledger.stet are in these
+// terms.
 part of ledger
 
 // Whether the clip goes out in the showing, however deep in a compilation.
@@ -10,9 +11,7 @@ pub spec fn Ledger.shows(self, showing: Showing, clip: Text) -> Bool {
 // order.
 spec fn Ledger.enters_all(self, clip: Text, entries: [Entry], pending: [Showing]) -> Bool {
   opaque
-  (every later in 0..entries.size {
-    every earlier in 0..later { comes_before(entries[earlier], entries[later]) }
-  })
+  are_ordered(entries)
     and (every entry in entries { @is_owed(clip, entry.showing, entry.stage, pending) })
     and every showing: Showing {
       every stage: Stage {
@@ -21,6 +20,12 @@ spec fn Ledger.enters_all(self, clip: Text, entries: [Entry], pending: [Showing]
         }
       }
     }
+}
+
+spec fn are_ordered(entries: [Entry]) -> Bool {
+  every later in 0..entries.size {
+    every earlier in 0..later { comes_before(entries[earlier], entries[later]) }
+  }
 }
 
 spec fn comes_before(a: Entry, b: Entry) -> Bool {
@@ -114,5 +119,54 @@ pub proof fn each_broadcast_counts_once(
     prove current.enters_all(clip, account.entries, books.pending)
     ordered_entries_differ(account.entries, showing)
     prove own.size == 1
+  }
+}
+
+spec fn is_outcome_of(recorded: Outcome, entry: Entry, account: Account) -> Bool {
+  match recorded {
+    :charged(id) => entry.cover is :charged(at) and account.licenses.get(at)?.id == id
+    :free(id) => entry.cover is :free(at, _) and account.licenses.get(at)?.id == id
+    :uncovered => entry.cover == :uncovered
+  }
+}
+
+// The record has what each of the account's transmissions came to, and nothing else.
+spec fn is_record_of(record: read Map<Showing, Outcome>?, account: Account) -> Bool {
+  opaque
+  (every entry in account.entries {
+    if entry.stage == :aired {
+      record?.get(entry.showing) is some(recorded) and is_outcome_of(recorded, entry, account)
+    }
+  })
+    and if record is some(outcomes) {
+      every showing, _ in outcomes {
+        any entry in account.entries { entry.stage == :aired and entry.showing == showing }
+      }
+    }
+}
+
+pub spec fn Books.are_recorded_in(self, history: History) -> Bool {
+  opaque
+  (every (clip, account) in @accounts { is_record_of(history.get(clip), account) })
+    and every clip, _ in history {
+      any each in @accounts { each.0 == clip }
+    }
+}
+
+// No broadcast of a clip is missing from the history, and nothing else is in it, such as a plan.
+pub spec fn Ledger.has_every_broadcast(self) -> Bool {
+  every clip: Text {
+    every showing: Showing {
+      (@history.get(clip)?.get(showing) is not none)
+        == (@log.has(showing) and @shows(showing, clip))
+    }
+  }
+}
+
+// The history is what the accounts come to, when `before` is the record of their earlier charges.
+pub spec fn Ledger.is_settled_from(self, before: History) -> Bool {
+  opaque
+  @has_every_broadcast() and any books: Books {
+    Ledger { ..self, history: before }.is_booked_in(books) and books.are_recorded_in(@history)
   }
 }
