@@ -9,8 +9,17 @@ import ./showing { Showing }
 // A summary names this many things of a kind, and counts the rest.
 const max_listed = 10
 
+// Every command leaves the history settled, and keeps the past unless it may revise it.
+spec fn settles(before: Ledger, after: Ledger, may_revise: Bool) -> Bool {
+  after.is_settled_from(before.history)
+    and (may_revise or keeps_past(before.history, after.history))
+}
+
 // A license replaces any that has its id.
 pub fn load_licenses(edit current: Ledger, sheets: [Sheet], may_revise: Bool) -> Text {
+  claim if succeeds { settles(old current, current, may_revise) }
+  claim current.log == old current.log and current.schedule == old current.schedule
+
   loaded = input.licenses(sheets, edit current.names)
   added = loaded.count((id, _) => not current.licenses.has(id))
   changed = loaded.count((id, terms) => current.licenses.get(id) is some(was) and was != terms)
@@ -21,6 +30,9 @@ pub fn load_licenses(edit current: Ledger, sheets: [Sheet], may_revise: Bool) ->
 
 // A program's rows replace all that it had.
 pub fn load_programs(edit current: Ledger, sheets: [Sheet], may_revise: Bool) -> Text {
+  claim if succeeds { settles(old current, current, may_revise) }
+  claim current.schedule == old current.schedule
+
   loaded = input.programs(sheets, edit current.names)
   edit listed = current.catalog.programs
   added = loaded.count((name, _) => not listed.has(name))
@@ -33,6 +45,18 @@ pub fn load_programs(edit current: Ledger, sheets: [Sheet], may_revise: Bool) ->
 
 // A late log may revise the showings after it, since it's news of what really happened.
 pub fn load_log(edit current: Ledger, sheets: [Sheet], now: Moment) -> Text {
+  claim if succeeds { settles(old current, current, may_revise: true) }
+  claim current.schedule == old current.schedule
+
+  // It adds what was read, forgets no transmission, and takes none from the future.
+  claim if succeeds {
+    last input.log returned loaded and every aired: Showing {
+      current.log.has(aired) == ((old current.log).has(aired) or loaded.has(aired))
+    }
+  }
+
+  claim every aired in current.log { (old current.log).has(aired) or aired.at <= now }
+
   loaded = input.log(sheets, Clocks(current.zone), now, edit current.names)
   added = loaded.count(aired => not current.log.has(aired))
   current.log.add_all(loaded)
@@ -49,6 +73,17 @@ pub fn load_schedule(
   now: Moment,
   is_addition: Bool,
 ) -> Text {
+  claim if succeeds { settles(old current, current, may_revise: false) }
+  claim current.log == old current.log
+
+  claim if succeeds {
+    last input.schedule returned loaded and every plan: Showing {
+      current.schedule.has(plan)
+        == (loaded.has(plan)
+          or ((old current.schedule).has(plan) and (is_addition or plan.at < now)))
+    }
+  }
+
   loaded = input.schedule(sheets, Clocks(current.zone), edit current.names)
   added = loaded.count(plan => not current.schedule.has(plan))
   size_before = current.schedule.size
@@ -65,6 +100,9 @@ pub fn load_schedule(
 }
 
 pub fn remove_license(edit current: Ledger, typed_id: Str, may_revise: Bool) -> Text {
+  claim if succeeds { settles(old current, current, may_revise) }
+  claim current.log == old current.log and current.schedule == old current.schedule
+
   id = current.names.find(:license, typed_id)
   if current.licenses.swap_remove(id) is none { fail Problem("there's no license named {id}") }
   "Removed the license {id}.\n" + settle(edit current, may_revise)
@@ -75,6 +113,10 @@ pub data Slot { time: Text, channel: Text, program: Text }
 
 // This is always a correction, since nothing else takes back a transmission.
 pub fn remove_transmission(edit current: Ledger, slot: Slot) -> Text {
+  claim if succeeds { settles(old current, current, may_revise: true) }
+  claim current.schedule == old current.schedule
+  claim if succeeds { current.log.size == (old current.log).size - 1 }
+
   if not current.log.swap_remove(slot.showing(current)) {
     fail Problem("the log has no such transmission")
   }
@@ -83,6 +125,10 @@ pub fn remove_transmission(edit current: Ledger, slot: Slot) -> Text {
 }
 
 pub fn remove_plan(edit current: Ledger, slot: Slot) -> Text {
+  claim if succeeds { settles(old current, current, may_revise: false) }
+  claim current.log == old current.log
+  claim if succeeds { current.schedule.size == (old current.schedule).size - 1 }
+
   if not current.schedule.swap_remove(slot.showing(current)) {
     fail Problem("the schedule has no such showing")
   }
@@ -112,8 +158,7 @@ fn unlisted_note(current: Ledger, showings: Set<Showing>) -> Text {
 // Charges whatever the change calls for. Every change ends with this.
 fn settle(edit current: Ledger, may_revise: Bool) -> Text {
   claim identical(current, Ledger { ..old current, history: current.history })
-  claim if succeeds { current.is_settled_from(old current.history) }
-  claim if succeeds and not may_revise { keeps_past(old current.history, current.history) }
+  claim if succeeds { settles(old current, current, may_revise) }
 
   local = Clocks(current.zone)
   books = current.books()

@@ -107,6 +107,10 @@ fn part(row: Row, edit known: Names) -> Part {
 // A log and a schedule have the same columns. Refusing the future stops a schedule that's loaded as
 // a log from spending plays.
 pub fn log(sheets: [Sheet], local: Clocks, now: Moment, edit known: Names) -> Set<Showing> {
+  claim if succeeds {
+    every aired in result { aired.at <= now }
+  }
+
   var found = Set<Showing>()
   each_row(sheets, showing_columns, row => {
     aired = read_showing(row, local, edit known)

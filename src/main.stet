@@ -1,10 +1,11 @@
+import bytes
 import cli
 import io
 import printf
 import system
 import ./changes { Slot }
 import ./clocks { Clocks }
-import ./ledger { Books, Ledger }
+import ./ledger { Books, Ledger, keeps_past }
 import ./problem { Problem }
 import ./reports { Report }
 import ./sheet { Sheet }
@@ -52,6 +53,27 @@ type Files = List<cli.File> where it.size > 0
 
 Options is cli.Cli {
   ledger as "--ledger FILE", now as "--now TIME", command as "COMMAND"
+}
+
+// Whatever the command, the ledger that's saved has every broadcast of every clip on record.
+claim before store.encode(saved) { saved.has_every_broadcast() }
+claim never uses files except [files.read, store.create, store.update]
+claim never uses bytes.encode except [store.encode]
+
+spec fn Command.may_change_log(self) -> Bool {
+  self is :load(:log(_)) | :remove(:transmission(_, _, _))
+}
+
+spec fn Command.is_correction(self) -> Bool {
+  self is :load(:licenses(_, flags)) | :load(:programs(_, flags)) | :remove(:license(_, flags))
+    and flags.correct
+}
+
+// Only real transmissions spend plays, and only they or a correction revise what's on record.
+spec fn Command.allows(self, was: Ledger, saved: Ledger) -> Bool {
+  saved.is_settled_from(was.history)
+    and (@may_change_log()
+      or (saved.log == was.log and (@is_correction() or keeps_past(was.history, saved.history))))
 }
 
 const lacks_cover: u8 = 1
@@ -122,6 +144,11 @@ fn show(path: Path, options: Options, only_clip: Text?, make: fn(View) -> Report
 }
 
 fn run(options: Options) -> u8 {
+  claim before store.encode(saved) {
+    options.command is :init(_)
+      or (last store.decode returned was and options.command.allows(was, saved))
+  }
+
   path: Path = options.ledger?.path() else "plays.ledger"
   match options.command {
     :init(zone) => {

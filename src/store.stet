@@ -4,7 +4,7 @@ import io
 import ./ledger { Ledger }
 import ./problem { Problem }
 
-pub fn create(path: Path, first: Ledger) { io.save_new(path, bytes.encode(first)) }
+pub fn create(path: Path, first: Ledger) { io.save_new(path, encode(first)) }
 
 pub fn load(path: Path) -> Ledger {
   saved = io.read(path) catch io.Error { reason: :missing, .. } { fail missing() }
@@ -17,7 +17,7 @@ pub fn update(path: Path, change: fn(edit Ledger) -> Text fails Problem) -> Text
   io.update(path, saved => {
     var current = decode(saved else fail missing())
     summary = change(edit current)
-    bytes.encode(current)
+    encode(current)
   })
 
   summary
@@ -27,6 +27,9 @@ pub fn update(path: Path, change: fn(edit Ledger) -> Text fails Problem) -> Text
 fn missing() -> Problem {
   Problem("there's no ledger here: name it with --ledger, or start one with `plays init`")
 }
+
+// All that's saved goes through here, so main.stet's claims about it cover every command.
+fn encode(current: Ledger) -> List<u8> { bytes.encode(current) }
 
 fn decode(saved: [u8]) -> Ledger {
   bytes.try_decode<Ledger>(saved)
