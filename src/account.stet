@@ -95,6 +95,10 @@ spec fn is_charge(entry: Entry, stage: Stage, license: Int) -> Bool {
   entry.stage == stage and entry.cover is :charged(charged) and charged == license
 }
 
+pub spec fn Account.charges(self, stage: Stage, license: Int) -> Int {
+  @entries.count(entry => is_charge(entry, stage, license))
+}
+
 // Whether the license can take the showing, after the charges in `before`.
 spec fn has_play_for(showing: Showing, license: Int, licenses: [License], before: [Entry]) -> Bool {
   0 <= license < licenses.size

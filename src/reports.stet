@@ -1,7 +1,7 @@
 import csv
 import time
 import unicode { Align }
-import ./account { Stage }
+import ./account { Account, Stage }
 import ./clocks { Clocks }
 import ./ledger { Books, Ledger, Use }
 import ./license { Allowance, Channels, License }
@@ -31,35 +31,108 @@ pub fn Report.for_spreadsheet(self) -> Text {
   "\u{feff}{writer.take_text()}"  // Without this mark, Excel garbles accents.
 }
 
+// What's written for the plays that a license has after some are used.
+spec fn is_figure(cell: Text, plays: Allowance, used: Int) -> Bool {
+  match plays {
+    :up_to(limit) => used <= limit and cell == signed_decimal(limit - used)
+    :unlimited => cell == "unlimited"
+  }
+}
+
+// The row's figures are counted from the account's entries.
+spec fn is_balance(
+  row: [Text],
+  clip: Text,
+  account: Account,
+  license: Int,
+  today: time.Date,
+) -> Bool {
+  opaque
+  spent = account.charges(:aired, license)
+  reserved = account.charges(:planned, license)
+  account.licenses.get(license) is some(terms)
+    and row.size == 10
+    and row[0] == clip
+    and row[1] == terms.id
+    and is_figure(row[4], terms.plays, 0)
+    and row[5] == signed_decimal(spent)
+    and is_figure(row[6], terms.plays, spent)
+    and row[7] == signed_decimal(reserved)
+    and is_figure(row[8], terms.plays, spent + reserved)
+    and (row[9] == "open") == is_usable(terms, spent + reserved, today)
+}
+
+spec fn is_usable(terms: License, used: Int, today: time.Date) -> Bool {
+  terms.first_day <= today
+    and (if terms.last_day is some(last_day) { today <= last_day })
+    and (if terms.plays is :up_to(limit) { used < limit })
+}
+
+// There's one row for each license of each account, and it's that license's balance.
+pub spec fn Report.lists_balances(self, accounts: [(Text, Account)], today: time.Date) -> Bool {
+  opaque
+  @headings.size == 10
+    and @headings[4..9] == ["plays", "spent", "left", "reserved", "spare"]
+    and are_balances(@rows, accounts, today)
+}
+
+spec fn are_balances(rows: [List<Text>], accounts: [(Text, Account)], today: time.Date) -> Bool {
+  (clip, account) = accounts.last() else return rows.size == 0
+  first = rows.size - account.licenses.size
+  first >= 0
+    and are_balances(rows[..first], accounts[..accounts.size - 1], today)
+    and every license in 0..account.licenses.size {
+      is_balance(rows[first + license], clip, account, license, today)
+    }
+}
+
 pub fn remaining(books: Books, today: time.Date) -> Report {
-  var report = Report {
+  claim result.lists_balances(books.accounts, today)
+
+  var rows = List<List<Text>>()
+  for at, (clip, account) in books.accounts {
+    invariant are_balances(rows, books.accounts[..at], today)
+
+    spec before = rows
+    for license in 0..account.licenses.size {
+      invariant rows.size == before.size + license and rows[..before.size] == before
+      invariant every done in 0..license {
+        is_balance(rows[before.size + done], clip, account, done, today)
+      }
+
+      rows.push(balance(clip, account, license, today))
+    }
+  }
+
+  Report {
     headings: [
       "clip", "license", "channels", "until", "plays", "spent", "left", "reserved", "spare",
       "status",
     ],
+    rows,
     if_empty: "There are no licenses.",
   }
+}
 
-  for (clip, account) in books.accounts {
-    for at, terms in account.licenses {
-      spent = account.spent[at]
-      reserved = account.reserved[at]
-      report.rows.push([
-        clip,
-        terms.id,
-        channel_list(terms.channels),
-        if terms.last_day is some(day) { "{day}" } else { "perpetual" },
-        plays_after(terms.plays, 0),
-        "{spent}",
-        plays_after(terms.plays, spent),
-        "{reserved}",
-        plays_after(terms.plays, spent + reserved),
-        status(terms, spent, reserved, today),
-      ])
-    }
-  }
+fn balance(clip: Text, account: Account, license: Size, today: time.Date) -> List<Text> {
+  require license < account.licenses.size
+  claim is_balance(result, clip, account, license, today)
 
-  report
+  terms = account.licenses[license]
+  spent = account.spent[license]
+  reserved = account.reserved[license]
+  [
+    clip,
+    terms.id,
+    channel_list(terms.channels),
+    if terms.last_day is some(day) { "{day}" } else { "perpetual" },
+    plays_after(terms.plays, 0),
+    "{spent}",
+    plays_after(terms.plays, spent),
+    "{reserved}",
+    plays_after(terms.plays, spent + reserved),
+    status(terms, spent, reserved, today),
+  ]
 }
 
 fn channel_list(channels: Channels) -> Text {
