@@ -170,9 +170,16 @@ fn Ledger.by_clip(self, showings: [Showing]) -> Map<Text, List<Showing>> {
 
 // Lists the uses that `wanted` accepts, in order of time and then of clip.
 pub fn Books.uses(self, wanted: fn(Use) -> Bool) -> List<Use> {
+  claim is_permutation(result, every_use(@accounts).filter(wanted))
+
   var found = List<Use>()
-  for (clip, account) in @accounts {
-    for entry in account.entries {
+  for at, (clip, account) in @accounts {
+    invariant identical(found, every_use(@accounts[..at]).filter(wanted))
+
+    spec before = found
+    for next, entry in account.entries {
+      invariant identical(found, before + uses_of(clip, account)[..next].filter(wanted))
+
       use = Use { clip, account, entry }
       if wanted(use) { found.push(use) }
     }
@@ -183,6 +190,8 @@ pub fn Books.uses(self, wanted: fn(Use) -> Bool) -> List<Use> {
 }
 
 pub fn Books.uncovered(self, stage: Stage) -> List<Use> {
+  claim is_permutation(result, @gaps(stage))
+
   @uses(use => use.entry.stage == stage and use.entry.cover == :uncovered)
 }
 

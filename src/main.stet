@@ -6,6 +6,7 @@ import system
 import ./changes { Slot }
 import ./clocks { Clocks }
 import ./ledger { Books, Ledger, keeps_past }
+import ./names { Names }
 import ./problem { Problem }
 import ./reports { Report }
 import ./sheet { Sheet }
@@ -149,6 +150,30 @@ fn run(options: Options) -> u8 {
       or (last store.decode returned was and options.command.allows(was, saved))
   }
 
+  // The reports are made from the right books for the ledger that was read.
+  claim before reports.check(_, books, _) {
+    last store.load returned current and current.is_booked_in(books)
+  }
+
+  claim before reports.remaining(books, _) {
+    last store.load returned current
+      and last Ledger.books returned all
+      and current.is_booked_in(all)
+      and if options.command is :remaining(some(_)) {
+        last Names.find returned name
+          and identical(books.accounts, all.accounts.filter(each => each.0 == name))
+      } else {
+        identical(books, all)
+      }
+  }
+
+  claim if succeeds and options.command is :check {
+    last store.load returned current
+      and last Ledger.books returned books
+      and current.is_booked_in(books)
+      and result == if books.has_uncovered_plan() { 1 } else { 0 }
+  }
+
   path: Path = options.ledger?.path() else "plays.ledger"
   match options.command {
     :init(zone) => {
@@ -176,6 +201,9 @@ fn run(options: Options) -> u8 {
 }
 
 fn main() -> u8 {
+  claim every run returned code { result == code }
+  claim run never failed or result == 2
+
   options = cli.read<Options>("plays") catch e { return cli.report(e) }
   run(options) catch e {
     message = match e {

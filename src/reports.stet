@@ -156,8 +156,28 @@ fn status(terms: License, spent: Int, reserved: Int, today: time.Date) -> Text {
   if today < terms.first_day { "starts {terms.first_day}" } else { "open" }
 }
 
+spec fn is_row_for(row: [Text], use: Use, local: Clocks) -> Bool {
+  showing = use.entry.showing
+  row.size == 5
+    and row[0] == local.text(showing.at)
+    and row[1] == showing.channel
+    and row[2] == showing.program
+    and row[3] == use.clip
+}
+
 // The planned showings that lack cover, with a row for each clip that's the cause.
 pub fn check(current: Ledger, books: Books, local: Clocks) -> Report {
+  claim result.rows.size == books.gaps(:planned).size
+  claim every gap in books.gaps(:planned) {
+    any row in result.rows { is_row_for(row, gap, local) }
+  }
+
+  claim every row in result.rows {
+    any gap in books.gaps(:planned) { is_row_for(row, gap, local) }
+  }
+
+  claim result.rows.is_empty() == not books.has_uncovered_plan()
+
   unknown = current.catalog.unlisted(books.pending.map(plan => plan.program)).size
   Report {
     headings: ["time", "channel", "program", "clip", "problem"],

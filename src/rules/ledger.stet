@@ -170,3 +170,40 @@ pub spec fn Ledger.is_settled_from(self, before: History) -> Bool {
     Ledger { ..self, history: before }.is_booked_in(books) and books.are_recorded_in(@history)
   }
 }
+
+spec fn uses_of(clip: Str, account: Account) -> [Use] {
+  account.entries.map(entry => Use { clip, account, entry })
+}
+
+spec fn every_use(accounts: [(Text, Account)]) -> [Use] {
+  accounts.flat_map(each => uses_of(each.0, each.1))
+}
+
+pub spec fn Books.gaps(self, stage: Stage) -> [Use] {
+  every_use(@accounts).filter(use => use.entry.stage == stage and use.entry.cover == :uncovered)
+}
+
+pub spec fn Books.has_uncovered_plan(self) -> Bool {
+  any (_, account) in @accounts {
+    any entry in account.entries { entry.stage == :planned and entry.cover == :uncovered }
+  }
+}
+
+// If no plan is reported, each clip in each rerun that's still to come has a license of its own
+// that's good on that channel and day.
+pub proof fn no_rerun_goes_unwarned(current: Ledger, books: Books, plan: Showing, clip: Text) {
+  require current.is_booked_in(books), not books.has_uncovered_plan()
+  require current.schedule.has(plan), current.shows(plan, clip)
+  require every aired in current.log { plan.at - aired.at > 15m }
+  claim any _, terms in current.licenses { terms.clip == clip and terms.permits(plan) }
+
+  plans.reruns_are_pending(books.pending, current.schedule, current.log)
+  prove current.needs_account(clip, books.pending)
+  (_, account) = books.accounts.first_where(each => each.0 == clip) else return
+  prove current.is_account_of(clip, account, books.pending)
+  prove current.enters_all(clip, account.entries, books.pending)
+  prove current.is_owed(clip, plan, :planned, books.pending)
+  prove any entry in account.entries { entry.showing == plan and entry.cover != :uncovered }
+  prove any terms in account.licenses { terms.permits(plan) }
+  prove any terms in current.licenses_of(clip) { terms.permits(plan) }
+}
