@@ -60,3 +60,12 @@ test "a transmission takes the last play, even from an earlier plan" {
   expect ledger.books().accounts[0].1.entries[1]
     == Entry { showing: at_hour(1), stage: :planned, cover: :uncovered }
 }
+
+test "a plan that waits has a free period of its own, beside a transmission at the same time" {
+  var ledger = ledger_with([License { ..contract("A", 5), free_repeats: clause(24, :up_to(1)) }])
+  earlier = Showing { ..at_hour(1), at: at_hour(1).at - 15m }
+  ledger.schedule.extend([earlier, at_hour(1), at_hour(6), at_hour(7)])
+  _ = ledger.transmit([1])
+  expect ledger.books().accounts[0].1.entries.map(entry => entry.cover)
+    == [:charged(0), :charged(0), :free(0, 0), :free(0, 1)]
+}

@@ -1,0 +1,312 @@
+// Takes the program and the model in librarian.tests through the same commands, from the text of
+// their files to the cells of the reports.
+import bytes
+import random { Rng }
+import time
+import ./changes { Slot }
+import ./clocks { Clocks }
+import ./ledger { Ledger }
+import ./librarian { Airing, Deal, Librarian, Line, Piece, Repeats, Season }
+import ./problem { Problem }
+import ./reports
+import ./sheet { Sheet }
+
+type Step =
+  | license(id: Int, Deal, correct: Bool)
+  | program(name: Int, List<Piece>, correct: Bool)
+  | log(List<Airing>)
+  | schedule(List<Airing>, now: Int, add: Bool)
+  | remove_license(id: Int, correct: Bool)
+  | remove_transmission(Airing)
+  | remove_plan(Airing)
+
+// Returns the number of broadcasts that it revises, or none if it has to be refused.
+fn Librarian.apply(edit self, step: Step) -> Int? {
+  var may_revise = false
+  match step {
+    :license(id, deal, correct) => {
+      @deals[id] = deal
+      may_revise = correct
+    }
+    :program(name, pieces, correct) => {
+      @cuts[name] = pieces
+      if not @can_follow(name) { return none }
+      may_revise = correct
+    }
+    :log(airings) => {
+      for airing in airings { @log.push_unique(airing) }
+      may_revise = true
+    }
+    :schedule(airings, now, add) => {
+      @plans.retain(plan => add or plan.minute < now)
+      for airing in airings { @plans.push_unique(airing) }
+    }
+    :remove_license(id, correct) => {
+      _ = try @deals.swap_remove(id)
+      may_revise = correct
+    }
+    :remove_transmission(airing) => {
+      @log.remove(try @log.find(airing))
+      may_revise = true
+    }
+    :remove_plan(airing) => @plans.remove(try @plans.find(airing))
+  }
+
+  revised = @settle()
+  if revised > 0 and not may_revise { none } else { revised }
+}
+
+fn sheet(header: Str, rows: [Text]) -> List<Sheet> {
+  [Sheet { name: "in.csv", text: "{header}\n{rows.join("\n")}\n" }]
+}
+
+fn number(count: Int?) -> Text {
+  if count is some(n) { "{n}" } else { "unlimited" }
+}
+
+fn Season.date(self, day: Int?, otherwise: Str = "") -> Text {
+  if day is some(n) { @days[n] } else { otherwise }
+}
+
+fn Season.license_row(self, id: Int, deal: Deal) -> Text {
+  channels = if deal.channels is some(names) {
+    names.map(name => "ch{name}").join(";")
+  } else {
+    "all"
+  }
+
+  clause = if deal.repeats is some(terms) {
+    "{number(terms.count)},{terms.hours},{if terms.on_any_channel { "any" } else { "same" }}"
+  } else {
+    ",,"
+  }
+
+  dates = "{@date(deal.first_day)},{@date(deal.last_day, "perpetual")}"
+  "L{id},clip{deal.clip},{channels},{dates},{number(deal.plays)},{clause}"
+}
+
+fn Season.program_rows(self, name: Int, pieces: [Piece]) -> List<Text> {
+  if pieces.is_empty() { return ["show{name},none,,,"] }
+  pieces.map(piece => {
+    part = if piece.is_clip { "clip,clip{piece.name}" } else { "program,show{piece.name}" }
+    "show{name},{part},{@date(piece.first_day)},{@date(piece.last_day)}"
+  })
+}
+
+fn Season.slot(self, airing: Airing) -> Slot {
+  Slot {
+    time: @time(airing.minute),
+    channel: "ch{airing.channel}",
+    program: "show{airing.program}",
+  }
+}
+
+fn Season.showings(self, airings: [Airing]) -> List<Sheet> {
+  slots = airings.map(airing => @slot(airing))
+  sheet("time,channel,program", slots.map(slot => "{slot.time},{slot.channel},{slot.program}"))
+}
+
+const license_header =
+  "license,clip,channels,from,until,plays,free_repeats,repeat_hours,repeat_channel"
+
+fn run(edit real: Ledger, step: Step, season: Season, london: Clocks) -> Text {
+  match step {
+    :license(id, deal, correct) => changes.load_licenses(
+      edit real,
+      sheet(license_header, [season.license_row(id, deal)]),
+      correct,
+    )
+    :program(name, pieces, correct) => changes.load_programs(
+      edit real,
+      sheet("program,kind,name,from,until", season.program_rows(name, pieces)),
+      correct,
+    )
+    :log(airings) =>
+      changes.load_log(edit real, season.showings(airings), london.read("2028-01-01 00:00"))
+    :schedule(airings, now, add) =>
+      changes.load_schedule(edit real, season.showings(airings), london.read(season.time(now)), add)
+    :remove_license(id, correct) => changes.remove_license(edit real, "L{id}", correct)
+    :remove_transmission(airing) => changes.remove_transmission(edit real, season.slot(airing))
+    :remove_plan(airing) => changes.remove_plan(edit real, season.slot(airing))
+  }
+}
+
+fn Season.cells(self, line: Line) -> List<Text> {
+  slot = @slot(line.airing)
+  start: List<Text> = [slot.time, slot.channel, slot.program, "clip{line.clip}"]
+  id = line.deal else return start + ["uncovered", ""]
+  first = line.repeats
+    else return start + [if line.is_plan { "reserved" } else { "charged" }, "L{id}", ""]
+  start + ["free", "L{id}", "repeats {@time(first.minute)} on ch{first.channel}"]
+}
+
+// The columns license, plays, spent, left, reserved and spare.
+fn Librarian.balances(self) -> List<List<Text>> {
+  @deals.keys().sorted_by(id => (@deals[id].clip, id)).map(id => {
+    plays = @deals[id].plays
+    spent = @lines.count(line => line.is_charged_to(id) and not line.is_plan)
+    reserved = @lines.count(line => line.is_charged_to(id) and line.is_plan)
+    cells: List<Text> = [
+      "L{id}",
+      number(plays),
+      "{spent}",
+      number(plays.map(n => n - spent)),
+      "{reserved}",
+      number(plays.map(n => n - spent - reserved)),
+    ]
+    cells
+  })
+}
+
+// The columns clip, channel, from, until, aired and planned.
+fn Librarian.needs(self) -> List<List<Text>> {
+  var rows = List<List<Text>>()
+  for (clip, channel), gaps in @lines
+      .filter(line => line.deal is none)
+      .group_by(line => (line.clip, line.airing.channel)) {
+    days = gaps.map(line => @season.day(line.airing.minute))
+    planned = gaps.count(line => line.is_plan)
+    rows.push([
+      "clip{clip}",
+      "ch{channel}",
+      @season.date(days.min()),
+      @season.date(days.max()),
+      "{gaps.size - planned}",
+      "{planned}",
+    ])
+  }
+
+  rows.sorted()
+}
+
+fn compare_reports(real: Ledger, model: Librarian, london: Clocks) {
+  books = real.books()
+  now = Moment.epoch()
+  for is_plan in [false, true] {
+    rows = reports.showings(books, if is_plan { :planned } else { :aired }, london, now).rows
+
+    // The model doesn't say why a showing is uncovered.
+    expect rows.map(row => row.first_items(if row[4] == "uncovered" { 6 } else { 7 }).join("|"))
+      == model.lines
+        .filter(line => line.is_plan == is_plan)
+        .map(line => model.season.cells(line).join("|"))
+  }
+
+  expect books.pending.size == model.waiting().size
+  expect reports.check(real, books, london).rows.map(row => row[..4].join("|"))
+    == model.lines
+      .filter(line => line.is_plan and line.deal is none)
+      .map(line => model.season.cells(line)[..4].join("|"))
+  expect reports.remaining(books, time.date(now)).rows.map(row => row[1..2] + row[4..9])
+    == model.balances()
+  expect reports.relicense(real, books).rows.map(row => copy row[..6]) == model.needs()
+}
+
+// Makes up commands that often meet each other, and the edges of the rules.
+type Dice { rng: Rng }
+
+fn Dice.one_in(edit self, odds: Int) -> Bool { @rng.below(odds) == 0 }
+fn Dice.pick(edit self, choices: [Int]) -> Int { choices[@rng.below(choices.size)] }
+
+fn Dice.maybe(edit self, choices: [Int]) -> Int? {
+  if @one_in(3) { none } else { @pick(choices) }
+}
+
+fn Dice.deal(edit self) -> Deal {
+  first_day = @pick([0, 0, 0, 1, 2])
+  channels: List<Int>? = match @rng.below(5) {
+    0 => [0]
+    1 => [1]
+    2 => [1, 0]
+    else => none
+  }
+
+  terms = Repeats {
+    hours: @pick([1, 23, 24, 25]),
+    count: @maybe([1, 2]),
+    on_any_channel: @one_in(2),
+  }
+
+  Deal {
+    clip: @pick([0, 0, 1]),
+    channels,
+    first_day,
+    last_day: @maybe([0, 1, 2]).map(days => first_day + days),
+    plays: if @one_in(6) { none } else { @rng.below(4) },
+    repeats: if @one_in(2) { terms } else { none },
+  }
+}
+
+// A part is usually an earlier program, and now and then one that's unlisted or makes a loop.
+fn Dice.pieces(edit self, program: Int) -> List<Piece> {
+  List.filled_by(@pick([0, 1, 2, 2, 3]), _ => {
+    is_clip = program == 0 or @one_in(2)
+    name = if is_clip {
+      @pick([0, 0, 1])
+    } else {
+      @rng.below(if @one_in(8) { 5 } else { program })
+    }
+
+    Piece {
+      is_clip,
+      name,
+      first_day: if @one_in(4) { @pick([1, 2]) } else { none },
+      last_day: if @one_in(4) { 2 } else { none },
+    }
+  })
+}
+
+// It's near midnight or the change of the clocks, or is a known showing moved a little or repeated.
+fn Dice.airing(edit self, known: [Airing]) -> Airing {
+  if not @one_in(3) and @rng.choice(known) is some(near) {
+    minute = near.minute + @pick([0, 0, -16, -15, -5, 5, 15, 16, 60, 1380, 1440, 1441, 1500])
+    if 0 <= minute < 4 * 1440 {
+      return Airing {
+        ..near,
+        minute,
+        program: if @one_in(5) { @rng.below(5) } else { near.program },
+      }
+    }
+  }
+
+  minute = 1440 * @rng.below(3) + @pick([0, 30, 90, 720, 1379, 1380, 1430])
+  Airing { minute, channel: @pick([0, 0, 1]), program: @rng.below(5) }
+}
+
+fn Dice.step(edit self, model: Librarian) -> Step {
+  known = model.log + model.plans
+  airings = List.filled_by(@rng.below(4), _ => @airing(known))
+  program = @rng.below(4)
+  match @rng.below(16) {
+    0..=3 => :license(@rng.below(5), @deal(), @one_in(3))
+    4..=5 => :program(program, @pieces(program), @one_in(3))
+    6..=9 => :log(airings)
+    10..=12 => :schedule(airings, @airing(known).minute, not @one_in(3))
+    13 => :remove_license(@rng.below(5), @one_in(2))
+    14 => :remove_transmission(@rng.choice(known) else @airing(known))
+    else => :remove_plan(@rng.choice(known) else @airing(known))
+  }
+}
+
+test "after each of a librarian's commands, the reports say what the model does" (
+  season: Season,
+  seed: u64,
+) {
+  london = Clocks("Europe/London")
+  var dice = Dice { rng: random.new(seed) }
+  var real = Ledger { zone: "Europe/London" }, model = Librarian { season }
+  for turn in 0..40 {
+    step: Step = if turn < 4 { :program(turn, dice.pieces(turn), false) } else { dice.step(model) }
+    var next_real = copy real, next_model = copy model
+    revised = next_model.apply(step)
+    summary: Text? = run(edit next_real, step, season, london) catch Problem(_) { none }
+    expect (summary is none) == (revised is none)
+    if summary is some(text) and revised is some(count) {
+      expect text.contains(if count > 0 { "Revised {count} clip" } else { "Revised" })
+        == (count > 0)
+      real = bytes.try_decode<Ledger>(bytes.encode(next_real)) else panic("a ledger reads back")
+      model = next_model
+      compare_reports(real, model, london)
+    }
+  }
+}
