@@ -24,7 +24,8 @@
 - Of licenses that end on the same day, an unlimited one is charged first, then the one with the
   fewest channels, and then the first by id. A perpetual license comes last.
 - A charge stays on its license when a more perishable one is loaded later.
-- A license that's loaded later covers past broadcasts that were uncovered, if its dates allow.
+- A license that's loaded later covers past broadcasts that were uncovered, if its dates allow. If
+  that would make a showing that's already charged a free repeat, the load needs `--correct`.
 - A log that comes late is counted in its place in time. It can make a later showing free, or take the
   play that it had, and the load says what it revised.
 - A free repeat is used before any play, and comes from the oldest period that has room.

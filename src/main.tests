@@ -159,6 +159,33 @@ test "a renewal can't wipe a license's past" with scenarios {
   })
 }
 
+test "a new license that would make a charged showing free is a correction" with scenarios {
+  with_ledger(() => {
+    _ = output(
+      "load log {showings(["2027-01-02 20:00,Two,Sea Wars", "2027-01-02 22:00,One,Sea Wars"])}"
+    )
+    write_file(
+      "wide.csv",
+      "repeat_channel,{license_header}any,C,Convoy,all,2027-01-01,perpetual,1,1,24\n",
+    )
+    expect plays("load licenses wide.csv").stderr
+      .contains("from charged to A to a free repeat under C")
+    expect balance() == "1 1 0 1"
+    _ = output("load licenses --correct wide.csv")
+    expect balance() == "0 2 0 2"
+  })
+}
+
+test "a summary names ten revisions or unlisted programs, and counts the rest" with scenarios {
+  with_ledger(() => {
+    known = List.filled_by(12, n => "2027-01-02 20:{n + 10},One,Sea Wars")
+    unknown = List.filled_by(13, n => "2027-01-03 20:00,One,Quiz {n + 10}")
+    expect output("load log {showings(known + unknown)}").lines()[1].ends_with("Quiz 19 and 3 more")
+    summary = output("remove license B --correct").lines()
+    expect summary[1] == "Revised 12 clip broadcasts:" and summary[12] == "  and 2 more"
+  })
+}
+
 test "programs that are listed after they aired are charged then" with scenarios {
   with_ledger(() => {
     _ = output("load log {showings(["2027-01-02 20:00,One,Quiz"])}")
@@ -223,6 +250,41 @@ test "check says why a showing lacks cover" with scenarios {
       2027-07-01 00:30  One      Sea Wars  Convoy  A is good only until 2027-06-30
 
       """
+  })
+}
+
+test "check names the license that came nearest, and a showing that lacks two clips is one warning"
+    with scenarios {
+  with_ledger(() => {
+    write_file("quiz.csv", "program,kind,name\nQuiz,clip,Parade\nQuiz,clip,Raid\n")
+    _ = output("load programs quiz.csv")
+    write_file(
+      "near.csv",
+      license_header
+        + "P1,Parade,all,2026-01-01,2026-06-30,1,,\n"
+        + "P2,Parade,all,2026-01-01,2027-01-31,1,,\n"
+        + "R1,Raid,all,2027-09-01,perpetual,1,,\n"
+        + "R2,Raid,all,2027-02-02,perpetual,1,,\n",
+    )
+    _ = output("load licenses near.csv")
+    expect output("load schedule {showings(["2027-02-01 20:00,One,Quiz"])}").lines()[1..]
+      == ["Warning: 1 planned showing lacks cover. See `plays check`."]
+    expect plays("check").stdout == """
+      TIME              CHANNEL  PROGRAM  CLIP    PROBLEM
+      2027-02-01 20:00  One      Quiz     Parade  P2 is good only until 2027-01-31
+      2027-02-01 20:00  One      Quiz     Raid    R2 is good only from 2027-02-02
+
+      """
+  })
+}
+
+test "remaining tells plays that are reserved from plays that are gone" with scenarios {
+  with_ledger(() => {
+    both = showings(["2027-01-02 20:00,One,Sea Wars", "2027-01-05 20:00,One,Sea Wars"])
+    _ = output("load schedule {both}")
+    expect output("remaining convoy").ends_with("  0  all reserved")
+    _ = output("load log {both}")
+    expect output("remaining convoy").ends_with("  0  used up")
   })
 }
 
