@@ -24,3 +24,8 @@ pub fn in_order(showings: Set<Showing>) -> List<Showing> {
 
   showings.keys().sorted()
 }
+
+// The rules that speak of time order rest on this, and so on the order of Showing's fields.
+pub proof fn earlier_sorts_first(a: Showing, b: Showing) {
+  claim if a.at < b.at { a < b }
+}
