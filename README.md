@@ -69,22 +69,54 @@ if the record really is wrong. To take something out:
 NOTES.md has the finer rules, such as when a plan stops reserving plays.
 
 ## What's proved, and what's tested
-**Proved,** for any licenses and showings that a clip's account is given:
-- Each showing is charged to one license, recorded as a free repeat or left uncovered.
+The proofs start from the licenses, programs and showings as they were read, each with its time and
+date. They end at the ledger that's handed over to be saved, and at a report's cells. They're about
+commands that finish.
+
+**Proved of the accounts,** for any ledger:
+- A program's clips are just those that it or its parts list for that date, however deep.
+- Each clip has one account, with all of its licenses and no others. The account has every
+  transmission of the clip once, in time order, and then every waiting plan once, in time order.
+- Each of those is charged to one license, recorded as a free repeat or left uncovered.
 - No license is used outside its channels or dates. Its spent and reserved plays add up to no more
-  than it has, and equal the transmissions and plans that are charged to it.
+  than it has, and equal the transmissions and plans that are charged to it. Plans spend nothing.
 - A free repeat follows a charged showing on the same license, within the contract's hours, channels
   and number of repeats. So it never follows from another free repeat. A showing is free whenever
   such a period has room for it.
-- A showing is uncovered only if no suitable license has a play to spare. A new charge goes to a
-  suitable license that no other suitable one ends before.
-- Plans spend nothing, and are counted only after every transmission.
+- Otherwise a transmission stays on the license that the record has it on, if that can take it in its
+  turn. A new charge goes to a suitable license that no other suitable one ends before. A showing is
+  uncovered only if no suitable license has a play to spare.
+- A plan waits until that day's log for its channel is on both sides of it, or a transmission of its
+  program on its channel, within 15 minutes, carries it out. One transmission carries out one plan at
+  most. So a plan that's over 15 minutes later than all of the log is never dropped.
+
+**Proved of the commands:**
+- Every ledger that's saved has on record just what the accounts came to, for every broadcast of
+  every clip, and no plan.
+- Only loading a log or removing a transmission changes the log. Loading adds just the transmissions
+  that were read, so a second load adds none, and it never adds one from the future.
+- Loading a schedule keeps every plan that was read, and every old one whose time has passed.
+- `remaining` has one row for each license. Its plays, spent, left, reserved and spare are counted
+  from the account, and it says "open" just when the license is in date and has a play to spare.
+- `check` has one row for each clip that lacks cover in a waiting plan, and no others. Unless it
+  fails, it exits with 1 if there's such a row, and with 0 if there's none.
 
 **Checked on every change:** only a log, removing a transmission or `--correct` can take a broadcast
-off the record or change a cover that it has.
+off the record or change a cover that it has. It's proved that no command can save without passing
+that check.
 
-**Only tested:** finding the clips in a program, and handing each account its licenses and showings;
-breaking ties between licenses; deciding which plans the log has overtaken; reading files and times;
-the reports; and that a crash, a power cut or two runs at once leave the ledger whole. The charges
-are also compared with a separate, slow model. Each command takes up to about 2 seconds and 750 MB
-on five years of five channels, with 876,000 clip broadcasts.
+**Only tested:**
+- Reading files, names and times, including which day a time falls on, and which ledger, time and
+  `--add` a command line means.
+- That loading licenses or programs stores what was read, that `remove` takes out the thing that you
+  name, that a loop of programs is refused, and that a fair change is accepted.
+- Breaking ties between licenses, and choosing the oldest free period.
+- That a report, which works the accounts out again, agrees with the record.
+- The order of a report's rows, its other columns, how times are written, and printing. So are the
+  other reports, and what a load or a removal says.
+- That the ledger's file reads back, and that a crash, a power cut or two runs at once leave it whole.
+
+Random sessions of commands are also compared with a separate, slow model, from the files' text to the
+reports' cells. They include dated re-edits, late logs, plans that air off their time, both changes
+of the clocks, and licenses that come, change and go. Each command takes up to about 2 seconds and
+750 MB on five years of five channels, with 876,000 clip broadcasts.
