@@ -162,9 +162,7 @@ fn settle(edit current: Ledger, may_revise: Bool) -> Text {
 
   local = Clocks(current.zone)
   books = current.books()
-  spec before = current
   revisions = current.remember(books)
-  prove identical(Ledger { ..current, history: before.history }, before)
   if not may_revise and revisions.first() is some(first) {
     fail Problem(
       "nothing was changed, since it would revise {broadcasts(revisions.size)} on record. "

@@ -135,11 +135,6 @@ fn Ledger.licenses_by_clip(self) -> Map<Text, List<License>> {
   claim every clip: Text { is_permutation(result.get(clip) else [], @licenses_of(clip)) }
 
   by_id = @licenses.values().sorted_by(terms => terms.id)
-  prove every clip: Text {
-    is_permutation(by_id.filter(terms => terms.clip == clip), @licenses_of(clip))
-  } by {
-    permutation_filter(by_id, @licenses.values(), terms => terms.clip == clip)
-  }
 
   by_id.group_by(terms => terms.clip)
 }
@@ -204,7 +199,6 @@ pub fn Ledger.remember(edit self, books: Books) -> List<Revision> {
   claim @has_every_broadcast()
   claim result.is_empty() == keeps_past(old @history, @history)
 
-  proof booked_entries_are_ordered(self, books)
   history = books.history()
   proof record_has_every_broadcast(self, books, history)
   revised = revisions(@history, history)
@@ -242,10 +236,6 @@ fn record_of(account: Account) -> Map<Showing, Outcome> {
       if done.stage == :aired {
         record.get(done.showing) is some(was) and is_outcome_of(was, done, account)
       }
-    }
-
-    invariant every showing, _ in record {
-      any done in account.entries[..at] { done.stage == :aired and done.showing == showing }
     }
 
     if entry.stage == :aired { record[entry.showing] = outcome(account, entry) }

@@ -89,8 +89,6 @@ pub fn pending(schedule: Set<Showing>, log: Set<Showing>) -> List<Showing> {
     invariant are_queued(unmatched, log.keys())
     invariant holds_the_rest(unmatched, carried_out, log, plans[..at])
 
-    prove plans[..at + 1] == plans[..at] + [plan]
-
     if edit unmatched.get((plan.channel, plan.program)) is some(queue)
         and take_match(edit queue, plan.at) is some(aired) {
       proof carry_out(carried_out, waiting, plans[..at], log, plan, aired)

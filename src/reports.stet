@@ -90,15 +90,10 @@ pub fn remaining(books: Books, today: time.Date) -> Report {
   claim result.lists_balances(books.accounts, today)
 
   var rows = List<List<Text>>()
-  for at, (clip, account) in books.accounts {
-    invariant are_balances(rows, books.accounts[..at], today)
-
+  for (clip, account) in books.accounts {
     spec before = rows
     for license in 0..account.licenses.size {
       invariant rows.size == before.size + license and rows[..before.size] == before
-      invariant every done in 0..license {
-        is_balance(rows[before.size + done], clip, account, done, today)
-      }
 
       rows.push(balance(clip, account, license, today))
     }

@@ -31,13 +31,6 @@ proof fn usage_gives_entries(
 
   picking_keeps_order(current, clip, log)
   picking_keeps_order(current, clip, pending)
-  prove entries.size == usage.aired.size + usage.planned.size
-  prove every at, showing in usage.aired { entries[at].showing == showing }
-  prove every at, showing in usage.planned { entries[usage.aired.size + at].showing == showing }
-  prove every at, entry in entries {
-    entry.showing
-      == if at < usage.aired.size { usage.aired[at] } else { usage.planned[at - usage.aired.size] }
-  }
 }
 
 proof fn ordered_entries_differ(entries: [Entry], showing: Showing) {
@@ -52,12 +45,6 @@ proof fn ordered_entries_differ(entries: [Entry], showing: Showing) {
   if entries.size > 0 { ordered_entries_differ(entries[..entries.size - 1], showing) }
 }
 
-proof fn booked_entries_are_ordered(current: Ledger, books: Books) {
-  require current.is_booked_in(books)
-  claim books.accounts.all_distinct(each => each.0)
-  claim every (_, account) in books.accounts { are_ordered(account.entries) }
-}
-
 proof fn record_has_every_broadcast(current: Ledger, books: Books, history: History) {
   require current.is_booked_in(books), books.are_recorded_in(history)
   claim Ledger { ..current, history }.has_every_broadcast()
@@ -69,13 +56,8 @@ proof fn record_has_every_broadcast(current: Ledger, books: Books, history: Hist
     }
   } by {
     if books.accounts.first_where(each => each.0 == clip) is some((_, account)) {
-      prove current.is_account_of(clip, account, books.pending)
       prove current.enters_all(clip, account.entries, books.pending)
       prove is_record_of(history.get(clip), account)
-      prove current.is_owed(clip, showing, :aired, books.pending)
-        == any entry in account.entries { entry.stage == :aired and entry.showing == showing }
-    } else {
-      prove not current.needs_account(clip, books.pending)
     }
   }
 }

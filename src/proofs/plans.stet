@@ -93,23 +93,11 @@ proof fn same_schedule(
   require explains(carried_out, waiting, plans, log)
   require every plan: Showing { plans.has(plan) == schedule.has(plan) }
   claim are_pending(waiting, schedule, log)
-
-  prove explains(carried_out, waiting, schedule.keys(), log)
 }
 
 pub proof fn reruns_are_pending(waiting: [Showing], schedule: Set<Showing>, log: Set<Showing>) {
   require are_pending(waiting, schedule, log)
   claim every plan in schedule {
     if every aired in log { plan.at - aired.at > 15m } { waiting.has(plan) }
-  }
-
-  prove every carried_out: Pairs {
-    if explains(carried_out, waiting, schedule.keys(), log) {
-      every plan in schedule.keys() {
-        if every aired in log { plan.at - aired.at > 15m } { waiting.has(plan) }
-      }
-    }
-  } by {
-    later_plans_wait(carried_out, waiting, schedule.keys(), log)
   }
 }

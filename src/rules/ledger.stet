@@ -113,12 +113,9 @@ pub proof fn each_broadcast_counts_once(
 
   own = books.accounts.filter(each => each.0 == clip)
   prove own.size <= 1
-  prove if current.log.has(showing) and current.shows(showing, clip) { own.size == 1 }
   if own.first() is some((_, account)) {
-    prove current.is_account_of(clip, account, books.pending)
     prove current.enters_all(clip, account.entries, books.pending)
     ordered_entries_differ(account.entries, showing)
-    prove own.size == 1
   }
 }
 
@@ -198,12 +195,10 @@ pub proof fn no_rerun_goes_unwarned(current: Ledger, books: Books, plan: Showing
   claim any _, terms in current.licenses { terms.clip == clip and terms.permits(plan) }
 
   plans.reruns_are_pending(books.pending, current.schedule, current.log)
-  prove current.needs_account(clip, books.pending)
   (_, account) = books.accounts.first_where(each => each.0 == clip) else return
   prove current.is_account_of(clip, account, books.pending)
   prove current.enters_all(clip, account.entries, books.pending)
   prove current.is_owed(clip, plan, :planned, books.pending)
   prove any entry in account.entries { entry.showing == plan and entry.cover != :uncovered }
-  prove any terms in account.licenses { terms.permits(plan) }
   prove any terms in current.licenses_of(clip) { terms.permits(plan) }
 }
