@@ -102,8 +102,8 @@ commands that finish.
   fails, it exits with 1 if there's such a row, and with 0 if there's none.
 
 **Checked on every change:** only a log, removing a transmission or `--correct` can take a broadcast
-off the record or change a cover that it has. It's proved that no command can save without passing
-that check.
+off the record or change a cover that it has. It's proved that no command saves a ledger that
+breaks this rule.
 
 **Only tested:**
 - Reading files, names and times, including which day a time falls on, and which ledger, time and
