@@ -201,6 +201,7 @@ fn run(options: Options) -> u8 {
 }
 
 fn main() -> u8 {
+  claim after cli.read<Options>(_, _, _, _, _) returned options { run(options) called }
   claim every run returned code { result == code }
   claim run never failed or result == 2
 
