@@ -401,6 +401,16 @@ test "check owns up to programs that it knows nothing about" with scenarios {
   })
 }
 
+test "a title that looks like a listed one has its clips" with scenarios {
+  with_ledger(() => {
+    title = each("Sea\u{a0}Wars", "Sea  Wars", "Sea Wars\u{200e}")
+    _ = output("load log {showings(["2027-01-02 20:00,One,{title}"])}")
+    expect balance() == "1 1 0 1"
+    _ = output("load schedule {showings(["2027-02-01 20:00,Two,{title}"])}")
+    expect plays("check").exit_code == 1
+  })
+}
+
 test "a name can't control the terminal or run in a spreadsheet" with scenarios {
   with_ledger(() => {
     log = showings(["2027-01-02 20:00,One,=1+1", "2027-01-02 21:00,One,a\u{1b}[2Jb"])
