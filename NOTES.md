@@ -44,6 +44,8 @@
   programs. If it keeps an old cut, list that cut as a program of its own.
 - A part with no dates counts for past broadcasts too. A program can't contain itself, or a program
   that isn't listed.
-- Names are printed as they were first spelled.
+- Names are printed as they were first spelled, with single spaces and no direction marks.
+- Look-alike names that an older ledger already has as two, such as "Sea Wars" with an ordinary and a
+  no-break space, stay two. If one is in `unlisted`, list it as a program that contains the other.
 - An expired license still shows the plays that it didn't use, with the status "expired".
 - `relicense` counts every uncovered showing, including any that a new contract might make a free repeat.

@@ -36,8 +36,9 @@ names. `--now "2027-01-08 09:00"` stands in for the clock. The exit code is 1 if
 showing that lacks cover, and 2 if a command is refused or fails.
 
 ## The files
-They're UTF-8 CSV with a header, as in demo/. Other columns are ignored, and so is the case of
-names. `load` takes several files at once, and one mistake in them means that nothing is loaded.
+They're UTF-8 CSV with a header, as in demo/. Other columns are ignored. Names match whatever their
+case, their kind of spaces, quotes and dashes, or any invisible marks in them. `load` takes several
+files at once, and one mistake in them means that nothing is loaded.
 
 **Licenses** have a row each. One with an id that's already loaded amends it.
 

@@ -1,4 +1,6 @@
 // These tests run the real main on a simulated machine.
+import bytes
+import unicode
 import server/scenarios {
   CommandResult, check_all_or_nothing, check_concurrent, read_file, run_command, write_file,
 }
@@ -408,6 +410,27 @@ test "a title that looks like a listed one has its clips" with scenarios {
     expect balance() == "1 1 0 1"
     _ = output("load schedule {showings(["2027-02-01 20:00,Two,{title}"])}")
     expect plays("check").exit_code == 1
+  })
+}
+
+test "an older ledger's names match their look-alikes, but two that it has stay two"
+    with scenarios {
+  with_ledger(() => {
+    var older = Ledger {}
+    for name in ["Britain’s War", "Sea Wars", "Sea  Wars"] {
+      older.names.spellings[(:program, unicode.name_key(name))] = name
+    }
+
+    write_file("plays.ledger", bytes.encode(older))
+    log = showings([
+      "2027-01-02 20:00,One,Britain's War",
+      "2027-01-03 20:00,One,sea  wars",
+      "2027-01-04 20:00,One,sea wars",
+      "2027-01-05 20:00,One,Sea\u{a0}Wars",
+    ])
+    _ = output("load log {log}")
+    expect output("unlisted --csv").lines()[1..]
+      == ["Britain’s War,1,0", "Sea  Wars,1,0", "Sea Wars,2,0"]
   })
 }
 

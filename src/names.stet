@@ -6,15 +6,58 @@ import ./problem { Problem }
 
 pub type Subject = channel | clip | license | program
 
+// The keys come from `key`, or in an older ledger from `unicode.name_key`.
 pub data Names { spellings: Map<(Subject, Text), Text> = Map() }
 
 pub fn Names.learn(edit self, subject: Subject, typed: Str) -> Text {
-  @spellings.get_or_insert((subject, unicode.name_key(typed)), unicode.trim(typed))
+  if @spelling(subject, typed) is some(known) { return known }
+  @spellings.get_or_insert((subject, key(typed)), tidy(typed))
 }
 
 pub fn Names.find(self, subject: Subject, typed: Str) -> Text {
-  @spellings.get((subject, unicode.name_key(typed)))
-    else fail Problem("there's no {subject.name} named {typed}")
+  @spelling(subject, typed) else fail Problem("there's no {subject.name} named {typed}")
+}
+
+// Look-alikes that an older ledger has as two names stay two, or a log that's loaded again would
+// be counted twice.
+fn Names.spelling(self, subject: Subject, typed: Str) -> Text? {
+  @spellings.get((subject, unicode.name_key(typed))) else @spellings.get((subject, key(typed)))
+}
+
+// Lets an older ledger's names be found by their look-alikes too.
+pub fn Names.add_missing_keys(edit self) {
+  for (subject, _), name in copy @spellings {
+    _ = @spellings.get_or_insert((subject, key(name)), name)
+  }
+}
+
+// Names that look alike have the same key.
+fn key(name: Str) -> Text {
+  var seen = ""
+  for character in name.chars {
+    if not unicode.is_default_ignorable(character) { seen.push_char(plain_form(character)) }
+  }
+
+  unicode.name_key(tidy(seen))
+}
+
+// Word processors put these in as people type.
+table plain_form(character: Char) -> Char {
+  '‘' or '’' or 'ʼ'       => '\''
+  '“' or '”'              => '"'
+  '\u{2010}'..='\u{2014}' => '-'
+  else                    => character
+}
+
+// Leaves single spaces, and no direction marks, which a report couldn't print.
+fn tidy(name: Str) -> Text {
+  var kept = ""
+  for character in name.chars {
+    is_mark = character.is_unsafe_to_print() and unicode.is_default_ignorable(character)
+    if not is_mark { kept.push_char(character) }
+  }
+
+  unicode.words(kept).join(" ")
 }
 
 test "a name keeps its first spelling" {

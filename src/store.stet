@@ -32,6 +32,8 @@ fn missing() -> Problem {
 fn encode(current: Ledger) -> List<u8> { bytes.encode(current) }
 
 fn decode(saved: [u8]) -> Ledger {
-  bytes.try_decode<Ledger>(saved)
+  var current = bytes.try_decode<Ledger>(saved)
     else fail Problem("the ledger's file is damaged, is from a later version or isn't a ledger")
+  current.names.add_missing_keys()
+  current
 }
