@@ -118,6 +118,15 @@ test "a schedule can't be loaded as a log" with scenarios {
   })
 }
 
+test "a slot's end isn't taken for an offset" with scenarios {
+  with_ledger(() => {
+    expect plays("load schedule {showings(["2026-12-31 20:00-21:00,One,Sea Wars"])}") == refusal(
+      "showings.csv: line 2: 2026-12-31 20:00-21:00 could be a start and an end. "
+        + "Give just the start, or if that's an offset, write 2026-12-31T20:00-21:00"
+    )
+  })
+}
+
 test "a late log says what it revises" with scenarios {
   with_ledger(() => {
     _ = output("load log {showings(["2027-01-03 08:00,One,Sea Wars"])}")
