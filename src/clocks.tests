@@ -1,3 +1,5 @@
+import ./samples { day }
+
 test "a time is on the broadcaster's clocks, unless it has an offset" {
   london = Clocks("Europe/London")
   expect london.read("2027-07-01 00:30") == london.read("2027-06-30T23:30:00.4Z")
@@ -27,4 +29,46 @@ test "a time that's unclear is refused" {
   }
 
   expect Clocks("London") fails Problem { .. }
+}
+
+const zones: List<Text> = [
+  "Europe/London", "America/New_York", "America/St_Johns", "Pacific/Honolulu", "Asia/Tokyo",
+]
+
+type Day = Int where 0 <= it < 365
+type HalfHour = Int where 0 <= it < 48
+
+fn clock_face(half_hour: HalfHour, colon: Str = ":") -> Text {
+  "{(half_hour / 2).zero_pad(2)}{colon}{(half_hour % 2 * 30).zero_pad(2)}"
+}
+
+test "a slot that's written with its end is read as its start, or refused" (
+  number: Day,
+  start: HalfHour,
+) {
+  for name in zones {
+    local = Clocks(name)
+    began = "{day(number)} {clock_face(start)}"
+    for end in 0..48 {
+      for dash in ["-", " -", " - ", "–", "/"] {
+        for ended in [clock_face(end), clock_face(end, colon: ""), (end / 2).zero_pad(2)] {
+          at = local.read("{began}{dash}{ended}") catch _ { continue }
+          expect local.text(at).starts_with(began)
+        }
+      }
+    }
+  }
+}
+
+test "a time that can only have an offset is read in any zone" (number: Day, start: HalfHour) {
+  at = day(number).start_of_day() + 30m * Int(start)
+  (date, face) = (day(number), clock_face(start))
+  for name in zones {
+    local = Clocks(name)
+    expect local.read("{date}T{face}-05:00") == at + 5h
+    expect local.read("{date} {face}:00-05:00") == at + 5h
+    expect local.read("{date} {face}+05:00") == at - 5h
+    expect local.read("{date} {face}Z") == at
+    expect local.read(local.zone.format("%F %H:%M%:z", at)) == at
+  }
 }
