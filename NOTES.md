@@ -40,6 +40,8 @@
 - A showing's date is the calendar day on which it starts. A free period counts real hours, across a
   change of the clocks. A time that the clocks show twice needs an offset, and one that they skip is
   refused.
+- A time such as `2027-01-31 06:00-07:00` is refused, since it could be a start and an end, unless
+  -07:00 is the ledger's own offset at that time. With a `T` or with seconds, it's always an offset.
 - A program's dated parts go by the date of the broadcast, so a compilation follows a re-edit of its
   programs. If it keeps an old cut, list that cut as a program of its own.
 - A part with no dates counts for past broadcasts too. A program can't contain itself, or a program

@@ -18,12 +18,26 @@ pub fn Clocks.read(self, text: Str) -> Moment {
   parsed = zone.parse_iso8601(text) else fail not_a_time(text)
   if not text.contains(":") { fail not_a_time(text) }
   match parsed.moment_in(@zone) {
-    :unique(at) => Moment.from_seconds(at.seconds())
+    :unique(at) => {
+      if @zone.to_local(at) != parsed.local_time() { refuse_slot(text) }
+      Moment.from_seconds(at.seconds())
+    }
     :skipped(_, _) => fail Problem("{text} doesn't exist, since the clocks go forward")
     :ambiguous(first, second) => fail Problem(
       "{text} happens twice, since the clocks go back, so write {@text(first)} or {@text(second)}"
     )
   }
+}
+
+// In a listing, "20:00-21:00" is a start and an end, but in ISO 8601 it's 21 hours behind UTC.
+fn refuse_slot(text: Str) {
+  (date, some(clock)) = text.cut(' ') else return
+  (start, some(_)) = clock.cut('-') else return
+  if start.is_empty() or start.count(":") > 1 { return }
+  fail Problem(
+    "{text} could be a start and an end. "
+      + "Give just the start, or if that's an offset, write {date}T{clock}"
+  )
 }
 
 fn not_a_time(text: Str) -> Problem {
