@@ -8,6 +8,7 @@ from datetime import datetime, timedelta
 
 HOURS, CHANNELS = 5 * 365 * 24, 5
 START = datetime(2022, 1, 1)
+too_slow = []
 
 
 # Returns the processor time that it took, which other work on the machine hardly changes.
@@ -42,8 +43,20 @@ def compare(name, is_logged, clauses):
     for clause in clauses:
         took = load_license(clause)
         print(f"{took:5.1f} s against {plain:.1f} s  {name}, repeats {clause}")
-        assert took < 4 * plain + 0.5
+        if took > 4 * plain + 0.5:
+            too_slow.append((name, clause))
     os.remove("plays.ledger")
 
 
-compare("one channel is never logged", lambda hour, channel: channel > 0, ["1,24,same"])
+# Periods that are short or long, and that fill up or stay open.
+CLAUSES = [
+    f"{repeats},{hours},{channel}"
+    for repeats, channel in [(1, "same"), (1, "any"), ("unlimited", "same")]
+    for hours in [1, 24, 8760]
+]
+
+compare("all is logged", lambda hour, channel: True, CLAUSES)
+compare("one channel is never logged", lambda hour, channel: channel > 0, CLAUSES)
+compare("the logs begin late", lambda hour, channel: hour > HOURS // 2, CLAUSES)
+compare("nothing is logged", lambda hour, channel: False, CLAUSES)
+assert not too_slow, too_slow
