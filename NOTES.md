@@ -28,7 +28,8 @@
   that would make a showing that's already charged a free repeat, the load needs `--correct`.
 - A log that comes late is counted in its place in time. It can make a later showing free, or take the
   play that it had, and the load says what it revised.
-- A free repeat is used before any play, and comes from the oldest period that has room.
+- A free repeat is used before any play, and comes from the oldest period that has room. A plan tries
+  the periods of real transmissions before those of other plans.
 - A transmission takes a play even if a plan had reserved it. Plans reserve what's left, earliest first.
 - A plan stops reserving when the log shows its program on its channel within 15 minutes of its time,
   or has that channel's transmissions on both sides of it that day. Until then it holds its plays, even

@@ -16,9 +16,11 @@ pub type Account {
   pub readonly reserved: List<Size>,  // The plays of each license that plans are holding.
   pub readonly entries: List<Entry> = [],
   repeats: List<Size> = [],  // The free repeats that each entry has had.
-  // No entry before `first_open` has a free period that's open at `clock` or later. This only saves
-  // searching years of entries for each showing.
-  first_open: Size = 0,
+  // These only save searching years of entries for each showing. They have the position of every
+  // entry whose free period still has room at `clock`. Plans are added after all transmissions, so
+  // an overdue plan sets the clock back, and then some periods are yet to begin.
+  begun: List<Size> = [],
+  upcoming: List<(Moment, Size)> = [],  // With their starts, latest first.
   clock: Moment = Moment.epoch(),
 }
   claim @spent.size == @licenses.size and @reserved.size == @licenses.size
@@ -65,8 +67,22 @@ pub type Account {
       @repeats[first] <= limit
     }
   }
-  claim @first_open <= @entries.size
-  claim every first in 0..@first_open { not is_open(@entries[first], @licenses, @clock) }
+  claim every first in @begun { first < @entries.size }
+  claim is_latest_first(@upcoming)
+  claim every (start, first) in @upcoming {
+    first < @entries.size and start == @entries[first].showing.at and @clock <= start
+  }
+  claim every first, entry in @entries {
+    if has_room(entry, @repeats[first], @licenses, @clock) {
+      @begun.has(first) or @upcoming.has((entry.showing.at, first))
+    }
+  }
+
+spec fn is_latest_first(periods: [(Moment, Size)]) -> Bool {
+  every b in 0..periods.size {
+    every a in 0..b { periods[b].0 <= periods[a].0 }
+  }
+}
 
 // The contract's terms for a free repeat. `first` has to have been charged, so a free repeat starts
 // no period of its own, and it has to have aired if the repeat has.
@@ -188,24 +204,68 @@ fn Account.most_perishable(self, showing: Showing) -> Size? {
   best
 }
 
-// Whether the entry began a free period that hasn't closed by `now`.
-fn is_open(entry: Entry, licenses: [License], now: Moment) -> Bool {
+// Whether the entry has a free period that isn't full after `repeats`, and hasn't closed by `now`.
+fn has_room(entry: Entry, repeats: Size, licenses: [License], now: Moment) -> Bool {
   entry.cover is :charged(license)
-    and licenses[license].free_repeats is some(clause)
+    and licenses.get(license)?.free_repeats is some(clause)
+    and clause.repeats.has_more(repeats)
     and not clause.has_closed(entry.showing, now)
 }
 
 fn Account.set_clock(edit self, now: Moment) {
   claim @clock == now
-  claim identical(self, Account { ..old self, first_open: @first_open, clock: @clock })
+  claim identical(self, Account { ..old self, begun: @begun, upcoming: @upcoming, clock: @clock })
 
-  var first_open: Size = if now < @clock { 0 } else { @first_open }
-  while first_open < @entries.size and not is_open(@entries[first_open], @licenses, now) {
-    first_open += 1
+  if now < @clock {
+    @begun.clear()
+    @upcoming = periods_with_room(@entries, @repeats, @licenses, now)
   }
 
-  @first_open = first_open
+  take_begun(edit @upcoming, now, edit @begun)
+  @begun.retain(first => has_room(@entries[first], @repeats[first], @licenses, now))
   @clock = now
+}
+
+// Moves the periods that start before `now`.
+fn take_begun(edit upcoming: List<(Moment, Size)>, now: Moment, edit begun: List<Size>) {
+  proved require is_latest_first(upcoming)
+  claim is_latest_first(upcoming)
+  claim every period in upcoming { (old upcoming).has(period) and now <= period.0 }
+  claim every period in old upcoming { upcoming.has(period) or begun.has(period.1) }
+  claim every first in old begun { begun.has(first) }
+  claim every first in begun {
+    (old begun).has(first) or any period in old upcoming { period.1 == first }
+  }
+
+  while upcoming.last() is some((start, first)) and start < now {
+    begun.push(first)
+    _ = upcoming.pop()
+  }
+}
+
+fn periods_with_room(
+  entries: [Entry],
+  repeats: [Size],
+  licenses: [License],
+  now: Moment,
+) -> List<(Moment, Size)> {
+  require repeats.size == entries.size
+  claim is_latest_first(result)
+  claim every (start, first) in result {
+    first < entries.size and start == entries[first].showing.at
+  }
+
+  claim every first, entry in entries {
+    if has_room(entry, repeats[first], licenses, now) { result.has((entry.showing.at, first)) }
+  }
+
+  var periods = List<(Moment, Size)>()
+  for first, entry in entries {
+    if has_room(entry, repeats[first], licenses, now) { periods.push((entry.showing.at, first)) }
+  }
+
+  periods.sort_with((a, b) => a.0 > b.0)
+  periods
 }
 
 // Whether the contract would make the showing a free repeat of the entry at `first`.
@@ -217,20 +277,37 @@ spec fn Account.can_repeat(self, first: Int, showing: Showing, stage: Stage) -> 
     and (if clause.repeats is :up_to(limit) { @repeats[first] < limit })
 }
 
-// Finds the oldest free period that has room for the showing.
+// Finds the free period that has room for the showing, and was added first.
 fn Account.free_repeat(self, showing: Showing, stage: Stage) -> Cover? {
   require @clock == showing.at
   claim if result is some(cover) {
     cover is :free(license, first)
       and @can_repeat(first, showing, stage)
       and @entries[first].cover == :charged(license)
+      and every earlier in 0..first { not @can_repeat(earlier, showing, stage) }
   }
 
   claim if result is none {
     every first in 0..@entries.size { not @can_repeat(first, showing, stage) }
   }
 
-  for first in @first_open..@entries.size {
+  prove every first in 0..@entries.size {
+    if @can_repeat(first, showing, stage) { @begun.has(first) }
+  }
+
+  var found: Cover? = none
+  for at, first in @begun {
+    invariant if found is some(cover) {
+      cover is :free(license, best)
+        and @can_repeat(best, showing, stage)
+        and @entries[best].cover == :charged(license)
+    }
+
+    invariant every tried in @begun[..at] {
+      if @can_repeat(tried, showing, stage) { found is some(:free(_, best)) and best <= tried }
+    }
+
+    if found is some(:free(_, earlier)) and earlier < first { continue }
     entry = @entries[first]
     :charged(license) = entry.cover else continue
     terms = @licenses[license]
@@ -239,11 +316,11 @@ fn Account.free_repeat(self, showing: Showing, stage: Stage) -> Cover? {
     if clause.repeats.has_more(@repeats[first])
         and clause.reaches(entry.showing, showing)
         and terms.permits(showing) {
-      return :free(license, first)
+      found = :free(license, first)
     }
   }
 
-  none
+  found
 }
 
 fn Account.choose_cover(self, showing: Showing, stage: Stage, earlier: Size?) -> Cover {
@@ -299,6 +376,7 @@ pub fn Account.add(edit self, showing: Showing, stage: Stage, earlier: Size? = n
     :uncovered => {}
   }
 
+  if cover is :charged(_) { @begun.push(@entries.size) }
   @entries.push(Entry { showing, stage, cover })
   @repeats.push(0)
   cover
