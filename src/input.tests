@@ -33,6 +33,11 @@ test "a spreadsheet's licenses are read, whatever their case, spaces and other c
   ]
 }
 
+test "other columns are ignored even if two have the same name" {
+  text = "Note,{license_header},note\nx,A,Convoy,all,2027-01-01,2027-12-31,3,,,,y\n"
+  expect read_licenses(text) == [contract("A", 3)]
+}
+
 test "a blank grants nothing" {
   expect license_problem("A,c,,2027-01-01,2027-12-31,3,,,") == "line 2: channels can't be blank"
   expect license_problem("A,c,all,2027-01-01,,3,,,") == "line 2: until can't be blank"
