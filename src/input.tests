@@ -102,3 +102,37 @@ test "a mistake in a program is refused" {
   )
   expect read_programs(row) fails Problem { .. }
 }
+
+type Stray = Int where 0 <= it < 4
+
+test "a file reads the same with other columns and blank lines anywhere" (
+  columns: List<(u8, Stray)>,
+  blank_lines: List<(u8, Stray)>,
+) {
+  header: List<Text> = license_header.split(',').map(name => copy name)
+  row: List<Text> = ["A", "Convoy", "all", "2027-01-01", "2027-12-31", "3", "1", "24", "any"]
+  var wide_header = copy header, wide_row = copy row
+  for (place, stray) in columns {
+    at = Int(place) % (wide_header.size + 1)
+    wide_header.insert(at, ["Note", "note", "", "time"][stray])
+    wide_row.insert(at, "9")
+  }
+
+  var lines: List<Text> = [wide_header.join(","), wide_row.join(",")]
+  for (place, stray) in blank_lines {
+    lines.insert(Int(place) % (lines.size + 1), ["", " ", ",,", "\u{a0},\t"][stray])
+  }
+
+  expect read_licenses(lines.join("\n"))
+    == [License { ..contract("A", 3), free_repeats: clause(24, :up_to(1), :any) }]
+}
+
+test "a column that's read can't be there twice" {
+  name = license_header.split(',').list()[each(0..9)]
+  text = "{license_header},{name.upper_ascii()}\nA,c,all,2027-01-01,perpetual,1,1,24,any,1\n"
+  expect read_licenses(text) fails Problem { .. }
+}
+
+test "a row with a cell too many or too few is refused" {
+  expect read_programs(each("War, Peace,none,,,", "Sea,clip,c")) fails Problem { .. }
+}
