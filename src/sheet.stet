@@ -6,7 +6,10 @@ import ./problem { Problem }
 
 pub data Sheet { name: Text, text: Text }
 
-pub type Row { reader: read csv.Reader }
+// Columns may share a name, so long as nothing reads it.
+type Column = at(Size) | repeated
+
+pub type Row { header: read Map<Text, Column>, cells: [Text] }
 
 // Other columns are ignored, since a log that comes from a playout system has many.
 pub fn each_row(sheets: [Sheet], columns: [Str], handle: fn(Row) fails Problem) fails Problem {
@@ -16,21 +19,42 @@ pub fn each_row(sheets: [Sheet], columns: [Str], handle: fn(Row) fails Problem) 
 }
 
 fn read_sheet(text: Str, columns: [Str], handle: fn(Row) fails Problem) {
-  var reader = csv.named_reader(text, ',')
-  reader.rename_columns(name => name.trim().lower_ascii().replace(" ", "_"))
-  for column in columns {
-    if not reader.names.has(column) { fail Problem("there's no column named {column}") }
+  var reader = csv.reader(text, ',')
+  var header = Map<Text, Column>(), width = 0
+  if next_row(edit reader) {
+    width = reader.row.size
+    for at, cell in reader.row {
+      name = unicode.trim(cell).lower_ascii().replace(" ", "_")
+      header[name] = if header.has(name) { :repeated } else { :at(at) }
+    }
   }
 
-  while reader.next() {
-    if reader.row.all(cell => cell.is_blank()) { continue }
-    handle(Row { reader }) catch e { fail Problem("line {reader.line}: {e}") }
+  for column in columns {
+    if not header.has(column) { fail Problem("there's no column named {column}") }
   }
+
+  while next_row(edit reader) {
+    if reader.row.size != width {
+      fail Problem("line {reader.line}: the row has a different number of cells than the header")
+    }
+
+    handle(Row { header, cells: reader.row }) catch e { fail Problem("line {reader.line}: {e}") }
+  }
+}
+
+// Passes over blank rows, and returns false at the end.
+fn next_row(edit reader: csv.Reader) -> Bool {
+  while reader.next() {
+    if reader.row.any(cell => not unicode.trim(cell).is_empty()) { return true }
+  }
+
+  false
 }
 
 // Returns none if the cell is blank, or the file has no such column.
 pub fn Row.optional(self, column: Str) -> Str? {
-  cell = unicode.trim(try @reader.get(column))
+  :at(at) = try @header.get(column) else fail Problem("two columns are named {column}")
+  cell = unicode.trim(@cells[at])
   if cell.is_empty() { none } else { cell }
 }
 
