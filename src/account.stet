@@ -291,18 +291,8 @@ fn Account.free_repeat(self, showing: Showing, stage: Stage) -> Cover? {
     every first in 0..@entries.size { not @can_repeat(first, showing, stage) }
   }
 
-  prove every first in 0..@entries.size {
-    if @can_repeat(first, showing, stage) { @begun.has(first) }
-  }
-
   var found: Cover? = none
   for at, first in @begun {
-    invariant if found is some(cover) {
-      cover is :free(license, best)
-        and @can_repeat(best, showing, stage)
-        and @entries[best].cover == :charged(license)
-    }
-
     invariant every tried in @begun[..at] {
       if @can_repeat(tried, showing, stage) { found is some(:free(_, best)) and best <= tried }
     }

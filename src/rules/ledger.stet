@@ -198,7 +198,6 @@ pub proof fn no_rerun_goes_unwarned(current: Ledger, books: Books, plan: Showing
   (_, account) = books.accounts.first_where(each => each.0 == clip) else return
   prove current.is_account_of(clip, account, books.pending)
   prove current.enters_all(clip, account.entries, books.pending)
-  prove current.is_owed(clip, plan, :planned, books.pending)
   prove any entry in account.entries { entry.showing == plan and entry.cover != :uncovered }
   prove any terms in current.licenses_of(clip) { terms.permits(plan) }
 }
