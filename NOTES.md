@@ -8,6 +8,18 @@
 - **When does a free period start and end?** It runs from the start of the charged showing, and
   includes its last instant. A simulcast isn't a repeat. A repeat has to be within the license's own
   dates and channels, so one that runs just after the license's last midnight isn't free.
+- **Should `check` pass while logs are missing?** It can. Plans are counted after all transmissions, so
+  an overdue plan's log can end a later free period sooner, and leave a rerun without cover. And two
+  partial logs of one day free the plans in the hours between them. The load of the missing log warns.
+  `check` could instead fail while any plan is overdue, and logs could say which hours they cover.
+- **Should `check` pass when a planned program isn't listed?** It exits with 0 and prints a note, so a
+  misspelled title gets past a script. If it failed, every program would have to be listed.
+- **Should a later day's log end a plan?** It doesn't, so a canceled plan in the first or last slot of
+  a day holds its play until `remove plan`. Ending it would free the plays of a day whose log is late.
+- **Should a corrected log replace the earlier one?** It doesn't. If a row's time or title has changed,
+  both rows count until one is removed, and nothing warns of two programs at once on a channel.
+- **Should the ledger's file have a checksum?** It has none. One that's cut short is refused, but a
+  changed byte may go unnoticed and change the answers. Earlier versions couldn't read one that had it.
 
 ## Rules that must always hold
 1. Every broadcast of a clip, however deep inside a compilation, is counted exactly once: it's
@@ -45,10 +57,12 @@
   -07:00 is the ledger's own offset at that time. With a `T` or with seconds, it's always an offset.
 - A program's dated parts go by the date of the broadcast, so a compilation follows a re-edit of its
   programs. If it keeps an old cut, list that cut as a program of its own.
+- A program that's in several files of one load has the rows of them all.
 - A part with no dates counts for past broadcasts too. A program can't contain itself, or a program
   that isn't listed.
 - Names are printed as they were first spelled, with single spaces and no direction marks.
 - Look-alike names that an older ledger already has as two, such as "Sea Wars" with an ordinary and a
   no-break space, stay two. If one is in `unlisted`, list it as a program that contains the other.
+- A change is saved before its summary is printed, so it stands even if printing fails.
 - An expired license still shows the plays that it didn't use, with the status "expired".
 - `relicense` counts every uncovered showing, including any that a new contract might make a free repeat.

@@ -31,6 +31,8 @@ TIME              CHANNEL  PROGRAM        CLIP             PROBLEM
 | `plays planned [CLIP]` | the same for the schedule |
 | `plays unlisted` | programs whose contents you haven't loaded. They count as having no clips, so look here for misspelled titles |
 
+`check` knows only what has been loaded, so load any late logs before you rely on it.
+
 Add `--csv` for a spreadsheet. Everything is kept in plays.ledger, or in the file that `--ledger`
 names. `--now "2027-01-08 09:00"` stands in for the clock. The exit code is 1 if `check` finds a
 showing that lacks cover, and 2 if a command is refused or fails.
@@ -89,7 +91,7 @@ commands that finish.
   uncovered only if no suitable license has a play to spare.
 - A plan waits until that day's log for its channel is on both sides of it, or a transmission of its
   program on its channel, within 15 minutes, carries it out. One transmission carries out one plan at
-  most. So a plan that's over 15 minutes later than all of the log is never dropped.
+  most. So the log never ends a plan that's over 15 minutes later than all of it.
 
 **Proved of the commands:**
 - Every ledger that's saved has on record just what the accounts came to, for every broadcast of
@@ -107,8 +109,8 @@ off the record or change a cover that it has. It's proved that no command saves 
 breaks this rule.
 
 **Only tested:**
-- Reading files, names and times, including which day a time falls on, and which ledger, time and
-  `--add` a command line means.
+- Reading files, names and times, including which day a time falls on, and which kind of load,
+  ledger, time and `--add` a command line means.
 - That loading licenses or programs stores what was read, that `remove` takes out the thing that you
   name, that a loop of programs is refused, and that a fair change is accepted.
 - Breaking ties between licenses, and choosing the oldest free period.
