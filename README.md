@@ -122,4 +122,4 @@ breaks this rule.
 Random sessions of commands are also compared with a separate, slow model, from the files' text to the
 reports' cells. They include dated re-edits, late logs, plans that air off their time, both changes
 of the clocks, and licenses that come, change and go. Each command takes up to about 2 seconds and
-750 MB on five years of five channels, with 876,000 clip broadcasts.
+1 GB on five years of five channels, with 876,000 clip broadcasts.
