@@ -1,13 +1,6 @@
 # Notes
 
 ## Open questions about the spec
-- **Is a clip that appears twice in one broadcast shown once or twice?** Once, even if a compilation
-  gets it from two programs.
-- **Should a charge look ahead?** It doesn't. The spec says to charge the most perishable suitable
-  license, so that one is charged even if a later showing on another channel could have used no other.
-- **When does a free period start and end?** It runs from the start of the charged showing, and
-  includes its last instant. A simulcast isn't a repeat. A repeat has to be within the license's own
-  dates and channels, so one that runs just after the license's last midnight isn't free.
 - **Should `check` pass while logs are missing?** It can. Plans are counted after all transmissions, so
   an overdue plan's log can end a later free period sooner, and leave a rerun without cover. And two
   partial logs of one day free the plans in the hours between them. The load of the missing log warns.
@@ -33,6 +26,12 @@
    re-edited or the power fails.
 
 ## Other rules
+- A clip counts once in a broadcast, even if a compilation gets it from two programs.
+- A charge doesn't look ahead. The most perishable suitable license is charged, even if a later
+  showing on another channel could have used no other.
+- A free period runs from the start of the charged showing, and includes its last instant. A simulcast
+  isn't a free repeat. Nor is a repeat outside the license's own dates and channels, such as one that
+  runs just after its last midnight.
 - Of licenses that end on the same day, an unlimited one is charged first, then the one with the
   fewest channels, and then the first by id. A perpetual license comes last.
 - A charge stays on its license when a more perishable one is loaded later.
