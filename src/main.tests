@@ -2,7 +2,8 @@
 import bytes
 import unicode
 import server/scenarios {
-  CommandResult, check_all_or_nothing, check_concurrent, read_file, run_command, write_file,
+  CommandResult, check_all_or_nothing, check_concurrent, read_file, read_file_bytes, run_command,
+  write_file,
 }
 
 const license_header = "license,clip,channels,from,until,plays,free_repeats,repeat_hours\n"
@@ -103,6 +104,16 @@ test "a log spends plays once, however often it's loaded" with scenarios {
     expect output("load log {log}") == "Read 2 transmissions: 2 new.\n{note}"
     expect output("load log {log} {log}") == "Read 2 transmissions: 0 new.\n{note}"
     expect balance() == "1 1 0 1"
+  })
+}
+
+test "a corrected row isn't counted beside the one that it corrects" with scenarios {
+  with_ledger(() => {
+    _ = output("load log {showings(["2027-01-02 20:00,One,Sea Wars"])}")
+    fixed = showings([each("2027-01-02 20:00:12,One,Sea Wars", "2027-01-02 20:00,One,News")])
+    before = read_file_bytes("plays.ledger")
+    expect plays("load log {fixed}").exit_code == 2
+    expect read_file_bytes("plays.ledger") == before
   })
 }
 
