@@ -1,4 +1,5 @@
 // The commands that change the ledger. Each returns what to tell the user.
+import ./clashes { clashes }
 import ./clocks { Clocks }
 import ./input
 import ./ledger { Books, Ledger, Outcome, Revision, keeps_past }
@@ -56,6 +57,19 @@ pub fn load_log(edit current: Ledger, sheets: [Sheet], now: Moment) -> Text {
   }
 
   claim every aired in current.log { (old current.log).has(aired) or aired.at <= now }
+
+  // No broadcast is counted twice: two accounts of one are together only if they were before, or
+  // were read together.
+  claim if succeeds {
+    last input.log returned loaded and every a in current.log {
+      every b in current.log {
+        if clashes(a, b) {
+          ((old current.log).has(a) and (old current.log).has(b))
+            or (loaded.has(a) and loaded.has(b))
+        }
+      }
+    }
+  }
 
   loaded = input.log(sheets, Clocks(current.zone), now, edit current.names)
   added = loaded.count(aired => not current.log.has(aired))

@@ -72,6 +72,19 @@ pub fn Librarian.can_follow(self, program: Int, depth: Int = 0) -> Bool {
   depth <= @cuts.size and pieces.all(piece => piece.is_clip or @can_follow(piece.name, depth + 1))
 }
 
+// The transmissions that the file's new rows clash with.
+pub fn Librarian.clashing(self, file: [Airing]) -> List<Airing> {
+  @log.filter(
+    logged => not file.has(logged)
+      and file.any(
+        row => not @log.has(row)
+          and row.channel == logged.channel
+          and (row.minute - logged.minute).abs()
+            <= if row.program == logged.program { 5 } else { 0 }
+      )
+  )
+}
+
 // This goes through the log, where the program goes through the schedule.
 pub fn Librarian.waiting(self) -> List<Airing> {
   var left = @plans.sorted()

@@ -14,7 +14,7 @@ import ./sheet { Sheet }
 type Step =
   | license(id: Int, Deal, correct: Bool)
   | program(name: Int, List<Piece>, correct: Bool)
-  | log(List<Airing>)
+  | log(files: List<List<Airing>>)
   | schedule(List<Airing>, now: Int, add: Bool)
   | remove_license(id: Int, correct: Bool)
   | remove_transmission(Airing)
@@ -33,8 +33,12 @@ fn Librarian.apply(edit self, step: Step) -> Int? {
       if not @can_follow(name) { return none }
       may_revise = correct
     }
-    :log(airings) => {
-      for airing in airings { @log.push_unique(airing) }
+    :log(files) => {
+      for file in files {
+        if not @clashing(file).is_empty() { return none }
+        for airing in file { @log.push_unique(airing) }
+      }
+
       may_revise = true
     }
     :schedule(airings, now, add) => {
@@ -121,8 +125,11 @@ fn run(edit real: Ledger, step: Step, season: Season, london: Clocks) -> Text {
       sheet("program,kind,name,from,until", season.program_rows(name, pieces)),
       correct,
     )
-    :log(airings) =>
-      changes.load_log(edit real, season.showings(airings), london.read("2028-01-01 00:00"))
+    :log(files) => changes.load_log(
+      edit real,
+      files.flat_map(file => season.showings(file)),
+      london.read("2028-01-01 00:00"),
+    )
     :schedule(airings, now, add) =>
       changes.load_schedule(edit real, season.showings(airings), london.read(season.time(now)), add)
     :remove_license(id, correct) => changes.remove_license(edit real, "L{id}", correct)
@@ -259,7 +266,7 @@ fn Dice.pieces(edit self, program: Int) -> List<Piece> {
 // It's near midnight or the change of the clocks, or is a known showing moved a little or repeated.
 fn Dice.airing(edit self, known: [Airing]) -> Airing {
   if not @one_in(3) and @rng.choice(known) is some(near) {
-    minute = near.minute + @pick([0, 0, -16, -15, -5, 5, 15, 16, 60, 1380, 1440, 1441, 1500])
+    minute = near.minute + @pick([0, 0, -16, -15, -6, -5, 5, 6, 15, 16, 60, 1380, 1440, 1441, 1500])
     if 0 <= minute < 4 * 1440 {
       return Airing {
         ..near,
@@ -273,6 +280,18 @@ fn Dice.airing(edit self, known: [Airing]) -> Airing {
   Airing { minute, channel: @pick([0, 0, 1]), program: @rng.below(5) }
 }
 
+// A later file often repeats or corrects an earlier one.
+fn Dice.files(edit self, take known: List<Airing>) -> List<List<Airing>> {
+  var files = List<List<Airing>>()
+  for _ in 0..@pick([1, 1, 2, 3]) {
+    file = List.filled_by(@rng.below(4), _ => @airing(known))
+    known = if @one_in(2) { file } else { known + file }
+    files.push(file)
+  }
+
+  files
+}
+
 fn Dice.step(edit self, model: Librarian) -> Step {
   known = model.log + model.plans
   airings = List.filled_by(@rng.below(4), _ => @airing(known))
@@ -280,7 +299,7 @@ fn Dice.step(edit self, model: Librarian) -> Step {
   match @rng.below(16) {
     0..=3 => :license(@rng.below(5), @deal(), @one_in(3))
     4..=5 => :program(program, @pieces(program), @one_in(3))
-    6..=9 => :log(airings)
+    6..=9 => :log(@files(known))
     10..=12 => :schedule(airings, @airing(known).minute, not @one_in(3))
     13 => :remove_license(@rng.below(5), @one_in(2))
     14 => :remove_transmission(@rng.choice(known) else @airing(known))
