@@ -9,8 +9,6 @@
   misspelled title gets past a script. If it failed, every program would have to be listed.
 - **Should a later day's log end a plan?** It doesn't, so a canceled plan in the first or last slot of
   a day holds its play until `remove plan`. Ending it would free the plays of a day whose log is late.
-- **Should a corrected log replace the earlier one?** It doesn't. If a row's time or title has changed,
-  both rows count until one is removed, and nothing warns of two programs at once on a channel.
 - **Should the ledger's file have a checksum?** It has none. One that's cut short is refused, but a
   changed byte may go unnoticed and change the answers. Earlier versions couldn't read one that had it.
 
@@ -24,6 +22,7 @@
 5. A planned showing only reserves a play. Nothing but a real transmission spends one.
 6. What has been used isn't forgotten or counted twice, whether a log is loaded again, a program is
    re-edited or the power fails.
+7. A transmission leaves the log only by `remove transmission`, or by a clash under `--correct`.
 
 ## Other rules
 - A clip counts once in a broadcast, even if a compilation gets it from two programs.
@@ -48,6 +47,10 @@
 - A transmission carries out only one plan: the earliest that it fits and that no earlier transmission
   carried out. One at a plan's very time is on neither side of it.
 - Rows with the same time, to the second, and the same channel and program are one showing.
+- A refusal names the first clash, in the first file that has any, and counts that file's others.
+- `load log --correct` always says how many it replaced, even 0. With several files, a row counts as
+  new if it was new in its file's turn, and as replaced if a later file took it out. The charges are
+  worked out once, after the last file.
 - A log with a time in the future is refused.
 - A showing's date is the calendar day on which it starts. A free period counts real hours, across a
   change of the clocks. A time that the clocks show twice needs an offset, and one that they skip is

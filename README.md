@@ -62,6 +62,21 @@ the ledger's time zone, unless it has an offset. Logs can overlap and come in an
 replaces the whole coming schedule, on every channel, unless you pass `--add`.
 
 ## Mending mistakes
+A row that's new to the log *clashes* with a logged transmission on its channel that the row's own
+file doesn't have, if they start at the same second, or are the same program at most five minutes
+apart. `load log` refuses a clash. Pass `--correct` to take out every transmission that a new row
+clashes with, or `--add` to keep both. Files are taken in the order given, so a later one can clash
+with an earlier one, but rows of one file never clash.
+
+These corrections go unnoticed, and the old row counts until you use `remove transmission`:
+- one that moves a program by more than five minutes, or to another channel
+- one that changes both the title and the time, even by a second
+- one that only leaves a row out, or whose file still has the old row
+- one whose new row is already in the log, from `--add` or an earlier version
+
+And a short program that really aired twice in five minutes clashes if the two are in different
+files, so load that with `--add`.
+
 A change to licenses or programs is refused if it would move or erase a past charge. Pass `--correct`
 if the record really is wrong. To take something out:
 
@@ -96,8 +111,11 @@ commands that finish.
 **Proved of the commands:**
 - Every ledger that's saved has on record just what the accounts came to, for every broadcast of
   every clip, and no plan.
-- Only loading a log or removing a transmission changes the log. Loading adds just the transmissions
-  that were read, so a second load adds none, and it never adds one from the future.
+- Only loading a log or removing a transmission changes the log. Loading adds only transmissions that
+  were read, and never one from the future. Without `--correct`, it adds them all and takes none out.
+- With `--correct`, a transmission is taken out only if one of the files lacks it and has a row that
+  clashes with it. Without `--add`, no load puts two rows that clash in the log, unless one file has
+  both.
 - Loading a schedule keeps every plan that was read, and every old one whose time has passed.
 - `remaining` has one row for each license. Its plays, spent, left, reserved and spare are counted
   from the account, and it says "open" just when the license is in date and has a play to spare.
@@ -112,7 +130,8 @@ breaks this rule.
 - Reading files, names and times, including which day a time falls on, and which kind of load,
   ledger, time and `--add` a command line means.
 - That loading licenses or programs stores what was read, that `remove` takes out the thing that you
-  name, that a loop of programs is refused, and that a fair change is accepted.
+  name, that a loop of programs is refused, and that a fair change is accepted. So is that a row
+  which is already in the log replaces nothing.
 - Breaking ties between licenses, and choosing the oldest free period.
 - That a report, which works the accounts out again, agrees with the record.
 - The order of a report's rows, its other columns, how times are written, and printing. So are the

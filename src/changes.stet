@@ -1,5 +1,5 @@
 // The commands that change the ledger. Each returns what to tell the user.
-import ./clashes { clashes }
+import ./clashes { Clash, OnClash, adds_no_double, is_merged }
 import ./clocks { Clocks }
 import ./input
 import ./ledger { Books, Ledger, Outcome, Revision, keeps_past }
@@ -45,38 +45,50 @@ pub fn load_programs(edit current: Ledger, sheets: [Sheet], may_revise: Bool) ->
 }
 
 // A late log may revise the showings after it, since it's news of what really happened.
-pub fn load_log(edit current: Ledger, sheets: [Sheet], now: Moment) -> Text {
+pub fn load_log(edit current: Ledger, sheets: [Sheet], now: Moment, on_clash: OnClash) -> Text {
   claim if succeeds { settles(old current, current, may_revise: true) }
   claim current.schedule == old current.schedule
 
-  // It adds what was read, forgets no transmission, and takes none from the future.
+  // It adds what was read, forgets only what a correction contradicts, counts no broadcast twice
+  // unless it's told to, and takes none from the future.
   claim if succeeds {
-    last input.log returned loaded and every aired: Showing {
-      current.log.has(aired) == ((old current.log).has(aired) or loaded.has(aired))
-    }
+    last input.logs returned files
+      and is_merged(current.log, old current.log, files, on_clash)
+      and (on_clash == :keep_both or adds_no_double(current.log, old current.log, files))
   }
 
   claim every aired in current.log { (old current.log).has(aired) or aired.at <= now }
 
-  // No broadcast is counted twice: two accounts of one are together only if they were before, or
-  // were read together.
-  claim if succeeds {
-    last input.log returned loaded and every a in current.log {
-      every b in current.log {
-        if clashes(a, b) {
-          ((old current.log).has(a) and (old current.log).has(b))
-            or (loaded.has(a) and loaded.has(b))
-        }
-      }
-    }
+  local = Clocks(current.zone)
+  files = input.logs(sheets, local, now, edit current.names)
+  merged = clashes.merge(edit current.log, files, on_clash) catch clash {
+    fail refusal(clash, sheets[clash.file].name, local)
   }
 
-  loaded = input.log(sheets, Clocks(current.zone), now, edit current.names)
-  added = loaded.count(aired => not current.log.has(aired))
-  current.log.add_all(loaded)
-  "Read {loaded.size.with_noun("transmission", "transmissions")}: {added} new.\n"
+  var loaded = Set<Showing>()
+  for file in files { loaded.add_all(file) }
+  "Read {loaded.size.with_noun("transmission", "transmissions")}: {merged.added.size} new."
+    + (if on_clash == :replace { " Replaced {merged.replaced.size}.\n" } else { "\n" })
     + unlisted_note(current, loaded)
     + settle(edit current, may_revise: true)
+}
+
+fn refusal(clash: Clash, file_name: Str, local: Clocks) -> Problem {
+  more = if clash.count > 1 {
+    ", the first of {clash.count} that the file clashes with"
+  } else {
+    ""
+  }
+
+  Problem(
+    "nothing was loaded, since {row_text(clash.row, local)} in {file_name} clashes with "
+      + "{row_text(clash.logged, local)}{more}. "
+      + "Pass --correct to replace the old with the new, or --add to keep both"
+  )
+}
+
+fn row_text(row: Showing, local: Clocks) -> Text {
+  "{row.program} on {row.channel} at {local.text(row.at)}"
 }
 
 // The sheets are the whole coming schedule, unless they're an addition to it. Plans from before

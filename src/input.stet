@@ -104,15 +104,26 @@ fn part(row: Row, edit known: Names) -> Part {
   Part { kind, name, first_day, last_day }
 }
 
+// Keeps each file's rows apart, since a later file can correct an earlier one.
+pub fn logs(sheets: [Sheet], local: Clocks, now: Moment, edit known: Names) -> List<Set<Showing>> {
+  claim if succeeds {
+    every file in result {
+      every aired in file { aired.at <= now }
+    }
+  }
+
+  sheets.map(file => log(file, local, now, edit known))
+}
+
 // A log and a schedule have the same columns. Refusing the future stops a schedule that's loaded as
 // a log from spending plays.
-pub fn log(sheets: [Sheet], local: Clocks, now: Moment, edit known: Names) -> Set<Showing> {
+fn log(file: Sheet, local: Clocks, now: Moment, edit known: Names) -> Set<Showing> {
   claim if succeeds {
     every aired in result { aired.at <= now }
   }
 
   var found = Set<Showing>()
-  each_row(sheets, showing_columns, row => {
+  file.each_row(showing_columns, row => {
     aired = read_showing(row, local, edit known)
     if aired.at > now {
       fail Problem("{local.text(aired.at)} is in the future, so it belongs in a schedule")

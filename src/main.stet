@@ -4,7 +4,9 @@ import io
 import printf
 import system
 import ./changes { Slot }
+import ./clashes { OnClash, is_contradicted }
 import ./clocks { Clocks }
+import ./input
 import ./ledger { Books, Ledger, keeps_past }
 import ./names { Names }
 import ./problem { Problem }
@@ -34,7 +36,7 @@ type Command =
 type Load =
   | licenses(files: Files, Correction)  // add licenses, or amend them
   | programs(files: Files, Correction)  // say which clips and programs each program contains
-  | log(files: Files)                   // record transmissions, and charge their clips
+  | log(files: Files, Clashes)          // record transmissions, and charge their clips
   | schedule(files: Files, Addition)    // replace the coming schedule, and reserve its plays
 
 type Removal =
@@ -44,6 +46,15 @@ type Removal =
 
 data Correction {
   correct: Bool,  // allow this to change what's on record for past broadcasts
+}
+
+data Clashes {
+  correct: Bool,  // take out the transmissions that new rows clash with
+  add: Bool,      // keep them, beside the new rows
+} where not (correct and add), "--correct and --add can't be used together"
+
+fn Clashes.choice(self) -> OnClash {
+  if @correct { :replace } else if @add { :keep_both } else { :refuse }
 }
 
 data Addition {
@@ -62,7 +73,7 @@ claim never uses files except [files.read, store.create, store.update]
 claim never uses bytes.encode except [store.encode]
 
 spec fn Command.may_change_log(self) -> Bool {
-  self is :load(:log(_)) | :remove(:transmission(_, _, _))
+  self is :load(:log(_, _)) | :remove(:transmission(_, _, _))
 }
 
 spec fn Command.is_correction(self) -> Bool {
@@ -96,7 +107,7 @@ fn read_sheets(files: [cli.File]) -> List<Sheet> {
 
 fn load(path: Path, what: Load, options: Options) -> Text {
   sheets = read_sheets(match what {
-    :licenses(files, _) | :programs(files, _) | :log(files) | :schedule(files, _) => files
+    :licenses(files, _) | :programs(files, _) | :log(files, _) | :schedule(files, _) => files
   })
 
   store.update(path, (edit current) => {
@@ -104,7 +115,7 @@ fn load(path: Path, what: Load, options: Options) -> Text {
     match what {
       :licenses(_, flags) => changes.load_licenses(edit current, sheets, flags.correct)
       :programs(_, flags) => changes.load_programs(edit current, sheets, flags.correct)
-      :log(_) => changes.load_log(edit current, sheets, now)
+      :log(_, flags) => changes.load_log(edit current, sheets, now, flags.choice())
       :schedule(_, flags) => changes.load_schedule(edit current, sheets, now, flags.add)
     }
   })
@@ -148,6 +159,18 @@ fn run(options: Options) -> u8 {
   claim before store.encode(saved) {
     options.command is :init(_)
       or (last store.decode returned was and options.command.allows(was, saved))
+  }
+
+  // A transmission leaves the log only by `remove transmission`, or by a clash under --correct.
+  claim before store.encode(saved) {
+    options.command is :init(_) | :remove(:transmission(_, _, _))
+      or (last store.decode returned was and every aired in was.log {
+        saved.log.has(aired)
+          or (options.command is :load(:log(_, flags))
+            and flags.correct
+            and last input.logs returned files
+            and is_contradicted(aired, files))
+      })
   }
 
   // The reports are made from the right books for the ledger that was read.

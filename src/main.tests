@@ -117,6 +117,88 @@ test "a corrected row isn't counted beside the one that it corrects" with scenar
   })
 }
 
+test "a clash names both rows, and the ways to settle it" with scenarios {
+  with_ledger(() => {
+    _ = output(
+      "load log {showings(["2027-01-02 20:00,One,Sea Wars", "2027-01-02 21:00,One,News"])}"
+    )
+    fixed = showings(["2027-01-02 20:00,one,news"])
+    expect plays("load log {fixed}") == refusal(
+      "nothing was loaded, since News on One at 2027-01-02 20:00 in showings.csv clashes with "
+        + "Sea Wars on One at 2027-01-02 20:00. "
+        + "Pass --correct to replace the old with the new, or --add to keep both"
+    )
+    both = plays("load log {fixed} --correct --add")
+    expect both.exit_code == 2 and both.stderr.contains("can't be used together")
+    two = showings(["2027-01-02 20:00,One,News", "2027-01-02 21:01,One,News"], "two.csv")
+    expect plays("load log {two}").stderr
+      .contains("20:00, the first of 2 that the file clashes with.")
+    expect output("load log {fixed} --add") == "Read 1 transmission: 1 new."
+    expect output("load log {fixed}") == "Read 1 transmission: 0 new."
+    expect output("load log {fixed} --correct") == "Read 1 transmission: 0 new. Replaced 0."
+    expect balance() == "1 1 0 1"
+  })
+}
+
+test "a clash is at the same second, or of one program within five minutes" with scenarios {
+  with_ledger(() => {
+    _ = output("load log {showings(["2027-01-03 00:00,One,Sea Wars"])}")
+    (row, exit_code) = each(
+      ("2027-01-02 23:55:00,One,Sea Wars", 2),
+      ("2027-01-03 00:05:00,One,Sea Wars", 2),
+      ("2027-01-03T01:00+01:00,One,News", 2),
+      ("2027-01-02 23:54:59,One,Sea Wars", 0),
+      ("2027-01-03 00:05:01,One,Sea Wars", 0),
+      ("2027-01-03 00:00:01,One,News", 0),
+      ("2027-01-03 00:00:00,Two,Sea Wars", 0),
+    )
+    expect plays("load log {showings([row])}").exit_code == exit_code
+  })
+}
+
+test "a correction takes out all that its new rows clash with, and nothing that it has"
+    with scenarios {
+  with_ledger(() => {
+    first = showings([
+      "2027-01-02 19:58,One,News",
+      "2027-01-02 20:00,One,Sea Wars",
+      "2027-01-02 20:02,One,News",
+    ])
+    expect output("load log {first}") == "Read 3 transmissions: 3 new."
+    fixed = showings(["2027-01-02 20:00,One,News", "2027-01-02 20:02,One,News"])
+    expect output("load log {fixed} --correct") == """
+      Read 2 transmissions: 1 new. Replaced 2.
+      Revised 2 clip broadcasts:
+        Convoy on One at 2027-01-02 20:00 goes from charged to A to off the record
+        Harbor on One at 2027-01-02 20:00 goes from charged to B to off the record
+      """
+    expect balance() == "0 2 0 2"
+    expect output("load log {fixed}") == "Read 2 transmissions: 0 new."
+  })
+}
+
+test "a later file can clash with an earlier one, and then neither is loaded" with scenarios {
+  with_ledger(() => {
+    first = showings(["2027-01-02 20:00,One,Sea Wars"], "first.csv")
+    second = showings(["2027-01-02 20:00:12,One,Sea Wars"], "second.csv")
+    expect plays("load log {first} {second}").stderr.contains("20:00:12 in second.csv clashes")
+    expect balance() == "0 2 0 2"
+    expect output("load log {first} {second} --correct")
+      == "Read 2 transmissions: 2 new. Replaced 1."
+    expect output("history convoy --csv").lines()[1..]
+      == ["2027-01-02 20:00:12,One,Sea Wars,Convoy,charged,A,"]
+  })
+}
+
+test "a plan waits again if a correction takes out what carried it out" with scenarios {
+  with_ledger(() => {
+    slot = showings(["2027-01-02 20:00,One,Sea Wars"])
+    _ = output("load schedule {slot}") + output("load log {slot}")
+    _ = output("load log --correct {showings(["2027-01-02 20:00,One,News"])}")
+    expect balance() == "0 2 1 1"
+  })
+}
+
 test "a schedule can't be loaded as a log" with scenarios {
   with_ledger(() => {
     expect plays(
@@ -510,6 +592,7 @@ test "a license that has been charged is removed only as a correction" with scen
 table Sample     | arguments: Str {
   first_log      | "load log first.csv"
   second_log     | "load log second.csv"
+  correction     | "load log fixed.csv --correct"
   schedule       | "load schedule first.csv"
   remove_license | "remove license A"
   history        | "history"
@@ -522,6 +605,7 @@ const state_reports: List<Text> = ["history", "--now '2027-01-10 12:00' remainin
 fn write_logs() {
   _ = showings(["2027-01-02 20:00,One,Sea Wars"], "first.csv")
   _ = showings(["2027-01-03 08:00,One,Best Of", "2027-01-05 20:00,One,Best Of"], "second.csv")
+  _ = showings(["2027-01-02 20:00:12,One,Sea Wars"], "fixed.csv")
 }
 
 test "two commands at once act as if one ran after the other" (first: Sample, second: Sample)
@@ -536,7 +620,7 @@ test "whatever fails, a log is loaded whole or not at all" with scenarios {
   with_ledger(() => {
     write_logs()
     _ = output(Sample.first_log.arguments)
-    check_all_or_nothing(Sample.second_log.command(), reads: state_reports)
+    check_all_or_nothing(each(Sample.second_log, Sample.correction).command(), reads: state_reports)
   })
 }
 

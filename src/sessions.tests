@@ -4,17 +4,19 @@ import bytes
 import random { Rng }
 import time
 import ./changes { Slot }
+import ./clashes { OnClash }
 import ./clocks { Clocks }
 import ./ledger { Ledger }
 import ./librarian { Airing, Deal, Librarian, Line, Piece, Repeats, Season }
 import ./problem { Problem }
 import ./reports
 import ./sheet { Sheet }
+import ./showing
 
 type Step =
   | license(id: Int, Deal, correct: Bool)
   | program(name: Int, List<Piece>, correct: Bool)
-  | log(files: List<List<Airing>>)
+  | log(files: List<List<Airing>>, OnClash)
   | schedule(List<Airing>, now: Int, add: Bool)
   | remove_license(id: Int, correct: Bool)
   | remove_transmission(Airing)
@@ -33,9 +35,11 @@ fn Librarian.apply(edit self, step: Step) -> Int? {
       if not @can_follow(name) { return none }
       may_revise = correct
     }
-    :log(files) => {
+    :log(files, on_clash) => {
       for file in files {
-        if not @clashing(file).is_empty() { return none }
+        clashing = @clashing(file)
+        if on_clash == :refuse and not clashing.is_empty() { return none }
+        if on_clash == :replace { @log.retain(logged => not clashing.has(logged)) }
         for airing in file { @log.push_unique(airing) }
       }
 
@@ -125,10 +129,11 @@ fn run(edit real: Ledger, step: Step, season: Season, london: Clocks) -> Text {
       sheet("program,kind,name,from,until", season.program_rows(name, pieces)),
       correct,
     )
-    :log(files) => changes.load_log(
+    :log(files, on_clash) => changes.load_log(
       edit real,
       files.flat_map(file => season.showings(file)),
       london.read("2028-01-01 00:00"),
+      on_clash,
     )
     :schedule(airings, now, add) =>
       changes.load_schedule(edit real, season.showings(airings), london.read(season.time(now)), add)
@@ -198,6 +203,12 @@ fn compare_reports(real: Ledger, model: Librarian, london: Clocks) {
         .filter(line => line.is_plan == is_plan)
         .map(line => model.season.cells(line).join("|"))
   }
+
+  expect showing.in_order(real.log).map(aired => Slot {
+    time: london.text(aired.at),
+    channel: aired.channel,
+    program: aired.program,
+  }) == model.log.sorted().map(airing => model.season.slot(airing))
 
   expect books.pending.size == model.waiting().size
   expect reports.check(real, books, london).rows.map(row => row[..4].join("|"))
@@ -299,7 +310,7 @@ fn Dice.step(edit self, model: Librarian) -> Step {
   match @rng.below(16) {
     0..=3 => :license(@rng.below(5), @deal(), @one_in(3))
     4..=5 => :program(program, @pieces(program), @one_in(3))
-    6..=9 => :log(@files(known))
+    6..=9 => :log(@files(known), OnClash.all[@rng.below(3)])
     10..=12 => :schedule(airings, @airing(known).minute, not @one_in(3))
     13 => :remove_license(@rng.below(5), @one_in(2))
     14 => :remove_transmission(@rng.choice(known) else @airing(known))

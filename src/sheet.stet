@@ -11,11 +11,13 @@ type Column = at(Size) | repeated
 
 pub type Row { header: read Map<Text, Column>, cells: [Text] }
 
-// Other columns are ignored, since a log that comes from a playout system has many.
 pub fn each_row(sheets: [Sheet], columns: [Str], handle: fn(Row) fails Problem) fails Problem {
-  for sheet in sheets {
-    read_sheet(sheet.text, columns, handle) catch e { fail Problem("{sheet.name}: {e}") }
-  }
+  for sheet in sheets { sheet.each_row(columns, handle) }
+}
+
+// Other columns are ignored, since a log that comes from a playout system has many.
+pub fn Sheet.each_row(self, columns: [Str], handle: fn(Row) fails Problem) fails Problem {
+  read_sheet(@text, columns, handle) catch e { fail Problem("{@name}: {e}") }
 }
 
 fn read_sheet(text: Str, columns: [Str], handle: fn(Row) fails Problem) {

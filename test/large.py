@@ -21,7 +21,7 @@ def plays(*arguments, exit_code=0):
     command = [os.environ["PROGRAM"], "--now", "2027-01-01 00:00", *arguments]
     ran = subprocess.run(command, capture_output=True, encoding="utf-8-sig")
     assert ran.returncode == exit_code, (arguments, ran.returncode, ran.stderr)
-    print(f"{time.monotonic() - began:5.1f} s  {' '.join(arguments)}")
+    print(f"{time.monotonic() - began:5.1f} s  {' '.join(arguments[:5])}")
     return ran.stdout
 
 
@@ -75,3 +75,11 @@ assert total(gaps, "aired") == count(history, "uncovered") > 0
 assert total(gaps, "planned") == count(planned, "uncovered") == len(report("check", exit_code=1)) > 0
 assert report("unlisted") == []
 plays("remove", "transmission", "2022-01-01 00:00", "channel 0", "program 0")
+
+# Every row is corrected by 12 seconds, in a file for each day.
+days = [f"day{day}.csv" for day in range(DAYS)]
+for day, name in enumerate(days):
+    write(name, "time,channel,program", [(at + timedelta(seconds=12), *rest) for at, *rest in showings(day, 1)])
+plays("load", "log", *days, exit_code=2)
+summary = plays("load", "log", "--correct", *days)
+assert summary.startswith(f"Read {len(log):,} transmissions: {len(log)} new. Replaced {len(log) - 1}.\n")
