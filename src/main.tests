@@ -419,6 +419,32 @@ test "a plan that airs is counted once, even if its schedule is loaded again" wi
   })
 }
 
+test "a plan keeps its play while the log has a hole where it may have aired" with scenarios {
+  with_ledger(() => {
+    plans = showings([
+      "2027-01-02 20:00,One,Sea Wars",
+      "2027-02-10 20:00,One,Sea Wars",
+      "2027-03-10 20:00,One,Sea Wars",
+    ])
+    _ = output("load schedule {plans}")
+    _ = output("load log {showings(["2027-01-02 06:00,One,News", "2027-01-02 23:00,One,News"])}")
+    expect plays("check").exit_code == 1
+  })
+}
+
+test "a canceled plan in a day's last slot frees its play" with scenarios {
+  with_ledger(() => {
+    _ = output("load schedule {showings(["2027-01-02 23:30,One,Sea Wars"])}")
+    log = showings([
+      "2027-01-02 22:00,One,News",
+      "2027-01-02 23:30,One,News",
+      "2027-01-03 00:30,One,News",
+    ])
+    _ = output("load log {log}")
+    expect balance() == "0 2 0 2"
+  })
+}
+
 test "an unplanned transmission warns of the plan that it leaves without cover" with scenarios {
   with_ledger(() => {
     _ = output(
