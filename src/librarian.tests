@@ -98,12 +98,8 @@ pub fn Librarian.waiting(self) -> List<Airing> {
   }
 
   left.filter(plan => {
-    that_day = @log.filter(
-      aired => aired.channel == plan.channel
-        and @season.day(aired.minute) == @season.day(plan.minute)
-    )
-    that_day.all(aired => aired.minute <= plan.minute)
-      or that_day.all(aired => aired.minute >= plan.minute)
+    minutes = @log.filter(aired => aired.channel == plan.channel).map(aired => aired.minute)
+    not minutes.any(from => minutes.any(to => from < plan.minute < to and to - from <= 6 * 60))
   })
 }
 

@@ -15,14 +15,22 @@ spec fn fits(aired: Showing, plan: Showing) -> Bool {
     and plan.at - aired.at <= 15m
 }
 
-// Whether that day's log for the plan's channel has transmissions on both sides of it.
+// Whether the plan's channel has transmissions on both sides of it, at most six hours apart.
 spec fn is_passed_over(plan: Showing, log: Set<Showing>) -> Bool {
-  (any aired in log {
-    aired.channel == plan.channel and aired.date == plan.date and aired.at < plan.at
-  })
-    and any aired in log {
-      aired.channel == plan.channel and aired.date == plan.date and plan.at < aired.at
+  any earlier in log {
+    any later in log {
+      earlier.channel == plan.channel
+        and later.channel == plan.channel
+        and earlier.at < plan.at < later.at
+        and later.at - earlier.at <= 6h
     }
+  }
+}
+
+spec fn is_deep_in_hole(plan: Showing, log: Set<Showing>) -> Bool {
+  every aired in log {
+    aired.channel != plan.channel or aired.at - plan.at > 3h or plan.at - aired.at > 3h
+  }
 }
 
 // Transmissions, each with the plan that it carried out.
@@ -77,6 +85,11 @@ pub fn pending(schedule: Set<Showing>, log: Set<Showing>) -> List<Showing> {
   // A rerun that's still to come is never dropped.
   claim every plan in schedule {
     if every aired in log { plan.at - aired.at > 15m } { result.has(plan) }
+  }
+
+  // Nor is a plan that may have aired in the middle of a long hole in its channel's log.
+  claim every plan in schedule {
+    if is_deep_in_hole(plan, log) { result.has(plan) }
   }
 
   logged = logged_spans(log)

@@ -1,6 +1,9 @@
+import time
 import ./samples { at_hour }
 
-fn shifted(plan: Showing, by: Duration) -> Showing { Showing { ..plan, at: plan.at + by } }
+fn shifted(plan: Showing, by: Duration) -> Showing {
+  Showing { ..plan, at: plan.at + by, date: time.date(plan.at + by) }
+}
 
 fn still_planned(schedule: [Showing], log: [Showing]) -> List<Showing> {
   pending(Set.of(schedule), Set.of(log))
@@ -20,6 +23,23 @@ test "one transmission carries out only one plan" {
 test "a plan ends when that day's log has other programs before and after it" {
   log = [at_hour(21, program: "News"), at_hour(19, program: "News")]
   expect still_planned([at_hour(18), at_hour(20), at_hour(22)], log) == [at_hour(18), at_hour(22)]
+}
+
+// Steps of an hour and a half, with or without a second more, so that gaps are often near six
+// hours.
+type Steps = Int where -5 <= it <= 5
+
+test "other programs end a plan just when it's in a gap of six hours or less, at any time of day" (
+  hour: u8,
+  others: List<(Steps, Bool)>,
+) {
+  plan = at_hour(hour)
+  offsets = others.map(((steps, is_late)) => 90m * steps + if is_late { 1s } else { 0s })
+  log = offsets.map(offset => shifted(at_hour(hour, program: "News"), offset))
+  is_ended = offsets.filter(offset => offset < 0s).max() is some(before)
+    and offsets.filter(offset => offset > 0s).min() is some(after)
+    and after - before <= 6h
+  expect still_planned([plan], log).is_empty() == is_ended
 }
 
 test "a plan outlasts the logs of other days and other channels" {

@@ -274,10 +274,13 @@ fn Dice.pieces(edit self, program: Int) -> List<Piece> {
   })
 }
 
+const moves = [0, 0, -16, -15, -6, -5, 5, 6, 15, 16, 60, 1380, 1440, 1441, 1500]
+const around_six_hours = [-301, -300, -180, -60, 60, 180, 181, 300]
+
 // It's near midnight or the change of the clocks, or is a known showing moved a little or repeated.
 fn Dice.airing(edit self, known: [Airing]) -> Airing {
   if not @one_in(3) and @rng.choice(known) is some(near) {
-    minute = near.minute + @pick([0, 0, -16, -15, -6, -5, 5, 6, 15, 16, 60, 1380, 1440, 1441, 1500])
+    minute = near.minute + @pick(if @one_in(4) { around_six_hours } else { moves })
     if 0 <= minute < 4 * 1440 {
       return Airing {
         ..near,

@@ -81,6 +81,10 @@ proof fn later_plans_wait(
   claim every plan in plans {
     if every aired in log { plan.at - aired.at > 15m } { waiting.has(plan) }
   }
+
+  claim every plan in plans {
+    if is_deep_in_hole(plan, log) { waiting.has(plan) }
+  }
 }
 
 proof fn same_schedule(
