@@ -2,13 +2,10 @@
 
 ## Open questions about the spec
 - **Should `check` pass while logs are missing?** It can. Plans are counted after all transmissions, so
-  an overdue plan's log can end a later free period sooner, and leave a rerun without cover. And two
-  partial logs of one day free the plans in the hours between them. The load of the missing log warns.
-  `check` could instead fail while any plan is overdue, and logs could say which hours they cover.
+  an overdue plan's log can end a later free period sooner, and leave a rerun without cover. The load
+  of the missing log warns. `check` could instead fail while any plan is overdue.
 - **Should `check` pass when a planned program isn't listed?** It exits with 0 and prints a note, so a
   misspelled title gets past a script. If it failed, every program would have to be listed.
-- **Should a later day's log end a plan?** It doesn't, so a canceled plan in the first or last slot of
-  a day holds its play until `remove plan`. Ending it would free the plays of a day whose log is late.
 - **Should the ledger's file have a checksum?** It has none. One that's cut short is refused, but a
   changed byte may go unnoticed and change the answers. Earlier versions couldn't read one that had it.
 
@@ -23,6 +20,8 @@
 6. What has been used isn't forgotten or counted twice, whether a log is loaded again, a program is
    re-edited or the power fails.
 7. A transmission leaves the log only by `remove transmission`, or by a clash under `--correct`.
+8. A plan keeps its plays until the log carries it out or encloses it within six hours, or it's removed
+   or rescheduled.
 
 ## Other rules
 - A clip counts once in a broadcast, even if a compilation gets it from two programs.
@@ -41,11 +40,10 @@
 - A free repeat is used before any play, and comes from the oldest period that has room. A plan tries
   the periods of real transmissions before those of other plans.
 - A transmission takes a play even if a plan had reserved it. Plans reserve what's left, earliest first.
-- A plan stops reserving when the log shows its program on its channel within 15 minutes of its time,
-  or has that channel's transmissions on both sides of it that day. Until then it holds its plays, even
-  after its time has passed or a new schedule has been loaded. `remove plan` frees them.
+- A plan whose time has passed goes on waiting after a new schedule has been loaded. One that the log
+  has ended waits again if a correction or a removal takes out what ended it.
 - A transmission carries out only one plan: the earliest that it fits and that no earlier transmission
-  carried out. One at a plan's very time is on neither side of it.
+  carried out.
 - Rows with the same time, to the second, and the same channel and program are one showing.
 - A refusal names the first clash, in the first file that has any, and counts that file's others.
 - `load log --correct` always says how many it replaced, even 0. With several files, a row counts as

@@ -61,6 +61,18 @@ a clip, keep its row with an `until` date, and add the new clip with a `from` da
 the ledger's time zone, unless it has an offset. Logs can overlap and come in any order. A schedule
 replaces the whole coming schedule, on every channel, unless you pass `--add`.
 
+## When a plan stops reserving
+A plan *waits*, and holds its plays, until you remove or reschedule it, or the log does one of these:
+- It carries the plan out, with its program on its channel within 15 minutes of its time.
+- It encloses the plan, with a transmission on its channel before it and another after it, at most six
+  real hours apart, whatever their dates. One at the plan's very time is on neither side.
+
+So a hole in a log goes unnoticed if the rows on either side of it are at most six hours apart. A plan
+in that hole is taken as canceled, and its plays are freed until the missing rows are loaded. A hole
+of any length goes unnoticed if no plan waits in it, and so does any unplanned showing that it hides.
+The other way round, a canceled plan in a gap of over six hours, as on a channel that closes for the
+night, waits until you use `remove plan`.
+
 ## Mending mistakes
 A row that's new to the log *clashes* with a logged transmission on its channel that the row's own
 file doesn't have, if they start at the same second, or are the same program at most five minutes
@@ -84,7 +96,7 @@ if the record really is wrong. To take something out:
     plays remove transmission "2027-01-05 20:00" Two "Coming Home"
     plays remove license PA-52
 
-NOTES.md has the finer rules, such as when a plan stops reserving plays.
+NOTES.md has the finer rules, such as which of two licenses is charged.
 
 ## What's proved, and what's tested
 The proofs start from the licenses, programs and showings as they were read, each with its time and
@@ -104,9 +116,9 @@ commands that finish.
 - Otherwise a transmission stays on the license that the record has it on, if that can take it in its
   turn. A new charge goes to a suitable license that no other suitable one ends before. A showing is
   uncovered only if no suitable license has a play to spare.
-- A plan waits until that day's log for its channel is on both sides of it, or a transmission of its
-  program on its channel, within 15 minutes, carries it out. One transmission carries out one plan at
-  most. So the log never ends a plan that's over 15 minutes later than all of it.
+- A plan waits just until the log carries it out or encloses it. One transmission carries out one plan
+  at most. So the log never ends a plan that's over 15 minutes later than all of it, or one that's over
+  three hours from every transmission on its channel.
 
 **Proved of the commands:**
 - Every ledger that's saved has on record just what the accounts came to, for every broadcast of
@@ -116,7 +128,8 @@ commands that finish.
 - With `--correct`, a transmission is taken out only if one of the files lacks it and has a row that
   clashes with it. Without `--add`, no load puts two rows that clash in the log, unless one file has
   both.
-- Loading a schedule keeps every plan that was read, and every old one whose time has passed.
+- Loading a schedule keeps every plan that was read, and every old one whose time has passed. Only
+  that and `remove plan` change the schedule.
 - `remaining` has one row for each license. Its plays, spent, left, reserved and spare are counted
   from the account, and it says "open" just when the license is in date and has a play to spare.
 - `check` has one row for each clip that lacks cover in a waiting plan, and no others. Unless it

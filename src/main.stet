@@ -173,6 +173,12 @@ fn run(options: Options) -> u8 {
       })
   }
 
+  // A plan leaves the schedule only if it's removed or rescheduled.
+  claim before store.encode(saved) {
+    options.command is :init(_) | :remove(:plan(_, _, _)) | :load(:schedule(_, _))
+      or (last store.decode returned was and saved.schedule == was.schedule)
+  }
+
   // The reports are made from the right books for the ledger that was read.
   claim before reports.check(_, books, _) {
     last store.load returned current and current.is_booked_in(books)

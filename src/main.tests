@@ -445,6 +445,20 @@ test "a canceled plan in a day's last slot frees its play" with scenarios {
   })
 }
 
+test "the six hours around a plan are real hours, when the clocks change" with scenarios {
+  with_ledger(() => {
+    (day, log_end, waiting) = each(
+      ("2026-03-29", "07:00", 0),
+      ("2026-03-29", "07:00:01", 1),
+      ("2026-10-25", "05:00", 0),
+      ("2026-10-25", "05:00:01", 1),
+    )
+    _ = output("load schedule {showings(["{day} 03:00,One,News"])}")
+    _ = output("load log {showings(["{day} 00:00,One,News", "{day} {log_end},One,News"])}")
+    expect output("check") == "No planned showing lacks cover ({waiting} checked)."
+  })
+}
+
 test "an unplanned transmission warns of the plan that it leaves without cover" with scenarios {
   with_ledger(() => {
     _ = output(

@@ -1,11 +1,13 @@
 // Which planned showings are still waiting to happen, as far as the log can tell.
-import time
 import ./showing { Showing, in_order, is_in_order }
 
 part proofs/plans
 
 // Programs seldom start on the dot.
 const slack = 15m
+
+// A longer gap between two transmissions is a hole in the log, in which anything may have aired.
+const longest_gap = 6h
 
 // Whether the transmission could be the one that was planned.
 spec fn fits(aired: Showing, plan: Showing) -> Bool {
@@ -92,14 +94,15 @@ pub fn pending(schedule: Set<Showing>, log: Set<Showing>) -> List<Showing> {
     if is_deep_in_hole(plan, log) { result.has(plan) }
   }
 
-  logged = logged_spans(log)
-  var unmatched = by_channel_and_program(log)
+  sorted = in_order(log)
+  logged = by_channel(sorted)
+  var unmatched = by_channel_and_program(sorted)
   var waiting = List<Showing>()
   spec var carried_out = SpecMap<Showing, Showing>()
   plans = in_order(schedule)
   for at, plan in plans {
     invariant explains(carried_out, waiting, plans[..at], log)
-    invariant are_queued(unmatched, log.keys())
+    invariant are_queued(unmatched, sorted)
     invariant holds_the_rest(unmatched, carried_out, log, plans[..at])
 
     if edit unmatched.get((plan.channel, plan.program)) is some(queue)
@@ -109,7 +112,7 @@ pub fn pending(schedule: Set<Showing>, log: Set<Showing>) -> List<Showing> {
       continue
     }
 
-    if logged.get((plan.channel, plan.date)) is some((first, last)) and first < plan.at < last {
+    if logged.get(plan.channel) is some(on_channel) and is_enclosed(plan, on_channel) {
       proof pass_over(carried_out, waiting, plans[..at], log, plan)
       continue
     }
@@ -123,33 +126,39 @@ pub fn pending(schedule: Set<Showing>, log: Set<Showing>) -> List<Showing> {
   waiting
 }
 
-// The first and last transmissions of each channel on each day.
-fn logged_spans(log: Set<Showing>) -> Map<(Text, time.Date), (Moment, Moment)> {
-  claim every aired in log {
-    result.get((aired.channel, aired.date)) is some((first, last)) and first <= aired.at <= last
+// Whether the nearest transmissions before and after the plan leave no hole between them.
+fn is_enclosed(plan: Showing, on_channel: [Showing]) -> Bool {
+  proved require is_in_order(on_channel)
+  claim result == any earlier in on_channel {
+    any later in on_channel {
+      earlier.at < plan.at < later.at and later.at - earlier.at <= 6h
+    }
   }
 
-  claim every day, span in result {
-    (any aired in log { (aired.channel, aired.date) == day and aired.at == span.0 })
-      and any aired in log { (aired.channel, aired.date) == day and aired.at == span.1 }
+  before = on_channel.partition_point(aired => aired.at < plan.at) - 1
+  after = on_channel.partition_point(aired => aired.at <= plan.at)
+  before >= 0
+    and after < on_channel.size
+    and on_channel[after].at - on_channel[before].at <= longest_gap
+}
+
+fn by_channel(sorted: [Showing]) -> Map<Text, List<Showing>> {
+  proved require is_in_order(sorted)
+  claim every aired in sorted { result.get(aired.channel) is some(own) and own.has(aired) }
+  claim every channel, own in result {
+    is_in_order(own) and every aired in own { sorted.has(aired) and aired.channel == channel }
   }
 
-  var spans = Map<(Text, time.Date), (Moment, Moment)>()
-  for aired in log {
-    edit span = spans.get_or_insert((aired.channel, aired.date), (aired.at, aired.at))
-    span = (min(span.0, aired.at), max(span.1, aired.at))
-  }
-
-  spans
+  sorted.group_by(aired => aired.channel)
 }
 
 type Queues = Map<(Text, Text), Deque<Showing>>
 
-fn by_channel_and_program(log: Set<Showing>) -> Queues {
-  claim are_queued(result, log.keys()) and every aired in log { is_queued(aired, result) }
+fn by_channel_and_program(sorted: [Showing]) -> Queues {
+  proved require is_in_order(sorted)
+  claim are_queued(result, sorted) and every aired in sorted { is_queued(aired, result) }
 
   var queues: Queues = Map()
-  sorted = in_order(log)
   for at, aired in sorted {
     invariant are_queued(queues, sorted[..at])
     invariant every each in sorted[..at] { is_queued(each, queues) }

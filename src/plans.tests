@@ -20,7 +20,7 @@ test "one transmission carries out only one plan" {
   expect still_planned([second, at_hour(20)], [at_hour(20)]) == [second]
 }
 
-test "a plan ends when that day's log has other programs before and after it" {
+test "a plan ends when the log has other programs before and after it" {
   log = [at_hour(21, program: "News"), at_hour(19, program: "News")]
   expect still_planned([at_hour(18), at_hour(20), at_hour(22)], log) == [at_hour(18), at_hour(22)]
 }
