@@ -545,6 +545,23 @@ test "check owns up to programs that it knows nothing about" with scenarios {
   })
 }
 
+test "check owns up to plans whose logs are missing" with scenarios {
+  with_ledger(() => {
+    _ = output("load schedule {showings(["2027-01-09 20:00,One,Sea Wars"])}")
+    expect plays("check") == CommandResult {
+      stdout: "No planned showing lacks cover (1 checked).\n",
+      stderr: "1 planned showing is overdue, so logs may be missing. See `plays planned`.\n",
+    }
+  })
+}
+
+test "a script can tell that a planned title was taken to have no clips" with scenarios {
+  with_ledger(() => {
+    _ = output("load schedule {showings(["2027-02-01 20:00,Two,Sea Wars (R)"])}")
+    expect plays("check --strict").exit_code == 3
+  })
+}
+
 test "a title that looks like a listed one has its clips" with scenarios {
   with_ledger(() => {
     title = each("Sea\u{a0}Wars", "Sea  Wars", "Sea Wars\u{200e}")
