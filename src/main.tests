@@ -562,6 +562,49 @@ test "a script can tell that a planned title was taken to have no clips" with sc
   })
 }
 
+// Convoy is licensed only on One, and the title with a mistake isn't listed.
+table Booking | row: Str        | has_clips: Bool {
+  covered     | "One,Best Of"   | true
+  uncovered   | "Two,Sea Wars"  | true
+  no_clips    | "Three,News"    | false
+  unlisted    | "Four,Sea Warz" | false
+}
+
+table When    | time: Str {
+  aired       | "2027-01-10 09:00"
+  just_before | "2027-01-10 11:59:59"
+  now         | "2027-01-10 12:00"
+  later       | "2027-01-10 18:00"
+}
+
+test "check tells of every doubt, and --strict passes only if there's none" (
+  drawn: List<(When, Booking)>,
+) with scenarios {
+  // Convoy's two plays and their repeats would do for all that can be drawn on One.
+  plans = Set.of(drawn).keys()
+  waiting = plans.filter(((when, _)) => when != :aired)
+  overdue = waiting.count(((when, booking)) => when == :just_before and booking.has_clips)
+  has_gap = waiting.any(((_, booking)) => booking == :uncovered)
+  has_unlisted = waiting.any(((_, booking)) => booking == :unlisted)
+  with_ledger(() => {
+    rows = plans.map(((when, booking)) => "{when.time},{booking.row}")
+    _ = output("load schedule {showings(rows.map(row => row[..]))}")
+    _ = output(
+      "load log {showings(rows.filter(row => row.starts_with(When.aired.time)).map(row => row[..]))}"
+    )
+    csv = each("", " --csv")
+    plain = plays("check{csv}")
+    expect plain.exit_code == if has_gap { 1 } else { 0 }
+    expect plain.stderr.lines()
+        .filter(line => line.contains("overdue"))
+        .map(line => line.cut(' ').0.to_int())
+      == if overdue > 0 { [some(overdue)] } else { [] }
+    expect plain.stderr.contains("unlisted") == has_unlisted
+    exit_code: u8 = if has_gap { 1 } else if overdue > 0 or has_unlisted { 3 } else { 0 }
+    expect plays("check --strict{csv}") == CommandResult { ..plain, exit_code }
+  })
+}
+
 test "a title that looks like a listed one has its clips" with scenarios {
   with_ledger(() => {
     title = each("Sea\u{a0}Wars", "Sea  Wars", "Sea Wars\u{200e}")
