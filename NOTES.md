@@ -1,11 +1,6 @@
 # Notes
 
 ## Open questions about the spec
-- **Should `check` pass while logs are missing?** It can. Plans are counted after all transmissions, so
-  an overdue plan's log can end a later free period sooner, and leave a rerun without cover. The load
-  of the missing log warns. `check` could instead fail while any plan is overdue.
-- **Should `check` pass when a planned program isn't listed?** It exits with 0 and prints a note, so a
-  misspelled title gets past a script. If it failed, every program would have to be listed.
 - **Should the ledger's file have a checksum?** It has none. One that's cut short is refused, but a
   changed byte may go unnoticed and change the answers. Earlier versions couldn't read one that had it.
 
@@ -22,6 +17,7 @@
 7. A transmission leaves the log only by `remove transmission`, or by a clash under `--correct`.
 8. A plan keeps its plays until the log carries it out or encloses it within six hours, or it's removed
    or rescheduled.
+9. `check --strict` exits with 0 only if no waiting plan is uncovered, overdue or unlisted.
 
 ## Other rules
 - A clip counts once in a broadcast, even if a compilation gets it from two programs.
@@ -65,4 +61,6 @@
   no-break space, stay two. If one is in `unlisted`, list it as a program that contains the other.
 - A change is saved before its summary is printed, so it stands even if printing fails.
 - An expired license still shows the plays that it didn't use, with the status "expired".
+- `check` is about plans. A broadcast that has already gone out without cover doesn't change its exit
+  code, even with `--strict`. `relicense` lists those.
 - `relicense` counts every uncovered showing, including any that a new contract might make a free repeat.

@@ -31,11 +31,15 @@ TIME              CHANNEL  PROGRAM        CLIP             PROBLEM
 | `plays planned [CLIP]` | the same for the schedule |
 | `plays unlisted` | programs whose contents you haven't loaded. They count as having no clips, so look here for misspelled titles |
 
-`check` knows only what has been loaded, so load any late logs before you rely on it.
+`check` knows only what has been loaded. It adds a note on standard error if a waiting plan's program
+is unlisted, or if any plan is *overdue*: it's still waiting, has a clip, and its time is before now.
+That usually means that a log is missing. In a script, use `check --strict`, which prints the same, but
+doesn't exit with 0 while there's such a note.
 
 Add `--csv` for a spreadsheet. Everything is kept in plays.ledger, or in the file that `--ledger`
 names. `--now "2027-01-08 09:00"` stands in for the clock. The exit code is 1 if `check` finds a
-showing that lacks cover, and 2 if a command is refused or fails.
+showing that lacks cover, and 2 if a command is refused or fails. It's 3 if `check --strict` finds no
+such showing, but a plan is overdue or unlisted.
 
 ## The files
 They're UTF-8 CSV with a header, as in demo/. Other columns are ignored. Names match whatever their
@@ -133,7 +137,8 @@ commands that finish.
 - `remaining` has one row for each license. Its plays, spent, left, reserved and spare are counted
   from the account, and it says "open" just when the license is in date and has a play to spare.
 - `check` has one row for each clip that lacks cover in a waiting plan, and no others. Unless it
-  fails, it exits with 1 if there's such a row, and with 0 if there's none.
+  fails, it exits with 1 if there's such a row. Otherwise it exits with 3 if it's strict and a waiting
+  plan is overdue or unlisted, and else with 0.
 
 **Checked on every change:** only a log, removing a transmission or `--correct` can take a broadcast
 off the record or change a cover that it has. It's proved that no command saves a ledger that
@@ -148,7 +153,7 @@ breaks this rule.
 - Breaking ties between licenses, and choosing the oldest free period.
 - That a report, which works the accounts out again, agrees with the record.
 - The order of a report's rows, its other columns, how times are written, and printing. So are the
-  other reports, and what a load or a removal says.
+  other reports, what `check`'s notes say, and what a load or a removal says.
 - That the ledger's file reads back, and that a crash, a power cut or two runs at once leave it whole.
 
 Random sessions of commands are also compared with a separate, slow model, from the files' text to the

@@ -23,15 +23,16 @@ data Options {
 }
 
 type Command =
-  | init(zone: Text)  // start a ledger, for a time zone such as Europe/London
-  | load(Load)  // add CSV files to the ledger
-  | remove(Removal)  // take a mistake out of the ledger
+  | init(zone: Text)        // start a ledger, for a time zone such as Europe/London
+  | load(Load)              // add CSV files to the ledger
+  | remove(Removal)         // take a mistake out of the ledger
   | remaining(clip: Text?)  // list the plays left on each license
-  | check  // list the planned showings that lack cover, and exit with 1 if there are any
-  | relicense  // list the clips to relicense or replace
+  // list the planned showings that lack cover, and exit with 1 if there are any
+  | check(Strictness)
+  | relicense             // list the clips to relicense or replace
   | history(clip: Text?)  // list what covered each broadcast of a clip
   | planned(clip: Text?)  // list what each planned showing of a clip reserves
-  | unlisted  // list the programs whose contents haven't been loaded
+  | unlisted              // list the programs whose contents haven't been loaded
 
 type Load =
   | licenses(files: Files, Correction)  // add licenses, or amend them
@@ -59,6 +60,10 @@ fn Clashes.choice(self) -> OnClash {
 
 data Addition {
   add: Bool,  // keep the showings that are already planned
+}
+
+data Strictness {
+  strict: Bool,  // exit with 3 if none lacks cover, but a plan is overdue or its program unlisted
 }
 
 type Files = List<cli.File> where it.size > 0
@@ -90,6 +95,7 @@ spec fn Command.allows(self, was: Ledger, saved: Ledger) -> Bool {
 
 const lacks_cover: u8 = 1
 const refused: u8 = 2
+const in_doubt: u8 = 3
 
 // Names come from other people's files, so they mustn't be able to control the terminal.
 fn print(text: Str) {
@@ -147,12 +153,12 @@ fn view(path: Path, options: Options, only_clip: Text?) -> View {
   View { current, books, local, now }
 }
 
-// Returns the number of rows. A note goes to standard error, to keep it out of a saved report.
-fn show(path: Path, options: Options, only_clip: Text?, make: fn(View) -> Report) -> Int {
+// A note goes to standard error, to keep it out of a saved report.
+fn show(path: Path, options: Options, only_clip: Text?, make: fn(View) -> Report) -> Report {
   report = make(view(path, options, only_clip))
   print(if options.csv { report.for_spreadsheet() } else { report.for_terminal() })
   if report.note is some(note) { io.print_error(note) }
-  report.rows.size
+  report
 }
 
 fn run(options: Options) -> u8 {
@@ -180,7 +186,7 @@ fn run(options: Options) -> u8 {
   }
 
   // The reports are made from the right books for the ledger that was read.
-  claim before reports.check(_, books, _) {
+  claim before reports.check(_, books, _, _) {
     last store.load returned current and current.is_booked_in(books)
   }
 
@@ -196,11 +202,19 @@ fn run(options: Options) -> u8 {
       }
   }
 
-  claim if succeeds and options.command is :check {
+  claim if succeeds and options.command is :check(flags) {
     last store.load returned current
       and last Ledger.books returned books
       and current.is_booked_in(books)
-      and result == if books.has_uncovered_plan() { 1 } else { 0 }
+      and last current_time returned now
+      and result
+        == if books.has_uncovered_plan() {
+          1
+        } else if flags.strict and current.has_doubtful_plan(books, now) {
+          3
+        } else {
+          0
+        }
   }
 
   path: Path = options.ledger?.path() else "plays.ledger"
@@ -214,9 +228,10 @@ fn run(options: Options) -> u8 {
     :remove(what) => print(remove(path, what))
     :remaining(clip) =>
       _ = show(path, options, clip, v => reports.remaining(v.books, v.local.date(v.now)))
-    :check => {
-      gaps = show(path, options, none, v => reports.check(v.current, v.books, v.local))
-      if gaps > 0 { return lacks_cover }
+    :check(flags) => {
+      report = show(path, options, none, v => reports.check(v.current, v.books, v.local, v.now))
+      if not report.rows.is_empty() { return lacks_cover }
+      if flags.strict and report.note is not none { return in_doubt }
     }
     :relicense => _ = show(path, options, none, v => reports.relicense(v.current, v.books))
     :history(clip) =>

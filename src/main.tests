@@ -404,7 +404,10 @@ test "a new schedule frees the old one's plays, but not for days that await thei
     expect output("load schedule {news}")
       == "Read 1 planned showing: 0 new. Dropped 1 from the old schedule."
     expect balance() == "0 2 1 1"
-    expect output("check") == "No planned showing lacks cover (2 checked)."
+    expect plays("check") == CommandResult {
+      stdout: "No planned showing lacks cover (2 checked).\n",
+      stderr: "1 planned showing is overdue, so logs may be missing. See `plays planned`.\n",
+    }
   })
 }
 
@@ -552,6 +555,24 @@ test "check owns up to plans whose logs are missing" with scenarios {
       stdout: "No planned showing lacks cover (1 checked).\n",
       stderr: "1 planned showing is overdue, so logs may be missing. See `plays planned`.\n",
     }
+  })
+}
+
+test "a plan is overdue only if its program has a clip on its day" with scenarios {
+  with_ledger(() => {
+    write_file("cut.csv", "program,kind,name,until\nSea Wars,clip,Harbor,2027-01-08\n")
+    _ = output("load programs cut.csv")
+    plans = showings([
+      "2027-01-07 20:00,One,Sea Wars",
+      "2027-01-08 20:00,One,Best Of",
+      "2027-01-09 20:00,One,Best Of",
+      "2027-01-09 21:00,One,Quiz",
+    ])
+    _ = output("load schedule {plans}")
+    expect plays("check").stderr.lines() == [
+      "No contents are listed for 1 planned program. See `plays unlisted`.",
+      "2 planned showings are overdue, so logs may be missing. See `plays planned`.",
+    ]
   })
 }
 

@@ -160,8 +160,9 @@ spec fn is_row_for(row: [Text], use: Use, local: Clocks) -> Bool {
     and row[3] == use.clip
 }
 
-// The planned showings that lack cover, with a row for each clip that's the cause.
-pub fn check(current: Ledger, books: Books, local: Clocks) -> Report {
+// The planned showings that lack cover, with a row for each clip that's the cause. It has a
+// note just when something that hasn't been loaded could hide one.
+pub fn check(current: Ledger, books: Books, local: Clocks, now: Moment) -> Report {
   claim result.rows.size == books.gaps(:planned).size
   claim every gap in books.gaps(:planned) {
     any row in result.rows { is_row_for(row, gap, local) }
@@ -172,18 +173,37 @@ pub fn check(current: Ledger, books: Books, local: Clocks) -> Report {
   }
 
   claim result.rows.is_empty() == not books.has_uncovered_plan()
+  claim (result.note is not none) == current.has_doubtful_plan(books, now)
 
-  unknown = current.catalog.unlisted(books.pending.map(plan => plan.program)).size
+  notes = doubts(current, books, now)
   Report {
     headings: ["time", "channel", "program", "clip", "problem"],
     rows: books.uncovered(:planned).map(use => showing_cells(use, local) + [why_uncovered(use)]),
     if_empty: "No planned showing lacks cover ({books.pending.size} checked).",
-    note: if unknown > 0 {
-      "No contents are listed for {unknown.with_noun("planned program", "planned programs")}. See `plays unlisted`."
-    } else {
-      none
-    },
+    note: if notes.is_empty() { none } else { notes.join("\n") },
   }
+}
+
+// The reasons that an all-clear might be wrong.
+fn doubts(current: Ledger, books: Books, now: Moment) -> List<Text> {
+  claim result.is_empty() == not current.has_doubtful_plan(books, now)
+
+  var notes = List<Text>()
+  unknown = current.catalog.unlisted(books.pending.map(plan => plan.program)).size
+  if unknown > 0 {
+    programs = unknown.with_noun("planned program", "planned programs")
+    notes.push("No contents are listed for {programs}. See `plays unlisted`.")
+  }
+
+  overdue = books.pending.count(
+    plan => plan.at < now and not current.catalog.clips_in(plan.program, plan.date).is_empty()
+  )
+  if overdue > 0 {
+    plans = overdue.with_noun("planned showing is", "planned showings are")
+    notes.push("{plans} overdue, so logs may be missing. See `plays planned`.")
+  }
+
+  notes
 }
 
 fn showing_cells(use: Use, local: Clocks) -> List<Text> {

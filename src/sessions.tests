@@ -211,7 +211,7 @@ fn compare_reports(real: Ledger, model: Librarian, london: Clocks) {
   }) == model.log.sorted().map(airing => model.season.slot(airing))
 
   expect books.pending.size == model.waiting().size
-  expect reports.check(real, books, london).rows.map(row => row[..4].join("|"))
+  expect reports.check(real, books, london, now).rows.map(row => row[..4].join("|"))
     == model.lines
       .filter(line => line.is_plan and line.deal is none)
       .map(line => model.season.cells(line)[..4].join("|"))

@@ -186,6 +186,14 @@ pub spec fn Books.has_uncovered_plan(self) -> Bool {
   }
 }
 
+// Whether any waiting plan is overdue, or is for a program whose contents aren't listed.
+pub spec fn Ledger.has_doubtful_plan(self, books: Books, now: Moment) -> Bool {
+  any plan in books.pending {
+    (plan.at < now and any clip: Text { @shows(plan, clip) })
+      or not @catalog.programs.has(plan.program)
+  }
+}
+
 // If no plan is reported, each clip in each rerun that's still to come has a license of its own
 // that's good on that channel and day.
 pub proof fn no_rerun_goes_unwarned(current: Ledger, books: Books, plan: Showing, clip: Text) {
