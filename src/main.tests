@@ -91,8 +91,7 @@ test "a ledger is never made by accident, or written over" with scenarios {
     expect plays("--ledger other {each("remaining", "load licenses licenses.csv")}")
       == refusal("there's no ledger here: name it with --ledger, or start one with `plays init`")
     expect plays("init UTC") == refusal("plays.ledger: it already exists")
-    expect plays("--ledger licenses.csv load licenses licenses.csv")
-      == refusal("the ledger's file is damaged, is from a later version or isn't a ledger")
+    expect plays("--ledger licenses.csv load licenses licenses.csv") == refusal(damaged_ledger)
     expect read_file("licenses.csv") == licenses_csv
   })
 }
@@ -766,5 +765,16 @@ test "a damaged file is loaded or refused, and the ledger still works" (
     ran = plays("load {input.name} damaged.csv")
     if ran.exit_code != 0 { expect ran.exit_code == 2 and output("remaining") == before }
     _ = output("relicense")
+  })
+}
+
+const damaged_ledger = "the ledger's file is damaged, is from a later version or isn't a ledger"
+
+test "a ledger in which a name has changed by one bit is refused" with scenarios {
+  with_ledger(() => {
+    var saved = read_file_bytes("plays.ledger") else panic("the ledger was saved")
+    saved[saved.find_bytes("Convoy") else panic("the ledger names its clips")] ^= 1
+    write_file("plays.ledger", saved)
+    expect plays("remaining") == refusal(damaged_ledger)
   })
 }
