@@ -778,3 +778,35 @@ test "a ledger in which a name has changed by one bit is refused" with scenarios
     expect plays("remaining") == refusal(damaged_ledger)
   })
 }
+
+test "every command refuses a ledger with a changed byte, and leaves it alone" (
+  position: u16,
+  change: u8,
+) with scenarios {
+  with_ledger(() => {
+    overspend()
+    write_logs()
+    var saved = read_file_bytes("plays.ledger") else panic("the ledger was saved")
+    saved[Int(position) % saved.size] ^= change % 255 + 1
+    write_file("plays.ledger", saved)
+    commands: List<Text> = [
+      "load licenses licenses.csv",
+      "load programs programs.csv",
+      "load log first.csv",
+      "load schedule first.csv",
+      "remove license B --correct",
+      "remove transmission '2027-01-02 20:00' One 'Sea Wars'",
+      "remove plan '2027-02-01 20:00' One 'Best Of'",
+      "remaining",
+      "check",
+      "check --strict",
+      "relicense",
+      "history",
+      "planned",
+      "unlisted",
+    ]
+    for command in commands { expect plays(command) == refusal(damaged_ledger) }
+    expect plays("init UTC") == refusal("plays.ledger: it already exists")
+    expect read_file_bytes("plays.ledger") == saved
+  })
+}
