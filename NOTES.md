@@ -1,8 +1,9 @@
 # Notes
 
 ## Open questions about the spec
-- **Should the ledger's file have a checksum?** It has none. One that's cut short is refused, but a
-  changed byte may go unnoticed and change the answers. Earlier versions couldn't read one that had it.
+- **Does a plan keep its plays against a real transmission?** No. Rule 8 is taken to say how long a plan
+  waits. An unplanned transmission still takes the last play, as rule 4 needs, and `check` then lists
+  the plan.
 
 ## Rules that must always hold
 1. Every broadcast of a clip, however deep inside a compilation, is counted exactly once: it's

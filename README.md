@@ -100,6 +100,10 @@ if the record really is wrong. To take something out:
     plays remove transmission "2027-01-05 20:00" Two "Coming Home"
     plays remove license PA-52
 
+The ledger's file has a checksum. Every command refuses one that's damaged and leaves it alone, so
+restore it from a backup. A ledger from before checksums still opens, and gets one at its next change,
+after which earlier versions can't read it. Damage from before then may go unnoticed.
+
 NOTES.md has the finer rules, such as which of two licenses is charged.
 
 ## What's proved, and what's tested
@@ -140,6 +144,9 @@ commands that finish.
   fails, it exits with 1 if there's such a row. Otherwise it exits with 3 if it's strict and a waiting
   plan is overdue or unlisted, and else with 0.
 
+**Proved of the checksum:** it accepts a file as it was written, and refuses it if any one byte has
+changed.
+
 **Checked on every change:** only a log, removing a transmission or `--correct` can take a broadcast
 off the record or change a cover that it has. It's proved that no command saves a ledger that
 breaks this rule.
@@ -154,9 +161,10 @@ breaks this rule.
 - That a report, which works the accounts out again, agrees with the record.
 - The order of a report's rows, its other columns, how times are written, and printing. So are the
   other reports, what `check`'s notes say, and what a load or a removal says.
-- That the ledger's file reads back, and that a crash, a power cut or two runs at once leave it whole.
+- That the ledger's file reads back, that every command writes and tests its checksum, and that older
+  files open. So is that a crash, a power cut or two runs at once leave it whole.
 
 Random sessions of commands are also compared with a separate, slow model, from the files' text to the
-reports' cells. They include dated re-edits, late logs, plans that air off their time, both changes
+reports' cells. They include dated re-edits, late and corrected logs, plans that air off their time, both changes
 of the clocks, and licenses that come, change and go. Each command takes up to about 2 seconds and
 1 GB on five years of five channels, with 876,000 clip broadcasts.

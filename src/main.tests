@@ -770,11 +770,15 @@ test "a damaged file is loaded or refused, and the ledger still works" (
 
 const damaged_ledger = "the ledger's file is damaged, is from a later version or isn't a ledger"
 
+fn flip_a_bit_of(name: Str) {
+  var saved = read_file_bytes("plays.ledger") else panic("the ledger was saved")
+  saved[saved.find_bytes(name) else panic("the ledger has the name")] ^= 1
+  write_file("plays.ledger", saved)
+}
+
 test "a ledger in which a name has changed by one bit is refused" with scenarios {
   with_ledger(() => {
-    var saved = read_file_bytes("plays.ledger") else panic("the ledger was saved")
-    saved[saved.find_bytes("Convoy") else panic("the ledger names its clips")] ^= 1
-    write_file("plays.ledger", saved)
+    flip_a_bit_of("Convoy")
     expect plays("remaining") == refusal(damaged_ledger)
   })
 }
@@ -808,5 +812,26 @@ test "every command refuses a ledger with a changed byte, and leaves it alone" (
     for command in commands { expect plays(command) == refusal(damaged_ledger) }
     expect plays("init UTC") == refusal("plays.ledger: it already exists")
     expect read_file_bytes("plays.ledger") == saved
+  })
+}
+
+// This was saved before there were checksums or clashes, when a plan ended by the day's log. It has
+// Sea Wars at 20:00 and 20:00:12, a plan between 06:00 and 23:00, and one between 22:00 and 00:30.
+const unchecked_ledger: [u8] = embed "golden/unchecked.ledger"
+
+test "an older ledger opens under today's rules, and is protected from its next save"
+    with scenarios {
+  with_ledger(() => {
+    write_file("plays.ledger", unchecked_ledger)
+    planned = plays("planned --csv")
+    expect planned.stdout.lines()[1..] == ["2027-01-04 20:00,One,Sea Wars,Convoy,reserved,A,"]
+    expect balance() == "2 2 1 1"
+    expect read_file_bytes("plays.ledger") == copy unchecked_ledger
+
+    expect output("load log {showings(["2027-01-02 20:00:12,One,Sea Wars"])}")
+      == "Read 1 transmission: 0 new."
+    expect plays("planned --csv") == planned
+    flip_a_bit_of("Convoy")
+    expect plays("planned --csv") == refusal(damaged_ledger)
   })
 }

@@ -1,6 +1,7 @@
 // The ledger's file.
 import bytes
 import io
+import ./checksum
 import ./ledger { Ledger }
 import ./problem { Problem }
 
@@ -28,12 +29,16 @@ fn missing() -> Problem {
   Problem("there's no ledger here: name it with --ledger, or start one with `plays init`")
 }
 
+fn unreadable() -> Problem {
+  Problem("the ledger's file is damaged, is from a later version or isn't a ledger")
+}
+
 // All that's saved goes through here, so main.stet's claims about it cover every command.
-fn encode(current: Ledger) -> List<u8> { bytes.encode(current) }
+fn encode(current: Ledger) -> List<u8> { checksum.add(bytes.encode(current)) }
 
 fn decode(saved: [u8]) -> Ledger {
-  var current = bytes.try_decode<Ledger>(saved)
-    else fail Problem("the ledger's file is damaged, is from a later version or isn't a ledger")
+  contents = checksum.verified(saved) else fail unreadable()
+  var current = bytes.try_decode<Ledger>(contents) else fail unreadable()
   current.names.add_missing_keys()
   current
 }
