@@ -835,3 +835,54 @@ test "an older ledger opens under today's rules, and is protected from its next 
     expect plays("planned --csv") == refusal(damaged_ledger)
   })
 }
+
+test "a corrected log, a hole in the log and a canceled plan, from start to finish" with scenarios {
+  scenarios.run(main, autostart: false, () => {
+    expect output("init Europe/London") == "Started a ledger on Europe/London time."
+    write_file("programs.csv", "program,kind,name\nSea Wars,clip,Convoy\nNews,none,\n")
+    expect output("load programs programs.csv") == "Read 2 programs: 2 new, 0 changed."
+    write_file(
+      "licenses.csv",
+      "license,clip,channels,from,until,plays\nA,Convoy,One,2027-01-01,2027-12-31,4\n",
+    )
+    expect output("load licenses licenses.csv") == "Read 1 license: 1 new, 0 changed."
+    plans = showings([
+      "2027-01-10 12:00,One,Sea Wars",
+      "2027-01-10 20:00,One,Sea Wars",
+      "2027-01-11 23:30,One,Sea Wars",
+      "2027-02-10 20:00,One,Sea Wars",
+    ])
+    expect run_command("--now '2027-01-08 09:00' load schedule {plans}") == CommandResult {
+      stdout: "Read 4 planned showings: 4 new. Dropped 0 from the old schedule.\n",
+    }
+
+    later = "--now '2027-01-12 09:00'"
+    log = showings([
+      "2027-01-09 20:00,One,Sea Wars",
+      "2027-01-10 06:00,One,News",
+      "2027-01-10 23:00,One,News",
+      "2027-01-11 22:00,One,News",
+      "2027-01-11 23:30,One,News",
+      "2027-01-12 04:00,One,News",
+    ])
+    expect run_command("{later} load log {log}")
+      == CommandResult { stdout: "Read 6 transmissions: 6 new.\n" }
+    fixed = showings(["2027-01-09 20:00:12,One,Sea Wars"])
+    clash = run_command("{later} load log {fixed}")
+    expect clash.exit_code == 2 and clash.stdout == "" and clash.stderr.contains("--correct")
+    expect run_command("{later} load log {fixed} --correct") == CommandResult {
+      stdout: """
+        Read 1 transmission: 1 new. Replaced 1.
+        Revised 1 clip broadcast:
+          Convoy on One at 2027-01-09 20:00 goes from charged to A to off the record
+
+        """,
+    }
+
+    expect run_command("{later} check --strict") == CommandResult {
+      exit_code: 3,
+      stdout: "No planned showing lacks cover (3 checked).\n",
+      stderr: "2 planned showings are overdue, so logs may be missing. See `plays planned`.\n",
+    }
+  })
+}
