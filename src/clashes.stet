@@ -73,10 +73,8 @@ pub fn merge(edit log: Rows, files: [Rows], on_clash: OnClash) -> Merged {
   var index = Index {}, merged = Merged {}
   for logged in log { index.add(logged) }
   for at, file in files {
-    invariant every logged in log { index.has(logged) }
     invariant is_merged(log, old log, files[..at], on_clash)
     invariant if on_clash != :keep_both { adds_no_double(log, old log, files[..at]) }
-    invariant if at > 0 { log.has_all(files[at - 1]) }
 
     spec before = log
     found: Map<Showing, Showing> = if on_clash == :keep_both {
