@@ -42,7 +42,7 @@
 - A transmission carries out only one plan: the earliest that it fits and that no earlier transmission
   carried out.
 - Rows with the same time, to the second, and the same channel and program are one showing.
-- A refusal names the first clash, in the first file that has any, and counts that file's others.
+- A refused load names the first clash, in the first file that has any, and counts that file's clashes.
 - `load log --correct` always says how many it replaced, even 0. With several files, a row counts as
   new if it was new in its file's turn, and as replaced if a later file took it out. The charges are
   worked out once, after the last file.

@@ -165,6 +165,6 @@ breaks this rule.
   files open. So is that a crash, a power cut or two runs at once leave it whole.
 
 Random sessions of commands are also compared with a separate, slow model, from the files' text to the
-reports' cells. They include dated re-edits, late and corrected logs, plans that air off their time, both changes
-of the clocks, and licenses that come, change and go. Each command takes up to about 2 seconds and
-1 GB on five years of five channels, with 876,000 clip broadcasts.
+reports' cells. They include dated re-edits, late and corrected logs, plans that air off their time,
+both changes of the clocks, and licenses that come, change and go. Each command takes up to about
+2 seconds and 1 GB on five years of five channels, with 876,000 clip broadcasts.
