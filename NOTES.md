@@ -1,14 +1,13 @@
 # Notes
 
 ## Open questions about the spec
-- **Does a plan keep its plays against a real transmission?** No. Rule 8 is taken to say how long a plan
-  waits. An unplanned transmission still takes the last play, as rule 4 needs, and `check` then lists
-  the plan.
+None.
 
 ## Rules that must always hold
 1. Every broadcast of a clip, however deep inside a compilation, is counted exactly once: it's
    charged to one license, recorded as a free repeat or reported as uncovered.
-2. No license is used outside its channels or dates, or for more plays than it has.
+2. No license is used outside its channels or dates, or for more plays than it has. Unless it's
+   shared, each of its clips has that many.
 3. A repeat is free only if the contract says so, and a free repeat never starts another free period.
 4. A showing is never reported as uncovered while a license could cover it, and the license that's
    charged is the suitable one that ends first.
@@ -17,8 +16,11 @@
    re-edited or the power fails.
 7. A transmission leaves the log only by `remove transmission`, or by a clash under `--correct`.
 8. A plan keeps its plays until the log carries it out or encloses it within six hours, or it's removed
-   or rescheduled.
+   or rescheduled. But a real transmission takes a play that a plan had reserved.
 9. `check --strict` exits with 0 only if no waiting plan is uncovered, overdue or unlisted.
+10. No clip is ever covered by a license that isn't cleared for it in that showing.
+11. A showing never takes two plays of a shared license, whose spent and reserved plays, across all
+    clips, never exceed what it has.
 
 ## Other rules
 - A clip counts once in a broadcast, even if a compilation gets it from two programs.
@@ -27,16 +29,23 @@
 - A free period runs from the start of the charged showing, and includes its last instant. A simulcast
   isn't a free repeat. Nor is a repeat outside the license's own dates and channels, such as one that
   runs just after its last midnight.
-- Of licenses that end on the same day, an unlimited one is charged first, then the one with the
-  fewest channels, and then the first by id. A perpetual license comes last.
+- Of licenses that end on the same day, an unlimited one is charged first, then one that names
+  programs for the clip, then the one with the fewest channels, and then the first by id. A perpetual
+  license comes last.
+- Showings take a shared license's plays in one order, whatever their clips: transmissions before
+  plans, and then by time, channel and program.
+- Each clip chooses its own license, even if another clip's shared play would have covered it. Free
+  periods are per clip, and every charged clip starts its own.
 - A charge stays on its license when a more perishable one is loaded later.
 - A license that's loaded later covers past broadcasts that were uncovered, if its dates allow. If
   that would make a showing that's already charged a free repeat, the load needs `--correct`.
 - A log that comes late is counted in its place in time. It can make a later showing free, or take the
-  play that it had, and the load says what it revised.
+  play that it had, even a shared one from another clip, and the load says what it revised.
+- The record is each clip's cover in each broadcast. So a change between `each` and `shared` needs
+  `--correct` only if it changes a cover, though it may change the plays that count as spent.
 - A free repeat is used before any play, and comes from the oldest period that has room. A plan tries
   the periods of real transmissions before those of other plans.
-- A transmission takes a play even if a plan had reserved it. Plans reserve what's left, earliest first.
+- Plans reserve what transmissions have left, earliest first.
 - A plan whose time has passed goes on waiting after a new schedule has been loaded. One that the log
   has ended waits again if a correction or a removal takes out what ended it.
 - A transmission carries out only one plan: the earliest that it fits and that no earlier transmission
@@ -54,6 +63,10 @@
   -07:00 is the ledger's own offset at that time. With a `T` or with seconds, it's always an offset.
 - A program's dated parts go by the date of the broadcast, so a compilation follows a re-edit of its
   programs. If it keeps an old cut, list that cut as a program of its own.
+- A license's rows are compared by what they mean, so `One;Two` agrees with `two;one`, and with one clip
+  a blank `counting` agrees with `each`. With several clips, every row has to give it. A row is repeated
+  even if the two are in different files. The order of the rows is no change.
+- In `cleared_for`, `all` in any case is never a program's name, and a `;` is part of the name.
 - A program that's in several files of one load has the rows of them all.
 - A part with no dates counts for past broadcasts too. A program can't contain itself, or a program
   that isn't listed.
@@ -64,4 +77,7 @@
 - An expired license still shows the plays that it didn't use, with the status "expired".
 - `check` is about plans. A broadcast that has already gone out without cover doesn't change its exit
   code, even with `--strict`. `relicense` lists those.
+- An uncovered showing's reason looks only at the licenses that are cleared for it. If the clip has
+  licenses, but none is cleared, it's "no license cleared for" the showing's own program.
+- `relicense` names every program that has the clip in an uncovered plan, even one that it's cleared for.
 - `relicense` counts every uncovered showing, including any that a new contract might make a free repeat.
