@@ -836,6 +836,36 @@ test "an older ledger opens under today's rules, and is protected from its next 
   })
 }
 
+// This is the demo, as it was saved when a license had one clip.
+const one_clip_ledger: [u8] = embed "golden/one_clip.ledger"
+
+test "a ledger from when a license had one clip answers as it did" with scenarios {
+  with_ledger(() => {
+    write_file("plays.ledger", one_clip_ledger)
+    balances = """
+      CLIP             LICENSE  CHANNELS  UNTIL           PLAYS  SPENT       LEFT  RESERVED      SPARE  STATUS
+      Atlantic convoy  NR-101   One; Two  2027-02-28          2      2          0         0          0  used up
+      Atlantic convoy  NR-188   One       2028-08-31          2      0          2         2          0  all reserved
+      Harbor at dawn   FM-7     all       perpetual   unlimited      3  unlimited         3  unlimited  open
+      Victory parade   PA-52    One       2027-01-31          3      0          3         1          2  open
+      """
+    expect output("remaining") == balances
+    expect plays("check").stdout == """
+      TIME              CHANNEL  PROGRAM        CLIP             PROBLEM
+      2027-02-20 20:00  One      The War Years  Victory parade   PA-52 is good only until 2027-01-31
+      2027-03-06 20:00  One      Sea Wars       Atlantic convoy  no plays left on NR-188
+
+      """
+    write_file(
+      "same.csv",
+      "repeat_channel,{license_header}"
+        + "any,NR-101,Atlantic convoy,One;Two,2026-06-01,2027-02-28,2,1,24\n",
+    )
+    expect output("load licenses same.csv").lines()[0] == "Read 1 license: 0 new, 0 changed."
+    expect output("remaining") == balances
+  })
+}
+
 test "a corrected log, a hole in the log and a canceled plan, from start to finish" with scenarios {
   scenarios.run(main, autostart: false, () => {
     expect output("init Europe/London") == "Started a ledger on Europe/London time."
