@@ -1,5 +1,5 @@
 // The account of one clip: its licenses, and what covers each of its showings.
-import ./license { License }
+import ./license { Grant, Terms }
 import ./showing { Showing }
 
 pub type Stage = aired | planned
@@ -11,7 +11,7 @@ pub type Cover = charged(license: Size) | free(license: Size, first: Size) | unc
 pub data Entry { showing: Showing, stage: Stage, cover: Cover }
 
 pub type Account {
-  pub readonly licenses: List<License>,
+  pub readonly licenses: List<Grant>,
   pub readonly spent: List<Size>,     // The plays of each license that transmissions have used.
   pub readonly reserved: List<Size>,  // The plays of each license that plans are holding.
   pub readonly entries: List<Entry> = [],
@@ -31,19 +31,21 @@ pub type Account {
   }
   // No license is overdrawn.
   claim every license in 0..@licenses.size {
-    if @licenses[license].plays is :up_to(plays) { @spent[license] + @reserved[license] <= plays }
+    if @licenses[license].terms.plays is :up_to(plays) {
+      @spent[license] + @reserved[license] <= plays
+    }
   }
   // No license is used outside its channels or dates.
   claim every entry in @entries {
     if entry.cover is :charged(license) {
-      license < @licenses.size and @licenses[license].permits(entry.showing)
+      license < @licenses.size and @licenses[license].terms.permits(entry.showing)
     }
   }
   // Nothing is uncovered while a license that permits it has a play to spare.
   claim every entry in @entries {
-    every license, terms in @licenses {
-      if entry.cover == :uncovered and terms.permits(entry.showing) {
-        terms.plays is :up_to(plays) and @spent[license] + @reserved[license] == plays
+    every license, grant in @licenses {
+      if entry.cover == :uncovered and grant.terms.permits(entry.showing) {
+        grant.terms.plays is :up_to(plays) and @spent[license] + @reserved[license] == plays
       }
     }
   }
@@ -52,7 +54,13 @@ pub type Account {
     if entry.cover is :free(license, first) {
       first < at
         and license < @licenses.size
-        and is_repeat_of(@entries[first], entry.showing, entry.stage, license, @licenses[license])
+        and is_repeat_of(
+          @entries[first],
+          entry.showing,
+          entry.stage,
+          license,
+          @licenses[license].terms,
+        )
     }
   }
   // No free period has more repeats than the contract gives.
@@ -62,7 +70,7 @@ pub type Account {
   }
   claim every first, entry in @entries {
     if entry.cover is :charged(license)
-        and @licenses[license].free_repeats is some(clause)
+        and @licenses[license].terms.free_repeats is some(clause)
         and clause.repeats is :up_to(limit) {
       @repeats[first] <= limit
     }
@@ -91,7 +99,7 @@ spec fn is_repeat_of(
   repeat: Showing,
   stage: Stage,
   license: Int,
-  terms: License,
+  terms: Terms,
 ) -> Bool {
   first.cover is :charged(charged)
     and charged == license
@@ -116,10 +124,10 @@ pub spec fn Account.charges(self, stage: Stage, license: Int) -> Int {
 }
 
 // Whether the license can take the showing, after the charges in `before`.
-spec fn has_play_for(showing: Showing, license: Int, licenses: [License], before: [Entry]) -> Bool {
+spec fn has_play_for(showing: Showing, license: Int, licenses: [Grant], before: [Entry]) -> Bool {
   0 <= license < licenses.size
-    and licenses[license].permits(showing)
-    and (if licenses[license].plays is :up_to(plays) {
+    and licenses[license].terms.permits(showing)
+    and (if licenses[license].terms.plays is :up_to(plays) {
       before.count(each => is_charge(each, :aired, license))
           + before.count(each => is_charge(each, :planned, license))
         < plays
@@ -127,10 +135,10 @@ spec fn has_play_for(showing: Showing, license: Int, licenses: [License], before
 }
 
 // Whether the free period that began at `first` can take the entry, after the repeats in `before`.
-spec fn has_repeat_for(entry: Entry, first: Int, licenses: [License], before: [Entry]) -> Bool {
+spec fn has_repeat_for(entry: Entry, first: Int, licenses: [Grant], before: [Entry]) -> Bool {
   before.get(first) is some(began)
     and began.cover is :charged(license)
-    and licenses.get(license) is some(terms)
+    and licenses.get(license)?.terms is some(terms)
     and is_repeat_of(began, entry.showing, entry.stage, license, terms)
     and terms.free_repeats is some(clause)
     and (if clause.repeats is :up_to(limit) {
@@ -140,7 +148,7 @@ spec fn has_repeat_for(entry: Entry, first: Int, licenses: [License], before: [E
 
 // Whether the entry has the cover that's due to it after those in `before`. That's a free repeat,
 // or else the license of its `earlier` charge, or else the license that ends first, or else none.
-pub spec fn is_due(entry: Entry, earlier: Size?, licenses: [License], before: [Entry]) -> Bool {
+pub spec fn is_due(entry: Entry, earlier: Size?, licenses: [Grant], before: [Entry]) -> Bool {
   opaque
   if entry.cover is :free(_, first) { return has_repeat_for(entry, first, licenses, before) }
   if any first in 0..before.size { has_repeat_for(entry, first, licenses, before) } { return false }
@@ -152,12 +160,12 @@ pub spec fn is_due(entry: Entry, earlier: Size?, licenses: [License], before: [E
     if has_play_for(entry.showing, other, licenses, before) {
       entry.cover is :charged(chosen)
         and has_play_for(entry.showing, chosen, licenses, before)
-        and not ends_before(licenses[other], licenses[chosen])
+        and not ends_before(licenses[other].terms, licenses[chosen].terms)
     }
   }
 }
 
-pub fn Account.new(licenses: [License]) -> Account {
+pub fn Account.new(licenses: [Grant]) -> Account {
   claim result.licenses == licenses and result.entries.is_empty()
 
   Account {
@@ -170,16 +178,16 @@ pub fn Account.new(licenses: [License]) -> Account {
 fn Account.can_charge(self, license: Size, showing: Showing) -> Bool {
   require license < @licenses.size
   claim result
-    == (@licenses[license].permits(showing)
-      and (if @licenses[license].plays is :up_to(plays) {
+    == (@licenses[license].terms.permits(showing)
+      and (if @licenses[license].terms.plays is :up_to(plays) {
         @spent[license] + @reserved[license] < plays
       }))
 
-  terms = @licenses[license]
+  terms = @licenses[license].terms
   terms.permits(showing) and terms.plays.has_more(@spent[license] + @reserved[license])
 }
 
-spec fn ends_before(a: License, b: License) -> Bool {
+spec fn ends_before(a: Terms, b: Terms) -> Bool {
   a.last_day is some(a_ends) and (if b.last_day is some(b_ends) { a_ends < b_ends })
 }
 
@@ -187,14 +195,14 @@ fn Account.most_perishable(self, showing: Showing) -> Size? {
   claim if result is some(chosen) { chosen < @licenses.size and @can_charge(chosen, showing) }
   claim every other in 0..@licenses.size {
     if @can_charge(other, showing) {
-      result is some(chosen) and not ends_before(@licenses[other], @licenses[chosen])
+      result is some(chosen) and not ends_before(@licenses[other].terms, @licenses[chosen].terms)
     }
   }
 
   var best: Size? = none
-  for license, terms in @licenses {
+  for license, grant in @licenses {
     if not @can_charge(license, showing) { continue }
-    if best is some(rival) and @licenses[rival].charging_order() <= terms.charging_order() {
+    if best is some(rival) and @licenses[rival].charging_order() <= grant.charging_order() {
       continue
     }
 
@@ -205,9 +213,9 @@ fn Account.most_perishable(self, showing: Showing) -> Size? {
 }
 
 // Whether the entry has a free period that isn't full after `repeats`, and hasn't closed by `now`.
-fn has_room(entry: Entry, repeats: Size, licenses: [License], now: Moment) -> Bool {
+fn has_room(entry: Entry, repeats: Size, licenses: [Grant], now: Moment) -> Bool {
   entry.cover is :charged(license)
-    and licenses.get(license)?.free_repeats is some(clause)
+    and licenses.get(license)?.terms.free_repeats is some(clause)
     and clause.repeats.has_more(repeats)
     and not clause.has_closed(entry.showing, now)
 }
@@ -246,7 +254,7 @@ fn take_begun(edit upcoming: List<(Moment, Size)>, now: Moment, edit begun: List
 fn periods_with_room(
   entries: [Entry],
   repeats: [Size],
-  licenses: [License],
+  licenses: [Grant],
   now: Moment,
 ) -> List<(Moment, Size)> {
   require repeats.size == entries.size
@@ -272,8 +280,8 @@ fn periods_with_room(
 spec fn Account.can_repeat(self, first: Int, showing: Showing, stage: Stage) -> Bool {
   0 <= first < @entries.size
     and @entries[first].cover is :charged(license)
-    and is_repeat_of(@entries[first], showing, stage, license, @licenses[license])
-    and @licenses[license].free_repeats is some(clause)
+    and is_repeat_of(@entries[first], showing, stage, license, @licenses[license].terms)
+    and @licenses[license].terms.free_repeats is some(clause)
     and (if clause.repeats is :up_to(limit) { @repeats[first] < limit })
 }
 
@@ -300,7 +308,7 @@ fn Account.free_repeat(self, showing: Showing, stage: Stage) -> Cover? {
     if found is some(:free(_, earlier)) and earlier < first { continue }
     entry = @entries[first]
     :charged(license) = entry.cover else continue
-    terms = @licenses[license]
+    terms = @licenses[license].terms
     clause = terms.free_repeats else continue
     if stage == :aired and entry.stage == :planned { continue }
     if clause.repeats.has_more(@repeats[first])
@@ -345,7 +353,7 @@ pub fn Account.add(edit self, showing: Showing, stage: Stage, earlier: Size? = n
     if (old self).can_charge(other, showing) {
       result is not :uncovered
         and (if result is :charged(chosen) and earlier != chosen {
-          not ends_before(@licenses[other], @licenses[chosen])
+          not ends_before(@licenses[other].terms, @licenses[chosen].terms)
         })
     }
   }

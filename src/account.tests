@@ -1,5 +1,5 @@
 import ./license { RepeatClause }
-import ./samples { clause, contract, day, at_hour }
+import ./samples { clause, contract, day, at_hour, good_for, grant }
 
 // Lists each entry's license, which is in parentheses for a free repeat, or a dash if it has none.
 fn Account.summary(self) -> Text {
@@ -12,7 +12,7 @@ fn Account.summary(self) -> Text {
     .join(" ")
 }
 
-fn aired(licenses: [License], showings: [Showing]) -> Account {
+fn aired(licenses: [Grant], showings: [Showing]) -> Account {
   var account = Account.new(licenses)
   for each in showings { _ = account.add(each, :aired) }
   account
@@ -26,8 +26,8 @@ test "the license that ends first is used up first" {
 
 test "a license for other channels or dates is passed over" {
   licenses = [
-    License { ..contract("two", 9, last_day: 1), channels: :only(["Two"]) },
-    License { ..contract("february", 9, last_day: 58), first_day: day(31) },
+    grant("two", Terms { ..good_for(9, last_day: 1), channels: :only(["Two"]) }),
+    grant("february", Terms { ..good_for(9, last_day: 58), first_day: day(31) }),
     contract("year", 9),
   ]
   showings = [at_hour(1), at_hour(2, "Two"), at_hour(48, "Two"), at_hour(800), at_hour(9000)]
@@ -46,8 +46,8 @@ test "plans reserve what's left, and spend nothing" {
   expect account.spent == [1] and account.reserved == [2]
 }
 
-fn with_repeats(plays: Size, free_repeats: RepeatClause, last_day: Int = 364) -> License {
-  License { ..contract("A", plays, last_day), free_repeats }
+fn with_repeats(plays: Size, free_repeats: RepeatClause, last_day: Int = 364) -> Grant {
+  grant("A", Terms { ..good_for(plays, last_day), free_repeats })
 }
 
 test "a free repeat doesn't start another free period" {
@@ -73,7 +73,9 @@ test "a repeat after the license has ended isn't free" {
 }
 
 test "an uncovered showing starts no free period" {
-  licenses = [License { ..with_repeats(9, clause(24, :unlimited)), first_day: day(1) }]
+  licenses = [
+    grant("A", Terms { ..with_repeats(9, clause(24, :unlimited)).terms, first_day: day(1) }),
+  ]
   expect aired(licenses, [at_hour(23), at_hour(24)]).summary() == "- A"
 }
 

@@ -23,8 +23,8 @@ pub fn load_licenses(edit current: Ledger, sheets: [Sheet], may_revise: Bool) ->
 
   loaded = input.licenses(sheets, edit current.names)
   added = loaded.count((id, _) => not current.licenses.has(id))
-  changed = loaded.count((id, terms) => current.licenses.get(id) is some(was) and was != terms)
-  for id, terms in loaded { current.licenses[id] = terms }
+  changed = loaded.count((id, license) => current.licenses.get(id) is some(was) and was != license)
+  for id, license in loaded { current.licenses[id] = license }
   "Read {loaded.size.with_noun("license", "licenses")}: {added} new, {changed} changed.\n"
     + settle(edit current, may_revise)
 }

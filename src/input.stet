@@ -2,7 +2,7 @@
 import time
 import ./catalog { Kind, Part }
 import ./clocks { Clocks }
-import ./license { Allowance, Channels, License, RepeatChannel, RepeatClause }
+import ./license { Allowance, Channels, License, RepeatChannel, RepeatClause, Terms }
 import ./names { Names }
 import ./problem { Problem }
 import ./sheet { Row, Sheet, each_row }
@@ -12,9 +12,9 @@ import ./showing { Showing }
 pub fn licenses(sheets: [Sheet], edit known: Names) -> Map<Text, License> {
   var found = Map<Text, License>()
   each_row(sheets, ["license", "clip", "channels", "from", "until", "plays"], row => {
-    terms = License {
-      id: known.learn(:license, row.required("license")),
-      clip: known.learn(:clip, row.required("clip")),
+    id = known.learn(:license, row.required("license"))
+    clip = known.learn(:clip, row.required("clip"))
+    terms = Terms {
       channels: channels(row, edit known),
       first_day: row.date("from"),
       last_day: license_end(row),
@@ -23,8 +23,8 @@ pub fn licenses(sheets: [Sheet], edit known: Names) -> Map<Text, License> {
     }
 
     if terms.has_ended(terms.first_day) { fail Problem("until is before from") }
-    if found.has(terms.id) { fail Problem("the license {terms.id} is listed twice") }
-    found[terms.id] = terms
+    if found.has(id) { fail Problem("the license {id} is listed twice") }
+    found[id] = License { terms, clips: Set.of([clip]) }
   })
 
   found

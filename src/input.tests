@@ -1,11 +1,11 @@
-import ./samples { clause, contract, day }
+import ./samples { clause, day, for_convoy, good_for }
 
 const license_header =
   "license,clip,channels,from,until,plays,free_repeats,repeat_hours,repeat_channel"
 
-fn read_licenses(text: Str) -> List<License> {
+fn read_licenses(text: Str) -> List<(Text, License)> {
   var known = Names {}
-  licenses([Sheet { name: "in.csv", text }], edit known).values()
+  licenses([Sheet { name: "in.csv", text }], edit known).map((id, license) => (id, license))
 }
 
 fn license_problem(row: Str) -> Text {
@@ -22,20 +22,23 @@ test "a spreadsheet's licenses are read, whatever their case, spaces and other c
     + ",,,,,,,,\r\n"
     + "convoy,B,,Two; One;two,2027-01-01,Perpetual,unlimited,2,24\r\n"
   expect read_licenses(text) == [
-    contract("A", 3),
-    License {
-      ..contract("B", 0),
-      channels: :only(["One", "Two"]),
-      last_day: none,
-      plays: :unlimited,
-      free_repeats: clause(24, :up_to(2), :same),
-    },
+    ("A", for_convoy(good_for(3))),
+    (
+      "B",
+      for_convoy(Terms {
+        ..good_for(0),
+        channels: :only(["One", "Two"]),
+        last_day: none,
+        plays: :unlimited,
+        free_repeats: clause(24, :up_to(2), :same),
+      }),
+    ),
   ]
 }
 
 test "other columns are ignored even if two have the same name" {
   text = "Note,{license_header},note\nx,A,Convoy,all,2027-01-01,2027-12-31,3,,,,y\n"
-  expect read_licenses(text) == [contract("A", 3)]
+  expect read_licenses(text) == [("A", for_convoy(good_for(3)))]
 }
 
 test "a blank grants nothing" {
@@ -124,7 +127,7 @@ test "a file reads the same with other columns and blank lines anywhere" (
   }
 
   expect read_licenses(lines.join("\n"))
-    == [License { ..contract("A", 3), free_repeats: clause(24, :up_to(1), :any) }]
+    == [("A", for_convoy(Terms { ..good_for(3), free_repeats: clause(24, :up_to(1), :any) }))]
 }
 
 test "a column that's read can't be there twice" {

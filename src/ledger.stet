@@ -2,7 +2,7 @@
 import bytes { Bytes }
 import ./account { Account, Entry, Stage, is_due }
 import ./catalog { Catalog }
-import ./license { License }
+import ./license { Grant, License }
 import ./names { Names }
 import ./plans { are_pending }
 import ./showing { Showing, in_order, is_in_order }
@@ -29,7 +29,7 @@ pub spec fn keeps_past(before: History, after: History) -> Bool {
 pub data Ledger {
   zone: Text = "UTC",  // The broadcaster's time zone.
   names: Names = Names {},
-  licenses: Map<Text, License> = Map(),
+  licenses: Map<Text, License> = Map(),  // By id.
   catalog: Catalog = Catalog {},
   log: Set<Showing> = Set(),
   schedule: Set<Showing> = Set(),
@@ -49,7 +49,7 @@ pub data Use { clip: Str, account: read Account, entry: read Entry }
 // A recorded broadcast that a change took the cover of, moved or erased.
 pub data Revision { clip: Text, showing: Showing, was: Outcome, now: Outcome? }
 
-data Usage { licenses: List<License>, aired: List<Showing>, planned: List<Showing> }
+data Usage { licenses: List<Grant>, aired: List<Showing>, planned: List<Showing> }
 
 pub fn outcome(account: Account, entry: Entry) -> Outcome {
   match entry.cover {
@@ -131,12 +131,19 @@ fn all_names(a: [Text], b: [Text], c: [Text]) -> List<Text> {
   Set.of(a + b + c).keys().sorted()
 }
 
-fn Ledger.licenses_by_clip(self) -> Map<Text, List<License>> {
-  claim every clip: Text { is_permutation(result.get(clip) else [], @licenses_of(clip)) }
+// Each clip's are in order of id.
+fn Ledger.licenses_by_clip(self) -> Map<Text, List<Grant>> {
+  claim every clip: Text { @are_licenses_of(clip, result.get(clip) else []) }
 
-  by_id = @licenses.values().sorted_by(terms => terms.id)
+  var found = Map<Text, List<Grant>>()
+  for id in @licenses.keys().sorted() {
+    license = @licenses[id]
+    for clip in license.clips {
+      found.get_or_insert(clip, []).push(Grant { id, terms: license.terms })
+    }
+  }
 
-  by_id.group_by(terms => terms.clip)
+  found
 }
 
 fn Ledger.by_clip(self, showings: [Showing]) -> Map<Text, List<Showing>> {

@@ -1,8 +1,9 @@
 import ./catalog { Part }
-import ./samples { at_hour, clause, contract, day }
+import ./license { Terms }
+import ./samples { at_hour, clause, contract, day, for_convoy, good_for, grant }
 
-fn ledger_with(licenses: [License]) -> Ledger {
-  var ledger = Ledger { licenses: Map.of(licenses, each => (each.id, each)) }
+fn ledger_with(licenses: [Grant]) -> Ledger {
+  var ledger = Ledger { licenses: Map.of(licenses, each => (each.id, for_convoy(each.terms))) }
   ledger.catalog.programs["Sea Wars"] = [Part { kind: :clip, name: "Convoy" }]
   ledger
 }
@@ -21,7 +22,7 @@ fn Ledger.outcomes(self) -> List<Outcome> {
 test "a charge stays where it is when a more perishable license turns up" {
   var ledger = ledger_with([contract("year", 5)])
   _ = ledger.transmit([1])
-  ledger.licenses["month"] = contract("month", 5, last_day: 30)
+  ledger.licenses["month"] = for_convoy(good_for(5, last_day: 30))
   expect ledger.transmit([2]).is_empty()
   expect ledger.outcomes() == [:charged("year"), :charged("month")]
 }
@@ -30,13 +31,14 @@ test "a new license covers broadcasts that were uncovered" {
   var ledger = ledger_with([contract("A", 1)])
   _ = ledger.transmit([1, 2])
   expect ledger.outcomes() == [:charged("A"), :uncovered]
-  ledger.licenses["B"] = contract("B", 1, last_day: 30)
+  ledger.licenses["B"] = for_convoy(good_for(1, last_day: 30))
   expect ledger.settle().is_empty()
   expect ledger.outcomes() == [:charged("A"), :charged("B")]
 }
 
 test "a late log makes a charged showing the free repeat that it really was" {
-  var ledger = ledger_with([License { ..contract("A", 5), free_repeats: clause(24, :up_to(1)) }])
+  var ledger =
+    ledger_with([grant("A", Terms { ..good_for(5), free_repeats: clause(24, :up_to(1)) })])
   _ = ledger.transmit([22])
   expect ledger.transmit([10])
     == [Revision { clip: "Convoy", showing: at_hour(22), was: :charged("A"), now: :free("A") }]
@@ -62,7 +64,8 @@ test "a transmission takes the last play, even from an earlier plan" {
 }
 
 test "a plan that waits has a free period of its own, beside a transmission at the same time" {
-  var ledger = ledger_with([License { ..contract("A", 5), free_repeats: clause(24, :up_to(1)) }])
+  var ledger =
+    ledger_with([grant("A", Terms { ..good_for(5), free_repeats: clause(24, :up_to(1)) })])
   earlier = Showing { ..at_hour(1), at: at_hour(1).at - 15m }
   ledger.schedule.extend([earlier, at_hour(1), at_hour(6), at_hour(7)])
   _ = ledger.transmit([1])

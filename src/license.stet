@@ -1,4 +1,5 @@
 // What one contract allows.
+import bytes { Bytes }
 import time
 import ./showing { Showing }
 
@@ -9,14 +10,40 @@ pub type RepeatChannel = same | any
 // A clause such as "one repeat within 24 hours on the same channel is free".
 pub data RepeatClause { hours: u32, repeats: Allowance, channel: RepeatChannel }
 
-pub data License {
-  id: Text,
-  clip: Text,
+// What's the same for all of a license's clips.
+pub data Terms {
   channels: Channels,
   first_day: time.Date,
   last_day: time.Date?,  // A perpetual license has none.
   plays: Allowance,
   free_repeats: RepeatClause? = none,
+}
+
+pub data License { terms: Terms, clips: Set<Text> }
+
+// What a license allows for one of its clips.
+pub data Grant { id: Text, terms: Terms }
+
+// Older ledgers have these. The id is also the license's key in the ledger.
+data LicenseV1 {
+  id: Text,
+  clip: Text,
+  channels: Channels,
+  first_day: time.Date,
+  last_day: time.Date?,
+  plays: Allowance,
+  free_repeats: RepeatClause? = none,
+}
+
+pub LicenseV1 is Bytes
+
+pub License is Bytes {
+  version = 2
+  fn upgrade(take old: LicenseV1) -> License {
+    LicenseV1 { clip, channels, first_day, last_day, plays, free_repeats, .. } = take old
+    terms = Terms { channels, first_day, last_day, plays, free_repeats }
+    License { terms, clips: Set.of([clip]) }
+  }
 }
 
 pub fn Allowance.has_more(self, used: Int) -> Bool {
@@ -33,12 +60,12 @@ pub fn Channels.has(self, channel: Str) -> Bool {
   }
 }
 
-pub fn License.has_ended(self, date: time.Date) -> Bool {
+pub fn Terms.has_ended(self, date: time.Date) -> Bool {
   @last_day is some(last_day) and last_day < date
 }
 
 // Whether the showing is within the license's channels and dates, whatever plays are left.
-pub fn License.permits(self, showing: Showing) -> Bool {
+pub fn Terms.permits(self, showing: Showing) -> Bool {
   claim result
     == (@first_day <= showing.date
       and (if @last_day is some(last_day) { showing.date <= last_day })
@@ -61,8 +88,8 @@ pub fn RepeatClause.has_closed(self, first: Showing, now: Moment) -> Bool {
 // The license with the lowest key is charged first. That's the one that ends first. In a tie it's
 // an unlimited one, which costs nothing to use, and then the one that's good on the fewest
 // channels.
-pub fn License.charging_order(self) -> (Int, Bool, Int, Str) {
-  end = if @last_day is some(day) { day.day_number() } else { Int.max_value() }
-  breadth = if @channels is :only(names) { names.size } else { Int.max_value() }
-  (end, @plays is :up_to(_), breadth, @id[..])
+pub fn Grant.charging_order(self) -> (Int, Bool, Int, Str) {
+  end = if @terms.last_day is some(day) { day.day_number() } else { Int.max_value() }
+  breadth = if @terms.channels is :only(names) { names.size } else { Int.max_value() }
+  (end, @terms.plays is :up_to(_), breadth, @id[..])
 }

@@ -1,14 +1,14 @@
-import ./samples { clause, contract, day, at_hour }
+import ./samples { clause, contract, day, at_hour, good_for, grant }
 
 test "a license includes its first and last days" {
-  week = contract("A", 1, last_day: 6)
+  week = good_for(1, last_day: 6)
   expect not week.permits(at_hour(-1)) and week.permits(at_hour(0))
   expect week.permits(at_hour(7 * 24 - 1)) and not week.permits(at_hour(7 * 24))
-  expect License { ..week, last_day: none }.permits(at_hour(7000 * 365 * 24))
+  expect Terms { ..week, last_day: none }.permits(at_hour(7000 * 365 * 24))
 }
 
 test "a license is only good on its channels" {
-  narrow = License { ..contract("A", 1), channels: :only(["One", "Two"]) }
+  narrow = Terms { ..good_for(1), channels: :only(["One", "Two"]) }
   expect narrow.permits(at_hour(0, "Two")) and not narrow.permits(at_hour(0, "Three"))
 }
 
@@ -23,12 +23,12 @@ test "a free period includes its last instant, but not a simulcast" {
 
 test "licenses are charged by their end, then unlimited first, then narrowest first" {
   licenses = [
-    License { ..contract("perpetual", 1), last_day: none },
+    grant("perpetual", Terms { ..good_for(1), last_day: none }),
     contract("wide b", 1),
     contract("wide a", 1),
-    License { ..contract("narrow", 1), channels: :only(["One"]) },
-    License { ..contract("unlimited", 1), plays: :unlimited },
-    License { ..contract("soon", 1), last_day: day(5) },
+    grant("narrow", Terms { ..good_for(1), channels: :only(["One"]) }),
+    grant("unlimited", Terms { ..good_for(1), plays: :unlimited }),
+    grant("soon", Terms { ..good_for(1), last_day: day(5) }),
   ]
   expect licenses.sorted_by(each => each.charging_order()).map(each => each.id).join(", ")
     == "soon, unlimited, narrow, wide a, wide b, perpetual"

@@ -2,7 +2,7 @@
 // with it. The worlds are small, so that licenses and free periods often compete.
 import ./catalog { Part }
 import ./ledger { Ledger, outcome }
-import ./license { License, RepeatClause }
+import ./license { License, RepeatClause, Terms }
 import ./samples { at_hour, day }
 
 type Few = Int where 0 <= it <= 3
@@ -81,9 +81,7 @@ fn ledger_of(deals: [Deal]) -> Ledger {
     Part { kind: :program, name: "0" },
   ]
   for at, deal in deals {
-    real.licenses[at.zero_pad(3)] = License {
-      id: at.zero_pad(3),
-      clip: "{deal.clip}",
+    terms = Terms {
       channels: if deal.channel is some(channel) { :only(["{channel}"]) } else { :all },
       first_day: day(deal.first_day),
       last_day: deal.last_day.map(last => day(last)),
@@ -94,6 +92,8 @@ fn ledger_of(deals: [Deal]) -> Ledger {
         channel: if terms.on_any_channel { :any } else { :same },
       }),
     }
+
+    real.licenses[at.zero_pad(3)] = License { terms, clips: Set.of(["{deal.clip}"]) }
   }
 
   real

@@ -4,7 +4,7 @@ import unicode { Align }
 import ./account { Account, Stage }
 import ./clocks { Clocks }
 import ./ledger { Books, Ledger, Use }
-import ./license { Allowance, Channels, License }
+import ./license { Allowance, Channels, Grant, Terms }
 
 pub data Report {
   headings: List<Text>,
@@ -50,10 +50,10 @@ spec fn is_balance(
   opaque
   spent = account.charges(:aired, license)
   reserved = account.charges(:planned, license)
-  account.licenses.get(license) is some(terms)
+  account.licenses.get(license) is some(Grant { id, terms })
     and row.size == 10
     and row[0] == clip
-    and row[1] == terms.id
+    and row[1] == id
     and is_figure(row[4], terms.plays, 0)
     and row[5] == signed_decimal(spent)
     and is_figure(row[6], terms.plays, spent)
@@ -62,7 +62,7 @@ spec fn is_balance(
     and (row[9] == "open") == is_usable(terms, spent + reserved, today)
 }
 
-spec fn is_usable(terms: License, used: Int, today: time.Date) -> Bool {
+spec fn is_usable(terms: Terms, used: Int, today: time.Date) -> Bool {
   terms.first_day <= today
     and (if terms.last_day is some(last_day) { today <= last_day })
     and (if terms.plays is :up_to(limit) { used < limit })
@@ -113,12 +113,12 @@ fn balance(clip: Text, account: Account, license: Size, today: time.Date) -> Lis
   require license < account.licenses.size
   claim is_balance(result, clip, account, license, today)
 
-  terms = account.licenses[license]
+  Grant { id, terms } = account.licenses[license]
   spent = account.spent[license]
   reserved = account.reserved[license]
   [
     clip,
-    terms.id,
+    id,
     channel_list(terms.channels),
     if terms.last_day is some(day) { "{day}" } else { "perpetual" },
     plays_after(terms.plays, 0),
@@ -144,7 +144,7 @@ fn plays_after(plays: Allowance, used: Int) -> Text {
   }
 }
 
-fn status(terms: License, spent: Int, reserved: Int, today: time.Date) -> Text {
+fn status(terms: Terms, spent: Int, reserved: Int, today: time.Date) -> Text {
   if terms.has_ended(today) { return "expired" }
   if not terms.plays.has_more(spent) { return "used up" }
   if not terms.plays.has_more(spent + reserved) { return "all reserved" }
@@ -216,21 +216,23 @@ fn why_uncovered(use: Use) -> Text {
   showing = use.entry.showing
   licenses = use.account.licenses
   if licenses.is_empty() { return "no license" }
-  on_channel = licenses.filter(terms => terms.channels.has(showing.channel))
-  in_date = on_channel.filter(terms => terms.permits(showing))
+  on_channel = licenses.filter(grant => grant.terms.channels.has(showing.channel))
+  in_date = on_channel.filter(grant => grant.terms.permits(showing))
   if not in_date.is_empty() {
-    return "no plays left on {in_date.map(terms => terms.id).join(", ")}"
+    return "no plays left on {in_date.map(grant => grant.id).join(", ")}"
   }
 
-  ends = on_channel.filter_map(terms => if terms.last_day is some(day) and day < showing.date {
-    (day, terms.id)
-  } else {
-    none
-  })
+  ends = on_channel.filter_map(
+    grant => if grant.terms.last_day is some(day) and day < showing.date {
+      (day, grant.id)
+    } else {
+      none
+    }
+  )
 
   if ends.max() is some((day, id)) { return "{id} is good only until {day}" }
-  if on_channel.min_by(terms => terms.first_day) is some(next) {
-    return "{next.id} is good only from {next.first_day}"
+  if on_channel.min_by(grant => grant.terms.first_day) is some(next) {
+    return "{next.id} is good only from {next.terms.first_day}"
   }
 
   "no license for {showing.channel}"

@@ -45,7 +45,7 @@ spec fn Ledger.is_owed(
 // The license that the record has a transmission charged to.
 spec fn charge_on_record(
   entry: Entry,
-  licenses: [License],
+  licenses: [Grant],
   record: read Map<Showing, Outcome>?,
 ) -> Size? {
   if entry.stage == :aired and record?.get(entry.showing) is some(:charged(id)) {
@@ -58,7 +58,7 @@ spec fn charge_on_record(
 // Each entry has the cover that's due to it in its turn, given the clip's record.
 spec fn follows_rules(
   entries: [Entry],
-  licenses: [License],
+  licenses: [Grant],
   record: read Map<Showing, Outcome>?,
 ) -> Bool {
   every at, entry in entries {
@@ -66,13 +66,27 @@ spec fn follows_rules(
   }
 }
 
-spec fn Ledger.licenses_of(self, clip: Text) -> [License] {
-  @licenses.values().filter(terms => terms.clip == clip)
+// Whether the ledger has a license that grants just this for the clip.
+spec fn Ledger.grants(self, clip: Text, grant: Grant) -> Bool {
+  @licenses.get(grant.id) is some(license)
+    and license.terms == grant.terms
+    and license.clips.has(clip)
+}
+
+// They're all of the clip's licenses, once each, and no others.
+spec fn Ledger.are_licenses_of(self, clip: Text, grants: [Grant]) -> Bool {
+  grants.all_distinct(grant => grant.id)
+    and (every grant in grants { @grants(clip, grant) })
+    and every id, license in @licenses {
+      if license.clips.has(clip) {
+        any grant in grants { grant.id == id }
+      }
+    }
 }
 
 spec fn Ledger.is_account_of(self, clip: Text, account: Account, pending: [Showing]) -> Bool {
   opaque
-  is_permutation(account.licenses, @licenses_of(clip))
+  @are_licenses_of(clip, account.licenses)
     and @enters_all(clip, account.entries, pending)
     and follows_rules(account.entries, account.licenses, @history.get(clip))
 }
@@ -91,7 +105,7 @@ pub spec fn Ledger.is_booked_in(self, books: Books) -> Bool {
 }
 
 spec fn Ledger.needs_account(self, clip: Text, pending: [Showing]) -> Bool {
-  @licenses_of(clip).size > 0
+  (any _, license in @licenses { license.clips.has(clip) })
     or (any aired in @log { @shows(aired, clip) })
     or any plan in pending { @shows(plan, clip) }
 }
@@ -200,12 +214,14 @@ pub proof fn no_rerun_goes_unwarned(current: Ledger, books: Books, plan: Showing
   require current.is_booked_in(books), not books.has_uncovered_plan()
   require current.schedule.has(plan), current.shows(plan, clip)
   require every aired in current.log { plan.at - aired.at > 15m }
-  claim any _, terms in current.licenses { terms.clip == clip and terms.permits(plan) }
+  claim any _, license in current.licenses {
+    license.clips.has(clip) and license.terms.permits(plan)
+  }
 
   plans.reruns_are_pending(books.pending, current.schedule, current.log)
   (_, account) = books.accounts.first_where(each => each.0 == clip) else return
   prove current.is_account_of(clip, account, books.pending)
   prove current.enters_all(clip, account.entries, books.pending)
   prove any entry in account.entries { entry.showing == plan and entry.cover != :uncovered }
-  prove any terms in current.licenses_of(clip) { terms.permits(plan) }
+  prove any grant in account.licenses { grant.terms.permits(plan) }
 }
