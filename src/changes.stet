@@ -16,7 +16,7 @@ spec fn settles(before: Ledger, after: Ledger, may_revise: Bool) -> Bool {
     and (may_revise or keeps_past(before.history, after.history))
 }
 
-// A license replaces any that has its id.
+// A license's rows replace all that it had.
 pub fn load_licenses(edit current: Ledger, sheets: [Sheet], may_revise: Bool) -> Text {
   claim if succeeds { settles(old current, current, may_revise) }
   claim current.log == old current.log and current.schedule == old current.schedule

@@ -8,26 +8,47 @@ import ./problem { Problem }
 import ./sheet { Row, Sheet, each_row }
 import ./showing { Showing }
 
-// A blank never means "no limit", since a cell that was forgotten would then grant rights.
+// Gathers each license's rows. A blank never means "no limit", since a cell that was forgotten
+// would then grant rights.
 pub fn licenses(sheets: [Sheet], edit known: Names) -> Map<Text, License> {
-  var found = Map<Text, License>()
+  var found = Map<Text, License>(), without_counting = Set<Text>()
   each_row(sheets, ["license", "clip", "channels", "from", "until", "plays"], row => {
     id = known.learn(:license, row.required("license"))
     clip = known.learn(:clip, row.required("clip"))
-    terms = Terms {
-      channels: channels(row, edit known),
-      first_day: row.date("from"),
-      last_day: license_end(row),
-      plays: allowance(row, "plays"),
-      free_repeats: repeat_clause(row),
+    terms = read_terms(row, edit known)
+    if row.optional("counting") is none { without_counting.add(id) }
+
+    edit license = found.get_or_insert(id, License { terms, clips: Set() })
+    if without_counting.has(id) and license.clips.any(other => other != clip) {
+      fail Problem("the license {id} has several clips, so all of its rows need a counting")
     }
 
-    if terms.has_ended(terms.first_day) { fail Problem("until is before from") }
-    if found.has(id) { fail Problem("the license {id} is listed twice") }
-    found[id] = License { terms, clips: Set.of([clip]) }
+    if license.terms != terms {
+      fail Problem("the rows of the license {id} differ in more than the clip")
+    }
+
+    if license.clips.has(clip) { fail Problem("the license {id} lists {clip} twice") }
+    license.clips.add(clip)
   })
 
   found
+}
+
+fn read_terms(row: Row, edit known: Names) -> Terms {
+  terms = Terms {
+    channels: channels(row, edit known),
+    first_day: row.date("from"),
+    last_day: license_end(row),
+    plays: allowance(row, "plays"),
+    free_repeats: repeat_clause(row),
+  }
+
+  if terms.has_ended(terms.first_day) { fail Problem("until is before from") }
+  if row.optional("counting") is not none and not row.says("counting", "each") {
+    fail row.misfit("counting", "\"each\"")
+  }
+
+  terms
 }
 
 fn channels(row: Row, edit known: Names) -> Channels {

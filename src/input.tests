@@ -65,7 +65,58 @@ test "a mistake in a license is refused with its line" {
   expect license_problem("A,c,all,2027-01-01,perpetual,1,1,24,Two")
     == `line 2: repeat_channel must be "same" or "any", not "Two"`
   expect license_problem("A,c,all,2027-01-01,perpetual,1,,,\na,d,all,2027-01-01,perpetual,1,,,")
-    == "line 3: the license A is listed twice"
+    == "line 3: the license A has several clips, so all of its rows need a counting"
+}
+
+// Reads the license A from a file for each row. A row has the cells clip and counting.
+fn gathered(rows: [Str], last_terms: Str = "One;Two,2027-01-01,2027-12-31,3,1,24,same") -> License {
+  var known = Names {}
+  sheets = List.filled_by(rows.size, at => {
+    terms = if at == rows.size - 1 { last_terms } else { "two;one,2027-01-01,2027-12-31,3,1,24," }
+    header = "license,clip,counting,{license_header.trim_prefix("license,clip,")}"
+    Sheet {
+      name: "{at}.csv",
+      text: "{header}\n{if at == 0 { "A" } else { "a" }},{rows[at]},{terms}",
+    }
+  })
+
+  licenses(sheets, edit known)["A"]
+}
+
+test "a license's rows are gathered from all the files, in any order" {
+  expect gathered(["c,each", "d,Each"]).clips == Set.of(["c", "d"])
+  expect gathered(["c,each", "d,each"]) == gathered(["d,each", "c,each"])
+  expect gathered(["c,"]) == gathered(["c,each"])
+}
+
+test "a license's rows can't differ in any term" {
+  terms = each(
+    "One,2027-01-01,2027-12-31,3,1,24,same",
+    "One;Two,2027-01-02,2027-12-31,3,1,24,same",
+    "One;Two,2027-01-01,perpetual,3,1,24,same",
+    "One;Two,2027-01-01,2027-12-31,4,1,24,same",
+    "One;Two,2027-01-01,2027-12-31,3,2,24,same",
+    "One;Two,2027-01-01,2027-12-31,3,1,25,same",
+    "One;Two,2027-01-01,2027-12-31,3,1,24,any",
+  )
+  expect gathered(["c,each", "d,each"], terms) fails Problem {
+    message: "1.csv: line 2: the rows of the license A differ in more than the clip",
+  }
+}
+
+test "a license with several clips gives its counting in every row" {
+  (first, second) = each(("", ""), ("", "each"), ("each", ""))
+  expect gathered(["c,{first}", "d,{second}"]) fails Problem {
+    message: "1.csv: line 2: the license A has several clips, so all of its rows need a counting",
+  }
+
+  expect gathered(["c,pooled"]) fails Problem { .. }
+}
+
+test "a license's row can't be repeated" {
+  expect gathered(["c,each", "C,"]) fails Problem {
+    message: "1.csv: line 2: the license A lists c twice",
+  }
 }
 
 test "a file that lacks a column is refused" {

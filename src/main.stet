@@ -26,7 +26,7 @@ type Command =
   | init(zone: Text)        // start a ledger, for a time zone such as Europe/London
   | load(Load)              // add CSV files to the ledger
   | remove(Removal)         // take a mistake out of the ledger
-  | remaining(clip: Text?)  // list the plays left on each license
+  | remaining(clip: Text?)  // list the plays left on each license, by clip
   // list the planned showings that lack cover, and exit with 1 if there are any
   | check(Strictness)
   | relicense             // list the clips to relicense or replace

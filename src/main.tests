@@ -76,6 +76,32 @@ test "licenses are kept, and one with the same id is amended" with scenarios {
   })
 }
 
+// Writes licenses that are good on every channel from 2027 on, and returns the file's name.
+fn contracts(rows: [Str]) -> Text {
+  lines = rows.map(row => "{row},all,2027-01-01,perpetual\n").join("")
+  write_file("contracts.csv", "license,clip,counting,plays,channels,from,until\n{lines}")
+  "contracts.csv"
+}
+
+test "each clip of a license has its own plays, and new rows replace all the old" with scenarios {
+  with_ledger(() => {
+    both = contracts(["B,Harbor,each,1", "B,Convoy,each,1"])
+    expect output("load licenses {both}") == "Read 1 license: 0 new, 1 changed."
+    _ = output("load log {showings(["2027-01-02 20:00,Two,Sea Wars"])}")
+    expect output("remaining") == """
+      CLIP    LICENSE  CHANNELS  UNTIL       PLAYS  SPENT  LEFT  RESERVED  SPARE  STATUS
+      Convoy  A        One       2027-06-30      2      0     2         0      2  open
+      Convoy  B        all       perpetual       1      1     0         0      0  used up
+      Harbor  B        all       perpetual       1      1     0         0      0  used up
+      """
+    one = contracts(["B,Harbor,,1"])
+    expect plays("load licenses {one}").stderr
+      .contains("Convoy on Two at 2027-01-02 20:00 goes from charged to B to uncovered")
+    _ = output("load licenses --correct {one}")
+    expect output("remaining convoy").lines().size == 2
+  })
+}
+
 test "a file with a mistake loads nothing" with scenarios {
   with_ledger(() => {
     before = output("remaining")
