@@ -5,7 +5,7 @@ import ./catalog { Catalog }
 import ./license { Grant, License }
 import ./names { Names }
 import ./plans { are_pending }
-import ./showing { Showing, in_order, is_in_order }
+import ./showing { Showing, in_order }
 
 part rules/ledger, proofs/ledger
 
@@ -49,8 +49,6 @@ pub data Use { clip: Str, account: read Account, entry: read Entry }
 // A recorded broadcast that a change took the cover of, moved or erased.
 pub data Revision { clip: Text, showing: Showing, was: Outcome, now: Outcome? }
 
-data Usage { licenses: List<Grant>, aired: List<Showing>, planned: List<Showing> }
-
 pub fn outcome(account: Account, entry: Entry) -> Outcome {
   match entry.cover {
     :charged(license) => :charged(account.licenses[license].id)
@@ -59,76 +57,41 @@ pub fn outcome(account: Account, entry: Entry) -> Outcome {
   }
 }
 
-// Every transmission is counted before any plan, even an earlier one, so plans can't affect them.
-fn Usage.account(self, record: read Map<Showing, Outcome>?) -> Account {
-  claim result.licenses == @licenses
-  claim result.entries.map(entry => entry.showing) == @aired + @planned
-  claim every at, entry in result.entries { (entry.stage == :aired) == (at < @aired.size) }
-  claim follows_rules(result.entries, @licenses, record)
-
-  var account = Account.new(@licenses)
-  for showing in @aired {
-    earlier = if record?.get(showing) is some(:charged(id)) {
-      @licenses.find_where(license => license.id == id)
-    } else {
-      none
-    }
-
-    _ = account.add(showing, :aired, earlier)
-  }
-
-  for showing in @planned { _ = account.add(showing, :planned) }
-  account
-}
-
 // The accounts are worked out again in time order, so a log that comes late takes its true place.
+// Every transmission is counted before any plan, even an earlier one, so plans can't affect them.
 pub fn Ledger.books(self) -> Books {
   claim @is_booked_in(result)
 
   pending = plans.pending(@schedule, @log)
-  log = in_order(@log)
-  licenses = @licenses_by_clip()
-  var aired = @by_clip(log), planned = @by_clip(pending)
-  clips = all_names(licenses.keys(), aired.keys(), planned.keys())
-  prove every clip: Text {
-    if @needs_account(clip, pending) { clips.has(clip) }
-  } by {
-    picking_keeps_order(self, clip, log)
-    picking_keeps_order(self, clip, pending)
-  }
-
-  var accounts = List<(Text, Account)>()
-  for at, clip in clips {
-    invariant accounts.map(each => each.0) == clips[..at]
-    invariant every (done, account) in accounts { @is_account_of(done, account, pending) }
-    invariant every next in at..clips.size {
-      (aired.get(clips[next]) else []) == @showings_of(clips[next], log)
-        and (planned.get(clips[next]) else []) == @showings_of(clips[next], pending)
-    }
-
-    // Removing the showings frees them as their accounts grow.
-    usage = Usage {
-      licenses: licenses.get(clip) else [],
-      aired: aired.swap_remove(clip) else [],
-      planned: planned.swap_remove(clip) else [],
-    }
-
-    account = usage.account(@history.get(clip))
-    proof usage_gives_entries(self, clip, usage, account.entries, log, pending)
-    accounts.push((clip, account))
-  }
-
-  Books { accounts, pending }
+  var accounts = Map<Text, Account>()
+  for clip, licenses in @licenses_by_clip() { accounts[clip] = Account.new(licenses) }
+  for showing in in_order(@log) { @enter(showing, :aired, edit accounts) }
+  for showing in pending { @enter(showing, :planned, edit accounts) }
+  Books { accounts: by_name(accounts), pending }
 }
 
-// In order, and once each.
-fn all_names(a: [Text], b: [Text], c: [Text]) -> List<Text> {
-  claim result.all_distinct(name => name)
-  claim every name: Text {
-    result.has(name) == (a.has(name) or b.has(name) or c.has(name))
+// Adds the showing to the account of each of its clips.
+fn Ledger.enter(self, showing: Showing, stage: Stage, edit accounts: Map<Text, Account>) {
+  for clip in @catalog.clips_in(showing.program, showing.date) {
+    edit account = accounts.get_or_insert_by(clip, () => Account.new([]))
+    earlier = if stage == :aired { @earlier_charge(clip, showing, account.licenses) } else { none }
+    _ = account.add(showing, stage, earlier)
   }
+}
 
-  Set.of(a + b + c).keys().sorted()
+// The license that the record has a transmission on. Looking there is slow, so it's only done if
+// there's a choice of license.
+fn Ledger.earlier_charge(self, clip: Text, showing: Showing, licenses: [Grant]) -> Size? {
+  if licenses.count(license => license.terms.permits(showing)) < 2 { return none }
+  some(:charged(id)) = @history.get(clip)?.get(showing) else return none
+  licenses.find_where(license => license.id == id)
+}
+
+fn by_name(take accounts: Map<Text, Account>) -> List<(Text, Account)> {
+  var listed = List<(Text, Account)>()
+  for clip, account in take accounts { listed.push((clip, account)) }
+  listed.sort_with((a, b) => a.0 < b.0)
+  listed
 }
 
 // Each clip's are in order of id.
@@ -140,30 +103,6 @@ fn Ledger.licenses_by_clip(self) -> Map<Text, List<Grant>> {
     license = @licenses[id]
     for clip in license.clips {
       found.get_or_insert(clip, []).push(Grant { id, terms: license.terms })
-    }
-  }
-
-  found
-}
-
-fn Ledger.by_clip(self, showings: [Showing]) -> Map<Text, List<Showing>> {
-  claim every clip: Text { (result.get(clip) else []) == @showings_of(clip, showings) }
-
-  var found = Map<Text, List<Showing>>()
-  for at, showing in showings {
-    invariant every clip: Text {
-      (found.get(clip) else []) == @showings_of(clip, showings[..at])
-    }
-
-    clips = @catalog.clips_in(showing.program, showing.date)
-    for clip in clips {
-      invariant every other: Text {
-        (found.get(other) else [])
-          == @showings_of(other, showings[..at])
-            + if @shows(showing, other) and not _rest.has(other) { [showing] } else { [] }
-      }
-
-      found.get_or_insert(clip, []).push(showing)
     }
   }
 
