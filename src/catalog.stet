@@ -53,6 +53,35 @@ pub spec fn Catalog.carries(self, program: Text, clip: Text, date: time.Date) ->
   }
 }
 
+// Whether the program gets the clip from that many levels down, by a way on which no program is
+// named, not even itself.
+spec fn Catalog.bypasses(
+  self,
+  named: Set<Text>,
+  program: Text,
+  clip: Text,
+  levels: Int,
+  date: time.Date,
+) -> Bool {
+  if named.has(program) { return false }
+  if levels <= 0 { return @lists(program, :clip, clip, date) }
+  any inner: Text {
+    @lists(program, :program, inner, date) and @bypasses(named, inner, clip, levels - 1, date)
+  }
+}
+
+// Whether every way that the program gets the clip on that date goes through a named program.
+pub spec fn Catalog.gets_only_through(
+  self,
+  named: Set<Text>,
+  program: Text,
+  clip: Text,
+  date: time.Date,
+) -> Bool {
+  opaque
+  every levels: Size { not @bypasses(named, program, clip, levels, date) }
+}
+
 fn Part.is_in_cut(self, date: time.Date) -> Bool {
   (@first_day else date) <= date <= (@last_day else date)
 }
@@ -107,6 +136,49 @@ pub fn Catalog.holders(self, program: Text, clip: Str, date: time.Date) -> List<
   }
 
   @programs_in(program, date).keys().filter(name => @parts(name, :clip, date).has(clip)).sorted()
+}
+
+// The programs that list each part.
+type Holders = Map<(Kind, Text), List<Text>>
+
+fn Catalog.holders_by_part(self, program: Text, date: time.Date) -> Holders {
+  var holders = Map<(Kind, Text), List<Text>>()
+  for holder in @programs_in(program, date) {
+    for kind in Kind.all {
+      for name in @parts(holder, kind, date) {
+        holders.get_or_insert((kind, name), []).push(holder)
+      }
+    }
+  }
+
+  holders
+}
+
+// A program as it goes out on one date. Its clips are traced upward, since a search down from the
+// top would go through the whole of a compilation for each of them.
+pub type Cut {
+  pub readonly catalog: read Catalog,
+  pub readonly program: Text,
+  pub readonly date: time.Date,
+  holders: Holders? = none,  // Most showings never need these.
+}
+
+pub fn Cut.new(catalog: Catalog, program: Text, date: time.Date) -> Cut {
+  Cut { catalog, program, date }
+}
+
+pub fn Cut.gets_only_through(edit self, named: Set<Text>, clip: Text) -> Bool {
+  claim result == @catalog.gets_only_through(named, @program, clip, @date)
+
+  if named.has(@program) { return true }
+  if @holders is none { @holders = @catalog.holders_by_part(@program, @date) }
+  holders = @holders else panic("they were just found")
+  starts = unnamed_holders(holders, :clip, clip, named)
+  not graph.reachable(starts, name => unnamed_holders(holders, :program, name, named)).has(@program)
+}
+
+fn unnamed_holders(holders: Holders, kind: Kind, name: Text, named: Set<Text>) -> List<Text> {
+  (holders.get((kind, name)) else return []).filter(holder => not named.has(holder))
 }
 
 // Those of the programs whose contents nobody has given, in order and once each.

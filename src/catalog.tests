@@ -36,6 +36,48 @@ test "a clip may have the name of a program" {
   expect catalog.clips_in("Sea", day(0)).keys().sorted() == ["Air", "Sea"]
 }
 
+fn Catalog.is_through(self, named: [Text], shown: Text, on_day: Int = 0) -> Bool {
+  var cut = Cut(self, shown, day(on_day))
+  cut.gets_only_through(Set.of(named), "convoy")
+}
+
+test "every way to a clip has to go through a named program, which may be the one that's shown" {
+  catalog = catalog_of([
+    ("Sea", [clip("convoy")]),
+    ("Air", [clip("convoy")]),
+    ("Wars", [program("Sea"), program("Air")]),
+    ("Best", [program("Wars")]),
+    ("Mixed", [program("Wars"), program("Sea")]),
+    ("Trailed", [program("Sea"), clip("convoy")]),
+  ])
+  expect catalog.is_through(["Sea"], "Sea") and not catalog.is_through(["Wars"], "Sea")
+  expect not catalog.is_through(["Sea"], "Best") and catalog.is_through(["Sea", "Air"], "Best")
+  expect catalog.is_through([each("Wars", "Best")], "Best")
+  expect not catalog.is_through(["Wars"], "Mixed") and catalog.is_through(["Wars", "Sea"], "Mixed")
+  expect not catalog.is_through(["Sea"], "Trailed")
+}
+
+test "only the ways in that day's cut count, and a program isn't taken for a clip of its name" {
+  catalog = catalog_of([
+    ("Sea", [clip("convoy")]),
+    ("convoy", []),
+    ("Air", [Part { ..clip("convoy"), last_day: day(9) }, program("convoy"), clip("Sea")]),
+    ("Wars", [program("Sea"), program("Air")]),
+  ])
+  expect not catalog.is_through(["Sea"], "Wars", 9) and catalog.is_through(["Sea"], "Wars", 10)
+}
+
+test "ways aren't tried one at a time" {
+  var catalog = catalog_of([("0a", [clip("convoy")]), ("0b", [clip("convoy")])])
+  for depth in 1..=100 {
+    for side in ["a", "b"] {
+      catalog.programs["{depth}{side}"] = [program("{depth - 1}a"), program("{depth - 1}b")]
+    }
+  }
+
+  expect catalog.is_through(["50a", "50b"], "100a") and not catalog.is_through(["50a"], "100a")
+}
+
 test "an unknown program or a loop is a flaw" {
   expect catalog_of([("Best", [program("Sea")])]).check() fails :unknown_program("Sea", "Best")
   expect catalog_of([("A", [program("A")])]).check() fails :contains_itself(["A"])
@@ -48,4 +90,5 @@ test "compilations can nest very deeply" {
   for depth in 1..=20_000 { catalog.programs["{depth}"] = [program("{depth - 1}")] }
   catalog.check()
   expect catalog.clips_in("20000", day(0)).keys() == ["convoy"]
+  expect catalog.is_through(["19999"], "20000") and not catalog.is_through(["other"], "20000")
 }
