@@ -8,7 +8,12 @@ pub type Stage = aired | planned
 // began the free period.
 pub type Cover = charged(license: Size) | free(license: Size, first: Size) | uncovered
 
-pub data Entry { showing: Showing, stage: Stage, cover: Cover }
+pub data Entry {
+  showing: Showing,
+  stage: Stage,
+  cleared: List<Text> = [],  // The ids of the licenses whose named programs clear it.
+  cover: Cover,
+}
 
 pub type Account {
   pub readonly licenses: List<Grant>,
@@ -35,16 +40,16 @@ pub type Account {
       @spent[license] + @reserved[license] <= plays
     }
   }
-  // No license is used outside its channels or dates.
+  // No license is used outside its channels or dates, or where it isn't cleared.
   claim every entry in @entries {
     if entry.cover is :charged(license) {
-      license < @licenses.size and @licenses[license].terms.permits(entry.showing)
+      license < @licenses.size and @licenses[license].suits(entry.showing, entry.cleared)
     }
   }
-  // Nothing is uncovered while a license that permits it has a play to spare.
+  // Nothing is uncovered while a license that suits it has a play to spare.
   claim every entry in @entries {
     every license, grant in @licenses {
-      if entry.cover == :uncovered and grant.terms.permits(entry.showing) {
+      if entry.cover == :uncovered and grant.suits(entry.showing, entry.cleared) {
         grant.terms.plays is :up_to(plays) and @spent[license] + @reserved[license] == plays
       }
     }
@@ -58,8 +63,9 @@ pub type Account {
           @entries[first],
           entry.showing,
           entry.stage,
+          entry.cleared,
           license,
-          @licenses[license].terms,
+          @licenses[license],
         )
     }
   }
@@ -98,14 +104,15 @@ spec fn is_repeat_of(
   first: Entry,
   repeat: Showing,
   stage: Stage,
+  cleared: [Text],
   license: Int,
-  terms: Terms,
+  grant: Grant,
 ) -> Bool {
   first.cover is :charged(charged)
     and charged == license
     and (if stage == :aired { first.stage == :aired })
-    and terms.permits(repeat)
-    and terms.free_repeats is some(clause)
+    and grant.suits(repeat, cleared)
+    and grant.terms.free_repeats is some(clause)
     and first.showing.at < repeat.at
     and repeat.at - first.showing.at <= 1h * clause.hours
     and (if clause.channel == :same { first.showing.channel == repeat.channel })
@@ -123,10 +130,10 @@ pub spec fn Account.charges(self, stage: Stage, license: Int) -> Int {
   @entries.count(entry => is_charge(entry, stage, license))
 }
 
-// Whether the license can take the showing, after the charges in `before`.
-spec fn has_play_for(showing: Showing, license: Int, licenses: [Grant], before: [Entry]) -> Bool {
+// Whether the license can take the entry, after the charges in `before`.
+spec fn has_play_for(entry: Entry, license: Int, licenses: [Grant], before: [Entry]) -> Bool {
   0 <= license < licenses.size
-    and licenses[license].terms.permits(showing)
+    and licenses[license].suits(entry.showing, entry.cleared)
     and (if licenses[license].terms.plays is :up_to(plays) {
       before.count(each => is_charge(each, :aired, license))
           + before.count(each => is_charge(each, :planned, license))
@@ -138,9 +145,9 @@ spec fn has_play_for(showing: Showing, license: Int, licenses: [Grant], before: 
 spec fn has_repeat_for(entry: Entry, first: Int, licenses: [Grant], before: [Entry]) -> Bool {
   before.get(first) is some(began)
     and began.cover is :charged(license)
-    and licenses.get(license)?.terms is some(terms)
-    and is_repeat_of(began, entry.showing, entry.stage, license, terms)
-    and terms.free_repeats is some(clause)
+    and licenses.get(license) is some(grant)
+    and is_repeat_of(began, entry.showing, entry.stage, entry.cleared, license, grant)
+    and grant.terms.free_repeats is some(clause)
     and (if clause.repeats is :up_to(limit) {
       before.count(each => is_free_after(each, first)) < limit
     })
@@ -152,14 +159,14 @@ pub spec fn is_due(entry: Entry, earlier: Size?, licenses: [Grant], before: [Ent
   opaque
   if entry.cover is :free(_, first) { return has_repeat_for(entry, first, licenses, before) }
   if any first in 0..before.size { has_repeat_for(entry, first, licenses, before) } { return false }
-  if earlier is some(kept) and has_play_for(entry.showing, kept, licenses, before) {
+  if earlier is some(kept) and has_play_for(entry, kept, licenses, before) {
     return entry.cover == :charged(kept)
   }
 
   every other in 0..licenses.size {
-    if has_play_for(entry.showing, other, licenses, before) {
+    if has_play_for(entry, other, licenses, before) {
       entry.cover is :charged(chosen)
-        and has_play_for(entry.showing, chosen, licenses, before)
+        and has_play_for(entry, chosen, licenses, before)
         and not ends_before(licenses[other].terms, licenses[chosen].terms)
     }
   }
@@ -175,33 +182,36 @@ pub fn Account.new(licenses: [Grant]) -> Account {
   }
 }
 
-fn Account.can_charge(self, license: Size, showing: Showing) -> Bool {
+fn Account.can_charge(self, license: Size, showing: Showing, cleared: [Text]) -> Bool {
   require license < @licenses.size
   claim result
-    == (@licenses[license].terms.permits(showing)
+    == (@licenses[license].suits(showing, cleared)
       and (if @licenses[license].terms.plays is :up_to(plays) {
         @spent[license] + @reserved[license] < plays
       }))
 
-  terms = @licenses[license].terms
-  terms.permits(showing) and terms.plays.has_more(@spent[license] + @reserved[license])
+  grant = @licenses[license]
+  grant.suits(showing, cleared) and grant.terms.plays.has_more(@spent[license] + @reserved[license])
 }
 
 spec fn ends_before(a: Terms, b: Terms) -> Bool {
   a.last_day is some(a_ends) and (if b.last_day is some(b_ends) { a_ends < b_ends })
 }
 
-fn Account.most_perishable(self, showing: Showing) -> Size? {
-  claim if result is some(chosen) { chosen < @licenses.size and @can_charge(chosen, showing) }
+fn Account.most_perishable(self, showing: Showing, cleared: [Text]) -> Size? {
+  claim if result is some(chosen) {
+    chosen < @licenses.size and @can_charge(chosen, showing, cleared)
+  }
+
   claim every other in 0..@licenses.size {
-    if @can_charge(other, showing) {
+    if @can_charge(other, showing, cleared) {
       result is some(chosen) and not ends_before(@licenses[other].terms, @licenses[chosen].terms)
     }
   }
 
   var best: Size? = none
   for license, grant in @licenses {
-    if not @can_charge(license, showing) { continue }
+    if not @can_charge(license, showing, cleared) { continue }
     if best is some(rival) and @licenses[rival].charging_order() <= grant.charging_order() {
       continue
     }
@@ -277,43 +287,51 @@ fn periods_with_room(
 }
 
 // Whether the contract would make the showing a free repeat of the entry at `first`.
-spec fn Account.can_repeat(self, first: Int, showing: Showing, stage: Stage) -> Bool {
+spec fn Account.can_repeat(
+  self,
+  first: Int,
+  showing: Showing,
+  stage: Stage,
+  cleared: [Text],
+) -> Bool {
   0 <= first < @entries.size
     and @entries[first].cover is :charged(license)
-    and is_repeat_of(@entries[first], showing, stage, license, @licenses[license].terms)
+    and is_repeat_of(@entries[first], showing, stage, cleared, license, @licenses[license])
     and @licenses[license].terms.free_repeats is some(clause)
     and (if clause.repeats is :up_to(limit) { @repeats[first] < limit })
 }
 
 // Finds the free period that has room for the showing, and was added first.
-fn Account.free_repeat(self, showing: Showing, stage: Stage) -> Cover? {
+fn Account.free_repeat(self, showing: Showing, stage: Stage, cleared: [Text]) -> Cover? {
   require @clock == showing.at
   claim if result is some(cover) {
     cover is :free(license, first)
-      and @can_repeat(first, showing, stage)
+      and @can_repeat(first, showing, stage, cleared)
       and @entries[first].cover == :charged(license)
-      and every earlier in 0..first { not @can_repeat(earlier, showing, stage) }
+      and every earlier in 0..first { not @can_repeat(earlier, showing, stage, cleared) }
   }
 
   claim if result is none {
-    every first in 0..@entries.size { not @can_repeat(first, showing, stage) }
+    every first in 0..@entries.size { not @can_repeat(first, showing, stage, cleared) }
   }
 
   var found: Cover? = none
   for at, first in @begun {
     invariant every tried in @begun[..at] {
-      if @can_repeat(tried, showing, stage) { found is some(:free(_, best)) and best <= tried }
+      if @can_repeat(tried, showing, stage, cleared) {
+        found is some(:free(_, best)) and best <= tried
+      }
     }
 
     if found is some(:free(_, earlier)) and earlier < first { continue }
     entry = @entries[first]
     :charged(license) = entry.cover else continue
-    terms = @licenses[license].terms
-    clause = terms.free_repeats else continue
+    grant = @licenses[license]
+    clause = grant.terms.free_repeats else continue
     if stage == :aired and entry.stage == :planned { continue }
     if clause.repeats.has_more(@repeats[first])
         and clause.reaches(entry.showing, showing)
-        and terms.permits(showing) {
+        and grant.suits(showing, cleared) {
       found = :free(license, first)
     }
   }
@@ -321,36 +339,50 @@ fn Account.free_repeat(self, showing: Showing, stage: Stage) -> Cover? {
   found
 }
 
-fn Account.choose_cover(self, showing: Showing, stage: Stage, earlier: Size?) -> Cover {
+fn Account.choose_cover(
+  self,
+  showing: Showing,
+  stage: Stage,
+  cleared: [Text],
+  earlier: Size?,
+) -> Cover {
   require @clock == showing.at
 
-  if @free_repeat(showing, stage) is some(free) { return free }
-  if earlier is some(license) and license < @licenses.size and @can_charge(license, showing) {
+  if @free_repeat(showing, stage, cleared) is some(free) { return free }
+  if earlier is some(license)
+      and license < @licenses.size
+      and @can_charge(license, showing, cleared) {
     return :charged(license)
   }
 
-  :charged(@most_perishable(showing) else return :uncovered)
+  :charged(@most_perishable(showing, cleared) else return :uncovered)
 }
 
 // Adds a showing, and covers it if it can be covered. `earlier` is the license that an earlier run
 // charged it to. It stays there if it can, since the licensor may have been told.
-pub fn Account.add(edit self, showing: Showing, stage: Stage, earlier: Size? = none) -> Cover {
+pub fn Account.add(
+  edit self,
+  showing: Showing,
+  stage: Stage,
+  take cleared: List<Text> = [],
+  earlier: Size? = none,
+) -> Cover {
   claim @licenses == old @licenses
   claim if stage == :planned { @spent == old @spent }
 
   // The showing gets exactly one entry.
-  claim @entries == old @entries + [Entry { showing, stage, cover: result }]
+  claim @entries == old @entries + [Entry { showing, stage, cleared, cover: result }]
 
-  claim is_due(Entry { showing, stage, cover: result }, earlier, @licenses, old @entries)
+  claim is_due(Entry { showing, stage, cleared, cover: result }, earlier, @licenses, old @entries)
 
   // It's free whenever a contract says so.
   claim every first in 0..(old @entries).size {
-    if (old self).can_repeat(first, showing, stage) { result is :free(_, _) }
+    if (old self).can_repeat(first, showing, stage, cleared) { result is :free(_, _) }
   }
 
   // It's uncovered only if no license can take it, and none that can ends before a new charge's.
   claim every other in 0..@licenses.size {
-    if (old self).can_charge(other, showing) {
+    if (old self).can_charge(other, showing, cleared) {
       result is not :uncovered
         and (if result is :charged(chosen) and earlier != chosen {
           not ends_before(@licenses[other].terms, @licenses[chosen].terms)
@@ -361,12 +393,12 @@ pub fn Account.add(edit self, showing: Showing, stage: Stage, earlier: Size? = n
   // A charge doesn't move while its license can take it.
   claim if earlier is some(kept)
       and kept < @licenses.size
-      and (old self).can_charge(kept, showing) {
+      and (old self).can_charge(kept, showing, cleared) {
     result is :free(_, _) or result == :charged(kept)
   }
 
   @set_clock(showing.at)
-  cover = @choose_cover(showing, stage, earlier)
+  cover = @choose_cover(showing, stage, cleared, earlier)
   match cover {
     :charged(license) if stage == :aired => @spent[license] += 1
     :charged(license) => @reserved[license] += 1
@@ -375,7 +407,7 @@ pub fn Account.add(edit self, showing: Showing, stage: Stage, earlier: Size? = n
   }
 
   if cover is :charged(_) { @begun.push(@entries.size) }
-  @entries.push(Entry { showing, stage, cover })
+  @entries.push(Entry { showing, stage, cleared, cover })
   @repeats.push(0)
   cover
 }

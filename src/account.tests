@@ -72,6 +72,17 @@ test "a repeat after the license has ended isn't free" {
   expect aired(licenses, [at_hour(22), at_hour(23), at_hour(24)]).summary() == "A (A) -"
 }
 
+test "a license that isn't cleared gives no play and no free repeat, even if it was charged before" {
+  named = Grant { ..with_repeats(9, clause(24, :unlimited)), cleared_for: :only(Set.of(["Sea"])) }
+  var account = Account.new([named])
+  _ = account.add(at_hour(0), :aired, [], earlier: 0)
+  _ = account.add(at_hour(1), :aired, ["A"])
+  _ = account.add(at_hour(2), :aired, [])
+  _ = account.add(at_hour(3), :planned, [])
+  _ = account.add(at_hour(4), :planned, ["A"])
+  expect account.summary() == "- A - - (A)"
+}
+
 test "an uncovered showing starts no free period" {
   licenses = [
     grant("A", Terms { ..with_repeats(9, clause(24, :unlimited)).terms, first_day: day(1) }),

@@ -2,7 +2,7 @@
 import time
 import ./catalog { Kind, Part }
 import ./clocks { Clocks }
-import ./license { Allowance, Channels, License, RepeatChannel, RepeatClause, Terms }
+import ./license { Allowance, Channels, License, Programs, RepeatChannel, RepeatClause, Terms }
 import ./names { Names }
 import ./problem { Problem }
 import ./sheet { Row, Sheet, each_row }
@@ -18,20 +18,45 @@ pub fn licenses(sheets: [Sheet], edit known: Names) -> Map<Text, License> {
     terms = read_terms(row, edit known)
     if row.optional("counting") is none { without_counting.add(id) }
 
-    edit license = found.get_or_insert(id, License { terms, clips: Set() })
-    if without_counting.has(id) and license.clips.any(other => other != clip) {
+    edit license = found.get_or_insert(id, License { terms, clips: Map() })
+    if without_counting.has(id) and license.clips.any((other, _) => other != clip) {
       fail Problem("the license {id} has several clips, so all of its rows need a counting")
     }
 
     if license.terms != terms {
-      fail Problem("the rows of the license {id} differ in more than the clip")
+      fail Problem("the rows of the license {id} differ in more than clip and cleared_for")
     }
 
-    if license.clips.has(clip) { fail Problem("the license {id} lists {clip} twice") }
-    license.clips.add(clip)
+    add_clip(edit license.clips, clip, cleared_for(row, id, edit known), id)
   })
 
   found
+}
+
+// Returns none for all programs.
+fn cleared_for(row: Row, id: Str, edit known: Names) -> Text? {
+  if not row.has_column("cleared_for") or row.says("cleared_for", "all") { return none }
+  program = row.optional("cleared_for")
+    else fail Problem("cleared_for can't be blank, so give the license {id} a program or \"all\"")
+  known.learn(:program, program)
+}
+
+fn add_clip(edit clips: Map<Text, Programs>, clip: Text, program: Text?, id: Str) {
+  if edit clips.get(clip) is some(programs) {
+    if edit programs is :only(named) and program is some(name) {
+      if named.has(name) {
+        fail Problem("the license {id} clears {clip} for {name} twice")
+      }
+
+      named.add(name)
+    } else if programs is :all and program is none {
+      fail Problem("the license {id} lists {clip} twice")
+    } else {
+      fail Problem("the license {id} clears {clip} both for all programs and for a named one")
+    }
+  } else {
+    clips[clip] = if program is some(name) { :only(Set.of([name])) } else { :all }
+  }
 }
 
 fn read_terms(row: Row, edit known: Names) -> Terms {

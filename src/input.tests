@@ -68,12 +68,12 @@ test "a mistake in a license is refused with its line" {
     == "line 3: the license A has several clips, so all of its rows need a counting"
 }
 
-// Reads the license A from a file for each row. A row has the cells clip and counting.
+// Reads the license A from a file for each row. A row has the cells clip, cleared_for and counting.
 fn gathered(rows: [Str], last_terms: Str = "One;Two,2027-01-01,2027-12-31,3,1,24,same") -> License {
   var known = Names {}
   sheets = List.filled_by(rows.size, at => {
     terms = if at == rows.size - 1 { last_terms } else { "two;one,2027-01-01,2027-12-31,3,1,24," }
-    header = "license,clip,counting,{license_header.trim_prefix("license,clip,")}"
+    header = "license,clip,cleared_for,counting,{license_header.trim_prefix("license,clip,")}"
     Sheet {
       name: "{at}.csv",
       text: "{header}\n{if at == 0 { "A" } else { "a" }},{rows[at]},{terms}",
@@ -84,9 +84,9 @@ fn gathered(rows: [Str], last_terms: Str = "One;Two,2027-01-01,2027-12-31,3,1,24
 }
 
 test "a license's rows are gathered from all the files, in any order" {
-  expect gathered(["c,each", "d,Each"]).clips == Set.of(["c", "d"])
-  expect gathered(["c,each", "d,each"]) == gathered(["d,each", "c,each"])
-  expect gathered(["c,"]) == gathered(["c,each"])
+  expect gathered(["c,all,each", "d,all,Each"]).clips == Map.of_pairs([("c", :all), ("d", :all)])
+  expect gathered(["c,all,each", "d,all,each"]) == gathered(["d,all,each", "c,all,each"])
+  expect gathered(["c,all,"]) == gathered(["c,all,each"])
 }
 
 test "a license's rows can't differ in any term" {
@@ -99,23 +99,45 @@ test "a license's rows can't differ in any term" {
     "One;Two,2027-01-01,2027-12-31,3,1,25,same",
     "One;Two,2027-01-01,2027-12-31,3,1,24,any",
   )
-  expect gathered(["c,each", "d,each"], terms) fails Problem {
-    message: "1.csv: line 2: the rows of the license A differ in more than the clip",
+  expect gathered(["c,all,each", "d,all,each"], terms) fails Problem {
+    message: "1.csv: line 2: the rows of the license A differ in more than clip and cleared_for",
   }
 }
 
 test "a license with several clips gives its counting in every row" {
   (first, second) = each(("", ""), ("", "each"), ("each", ""))
-  expect gathered(["c,{first}", "d,{second}"]) fails Problem {
+  expect gathered(["c,all,{first}", "d,all,{second}"]) fails Problem {
     message: "1.csv: line 2: the license A has several clips, so all of its rows need a counting",
   }
 
-  expect gathered(["c,pooled"]) fails Problem { .. }
+  expect gathered(["c,all,pooled"]) fails Problem { .. }
 }
 
 test "a license's row can't be repeated" {
-  expect gathered(["c,each", "C,"]) fails Problem {
+  expect gathered(["c,all,each", "C,all,"]) fails Problem {
     message: "1.csv: line 2: the license A lists c twice",
+  }
+
+  expect gathered(["c,Sea,", "c,SEA,"]) fails Problem {
+    message: "1.csv: line 2: the license A clears c for Sea twice",
+  }
+}
+
+test "a clip has a row for each program, and one clip needs no counting" {
+  expect gathered(["c,Sea,", "c,Air; Land,each"]).clips
+    == Map.of_pairs([("c", :only(Set.of(["Sea", "Air; Land"])))])
+  expect gathered(["c,Sea,", "c,Air,"]) == gathered(["c,Air,", "c,Sea,"])
+  expect gathered(["c,Sea,each", "d,ALL,each"]).clips["d"] == :all
+}
+
+test "a clip can't be cleared for a blank, or both for all programs and for a named one" {
+  expect gathered(["c, ,"]) fails Problem {
+    message: `0.csv: line 2: cleared_for can't be blank, so give the license A a program or "all"`,
+  }
+
+  (first, second) = each(("all", "Sea"), ("Sea", "all"))
+  expect gathered(["c,{first},", "c,{second},"]) fails Problem {
+    message: "1.csv: line 2: the license A clears c both for all programs and for a named one",
   }
 }
 

@@ -1,7 +1,7 @@
 // All that's kept between runs, and the accounts that follow from it.
 import bytes { Bytes }
 import ./account { Account, Entry, Stage, is_due }
-import ./catalog { Catalog }
+import ./catalog { Catalog, Cut }
 import ./license { Grant, License }
 import ./names { Names }
 import ./plans { are_pending }
@@ -72,11 +72,24 @@ pub fn Ledger.books(self) -> Books {
 
 // Adds the showing to the account of each of its clips.
 fn Ledger.enter(self, showing: Showing, stage: Stage, edit accounts: Map<Text, Account>) {
+  var cut = Cut(@catalog, showing.program, showing.date)
   for clip in @catalog.clips_in(showing.program, showing.date) {
     edit account = accounts.get_or_insert_by(clip, () => Account.new([]))
     earlier = if stage == :aired { @earlier_charge(clip, showing, account.licenses) } else { none }
-    _ = account.add(showing, stage, earlier)
+    _ = account.add(showing, stage, cleared_by_name(account.licenses, clip, edit cut), earlier)
   }
+}
+
+// The ids of the licenses that name programs, and are cleared for the clip in this cut.
+fn cleared_by_name(licenses: [Grant], clip: Text, edit cut: Cut) -> List<Text> {
+  var cleared = List<Text>()
+  for license in licenses {
+    if license.cleared_for is :only(named) and cut.gets_only_through(named, clip) {
+      cleared.push(license.id)
+    }
+  }
+
+  cleared
 }
 
 // The license that the record has a transmission on. Looking there is slow, so it's only done if
@@ -101,8 +114,8 @@ fn Ledger.licenses_by_clip(self) -> Map<Text, List<Grant>> {
   var found = Map<Text, List<Grant>>()
   for id in @licenses.keys().sorted() {
     license = @licenses[id]
-    for clip in license.clips {
-      found.get_or_insert(clip, []).push(Grant { id, terms: license.terms })
+    for clip, cleared_for in license.clips {
+      found.get_or_insert(clip, []).push(Grant { id, terms: license.terms, cleared_for })
     }
   }
 

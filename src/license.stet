@@ -5,6 +5,7 @@ import ./showing { Showing }
 
 pub type Allowance = up_to(Size) | unlimited
 pub type Channels = only(List<Text>) | all
+pub type Programs = only(Set<Text>) | all
 pub type RepeatChannel = same | any
 
 // A clause such as "one repeat within 24 hours on the same channel is free".
@@ -19,10 +20,11 @@ pub data Terms {
   free_repeats: RepeatClause? = none,
 }
 
-pub data License { terms: Terms, clips: Set<Text> }
+// Each clip comes with the programs that it's cleared for.
+pub data License { terms: Terms, clips: Map<Text, Programs> }
 
 // What a license allows for one of its clips.
-pub data Grant { id: Text, terms: Terms }
+pub data Grant { id: Text, terms: Terms, cleared_for: Programs }
 
 // Older ledgers have these. The id is also the license's key in the ledger.
 data LicenseV1 {
@@ -42,7 +44,7 @@ pub License is Bytes {
   fn upgrade(take old: LicenseV1) -> License {
     LicenseV1 { clip, channels, first_day, last_day, plays, free_repeats, .. } = take old
     terms = Terms { channels, first_day, last_day, plays, free_repeats }
-    License { terms, clips: Set.of([clip]) }
+    License { terms, clips: Map.of_pairs([(clip, :all)]) }
   }
 }
 
@@ -74,6 +76,14 @@ pub fn Terms.permits(self, showing: Showing) -> Bool {
   @channels.has(showing.channel) and @first_day <= showing.date and not @has_ended(showing.date)
 }
 
+// `cleared` has the ids of the licenses that a showing is cleared for by the programs that they
+// name.
+pub fn Grant.is_cleared(self, cleared: [Text]) -> Bool { @cleared_for is :all or cleared.has(@id) }
+
+pub fn Grant.suits(self, showing: Showing, cleared: [Text]) -> Bool {
+  @terms.permits(showing) and @is_cleared(cleared)
+}
+
 // Whether the free period that began with `first` takes in `repeat`, whatever repeats are left.
 pub fn RepeatClause.reaches(self, first: Showing, repeat: Showing) -> Bool {
   first.at < repeat.at
@@ -86,10 +96,10 @@ pub fn RepeatClause.has_closed(self, first: Showing, now: Moment) -> Bool {
 }
 
 // The license with the lowest key is charged first. That's the one that ends first. In a tie it's
-// an unlimited one, which costs nothing to use, and then the one that's good on the fewest
-// channels.
-pub fn Grant.charging_order(self) -> (Int, Bool, Int, Str) {
+// an unlimited one, which costs nothing to use, then one that names programs, and then the one
+// that's good on the fewest channels.
+pub fn Grant.charging_order(self) -> (Int, Bool, Bool, Int, Str) {
   end = if @terms.last_day is some(day) { day.day_number() } else { Int.max_value() }
   breadth = if @terms.channels is :only(names) { names.size } else { Int.max_value() }
-  (end, @terms.plays is :up_to(_), breadth, @id[..])
+  (end, @terms.plays is :up_to(_), @cleared_for is :all, breadth, @id[..])
 }

@@ -21,15 +21,16 @@ test "a free period includes its last instant, but not a simulcast" {
   expect not clause(24, :unlimited, :same).reaches(at_hour(10), at_hour(11, "Two"))
 }
 
-test "licenses are charged by their end, then unlimited first, then narrowest first" {
+test "licenses are charged by their end, then unlimited, named and narrowest first" {
   licenses = [
     grant("perpetual", Terms { ..good_for(1), last_day: none }),
     contract("wide b", 1),
+    Grant { ..contract("x named", 1), cleared_for: :only(Set.of(["Sea Wars"])) },
     contract("wide a", 1),
     grant("narrow", Terms { ..good_for(1), channels: :only(["One"]) }),
     grant("unlimited", Terms { ..good_for(1), plays: :unlimited }),
     grant("soon", Terms { ..good_for(1), last_day: day(5) }),
   ]
   expect licenses.sorted_by(each => each.charging_order()).map(each => each.id).join(", ")
-    == "soon, unlimited, narrow, wide a, wide b, perpetual"
+    == "soon, unlimited, x named, narrow, wide a, wide b, perpetual"
 }

@@ -79,13 +79,16 @@ test "licenses are kept, and one with the same id is amended" with scenarios {
 // Writes licenses that are good on every channel from 2027 on, and returns the file's name.
 fn contracts(rows: [Str]) -> Text {
   lines = rows.map(row => "{row},all,2027-01-01,perpetual\n").join("")
-  write_file("contracts.csv", "license,clip,counting,plays,channels,from,until\n{lines}")
+  write_file(
+    "contracts.csv",
+    "license,clip,cleared_for,counting,plays,channels,from,until\n{lines}",
+  )
   "contracts.csv"
 }
 
 test "each clip of a license has its own plays, and new rows replace all the old" with scenarios {
   with_ledger(() => {
-    both = contracts(["B,Harbor,each,1", "B,Convoy,each,1"])
+    both = contracts(["B,Harbor,all,each,1", "B,Convoy,all,each,1"])
     expect output("load licenses {both}") == "Read 1 license: 0 new, 1 changed."
     _ = output("load log {showings(["2027-01-02 20:00,Two,Sea Wars"])}")
     expect output("remaining") == """
@@ -94,11 +97,52 @@ test "each clip of a license has its own plays, and new rows replace all the old
       Convoy  B        all       perpetual       1      1     0         0      0  used up
       Harbor  B        all       perpetual       1      1     0         0      0  used up
       """
-    one = contracts(["B,Harbor,,1"])
+    one = contracts(["B,Harbor,all,,1"])
     expect plays("load licenses {one}").stderr
       .contains("Convoy on Two at 2027-01-02 20:00 goes from charged to B to uncovered")
     _ = output("load licenses --correct {one}")
     expect output("remaining convoy").lines().size == 2
+  })
+}
+
+test "a license covers its programs in a compilation, unless the clip also comes another way"
+    with scenarios {
+  with_ledger(() => {
+    _ = output("load licenses {contracts(["P,Parade,victory,,9", "Q,Parade,Quiz,,9"])}")
+    write_file(
+      "more.csv",
+      "program,kind,name\nVictory,clip,Parade\nQuiz,clip,Parade\nRerun,program,Victory\n"
+        + "Both,program,Victory\nBoth,program,Quiz\nOther,clip,Parade\n",
+    )
+    _ = output("load programs more.csv")
+    plans = showings([
+      "2026-12-31 20:00,One,Quiz",
+      "2027-02-01 20:00,One,Rerun",
+      "2027-02-02 20:00,One,Both",
+      "2027-02-03 20:00,One,Other",
+    ])
+    _ = output("load schedule {plans}")
+    expect plays("planned --csv").stdout.lines()[1..] == [
+      "2026-12-31 20:00,One,Quiz,Parade,uncovered,,Q is good only from 2027-01-01",
+      "2027-02-01 20:00,One,Rerun,Parade,reserved,P,",
+      "2027-02-02 20:00,One,Both,Parade,uncovered,,no license cleared for Both",
+      "2027-02-03 20:00,One,Other,Parade,uncovered,,no license cleared for Other",
+    ]
+    _ = output("load licenses {contracts(["P,Parade,Victory,,9", "P,Parade,Quiz,,9"])}")
+    expect plays("planned --csv").stdout.lines()[3]
+      == "2027-02-02 20:00,One,Both,Parade,reserved,P,"
+  })
+}
+
+test "a change that leaves a past charge uncleared is a correction" with scenarios {
+  with_ledger(() => {
+    _ = output("load licenses {contracts(["B,Harbor,Sea Wars,,9"])}")
+    _ = output("load log {showings(["2027-01-02 20:00,One,Best Of"])}")
+    write_file("cut.csv", "program,kind,name\nBest Of,program,Sea Wars\nBest Of,clip,Harbor\n")
+    change = each("load programs cut.csv", "load licenses {contracts(["B,Harbor,News,,9"])}")
+    revision = "Harbor on One at 2027-01-02 20:00 goes from charged to B to uncovered"
+    expect plays(change).exit_code == 2 and plays(change).stderr.contains(revision)
+    expect output("{change} --correct").contains(revision)
   })
 }
 

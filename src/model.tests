@@ -93,7 +93,7 @@ fn ledger_of(deals: [Deal]) -> Ledger {
       }),
     }
 
-    real.licenses[at.zero_pad(3)] = License { terms, clips: Set.of(["{deal.clip}"]) }
+    real.licenses[at.zero_pad(3)] = License { terms, clips: Map.of_pairs([("{deal.clip}", :all)]) }
   }
 
   real

@@ -50,7 +50,7 @@ spec fn is_balance(
   opaque
   spent = account.charges(:aired, license)
   reserved = account.charges(:planned, license)
-  account.licenses.get(license) is some(Grant { id, terms })
+  account.licenses.get(license) is some(Grant { id, terms, .. })
     and row.size == 10
     and row[0] == clip
     and row[1] == id
@@ -113,7 +113,7 @@ fn balance(clip: Text, account: Account, license: Size, today: time.Date) -> Lis
   require license < account.licenses.size
   claim is_balance(result, clip, account, license, today)
 
-  Grant { id, terms } = account.licenses[license]
+  Grant { id, terms, .. } = account.licenses[license]
   spent = account.spent[license]
   reserved = account.reserved[license]
   [
@@ -211,11 +211,12 @@ fn showing_cells(use: Use, local: Clocks) -> List<Text> {
   [local.text(showing.at), showing.channel, showing.program, use.clip]
 }
 
-// Names the license that came nearest to covering it.
+// Names the cleared license that came nearest to covering it.
 fn why_uncovered(use: Use) -> Text {
   showing = use.entry.showing
-  licenses = use.account.licenses
-  if licenses.is_empty() { return "no license" }
+  if use.account.licenses.is_empty() { return "no license" }
+  licenses = use.account.licenses.filter(grant => grant.is_cleared(use.entry.cleared))
+  if licenses.is_empty() { return "no license cleared for {showing.program}" }
   on_channel = licenses.filter(grant => grant.terms.channels.has(showing.channel))
   in_date = on_channel.filter(grant => grant.terms.permits(showing))
   if not in_date.is_empty() {

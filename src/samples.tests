@@ -16,13 +16,15 @@ pub fn good_for(plays: Size, last_day: Int = 364) -> Terms {
   Terms { channels: :all, first_day: day(0), last_day: day(last_day), plays: :up_to(plays) }
 }
 
-pub fn grant(id: Str, terms: Terms) -> Grant { Grant { id, terms } }
+pub fn grant(id: Str, terms: Terms) -> Grant { Grant { id, terms, cleared_for: :all } }
 
 pub fn contract(id: Str, plays: Size, last_day: Int = 364) -> Grant {
   grant(id, good_for(plays, last_day))
 }
 
-pub fn for_convoy(terms: Terms) -> License { License { terms, clips: Set.of(["Convoy"]) } }
+pub fn for_convoy(terms: Terms) -> License {
+  License { terms, clips: Map.of_pairs([("Convoy", :all)]) }
+}
 
 pub fn clause(hours: u32, repeats: Allowance, channel: RepeatChannel = :same) -> RepeatClause {
   RepeatClause { hours, repeats, channel }

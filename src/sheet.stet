@@ -53,6 +53,8 @@ fn next_row(edit reader: csv.Reader) -> Bool {
   false
 }
 
+pub fn Row.has_column(self, column: Str) -> Bool { @header.has(column) }
+
 // Returns none if the cell is blank, or the file has no such column.
 pub fn Row.optional(self, column: Str) -> Str? {
   :at(at) = try @header.get(column) else fail Problem("two columns are named {column}")

@@ -70,7 +70,8 @@ spec fn follows_rules(
 spec fn Ledger.grants(self, clip: Text, grant: Grant) -> Bool {
   @licenses.get(grant.id) is some(license)
     and license.terms == grant.terms
-    and license.clips.has(clip)
+    and license.clips.get(clip) is some(programs)
+    and identical(programs, grant.cleared_for)
 }
 
 // They're all of the clip's licenses, once each, and no others.
