@@ -12,7 +12,16 @@ pub data Entry {
   showing: Showing,
   stage: Stage,
   cleared: List<Text> = [],  // The ids of the licenses whose named programs clear it.
-  cover: Cover,
+  cover: Cover = :uncovered,
+}
+
+pub fn Entry.is_cleared(self, grant: Grant) -> Bool {
+  grant.cleared_for is :all or @cleared.has(grant.id)
+}
+
+// Whether the license could cover it, whatever plays are left.
+pub fn Entry.fits(self, grant: Grant) -> Bool {
+  grant.terms.permits(@showing) and @is_cleared(grant)
 }
 
 pub type Account {
@@ -43,13 +52,13 @@ pub type Account {
   // No license is used outside its channels or dates, or where it isn't cleared.
   claim every entry in @entries {
     if entry.cover is :charged(license) {
-      license < @licenses.size and @licenses[license].suits(entry.showing, entry.cleared)
+      license < @licenses.size and entry.fits(@licenses[license])
     }
   }
-  // Nothing is uncovered while a license that suits it has a play to spare.
+  // Nothing is uncovered while a license that it fits has a play to spare.
   claim every entry in @entries {
     every license, grant in @licenses {
-      if entry.cover == :uncovered and grant.suits(entry.showing, entry.cleared) {
+      if entry.cover == :uncovered and entry.fits(grant) {
         grant.terms.plays is :up_to(plays) and @spent[license] + @reserved[license] == plays
       }
     }
@@ -59,14 +68,7 @@ pub type Account {
     if entry.cover is :free(license, first) {
       first < at
         and license < @licenses.size
-        and is_repeat_of(
-          @entries[first],
-          entry.showing,
-          entry.stage,
-          entry.cleared,
-          license,
-          @licenses[license],
-        )
+        and is_repeat_of(@entries[first], entry, license, @licenses[license])
     }
   }
   // No free period has more repeats than the contract gives.
@@ -100,22 +102,15 @@ spec fn is_latest_first(periods: [(Moment, Size)]) -> Bool {
 
 // The contract's terms for a free repeat. `first` has to have been charged, so a free repeat starts
 // no period of its own, and it has to have aired if the repeat has.
-spec fn is_repeat_of(
-  first: Entry,
-  repeat: Showing,
-  stage: Stage,
-  cleared: [Text],
-  license: Int,
-  grant: Grant,
-) -> Bool {
+spec fn is_repeat_of(first: Entry, repeat: Entry, license: Int, grant: Grant) -> Bool {
   first.cover is :charged(charged)
     and charged == license
-    and (if stage == :aired { first.stage == :aired })
-    and grant.suits(repeat, cleared)
+    and (if repeat.stage == :aired { first.stage == :aired })
+    and repeat.fits(grant)
     and grant.terms.free_repeats is some(clause)
-    and first.showing.at < repeat.at
-    and repeat.at - first.showing.at <= 1h * clause.hours
-    and (if clause.channel == :same { first.showing.channel == repeat.channel })
+    and first.showing.at < repeat.showing.at
+    and repeat.showing.at - first.showing.at <= 1h * clause.hours
+    and (if clause.channel == :same { first.showing.channel == repeat.showing.channel })
 }
 
 spec fn is_free_after(entry: Entry, first: Int) -> Bool {
@@ -133,7 +128,7 @@ pub spec fn Account.charges(self, stage: Stage, license: Int) -> Int {
 // Whether the license can take the entry, after the charges in `before`.
 spec fn has_play_for(entry: Entry, license: Int, licenses: [Grant], before: [Entry]) -> Bool {
   0 <= license < licenses.size
-    and licenses[license].suits(entry.showing, entry.cleared)
+    and entry.fits(licenses[license])
     and (if licenses[license].terms.plays is :up_to(plays) {
       before.count(each => is_charge(each, :aired, license))
           + before.count(each => is_charge(each, :planned, license))
@@ -146,7 +141,7 @@ spec fn has_repeat_for(entry: Entry, first: Int, licenses: [Grant], before: [Ent
   before.get(first) is some(began)
     and began.cover is :charged(license)
     and licenses.get(license) is some(grant)
-    and is_repeat_of(began, entry.showing, entry.stage, entry.cleared, license, grant)
+    and is_repeat_of(began, entry, license, grant)
     and grant.terms.free_repeats is some(clause)
     and (if clause.repeats is :up_to(limit) {
       before.count(each => is_free_after(each, first)) < limit
@@ -182,36 +177,33 @@ pub fn Account.new(licenses: [Grant]) -> Account {
   }
 }
 
-fn Account.can_charge(self, license: Size, showing: Showing, cleared: [Text]) -> Bool {
+fn Account.can_charge(self, license: Size, entry: Entry) -> Bool {
   require license < @licenses.size
   claim result
-    == (@licenses[license].suits(showing, cleared)
+    == (entry.fits(@licenses[license])
       and (if @licenses[license].terms.plays is :up_to(plays) {
         @spent[license] + @reserved[license] < plays
       }))
 
   grant = @licenses[license]
-  grant.suits(showing, cleared) and grant.terms.plays.has_more(@spent[license] + @reserved[license])
+  entry.fits(grant) and grant.terms.plays.has_more(@spent[license] + @reserved[license])
 }
 
 spec fn ends_before(a: Terms, b: Terms) -> Bool {
   a.last_day is some(a_ends) and (if b.last_day is some(b_ends) { a_ends < b_ends })
 }
 
-fn Account.most_perishable(self, showing: Showing, cleared: [Text]) -> Size? {
-  claim if result is some(chosen) {
-    chosen < @licenses.size and @can_charge(chosen, showing, cleared)
-  }
-
+fn Account.most_perishable(self, entry: Entry) -> Size? {
+  claim if result is some(chosen) { chosen < @licenses.size and @can_charge(chosen, entry) }
   claim every other in 0..@licenses.size {
-    if @can_charge(other, showing, cleared) {
+    if @can_charge(other, entry) {
       result is some(chosen) and not ends_before(@licenses[other].terms, @licenses[chosen].terms)
     }
   }
 
   var best: Size? = none
   for license, grant in @licenses {
-    if not @can_charge(license, showing, cleared) { continue }
+    if not @can_charge(license, entry) { continue }
     if best is some(rival) and @licenses[rival].charging_order() <= grant.charging_order() {
       continue
     }
@@ -287,51 +279,43 @@ fn periods_with_room(
 }
 
 // Whether the contract would make the showing a free repeat of the entry at `first`.
-spec fn Account.can_repeat(
-  self,
-  first: Int,
-  showing: Showing,
-  stage: Stage,
-  cleared: [Text],
-) -> Bool {
+spec fn Account.can_repeat(self, first: Int, entry: Entry) -> Bool {
   0 <= first < @entries.size
     and @entries[first].cover is :charged(license)
-    and is_repeat_of(@entries[first], showing, stage, cleared, license, @licenses[license])
+    and is_repeat_of(@entries[first], entry, license, @licenses[license])
     and @licenses[license].terms.free_repeats is some(clause)
     and (if clause.repeats is :up_to(limit) { @repeats[first] < limit })
 }
 
 // Finds the free period that has room for the showing, and was added first.
-fn Account.free_repeat(self, showing: Showing, stage: Stage, cleared: [Text]) -> Cover? {
-  require @clock == showing.at
+fn Account.free_repeat(self, entry: Entry) -> Cover? {
+  require @clock == entry.showing.at
   claim if result is some(cover) {
     cover is :free(license, first)
-      and @can_repeat(first, showing, stage, cleared)
+      and @can_repeat(first, entry)
       and @entries[first].cover == :charged(license)
-      and every earlier in 0..first { not @can_repeat(earlier, showing, stage, cleared) }
+      and every earlier in 0..first { not @can_repeat(earlier, entry) }
   }
 
   claim if result is none {
-    every first in 0..@entries.size { not @can_repeat(first, showing, stage, cleared) }
+    every first in 0..@entries.size { not @can_repeat(first, entry) }
   }
 
   var found: Cover? = none
   for at, first in @begun {
     invariant every tried in @begun[..at] {
-      if @can_repeat(tried, showing, stage, cleared) {
-        found is some(:free(_, best)) and best <= tried
-      }
+      if @can_repeat(tried, entry) { found is some(:free(_, best)) and best <= tried }
     }
 
     if found is some(:free(_, earlier)) and earlier < first { continue }
-    entry = @entries[first]
-    :charged(license) = entry.cover else continue
+    began = @entries[first]
+    :charged(license) = began.cover else continue
     grant = @licenses[license]
     clause = grant.terms.free_repeats else continue
-    if stage == :aired and entry.stage == :planned { continue }
+    if entry.stage == :aired and began.stage == :planned { continue }
     if clause.repeats.has_more(@repeats[first])
-        and clause.reaches(entry.showing, showing)
-        and grant.suits(showing, cleared) {
+        and clause.reaches(began.showing, entry.showing)
+        and entry.fits(grant) {
       found = :free(license, first)
     }
   }
@@ -339,50 +323,36 @@ fn Account.free_repeat(self, showing: Showing, stage: Stage, cleared: [Text]) ->
   found
 }
 
-fn Account.choose_cover(
-  self,
-  showing: Showing,
-  stage: Stage,
-  cleared: [Text],
-  earlier: Size?,
-) -> Cover {
-  require @clock == showing.at
+fn Account.choose_cover(self, entry: Entry, earlier: Size?) -> Cover {
+  require @clock == entry.showing.at
 
-  if @free_repeat(showing, stage, cleared) is some(free) { return free }
-  if earlier is some(license)
-      and license < @licenses.size
-      and @can_charge(license, showing, cleared) {
+  if @free_repeat(entry) is some(free) { return free }
+  if earlier is some(license) and license < @licenses.size and @can_charge(license, entry) {
     return :charged(license)
   }
 
-  :charged(@most_perishable(showing, cleared) else return :uncovered)
+  :charged(@most_perishable(entry) else return :uncovered)
 }
 
-// Adds a showing, and covers it if it can be covered. `earlier` is the license that an earlier run
-// charged it to. It stays there if it can, since the licensor may have been told.
-pub fn Account.add(
-  edit self,
-  showing: Showing,
-  stage: Stage,
-  take cleared: List<Text> = [],
-  earlier: Size? = none,
-) -> Cover {
+// Adds a showing's entry, and covers it if it can be covered. `earlier` is the license that an
+// earlier run charged it to. It stays there if it can, since the licensor may have been told.
+pub fn Account.add(edit self, take entry: Entry, earlier: Size? = none) -> Cover {
   claim @licenses == old @licenses
-  claim if stage == :planned { @spent == old @spent }
+  claim if entry.stage == :planned { @spent == old @spent }
 
   // The showing gets exactly one entry.
-  claim @entries == old @entries + [Entry { showing, stage, cleared, cover: result }]
+  claim @entries == old @entries + [Entry { ..entry, cover: result }]
 
-  claim is_due(Entry { showing, stage, cleared, cover: result }, earlier, @licenses, old @entries)
+  claim is_due(Entry { ..entry, cover: result }, earlier, @licenses, old @entries)
 
   // It's free whenever a contract says so.
   claim every first in 0..(old @entries).size {
-    if (old self).can_repeat(first, showing, stage, cleared) { result is :free(_, _) }
+    if (old self).can_repeat(first, entry) { result is :free(_, _) }
   }
 
   // It's uncovered only if no license can take it, and none that can ends before a new charge's.
   claim every other in 0..@licenses.size {
-    if (old self).can_charge(other, showing, cleared) {
+    if (old self).can_charge(other, entry) {
       result is not :uncovered
         and (if result is :charged(chosen) and earlier != chosen {
           not ends_before(@licenses[other].terms, @licenses[chosen].terms)
@@ -391,23 +361,21 @@ pub fn Account.add(
   }
 
   // A charge doesn't move while its license can take it.
-  claim if earlier is some(kept)
-      and kept < @licenses.size
-      and (old self).can_charge(kept, showing, cleared) {
+  claim if earlier is some(kept) and kept < @licenses.size and (old self).can_charge(kept, entry) {
     result is :free(_, _) or result == :charged(kept)
   }
 
-  @set_clock(showing.at)
-  cover = @choose_cover(showing, stage, cleared, earlier)
+  @set_clock(entry.showing.at)
+  cover = @choose_cover(entry, earlier)
   match cover {
-    :charged(license) if stage == :aired => @spent[license] += 1
+    :charged(license) if entry.stage == :aired => @spent[license] += 1
     :charged(license) => @reserved[license] += 1
     :free(_, first) => @repeats[first] += 1
     :uncovered => {}
   }
 
   if cover is :charged(_) { @begun.push(@entries.size) }
-  @entries.push(Entry { showing, stage, cleared, cover })
+  @entries.push(Entry { ..entry, cover })
   @repeats.push(0)
   cover
 }

@@ -12,9 +12,13 @@ fn Account.summary(self) -> Text {
     .join(" ")
 }
 
+fn Account.enter(edit self, showing: Showing, stage: Stage, take cleared: List<Text> = []) {
+  _ = @add(Entry { showing, stage, cleared })
+}
+
 fn aired(licenses: [Grant], showings: [Showing]) -> Account {
   var account = Account.new(licenses)
-  for each in showings { _ = account.add(each, :aired) }
+  for each in showings { account.enter(each, :aired) }
   account
 }
 
@@ -41,7 +45,7 @@ test "a clip with no license, or no plays, is uncovered" {
 
 test "plans reserve what's left, and spend nothing" {
   var account = aired([contract("A", 3)], [at_hour(1)])
-  for hour in 2..5 { _ = account.add(at_hour(hour), :planned) }
+  for hour in 2..5 { account.enter(at_hour(hour), :planned) }
   expect account.summary() == "A A A -"
   expect account.spent == [1] and account.reserved == [2]
 }
@@ -75,11 +79,11 @@ test "a repeat after the license has ended isn't free" {
 test "a license that isn't cleared gives no play and no free repeat, even if it was charged before" {
   named = Grant { ..with_repeats(9, clause(24, :unlimited)), cleared_for: :only(Set.of(["Sea"])) }
   var account = Account.new([named])
-  _ = account.add(at_hour(0), :aired, [], earlier: 0)
-  _ = account.add(at_hour(1), :aired, ["A"])
-  _ = account.add(at_hour(2), :aired, [])
-  _ = account.add(at_hour(3), :planned, [])
-  _ = account.add(at_hour(4), :planned, ["A"])
+  _ = account.add(Entry { showing: at_hour(0), stage: :aired }, earlier: 0)
+  account.enter(at_hour(1), :aired, ["A"])
+  account.enter(at_hour(2), :aired)
+  account.enter(at_hour(3), :planned)
+  account.enter(at_hour(4), :planned, ["A"])
   expect account.summary() == "- A - - (A)"
 }
 
@@ -92,9 +96,9 @@ test "an uncovered showing starts no free period" {
 
 test "a plan can repeat a transmission, even an old one, but a transmission can't repeat a plan" {
   var account = aired([with_repeats(9, clause(24, :unlimited))], [at_hour(0), at_hour(100)])
-  _ = account.add(at_hour(5), :planned)
-  _ = account.add(at_hour(200), :planned)
-  _ = account.add(at_hour(201), :planned)
-  _ = account.add(at_hour(202), :aired)
+  account.enter(at_hour(5), :planned)
+  account.enter(at_hour(200), :planned)
+  account.enter(at_hour(201), :planned)
+  account.enter(at_hour(202), :aired)
   expect account.summary() == "A A (A) A (A) A"
 }

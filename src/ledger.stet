@@ -76,7 +76,8 @@ fn Ledger.enter(self, showing: Showing, stage: Stage, edit accounts: Map<Text, A
   for clip in @catalog.clips_in(showing.program, showing.date) {
     edit account = accounts.get_or_insert_by(clip, () => Account.new([]))
     earlier = if stage == :aired { @earlier_charge(clip, showing, account.licenses) } else { none }
-    _ = account.add(showing, stage, cleared_by_name(account.licenses, clip, edit cut), earlier)
+    cleared = cleared_by_name(account.licenses, clip, edit cut)
+    _ = account.add(Entry { showing, stage, cleared }, earlier)
   }
 }
 

@@ -76,14 +76,6 @@ pub fn Terms.permits(self, showing: Showing) -> Bool {
   @channels.has(showing.channel) and @first_day <= showing.date and not @has_ended(showing.date)
 }
 
-// `cleared` has the ids of the licenses that a showing is cleared for by the programs that they
-// name.
-pub fn Grant.is_cleared(self, cleared: [Text]) -> Bool { @cleared_for is :all or cleared.has(@id) }
-
-pub fn Grant.suits(self, showing: Showing, cleared: [Text]) -> Bool {
-  @terms.permits(showing) and @is_cleared(cleared)
-}
-
 // Whether the free period that began with `first` takes in `repeat`, whatever repeats are left.
 pub fn RepeatClause.reaches(self, first: Showing, repeat: Showing) -> Bool {
   first.at < repeat.at

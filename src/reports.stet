@@ -215,7 +215,7 @@ fn showing_cells(use: Use, local: Clocks) -> List<Text> {
 fn why_uncovered(use: Use) -> Text {
   showing = use.entry.showing
   if use.account.licenses.is_empty() { return "no license" }
-  licenses = use.account.licenses.filter(grant => grant.is_cleared(use.entry.cleared))
+  licenses = use.account.licenses.filter(grant => use.entry.is_cleared(grant))
   if licenses.is_empty() { return "no license cleared for {showing.program}" }
   on_channel = licenses.filter(grant => grant.terms.channels.has(showing.channel))
   in_date = on_channel.filter(grant => grant.terms.permits(showing))
