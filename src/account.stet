@@ -26,8 +26,9 @@ pub fn Entry.fits(self, grant: Grant) -> Bool {
 
 pub type Account {
   pub readonly licenses: List<Grant>,
-  pub readonly spent: List<Size>,     // The plays of each license that transmissions have used.
-  pub readonly reserved: List<Size>,  // The plays of each license that plans are holding.
+  // These count this clip's charges to each license. A shared license's plays are in its Pool.
+  pub readonly spent: List<Size>,     // By transmissions.
+  pub readonly reserved: List<Size>,  // By plans.
   pub readonly entries: List<Entry> = [],
   repeats: List<Size> = [],  // The free repeats that each entry has had.
   // These only save searching years of entries for each showing. They have the position of every
@@ -43,9 +44,9 @@ pub type Account {
     @spent[license] == @entries.count(entry => is_charge(entry, :aired, license))
       and @reserved[license] == @entries.count(entry => is_charge(entry, :planned, license))
   }
-  // No license is overdrawn.
-  claim every license in 0..@licenses.size {
-    if @licenses[license].terms.plays is :up_to(plays) {
+  // No license is overdrawn. Pool has this rule for the shared ones.
+  claim every license, grant in @licenses {
+    if grant.terms.counting == :each and grant.terms.plays is :up_to(plays) {
       @spent[license] + @reserved[license] <= plays
     }
   }
@@ -55,10 +56,11 @@ pub type Account {
       license < @licenses.size and entry.fits(@licenses[license])
     }
   }
-  // Nothing is uncovered while a license that it fits has a play to spare.
+  // Nothing is uncovered while a license that it fits has a play to spare. For a shared one,
+  // that's part of is_due.
   claim every entry in @entries {
     every license, grant in @licenses {
-      if entry.cover == :uncovered and entry.fits(grant) {
+      if entry.cover == :uncovered and entry.fits(grant) and grant.terms.counting == :each {
         grant.terms.plays is :up_to(plays) and @spent[license] + @reserved[license] == plays
       }
     }
@@ -125,15 +127,23 @@ pub spec fn Account.charges(self, stage: Stage, license: Int) -> Int {
   @entries.count(entry => is_charge(entry, stage, license))
 }
 
-// Whether the license can take the entry, after the charges in `before`.
-spec fn has_play_for(entry: Entry, license: Int, licenses: [Grant], before: [Entry]) -> Bool {
-  0 <= license < licenses.size
-    and entry.fits(licenses[license])
-    and (if licenses[license].terms.plays is :up_to(plays) {
+// Whether the license can take the entry, after the charges in `before`. `used_up` has the ids of
+// the shared licenses whose plays had all gone to earlier showings.
+spec fn has_play_for(
+  entry: Entry,
+  license: Int,
+  licenses: [Grant],
+  before: [Entry],
+  used_up: [Text],
+) -> Bool {
+  licenses.get(license) is some(grant) and entry.fits(grant) and match grant.terms.counting {
+    :shared => not used_up.has(grant.id)
+    :each => if grant.terms.plays is :up_to(plays) {
       before.count(each => is_charge(each, :aired, license))
           + before.count(each => is_charge(each, :planned, license))
         < plays
-    })
+    }
+  }
 }
 
 // Whether the free period that began at `first` can take the entry, after the repeats in `before`.
@@ -150,18 +160,24 @@ spec fn has_repeat_for(entry: Entry, first: Int, licenses: [Grant], before: [Ent
 
 // Whether the entry has the cover that's due to it after those in `before`. That's a free repeat,
 // or else the license of its `earlier` charge, or else the license that ends first, or else none.
-pub spec fn is_due(entry: Entry, earlier: Size?, licenses: [Grant], before: [Entry]) -> Bool {
+pub spec fn is_due(
+  entry: Entry,
+  earlier: Size?,
+  licenses: [Grant],
+  before: [Entry],
+  used_up: [Text],
+) -> Bool {
   opaque
   if entry.cover is :free(_, first) { return has_repeat_for(entry, first, licenses, before) }
   if any first in 0..before.size { has_repeat_for(entry, first, licenses, before) } { return false }
-  if earlier is some(kept) and has_play_for(entry, kept, licenses, before) {
+  if earlier is some(kept) and has_play_for(entry, kept, licenses, before, used_up) {
     return entry.cover == :charged(kept)
   }
 
   every other in 0..licenses.size {
-    if has_play_for(entry, other, licenses, before) {
+    if has_play_for(entry, other, licenses, before, used_up) {
       entry.cover is :charged(chosen)
-        and has_play_for(entry, chosen, licenses, before)
+        and has_play_for(entry, chosen, licenses, before, used_up)
         and not ends_before(licenses[other].terms, licenses[chosen].terms)
     }
   }
@@ -177,33 +193,35 @@ pub fn Account.new(licenses: [Grant]) -> Account {
   }
 }
 
-fn Account.can_charge(self, license: Size, entry: Entry) -> Bool {
+fn Account.can_charge(self, license: Size, entry: Entry, used_up: [Text]) -> Bool {
   require license < @licenses.size
-  claim result
-    == (entry.fits(@licenses[license])
-      and (if @licenses[license].terms.plays is :up_to(plays) {
-        @spent[license] + @reserved[license] < plays
-      }))
+  claim result == has_play_for(entry, license, @licenses, @entries, used_up)
 
   grant = @licenses[license]
-  entry.fits(grant) and grant.terms.plays.has_more(@spent[license] + @reserved[license])
+  entry.fits(grant) and match grant.terms.counting {
+    :each => grant.terms.plays.has_more(@spent[license] + @reserved[license])
+    :shared => not used_up.has(grant.id)
+  }
 }
 
 spec fn ends_before(a: Terms, b: Terms) -> Bool {
   a.last_day is some(a_ends) and (if b.last_day is some(b_ends) { a_ends < b_ends })
 }
 
-fn Account.most_perishable(self, entry: Entry) -> Size? {
-  claim if result is some(chosen) { chosen < @licenses.size and @can_charge(chosen, entry) }
+fn Account.most_perishable(self, entry: Entry, used_up: [Text]) -> Size? {
+  claim if result is some(chosen) {
+    chosen < @licenses.size and @can_charge(chosen, entry, used_up)
+  }
+
   claim every other in 0..@licenses.size {
-    if @can_charge(other, entry) {
+    if @can_charge(other, entry, used_up) {
       result is some(chosen) and not ends_before(@licenses[other].terms, @licenses[chosen].terms)
     }
   }
 
   var best: Size? = none
   for license, grant in @licenses {
-    if not @can_charge(license, entry) { continue }
+    if not @can_charge(license, entry, used_up) { continue }
     if best is some(rival) and @licenses[rival].charging_order() <= grant.charging_order() {
       continue
     }
@@ -323,27 +341,34 @@ fn Account.free_repeat(self, entry: Entry) -> Cover? {
   found
 }
 
-fn Account.choose_cover(self, entry: Entry, earlier: Size?) -> Cover {
+fn Account.choose_cover(self, entry: Entry, earlier: Size?, used_up: [Text]) -> Cover {
   require @clock == entry.showing.at
 
   if @free_repeat(entry) is some(free) { return free }
-  if earlier is some(license) and license < @licenses.size and @can_charge(license, entry) {
+  if earlier is some(license)
+      and license < @licenses.size
+      and @can_charge(license, entry, used_up) {
     return :charged(license)
   }
 
-  :charged(@most_perishable(entry) else return :uncovered)
+  :charged(@most_perishable(entry, used_up) else return :uncovered)
 }
 
 // Adds a showing's entry, and covers it if it can be covered. `earlier` is the license that an
 // earlier run charged it to. It stays there if it can, since the licensor may have been told.
-pub fn Account.add(edit self, take entry: Entry, earlier: Size? = none) -> Cover {
+pub fn Account.add(
+  edit self,
+  take entry: Entry,
+  earlier: Size? = none,
+  used_up: [Text] = [],
+) -> Cover {
   claim @licenses == old @licenses
   claim if entry.stage == :planned { @spent == old @spent }
 
   // The showing gets exactly one entry.
   claim @entries == old @entries + [Entry { ..entry, cover: result }]
 
-  claim is_due(Entry { ..entry, cover: result }, earlier, @licenses, old @entries)
+  claim is_due(Entry { ..entry, cover: result }, earlier, @licenses, old @entries, used_up)
 
   // It's free whenever a contract says so.
   claim every first in 0..(old @entries).size {
@@ -352,7 +377,7 @@ pub fn Account.add(edit self, take entry: Entry, earlier: Size? = none) -> Cover
 
   // It's uncovered only if no license can take it, and none that can ends before a new charge's.
   claim every other in 0..@licenses.size {
-    if (old self).can_charge(other, entry) {
+    if (old self).can_charge(other, entry, used_up) {
       result is not :uncovered
         and (if result is :charged(chosen) and earlier != chosen {
           not ends_before(@licenses[other].terms, @licenses[chosen].terms)
@@ -361,12 +386,14 @@ pub fn Account.add(edit self, take entry: Entry, earlier: Size? = none) -> Cover
   }
 
   // A charge doesn't move while its license can take it.
-  claim if earlier is some(kept) and kept < @licenses.size and (old self).can_charge(kept, entry) {
+  claim if earlier is some(kept)
+      and kept < @licenses.size
+      and (old self).can_charge(kept, entry, used_up) {
     result is :free(_, _) or result == :charged(kept)
   }
 
   @set_clock(entry.showing.at)
-  cover = @choose_cover(entry, earlier)
+  cover = @choose_cover(entry, earlier, used_up)
   match cover {
     :charged(license) if entry.stage == :aired => @spent[license] += 1
     :charged(license) => @reserved[license] += 1

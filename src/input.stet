@@ -2,7 +2,9 @@
 import time
 import ./catalog { Kind, Part }
 import ./clocks { Clocks }
-import ./license { Allowance, Channels, License, Programs, RepeatChannel, RepeatClause, Terms }
+import ./license {
+  Allowance, Channels, Counting, License, Programs, RepeatChannel, RepeatClause, Terms,
+}
 import ./names { Names }
 import ./problem { Problem }
 import ./sheet { Row, Sheet, each_row }
@@ -20,7 +22,9 @@ pub fn licenses(sheets: [Sheet], edit known: Names) -> Map<Text, License> {
 
     edit license = found.get_or_insert(id, License { terms, clips: Map() })
     if without_counting.has(id) and license.clips.any((other, _) => other != clip) {
-      fail Problem("the license {id} has several clips, so all of its rows need a counting")
+      fail Problem(
+        "the license {id} has several clips, so each row's counting must be each or shared"
+      )
     }
 
     if license.terms != terms {
@@ -65,14 +69,12 @@ fn read_terms(row: Row, edit known: Names) -> Terms {
     first_day: row.date("from"),
     last_day: license_end(row),
     plays: allowance(row, "plays"),
+    counting: Counting.from_name((row.optional("counting") else "each").lower_ascii())
+      else fail row.misfit("counting", "\"each\" or \"shared\""),
     free_repeats: repeat_clause(row),
   }
 
   if terms.has_ended(terms.first_day) { fail Problem("until is before from") }
-  if row.optional("counting") is not none and not row.says("counting", "each") {
-    fail row.misfit("counting", "\"each\"")
-  }
-
   terms
 }
 

@@ -65,7 +65,7 @@ test "a mistake in a license is refused with its line" {
   expect license_problem("A,c,all,2027-01-01,perpetual,1,1,24,Two")
     == `line 2: repeat_channel must be "same" or "any", not "Two"`
   expect license_problem("A,c,all,2027-01-01,perpetual,1,,,\na,d,all,2027-01-01,perpetual,1,,,")
-    == "line 3: the license A has several clips, so all of its rows need a counting"
+    == "line 3: the license A has several clips, so each row's counting must be each or shared"
 }
 
 // Reads the license A from a file for each row. A row has the cells clip, cleared_for and counting.
@@ -104,10 +104,18 @@ test "a license's rows can't differ in any term" {
   }
 }
 
+test "a license's rows can't differ in their counting" {
+  expect gathered(["c,all,Shared", "d,all,shared"]).terms.counting == :shared
+  second = each("d,all,each", "c,Air,each", "c,Air,")
+  expect gathered(["c,Sea,shared", second]) fails Problem {
+    message: "1.csv: line 2: the rows of the license A differ in more than clip and cleared_for",
+  }
+}
+
 test "a license with several clips gives its counting in every row" {
-  (first, second) = each(("", ""), ("", "each"), ("each", ""))
+  (first, second) = each(("", ""), ("", "each"), ("each", ""), ("shared", ""), ("", "shared"))
   expect gathered(["c,all,{first}", "d,all,{second}"]) fails Problem {
-    message: "1.csv: line 2: the license A has several clips, so all of its rows need a counting",
+    message: "1.csv: line 2: the license A has several clips, so each row's counting must be each or shared",
   }
 
   expect gathered(["c,all,pooled"]) fails Problem { .. }

@@ -5,6 +5,7 @@ import ./catalog { Catalog, Cut }
 import ./license { Grant, License }
 import ./names { Names }
 import ./plans { are_pending }
+import ./pool { Pool, Pools, used_up, were_used_up }
 import ./showing { Showing, in_order }
 
 part rules/ledger, proofs/ledger
@@ -40,6 +41,7 @@ pub Ledger is Bytes { is_saved = true }
 
 pub data Books {
   accounts: List<(Text, Account)>,  // By clip, in order of name.
+  pools: Pools,
   pending: List<Showing>,
 }
 
@@ -65,19 +67,38 @@ pub fn Ledger.books(self) -> Books {
   pending = plans.pending(@schedule, @log)
   var accounts = Map<Text, Account>()
   for clip, licenses in @licenses_by_clip() { accounts[clip] = Account.new(licenses) }
-  for showing in in_order(@log) { @enter(showing, :aired, edit accounts) }
-  for showing in pending { @enter(showing, :planned, edit accounts) }
-  Books { accounts: by_name(accounts), pending }
+  var pools = @empty_pools()
+  for showing in in_order(@log) { @enter(showing, :aired, edit accounts, edit pools) }
+  for showing in pending { @enter(showing, :planned, edit accounts, edit pools) }
+  Books { accounts: by_name(accounts), pools, pending }
+}
+
+fn Ledger.empty_pools(self) -> Pools {
+  var pools = Map<Text, Pool>()
+  for id, license in @licenses {
+    if license.terms.counting == :shared { pools[id] = Pool(license.terms.plays) }
+  }
+
+  pools
 }
 
 // Adds the showing to the account of each of its clips.
-fn Ledger.enter(self, showing: Showing, stage: Stage, edit accounts: Map<Text, Account>) {
+fn Ledger.enter(
+  self,
+  showing: Showing,
+  stage: Stage,
+  edit accounts: Map<Text, Account>,
+  edit pools: Pools,
+) {
   var cut = Cut(@catalog, showing.program, showing.date)
   for clip in @catalog.clips_in(showing.program, showing.date) {
     edit account = accounts.get_or_insert_by(clip, () => Account.new([]))
     earlier = if stage == :aired { @earlier_charge(clip, showing, account.licenses) } else { none }
     cleared = cleared_by_name(account.licenses, clip, edit cut)
-    _ = account.add(Entry { showing, stage, cleared }, earlier)
+    gone = used_up(pools, account.licenses, showing, stage)
+    :charged(at) = account.add(Entry { showing, stage, cleared }, earlier, gone) else continue
+    license = account.licenses[at]
+    if license.terms.counting == :shared { pools[license.id].charge(showing, stage) }
   }
 }
 

@@ -72,3 +72,12 @@ test "a plan that waits has a free period of its own, beside a transmission at t
   expect ledger.books().accounts[0].1.entries.map(entry => entry.cover)
     == [:charged(0), :charged(0), :free(0, 0), :free(0, 1)]
 }
+
+test "a plan that waits needs a shared play of its own, beside a transmission at the same time" {
+  var ledger = ledger_with([grant("A", Terms { ..good_for(2), counting: :shared })])
+  earlier = Showing { ..at_hour(1), at: at_hour(1).at - 15m }
+  ledger.schedule.extend([earlier, at_hour(1), at_hour(6)])
+  _ = ledger.transmit([1])
+  expect ledger.books().accounts[0].1.entries.map(entry => entry.cover)
+    == [:charged(0), :charged(0), :uncovered]
+}

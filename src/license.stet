@@ -6,6 +6,7 @@ import ./showing { Showing }
 pub type Allowance = up_to(Size) | unlimited
 pub type Channels = only(List<Text>) | all
 pub type Programs = only(Set<Text>) | all
+pub type Counting = each | shared  // Whether each clip has the plays to itself.
 pub type RepeatChannel = same | any
 
 // A clause such as "one repeat within 24 hours on the same channel is free".
@@ -17,6 +18,7 @@ pub data Terms {
   first_day: time.Date,
   last_day: time.Date?,  // A perpetual license has none.
   plays: Allowance,
+  counting: Counting = :each,
   free_repeats: RepeatClause? = none,
 }
 

@@ -197,6 +197,7 @@ fn run(options: Options) -> u8 {
       and if options.command is :remaining(some(_)) {
         last Names.find returned name
           and identical(books.accounts, all.accounts.filter(each => each.0 == name))
+          and identical(books.pools, all.pools)
       } else {
         identical(books, all)
       }

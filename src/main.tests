@@ -146,6 +146,61 @@ test "a change that leaves a past charge uncleared is a correction" with scenari
   })
 }
 
+// Sea Wars has Convoy and Harbor, and Quiz has Parade. All three share the plays of B.
+fn share(count: Int) {
+  write_file("quiz.csv", "program,kind,name\nQuiz,clip,Parade\n")
+  _ = output("load programs quiz.csv")
+  rows = ["Convoy", "Harbor", "Parade"].map(clip => "B,{clip},all,shared,{count}")
+  _ = output("load licenses {contracts(rows)}")
+}
+
+// The columns clip, cover and license of `history` or `planned`.
+fn covers(report: Str) -> List<Text> {
+  plays("{report} --csv").stdout.lines()[1..].map(line => line.split(',').list()[3..6].join(" "))
+}
+
+test "a showing takes one shared play, and the last play covers all its clips" with scenarios {
+  with_ledger(() => {
+    share(2)
+    _ = output("load log {showings(["2027-01-02 20:00,Two,Quiz"])}")
+    plans = showings(["2027-02-01 20:00,Two,Sea Wars", "2027-02-01 20:00,Zed,Quiz"])
+    _ = output("load schedule {plans}")
+    expect covers("planned") == ["Convoy reserved B", "Harbor reserved B", "Parade uncovered "]
+    expect output("remaining harbor") == """
+      CLIP    LICENSE  CHANNELS  UNTIL      PLAYS  SPENT  LEFT  RESERVED  SPARE  STATUS
+      Harbor  B        all       perpetual      2      1     1         1      0  all reserved (shared)
+      """
+  })
+}
+
+test "a clip chooses its own license, even if another clip's shared play would do" with scenarios {
+  with_ledger(() => {
+    share(2)
+    _ = output("load log {showings(["2027-01-02 20:00,One,Sea Wars"])}")
+    expect covers("history") == ["Convoy charged A", "Harbor charged B"]
+  })
+}
+
+test "a late log takes a shared play from another clip, but a license or a program can't"
+    with scenarios {
+  with_ledger(() => {
+    share(1)
+    _ = output("load log {showings(["2027-01-05 20:00,Two,Quiz", "2027-01-01 20:00,Two,News"])}")
+    revision = "Parade on Two at 2027-01-05 20:00 goes from charged to B to uncovered"
+    write_file("news.csv", "program,kind,name\nNews,clip,Harbor\n")
+    refused_load = plays("load programs news.csv")
+    expect refused_load.exit_code == 2 and refused_load.stderr.contains(revision)
+    expect output("load log {showings(["2027-01-02 20:00,Two,Sea Wars"])}").lines()[1..3]
+      == ["Revised 1 clip broadcast:", "  {revision}"]
+
+    rows = ["Convoy", "Harbor", "Parade"].map(clip => "B,{clip},all,each,1")
+    expect output("load licenses {contracts(rows)}") == "Read 1 license: 0 new, 1 changed."
+    shared_rows = rows.map(row => row.replace("each", "shared"))
+    pooled = contracts(shared_rows)
+    expect plays("load licenses {pooled}").stderr.contains(revision)
+  })
+}
+
 test "a file with a mistake loads nothing" with scenarios {
   with_ledger(() => {
     before = output("remaining")

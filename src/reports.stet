@@ -5,6 +5,7 @@ import ./account { Account, Stage }
 import ./clocks { Clocks }
 import ./ledger { Books, Ledger, Use }
 import ./license { Allowance, Channels, Grant, Terms }
+import ./pool { Pools }
 
 pub data Report {
   headings: List<Text>,
@@ -39,19 +40,27 @@ spec fn is_figure(cell: Text, plays: Allowance, used: Int) -> Bool {
   }
 }
 
-// The row's figures are counted from the account's entries.
+// The row's figures are counted from the account's entries, or from a shared license's whole pool.
 spec fn is_balance(
   row: [Text],
   clip: Text,
   account: Account,
   license: Int,
+  pools: Pools,
   today: time.Date,
 ) -> Bool {
   opaque
-  spent = account.charges(:aired, license)
-  reserved = account.charges(:planned, license)
-  account.licenses.get(license) is some(Grant { id, terms, .. })
-    and row.size == 10
+  Grant { id, terms, .. } = account.licenses.get(license) else return false
+  is_shared = terms.counting == :shared
+  spent = (if is_shared { pools.get(id)?.aired.size } else { account.charges(:aired, license) })
+    else return false
+  reserved = (if is_shared {
+    pools.get(id)?.planned.size
+  } else {
+    account.charges(:planned, license)
+  }) else return false
+
+  row.size == 10
     and row[0] == clip
     and row[1] == id
     and is_figure(row[4], terms.plays, 0)
@@ -59,7 +68,8 @@ spec fn is_balance(
     and is_figure(row[6], terms.plays, spent)
     and row[7] == signed_decimal(reserved)
     and is_figure(row[8], terms.plays, spent + reserved)
-    and (row[9] == "open") == is_usable(terms, spent + reserved, today)
+    and (row[9] == if is_shared { "open (shared)" } else { "open" })
+      == is_usable(terms, spent + reserved, today)
 }
 
 spec fn is_usable(terms: Terms, used: Int, today: time.Date) -> Bool {
@@ -69,25 +79,35 @@ spec fn is_usable(terms: Terms, used: Int, today: time.Date) -> Bool {
 }
 
 // There's one row for each license of each account, and it's that license's balance.
-pub spec fn Report.lists_balances(self, accounts: [(Text, Account)], today: time.Date) -> Bool {
+pub spec fn Report.lists_balances(
+  self,
+  accounts: [(Text, Account)],
+  pools: Pools,
+  today: time.Date,
+) -> Bool {
   opaque
   @headings.size == 10
     and @headings[4..9] == ["plays", "spent", "left", "reserved", "spare"]
-    and are_balances(@rows, accounts, today)
+    and are_balances(@rows, accounts, pools, today)
 }
 
-spec fn are_balances(rows: [List<Text>], accounts: [(Text, Account)], today: time.Date) -> Bool {
+spec fn are_balances(
+  rows: [List<Text>],
+  accounts: [(Text, Account)],
+  pools: Pools,
+  today: time.Date,
+) -> Bool {
   (clip, account) = accounts.last() else return rows.size == 0
   first = rows.size - account.licenses.size
   first >= 0
-    and are_balances(rows[..first], accounts[..accounts.size - 1], today)
+    and are_balances(rows[..first], accounts[..accounts.size - 1], pools, today)
     and every license in 0..account.licenses.size {
-      is_balance(rows[first + license], clip, account, license, today)
+      is_balance(rows[first + license], clip, account, license, pools, today)
     }
 }
 
 pub fn remaining(books: Books, today: time.Date) -> Report {
-  claim result.lists_balances(books.accounts, today)
+  claim result.lists_balances(books.accounts, books.pools, today)
 
   var rows = List<List<Text>>()
   for (clip, account) in books.accounts {
@@ -95,7 +115,7 @@ pub fn remaining(books: Books, today: time.Date) -> Report {
     for license in 0..account.licenses.size {
       invariant rows.size == before.size + license and rows[..before.size] == before
 
-      rows.push(balance(clip, account, license, today))
+      rows.push(balance(clip, account, license, books.pools, today))
     }
   }
 
@@ -109,13 +129,22 @@ pub fn remaining(books: Books, today: time.Date) -> Report {
   }
 }
 
-fn balance(clip: Text, account: Account, license: Size, today: time.Date) -> List<Text> {
+fn balance(
+  clip: Text,
+  account: Account,
+  license: Size,
+  pools: Pools,
+  today: time.Date,
+) -> List<Text> {
   require license < account.licenses.size
-  claim is_balance(result, clip, account, license, today)
+  claim is_balance(result, clip, account, license, pools, today)
 
   Grant { id, terms, .. } = account.licenses[license]
-  spent = account.spent[license]
-  reserved = account.reserved[license]
+  (spent, reserved, mark) = match terms.counting {
+    :each => (account.spent[license], account.reserved[license], "")
+    :shared => (pools[id].aired.size, pools[id].planned.size, " (shared)")
+  }
+
   [
     clip,
     id,
@@ -126,7 +155,7 @@ fn balance(clip: Text, account: Account, license: Size, today: time.Date) -> Lis
     plays_after(terms.plays, spent),
     "{reserved}",
     plays_after(terms.plays, spent + reserved),
-    status(terms, spent, reserved, today),
+    status(terms, spent, reserved, today) + mark,
   ]
 }
 

@@ -60,9 +60,16 @@ spec fn follows_rules(
   entries: [Entry],
   licenses: [Grant],
   record: read Map<Showing, Outcome>?,
+  pools: Pools,
 ) -> Bool {
   every at, entry in entries {
-    is_due(entry, charge_on_record(entry, licenses, record), licenses, entries[..at])
+    is_due(
+      entry,
+      charge_on_record(entry, licenses, record),
+      licenses,
+      entries[..at],
+      were_used_up(pools, licenses, entry.showing, entry.stage),
+    )
   }
 }
 
@@ -85,11 +92,17 @@ spec fn Ledger.are_licenses_of(self, clip: Text, grants: [Grant]) -> Bool {
     }
 }
 
-spec fn Ledger.is_account_of(self, clip: Text, account: Account, pending: [Showing]) -> Bool {
+spec fn Ledger.is_account_of(
+  self,
+  clip: Text,
+  account: Account,
+  pending: [Showing],
+  pools: Pools,
+) -> Bool {
   opaque
   @are_licenses_of(clip, account.licenses)
     and @enters_all(clip, account.entries, pending)
-    and follows_rules(account.entries, account.licenses, @history.get(clip))
+    and follows_rules(account.entries, account.licenses, @history.get(clip), pools)
 }
 
 // The books have the right plans, and one right account for each clip that's licensed or shown.
@@ -97,7 +110,9 @@ pub spec fn Ledger.is_booked_in(self, books: Books) -> Bool {
   opaque
   are_pending(books.pending, @schedule, @log)
     and books.accounts.all_distinct(each => each.0)
-    and (every (clip, account) in books.accounts { @is_account_of(clip, account, books.pending) })
+    and (every (clip, account) in books.accounts {
+      @is_account_of(clip, account, books.pending, books.pools)
+    })
     and every clip: Text {
       if @needs_account(clip, books.pending) {
         any each in books.accounts { each.0 == clip }
@@ -221,7 +236,7 @@ pub proof fn no_rerun_goes_unwarned(current: Ledger, books: Books, plan: Showing
 
   plans.reruns_are_pending(books.pending, current.schedule, current.log)
   (_, account) = books.accounts.first_where(each => each.0 == clip) else return
-  prove current.is_account_of(clip, account, books.pending)
+  prove current.is_account_of(clip, account, books.pending, books.pools)
   prove current.enters_all(clip, account.entries, books.pending)
   prove any entry in account.entries { entry.showing == plan and entry.cover != :uncovered }
   prove any grant in account.licenses { grant.terms.permits(plan) }
