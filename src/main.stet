@@ -27,6 +27,7 @@ type Command =
   | load(Load)              // add CSV files to the ledger
   | remove(Removal)         // take a mistake out of the ledger
   | remaining(clip: Text?)  // list the plays left on each license, by clip
+  | license(id: Text)       // list a license's clips, their programs and what each has used
   // list the planned showings that lack cover, and exit with 1 if there are any
   | check(Strictness)
   | relicense             // list the clips to relicense or replace
@@ -154,7 +155,12 @@ fn view(path: Path, options: Options, only_clip: Text?) -> View {
 }
 
 // A note goes to standard error, to keep it out of a saved report.
-fn show(path: Path, options: Options, only_clip: Text?, make: fn(View) -> Report) -> Report {
+fn show(
+  path: Path,
+  options: Options,
+  only_clip: Text?,
+  make: fn(View) -> Report fails Problem,
+) -> Report {
   report = make(view(path, options, only_clip))
   print(if options.csv { report.for_spreadsheet() } else { report.for_terminal() })
   if report.note is some(note) { io.print_error(note) }
@@ -229,6 +235,7 @@ fn run(options: Options) -> u8 {
     :remove(what) => print(remove(path, what))
     :remaining(clip) =>
       _ = show(path, options, clip, v => reports.remaining(v.books, v.local.date(v.now)))
+    :license(id) => _ = show(path, options, none, v => reports.clips_of(v.current, v.books, id))
     :check(flags) => {
       report = show(path, options, none, v => reports.check(v.current, v.books, v.local, v.now))
       if not report.rows.is_empty() { return lacks_cover }

@@ -201,6 +201,19 @@ test "a late log takes a shared play from another clip, but a license or a progr
   })
 }
 
+test "license counts a plan only if it isn't free, and refuses an id that isn't loaded"
+    with scenarios {
+  with_ledger(() => {
+    overspend()
+    _ = output("load schedule --add {showings(["2027-02-01 22:00,One,Sea Wars"])}")
+    expect output("license a --csv")
+      == "\u{feff}clip,programs,charged,free,reserved\nConvoy,all,1,1,1"
+    expect plays("license Z") == refusal("there's no license named Z")
+    _ = output("remove license A --correct")
+    expect plays("license a") == refusal("there's no license named A")
+  })
+}
+
 test "a file with a mistake loads nothing" with scenarios {
   with_ledger(() => {
     before = output("remaining")
@@ -927,6 +940,7 @@ test "every command refuses a ledger with a changed byte, and leaves it alone" (
       "remove transmission '2027-01-02 20:00' One 'Sea Wars'",
       "remove plan '2027-02-01 20:00' One 'Best Of'",
       "remaining",
+      "license A",
       "check",
       "check --strict",
       "relicense",
@@ -1038,6 +1052,112 @@ test "a corrected log, a hole in the log and a canceled plan, from start to fini
       exit_code: 3,
       stdout: "No planned showing lacks cover (3 checked).\n",
       stderr: "2 planned showings are overdue, so logs may be missing. See `plays planned`.\n",
+    }
+  })
+}
+
+test "contracts for several clips, named programs and shared plays, from start to finish"
+    with scenarios {
+  scenarios.run(main, autostart: false, () => {
+    expect output("init Europe/London") == "Started a ledger on Europe/London time."
+    write_file(
+      "licenses.csv",
+      """
+        license,clip,cleared_for,counting,channels,from,until,plays,free_repeats,repeat_hours
+        N,Convoy,Sea Wars,each,One,2027-01-01,2027-12-31,3,1,24
+        N,Harbor,Sea Wars,each,One,2027-01-01,2027-12-31,3,1,24
+        G,Harbor,all,,One,2027-01-01,2027-12-31,5,,
+        S,Parade,all,shared,One,2027-01-01,2027-06-30,3,1,24
+        S,Crowd,Victory,shared,One,2027-01-01,2027-06-30,3,1,24
+        S,Crowd,Coming Home,shared,One,2027-01-01,2027-06-30,3,1,24
+        """,
+    )
+    expect output("load licenses licenses.csv") == "Read 3 licenses: 3 new, 0 changed."
+    write_file(
+      "programs.csv",
+      """
+        program,kind,name
+        Sea Wars,clip,Convoy
+        Sea Wars,clip,Harbor
+        Coming Home,clip,Convoy
+        Coming Home,clip,Crowd
+        Coming Home,clip,Parade
+        Victory,clip,Parade
+        Sea Night,program,Sea Wars
+        War Years,program,Sea Wars
+        War Years,program,Coming Home
+        """,
+    )
+    expect output("load programs programs.csv") == "Read 5 programs: 5 new, 0 changed."
+    write_file(
+      "log.csv",
+      """
+        time,channel,program
+        2027-01-02 20:00,One,Sea Wars
+        2027-01-03 10:00,One,Coming Home
+        2027-01-03 14:00,One,Sea Night
+        2027-01-04 20:00,One,Victory
+        2027-01-05 08:00,One,Victory
+        """,
+    )
+    expect run_command("--now '2027-01-08 09:00' load log log.csv") == CommandResult {
+      stdout: """
+        Read 5 transmissions: 5 new.
+        Warning: 1 clip broadcast went out without cover.
+
+        """,
+    }
+
+    write_file(
+      "schedule.csv",
+      """
+        time,channel,program
+        2027-02-01 20:00,One,War Years
+        2027-02-08 20:00,One,Sea Night
+        2027-02-15 20:00,One,Coming Home
+        2027-02-22 20:00,One,Sea Wars
+        """,
+    )
+    expect run_command("--now '2027-01-08 09:00' load schedule schedule.csv") == CommandResult {
+      stdout: """
+        Read 4 planned showings: 4 new. Dropped 0 from the old schedule.
+        Warning: 1 clip broadcast went out without cover.
+        Warning: 2 planned showings lack cover. See `plays check`.
+
+        """,
+    }
+
+    expect run_command("--now '2027-01-08 09:00' check") == CommandResult {
+      exit_code: 1,
+      stdout: """
+        TIME              CHANNEL  PROGRAM      CLIP    PROBLEM
+        2027-02-01 20:00  One      War Years    Convoy  no license cleared for War Years
+        2027-02-15 20:00  One      Coming Home  Convoy  no license cleared for Coming Home
+        2027-02-15 20:00  One      Coming Home  Crowd   no plays left on S
+        2027-02-15 20:00  One      Coming Home  Parade  no plays left on S
+
+        """,
+    }
+
+    expect run_command("--now '2027-01-08 09:00' remaining") == CommandResult {
+      stdout: """
+        CLIP    LICENSE  CHANNELS  UNTIL       PLAYS  SPENT  LEFT  RESERVED  SPARE  STATUS
+        Convoy  N        One       2027-12-31      3      1     2         2      0  all reserved
+        Crowd   S        One       2027-06-30      3      2     1         1      0  all reserved (shared)
+        Harbor  G        One       2027-12-31      5      0     5         1      4  open
+        Harbor  N        One       2027-12-31      3      1     2         2      0  all reserved
+        Parade  S        One       2027-06-30      3      2     1         1      0  all reserved (shared)
+
+        """,
+    }
+
+    expect run_command("--now '2027-01-08 09:00' license S") == CommandResult {
+      stdout: """
+        CLIP    PROGRAMS              CHARGED  FREE  RESERVED
+        Crowd   Coming Home; Victory        1     0         1
+        Parade  all                         2     1         1
+
+        """,
     }
   })
 }

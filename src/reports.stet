@@ -4,8 +4,9 @@ import unicode { Align }
 import ./account { Account, Stage }
 import ./clocks { Clocks }
 import ./ledger { Books, Ledger, Use }
-import ./license { Allowance, Channels, Grant, Terms }
+import ./license { Allowance, Channels, Grant, Programs, Terms }
 import ./pool { Pools }
+import ./problem { Problem }
 
 pub data Report {
   headings: List<Text>,
@@ -15,7 +16,7 @@ pub data Report {
 }
 
 const number_columns: List<Text> = [
-  "plays", "spent", "left", "reserved", "spare", "aired", "planned",
+  "plays", "spent", "left", "reserved", "spare", "aired", "planned", "charged", "free",
 ]
 
 pub fn Report.for_terminal(self) -> Text {
@@ -178,6 +179,39 @@ fn status(terms: Terms, spent: Int, reserved: Int, today: time.Date) -> Text {
   if not terms.plays.has_more(spent) { return "used up" }
   if not terms.plays.has_more(spent + reserved) { return "all reserved" }
   if today < terms.first_day { "starts {terms.first_day}" } else { "open" }
+}
+
+// What each of a license's clips has had from it.
+pub fn clips_of(current: Ledger, books: Books, typed_id: Str) -> Report {
+  id = current.names.find(:license, typed_id)
+  if not current.licenses.has(id) { fail Problem("there's no license named {id}") }
+  var report = Report {
+    headings: ["clip", "programs", "charged", "free", "reserved"],
+    if_empty: "The license has no clips.",
+  }
+
+  for (clip, account) in books.accounts {
+    license = account.licenses.find_where(grant => grant.id == id) else continue
+    free = account.entries.count(
+      entry => entry.stage == :aired and entry.cover is :free(under, _) and under == license
+    )
+    report.rows.push([
+      clip,
+      program_list(account.licenses[license].cleared_for),
+      "{account.spent[license]}",
+      "{free}",
+      "{account.reserved[license]}",
+    ])
+  }
+
+  report
+}
+
+fn program_list(programs: Programs) -> Text {
+  match programs {
+    :only(names) => names.keys().sorted().join("; ")
+    :all => "all"
+  }
 }
 
 spec fn is_row_for(row: [Text], use: Use, local: Clocks) -> Bool {
