@@ -27,7 +27,8 @@ pub fn Season.time(self, minute: Int) -> Text {
 pub data Repeats { hours: Int, count: Int?, on_any_channel: Bool }
 
 pub data Deal {
-  clip: Int,
+  clips: Map<Int, List<Int>?>,  // With the programs that each is cleared for, or none for all.
+  is_shared: Bool,
   channels: List<Int>?,
   first_day: Int,
   last_day: Int?,
@@ -58,12 +59,19 @@ pub data Librarian {
   lines: List<Line> = [],  // As the last change left them.
 }
 
-fn Librarian.has_clip(self, program: Int, clip: Int, day: Int) -> Bool {
-  pieces = @cuts.get(program) else return false
-  pieces.any(
-    piece => (piece.first_day else 0) <= day <= (piece.last_day else 99)
-      and if piece.is_clip { piece.name == clip } else { @has_clip(piece.name, clip, day) }
-  )
+// Lists the programs on each way that the program gets the clip.
+fn Librarian.ways(self, program: Int, clip: Int, day: Int) -> List<List<Int>> {
+  var found = List<List<Int>>()
+  for piece in @cuts.get(program) else [] {
+    if not ((piece.first_day else 0) <= day <= (piece.last_day else 99)) { continue }
+    if not piece.is_clip {
+      for way in @ways(piece.name, clip, day) { found.push(way + [program]) }
+    } else if piece.name == clip {
+      found.push([program])
+    }
+  }
+
+  found
 }
 
 // A chain of parts that's longer than the list of programs has a loop in it.
@@ -103,19 +111,34 @@ pub fn Librarian.waiting(self) -> List<Airing> {
   })
 }
 
+pub fn Librarian.is_cleared(self, deal: Deal, line: Line) -> Bool {
+  if not deal.clips.has(line.clip) { return false }
+  named = deal.clips[line.clip] else return true
+  @ways(line.airing.program, line.clip, @season.day(line.airing.minute))
+    .all(way => way.any(program => named.has(program)))
+}
+
 fn Librarian.allows(self, deal: Deal, line: Line) -> Bool {
-  deal.clip == line.clip
+  @is_cleared(deal, line)
     and deal.first_day <= @season.day(line.airing.minute) <= (deal.last_day else 99)
     and (if deal.channels is some(channels) { channels.has(line.airing.channel) } else { true })
 }
 
 pub fn Line.is_charged_to(self, id: Int) -> Bool { @deal == id and @repeats is none }
 
+// The plays that the lines take from those that the deal has for the clip.
+pub fn Librarian.plays_taken(self, id: Int, clip: Int, lines: [Line]) -> Int {
+  charges =
+    lines.filter(line => line.is_charged_to(id) and (@deals[id].is_shared or line.clip == clip))
+  Set.of(charges.map(line => (line.airing, line.is_plan))).size
+}
+
 fn Librarian.cover(self, line: Line, edit before: [Line]) -> Line {
   for edit first in before {
     id = first.deal else continue
     terms = @deals[id].repeats else continue
     if first.is_charged_to(id)
+        and first.clip == line.clip
         and @allows(@deals[id], line)
         and 0 < line.airing.minute - first.airing.minute <= 60 * terms.hours
         and (terms.on_any_channel or line.airing.channel == first.airing.channel)
@@ -125,18 +148,26 @@ fn Librarian.cover(self, line: Line, edit before: [Line]) -> Line {
     }
   }
 
-  var suitable = List<(Bool, Int, Bool, Int, Int)>()
+  var suitable = List<(Bool, Int, Bool, Bool, Int, Int)>()
   for id, deal in @deals {
+    charged = Line { ..line, deal: id }
     if @allows(deal, line)
-        and before.count(each => each.is_charged_to(id)) < (deal.plays else 999) {
-      is_new = line.is_plan or not @lines.any(was => was.keeps(Line { ..line, deal: id }))
+        and @plays_taken(id, line.clip, before + [charged]) <= (deal.plays else 999) {
+      is_new = line.is_plan or not @lines.any(was => was.keeps(charged))
       suitable.push(
-        (is_new, deal.last_day else 99, deal.plays is not none, deal.channels?.size else 99, id)
+        (
+          is_new,
+          deal.last_day else 99,
+          deal.plays is not none,
+          deal.clips[line.clip] is none,
+          deal.channels?.size else 99,
+          id,
+        )
       )
     }
   }
 
-  Line { ..line, deal: suitable.min().map(best => best.4) }
+  Line { ..line, deal: suitable.min().map(best => best.5) }
 }
 
 // Works out every line again, and returns how many on record have lost or changed their cover.
@@ -145,7 +176,7 @@ pub fn Librarian.settle(edit self) -> Int {
   for (is_plan, airings) in [(false, @log.sorted()), (true, @waiting())] {
     for airing in airings {
       for clip in 0..2 {
-        if @has_clip(airing.program, clip, @season.day(airing.minute)) {
+        if not @ways(airing.program, clip, @season.day(airing.minute)).is_empty() {
           line = @cover(Line { airing, clip, is_plan }, edit lines)
           lines.push(line)
         }

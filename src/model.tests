@@ -12,7 +12,9 @@ type Quarter = Int where 0 <= it <= 15  // Four days, in steps of six hours.
 data Repeats { quarters: Few, count: Few?, on_any_channel: Bool }
 
 data Deal {
-  clip: Pick,
+  clip: Pick?,    // It's none for both.
+  program: Few?,  // What it's cleared for, or none for all.
+  is_shared: Bool,
   channel: Pick?,
   first_day: Pick,
   last_day: Few?,
@@ -25,41 +27,69 @@ data Slot { quarter: Quarter, channel: Pick, program: Few }
 // Programs 0 and 1 each have the clip with their number, 2 is made from both, and 3 from 2 and 0.
 fn has_clip(program: Int, clip: Int) -> Bool { program >= 2 or program == clip }
 
-fn allows(deal: Deal, slot: Slot) -> Bool {
-  deal.first_day <= slot.quarter / 4 <= (deal.last_day else 99)
+// Program 3 gets clip 0 both through program 2 and around it.
+fn is_cleared(named: Int, shown: Int, clip: Int) -> Bool {
+  named == shown or named == clip or (named, shown, clip) == (2, 3, 1)
+}
+
+fn allows(deal: Deal, slot: Slot, clip: Int) -> Bool {
+  (deal.clip else clip) == clip
+    and is_cleared(deal.program else slot.program, slot.program, clip)
+    and deal.first_day <= slot.quarter / 4 <= (deal.last_day else 99)
     and (deal.channel else slot.channel) == slot.channel
 }
 
-data Charge { deal: Int, slot: Slot, repeats: Int = 0 }
+data Charge { deal: Int, slot: Slot, clip: Int, repeats: Int = 0 }
+
+fn cover(deals: [Deal], slot: Slot, clip: Int, edit charges: List<Charge>) -> Text {
+  for edit charge in charges {
+    terms = deals[charge.deal].repeats else continue
+    if charge.clip == clip
+        and allows(deals[charge.deal], slot, clip)
+        and 0 < slot.quarter - charge.slot.quarter <= terms.quarters + 1
+        and (terms.on_any_channel or slot.channel == charge.slot.channel)
+        and charge.repeats < (terms.count else 999) {
+      charge.repeats += 1
+      return "free {charge.deal.zero_pad(3)}"
+    }
+  }
+
+  var suitable = List<(Int, Bool, Bool, Bool, Int)>()
+  for at, deal in deals {
+    rivals = charges.filter(
+      each => each.deal == at and each.slot != slot and (deal.is_shared or each.clip == clip)
+    )
+    if allows(deal, slot, clip)
+        and Set.of(rivals.map(each => each.slot)).size < (deal.plays else 999) {
+      suitable.push(
+        (
+          deal.last_day else 99,
+          deal.plays is not none,
+          deal.program is none,
+          deal.channel is none,
+          at,
+        )
+      )
+    }
+  }
+
+  (_, _, _, _, deal) = suitable.min() else return "uncovered"
+  charges.push(Charge { deal, slot, clip })
+  "charged {deal.zero_pad(3)}"
+}
 
 // Returns what covers each of the clip's showings, which have to be in order.
-fn model(deals: [Deal], slots: [Slot], clip: Int) -> List<Text> {
-  var charges = List<Charge>()
-  slots.filter(slot => has_clip(slot.program, clip)).map(slot => {
-    for edit charge in charges {
-      terms = deals[charge.deal].repeats else continue
-      if allows(deals[charge.deal], slot)
-          and 0 < slot.quarter - charge.slot.quarter <= terms.quarters + 1
-          and (terms.on_any_channel or slot.channel == charge.slot.channel)
-          and charge.repeats < (terms.count else 999) {
-        charge.repeats += 1
-        return "free {charge.deal.zero_pad(3)}"
-      }
+fn model(deals: [Deal], slots: [Slot], wanted: Int) -> List<Text> {
+  var charges = List<Charge>(), found = List<Text>()
+  for slot in slots {
+    for clip in reverse 0..2 {
+      if not has_clip(slot.program, clip) { continue }
+      covered = cover(deals, slot, clip, edit charges)
+      if clip == wanted { found.push(covered) }
     }
+  }
 
-    var suitable = List<(Int, Bool, Bool, Int)>()
-    for at, deal in deals {
-      if deal.clip == clip
-          and allows(deal, slot)
-          and charges.count(each => each.deal == at) < (deal.plays else 999) {
-        suitable.push((deal.last_day else 99, deal.plays is not none, deal.channel is none, at))
-      }
-    }
-
-    (_, _, _, deal) = suitable.min() else return "uncovered"
-    charges.push(Charge { deal, slot })
-    "charged {deal.zero_pad(3)}"
-  })
+  found
 }
 
 fn in_order(slots: [Slot]) -> List<Slot> {
@@ -86,6 +116,7 @@ fn ledger_of(deals: [Deal]) -> Ledger {
       first_day: day(deal.first_day),
       last_day: deal.last_day.map(last => day(last)),
       plays: if deal.plays is some(plays) { :up_to(plays) } else { :unlimited },
+      counting: if deal.is_shared { :shared } else { :each },
       free_repeats: deal.repeats.map(terms => RepeatClause {
         hours: u32(6 * (terms.quarters + 1)),
         repeats: if terms.count is some(count) { :up_to(count) } else { :unlimited },
@@ -93,7 +124,17 @@ fn ledger_of(deals: [Deal]) -> Ledger {
       }),
     }
 
-    real.licenses[at.zero_pad(3)] = License { terms, clips: Map.of_pairs([("{deal.clip}", :all)]) }
+    var license = License { terms, clips: Map() }
+    for clip in 0..2 {
+      if (deal.clip else clip) != clip { continue }
+      license.clips["{clip}"] = if deal.program is some(name) {
+        :only(Set.of(["{name}"]))
+      } else {
+        :all
+      }
+    }
+
+    real.licenses[at.zero_pad(3)] = license
   }
 
   real

@@ -76,7 +76,11 @@ fn Season.date(self, day: Int?, otherwise: Str = "") -> Text {
   if day is some(n) { @days[n] } else { otherwise }
 }
 
-fn Season.license_row(self, id: Int, deal: Deal) -> Text {
+fn program_names(programs: List<Int>?) -> List<Text> {
+  (programs else return ["all"]).map(name => "show{name}")
+}
+
+fn Season.license_rows(self, id: Int, deal: Deal) -> List<Text> {
   channels = if deal.channels is some(names) {
     names.map(name => "ch{name}").join(";")
   } else {
@@ -90,7 +94,11 @@ fn Season.license_row(self, id: Int, deal: Deal) -> Text {
   }
 
   dates = "{@date(deal.first_day)},{@date(deal.last_day, "perpetual")}"
-  "L{id},clip{deal.clip},{channels},{dates},{number(deal.plays)},{clause}"
+  counting = if deal.is_shared { "shared" } else if deal.clips.size > 1 { "each" } else { "" }
+  terms = "{counting},{channels},{dates},{number(deal.plays)},{clause}"
+  deal.clips.keys().flat_map(
+    clip => program_names(deal.clips[clip]).map(name => "L{id},clip{clip},{name},{terms}")
+  )
 }
 
 fn Season.program_rows(self, name: Int, pieces: [Piece]) -> List<Text> {
@@ -114,14 +122,13 @@ fn Season.showings(self, airings: [Airing]) -> List<Sheet> {
   sheet("time,channel,program", slots.map(slot => "{slot.time},{slot.channel},{slot.program}"))
 }
 
-const license_header =
-  "license,clip,channels,from,until,plays,free_repeats,repeat_hours,repeat_channel"
+const license_header = "license,clip,cleared_for,counting,channels,from,until,plays,free_repeats,repeat_hours,repeat_channel"
 
 fn run(edit real: Ledger, step: Step, season: Season, london: Clocks) -> Text {
   match step {
     :license(id, deal, correct) => changes.load_licenses(
       edit real,
-      sheet(license_header, [season.license_row(id, deal)]),
+      sheet(license_header, season.license_rows(id, deal)),
       correct,
     )
     :program(name, pieces, correct) => changes.load_programs(
@@ -152,21 +159,38 @@ fn Season.cells(self, line: Line) -> List<Text> {
   start + ["free", "L{id}", "repeats {@time(first.minute)} on ch{first.channel}"]
 }
 
-// The columns license, plays, spent, left, reserved and spare.
-fn Librarian.balances(self) -> List<List<Text>> {
-  @deals.keys().sorted_by(id => (@deals[id].clip, id)).map(id => {
-    plays = @deals[id].plays
-    spent = @lines.count(line => line.is_charged_to(id) and not line.is_plan)
-    reserved = @lines.count(line => line.is_charged_to(id) and line.is_plan)
-    cells: List<Text> = [
-      "L{id}",
-      number(plays),
-      "{spent}",
-      number(plays.map(n => n - spent)),
-      "{reserved}",
-      number(plays.map(n => n - spent - reserved)),
-    ]
-    cells
+// The columns clip, license, plays, spent, left, reserved and spare, and whether it's shared.
+fn Librarian.balances(self) -> List<(List<Text>, Bool)> {
+  var rows = List<(List<Text>, Bool)>()
+  for id, deal in @deals {
+    for clip, _ in deal.clips {
+      spent = @plays_taken(id, clip, @lines.filter(line => not line.is_plan))
+      reserved = @plays_taken(id, clip, @lines.filter(line => line.is_plan))
+      cells: List<Text> = [
+        "clip{clip}",
+        "L{id}",
+        number(deal.plays),
+        "{spent}",
+        number(deal.plays.map(n => n - spent)),
+        "{reserved}",
+        number(deal.plays.map(n => n - spent - reserved)),
+      ]
+      rows.push((cells, deal.is_shared))
+    }
+  }
+
+  rows.sorted()
+}
+
+// The rows of `plays license`.
+fn Librarian.clip_counts(self, id: Int) -> List<Text> {
+  @deals[id].clips.keys().sorted().map(clip => {
+    own = @lines.filter(line => line.clip == clip and line.deal == id)
+    programs = program_names(@deals[id].clips[clip]).sorted().join("; ")
+    charged = own.count(line => not line.is_plan and line.repeats is none)
+    free = own.count(line => not line.is_plan and line.repeats is not none)
+    reserved = own.count(line => line.is_plan and line.repeats is none)
+    "clip{clip}|{programs}|{charged}|{free}|{reserved}"
   })
 }
 
@@ -196,12 +220,16 @@ fn compare_reports(real: Ledger, model: Librarian, london: Clocks) {
   now = Moment.epoch()
   for is_plan in [false, true] {
     rows = reports.showings(books, if is_plan { :planned } else { :aired }, london, now).rows
+    lines = model.lines.filter(line => line.is_plan == is_plan)
 
-    // The model doesn't say why a showing is uncovered.
+    // The model doesn't say why a showing is uncovered, except that no license is cleared.
     expect rows.map(row => row.first_items(if row[4] == "uncovered" { 6 } else { 7 }).join("|"))
-      == model.lines
-        .filter(line => line.is_plan == is_plan)
-        .map(line => model.season.cells(line).join("|"))
+      == lines.map(line => model.season.cells(line).join("|"))
+    for at, line in lines {
+      deals = model.deals.values().filter(deal => deal.clips.has(line.clip))
+      expect (rows[at][6] == "no license cleared for show{line.airing.program}")
+        == (not deals.is_empty() and not deals.any(deal => model.is_cleared(deal, line)))
+    }
   }
 
   expect showing.in_order(real.log).map(aired => Slot {
@@ -215,8 +243,14 @@ fn compare_reports(real: Ledger, model: Librarian, london: Clocks) {
     == model.lines
       .filter(line => line.is_plan and line.deal is none)
       .map(line => model.season.cells(line)[..4].join("|"))
-  expect reports.remaining(books, time.date(now)).rows.map(row => row[1..2] + row[4..9])
+  expect reports.remaining(books, time.date(now)).rows
+      .map(row => (row[..2] + row[4..9], row[9].ends_with(" (shared)")))
     == model.balances()
+  for id, _ in model.deals {
+    expect reports.clips_of(real, books, "L{id}").rows.map(row => row.join("|"))
+      == model.clip_counts(id)
+  }
+
   expect reports.relicense(real, books).rows.map(row => copy row[..6]) == model.needs()
 }
 
@@ -228,6 +262,12 @@ fn Dice.pick(edit self, choices: [Int]) -> Int { choices[@rng.below(choices.size
 
 fn Dice.maybe(edit self, choices: [Int]) -> Int? {
   if @one_in(3) { none } else { @pick(choices) }
+}
+
+// Program 4 is never listed.
+fn Dice.programs(edit self) -> List<Int>? {
+  if @one_in(2) { return none }
+  Set.of(List.filled_by(@pick([1, 2, 3]), _ => @rng.below(5))).keys()
 }
 
 fn Dice.deal(edit self) -> Deal {
@@ -245,8 +285,11 @@ fn Dice.deal(edit self) -> Deal {
     on_any_channel: @one_in(2),
   }
 
+  var clips = Map<Int, List<Int>?>()
+  for _ in 0..@pick([1, 2, 5]) { clips[@pick([0, 0, 1])] = @programs() }
   Deal {
-    clip: @pick([0, 0, 1]),
+    clips,
+    is_shared: @one_in(2),
     channels,
     first_day,
     last_day: @maybe([0, 1, 2]).map(days => first_day + days),
