@@ -25,8 +25,8 @@ def plays(*arguments, exit_code=0):
     return ran.stdout
 
 
-def report(name, exit_code=0):
-    return list(csv.DictReader(io.StringIO(plays(name, "--csv", exit_code=exit_code))))
+def report(*command, exit_code=0):
+    return list(csv.DictReader(io.StringIO(plays(*command, "--csv", exit_code=exit_code))))
 
 
 # A program goes out every hour on each channel, and every one has the station's ident in it.
@@ -83,3 +83,30 @@ for day, name in enumerate(days):
 plays("load", "log", *days, exit_code=2)
 summary = plays("load", "log", "--correct", *days)
 assert summary.startswith(f"Read {len(log):,} transmissions: {len(log)} new. Replaced {len(log) - 1}.\n")
+
+# One contract now pools all the clips, each for its own program. The ident is cleared for half of
+# the programs, and every program is also in one huge compilation, which is planned 20 times.
+# The pool has plays for 10 of those, after the plans of the day that awaits its log.
+overdue = showings(DAYS, 1)
+SPECIALS, RESERVED = 20, len(overdue) + 10
+terms = ("all", "2022-01-01", "2027-06-30")
+write("contracts.csv", "license,clip,cleared_for,counting,channels,from,until,plays", [
+    *[("pool", f"clip {n}", f"program {n % PROGRAMS}", "shared", *terms, len(log) + RESERVED) for n in range(CLIPS)],
+    *[("ident", "ident", f"program {n}", "", *terms, "unlimited") for n in range(0, PROGRAMS, 2)],
+    *[(f"L{n}", f"clip {n}", "all", "", *terms, 0) for n in range(CLIPS)],
+])
+write("special.csv", "program,kind,name", [("special", "program", f"program {n}") for n in range(PROGRAMS)])
+write("specials.csv", "time,channel,program", [(f"2027-01-{day + 1:02} 20:00", "channel 0", "special") for day in range(SPECIALS)])
+plays("load", "licenses", "--correct", "contracts.csv")
+plays("load", "programs", "special.csv")
+plays("load", "schedule", "specials.csv")
+
+pooled = [row for row in report("remaining") if row["license"] == "pool"]
+assert len(pooled) == CLIPS
+assert {(row["spent"], row["reserved"], row["status"]) for row in pooled} == {(str(len(log)), str(RESERVED), "all reserved (shared)")}
+clips = report("license", "pool")
+assert total(clips, "charged") == 3 * len(log) and total(clips, "reserved") == 3 * len(overdue) + 10 * CLIPS
+assert total(report("license", "ident"), "charged") == len(log) // 2
+problems = [row["problem"] for row in report("check", exit_code=1)]
+assert problems.count("no license cleared for special") == SPECIALS
+assert len(problems) == len(overdue) // 2 + SPECIALS + (SPECIALS - 10) * CLIPS
