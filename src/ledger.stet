@@ -93,7 +93,7 @@ fn Ledger.enter(
   var cut = Cut(@catalog, showing.program, showing.date)
   for clip in @catalog.clips_in(showing.program, showing.date) {
     edit account = accounts.get_or_insert_by(clip, () => Account.new([]))
-    earlier = if stage == :aired { @earlier_charge(clip, showing, account.licenses) } else { none }
+    earlier = if stage == :aired { @earlier_charge(clip, showing, account) } else { none }
     cleared = cleared_by_name(account.licenses, clip, edit cut)
     gone = used_up(pools, account.licenses, showing, stage)
     :charged(at) = account.add(Entry { showing, stage, cleared }, earlier, gone) else continue
@@ -116,10 +116,20 @@ fn cleared_by_name(licenses: [Grant], clip: Text, edit cut: Cut) -> List<Text> {
 
 // The license that the record has a transmission on. Looking there is slow, so it's only done if
 // there's a choice of license.
-fn Ledger.earlier_charge(self, clip: Text, showing: Showing, licenses: [Grant]) -> Size? {
-  if licenses.count(license => license.terms.permits(showing)) < 2 { return none }
-  some(:charged(id)) = @history.get(clip)?.get(showing) else return none
-  licenses.find_where(license => license.id == id)
+fn Ledger.earlier_charge(self, clip: Text, showing: Showing, account: Account) -> Size? {
+  if account.licenses.count(license => license.terms.permits(showing)) < 2 { return none }
+  record = try @history.get(clip)
+
+  // The record is in the order of the entries, unless the log or a program has changed.
+  next = account.entries.size
+  at = if next < record.size and record.key_at(next) == showing {
+    next
+  } else {
+    try record.position(showing)
+  }
+
+  :charged(id) = record.value_at(at) else return none
+  account.licenses.find_where(license => license.id == id)
 }
 
 fn by_name(take accounts: Map<Text, Account>) -> List<(Text, Account)> {
