@@ -183,8 +183,24 @@ pub spec fn is_due(
   }
 }
 
+// If one license at most is good for the showing, it makes no difference where it was charged
+// before.
+pub proof fn one_choice_needs_no_record(
+  entry: Entry,
+  given: Size?,
+  earlier: Size?,
+  licenses: [Grant],
+  before: [Entry],
+  used_up: [Text],
+) {
+  require is_due(entry, given, licenses, before, used_up)
+  require given == earlier
+    or (given is none and licenses.count(license => license.terms.permits(entry.showing)) < 2)
+  claim is_due(entry, earlier, licenses, before, used_up)
+}
+
 pub fn Account.new(licenses: [Grant]) -> Account {
-  claim result.licenses == licenses and result.entries.is_empty()
+  claim identical(result.licenses, licenses) and result.entries.is_empty()
 
   Account {
     licenses: copy licenses,
@@ -362,7 +378,7 @@ pub fn Account.add(
   earlier: Size? = none,
   used_up: [Text] = [],
 ) -> Cover {
-  claim @licenses == old @licenses
+  claim identical(@licenses, old @licenses)
   claim if entry.stage == :planned { @spent == old @spent }
 
   // The showing gets exactly one entry.

@@ -82,6 +82,28 @@ pub spec fn Catalog.gets_only_through(
   every levels: Size { not @bypasses(named, program, clip, levels, date) }
 }
 
+// However the clip reaches the screen, a named program is on the way. `way` goes from the program
+// that's shown down to the one that lists the clip.
+pub proof fn no_way_around(
+  catalog: Catalog,
+  named: Set<Text>,
+  way: List<Text>,
+  clip: Text,
+  date: time.Date,
+) {
+  require catalog.is_way(way, clip, date), catalog.gets_only_through(named, way[0], clip, date)
+  claim any program in way { named.has(program) }
+
+  unnamed_way_bypasses(catalog, named, way, clip, date, 0)
+}
+
+// Each program lists the next on that date, and the last lists the clip.
+pub spec fn Catalog.is_way(self, way: [Text], clip: Text, date: time.Date) -> Bool {
+  way.size > 0
+    and (every at in 1..way.size { @lists(way[at - 1], :program, way[at], date) })
+    and @lists(way[way.size - 1], :clip, clip, date)
+}
+
 fn Part.is_in_cut(self, date: time.Date) -> Bool {
   (@first_day else date) <= date <= (@last_day else date)
 }
@@ -141,17 +163,47 @@ pub fn Catalog.holders(self, program: Text, clip: Str, date: time.Date) -> List<
 // The programs that list each part.
 type Holders = Map<(Kind, Text), List<Text>>
 
-fn Catalog.holders_by_part(self, program: Text, date: time.Date) -> Holders {
-  var holders = Map<(Kind, Text), List<Text>>()
-  for holder in @programs_in(program, date) {
-    for kind in Kind.all {
-      for name in @parts(holder, kind, date) {
-        holders.get_or_insert((kind, name), []).push(holder)
+spec fn Catalog.are_holders(self, holders: Holders, program: Text, date: time.Date) -> Bool {
+  every kind: Kind {
+    every name: Text {
+      every holder: Text {
+        (holders.get((kind, name)) else []).has(holder)
+          == (@includes(program, holder, date) and @lists(holder, kind, name, date))
       }
     }
   }
+}
+
+fn Catalog.holders_by_part(self, program: Text, date: time.Date) -> Holders {
+  claim @are_holders(result, program, date)
+
+  var holders = Map<(Kind, Text), List<Text>>()
+  inside = @programs_in(program, date).keys()
+  for at, holder in inside {
+    invariant every part: (Kind, Text) {
+      every other: Text {
+        (holders.get(part) else []).has(other)
+          == (inside[..at].has(other) and @lists(other, part.0, part.1, date))
+      }
+    }
+
+    add_holder(edit holders, holder, :clip, @parts(holder, :clip, date))
+    add_holder(edit holders, holder, :program, @parts(holder, :program, date))
+  }
 
   holders
+}
+
+fn add_holder(edit holders: Holders, holder: Text, kind: Kind, names: [Text]) {
+  claim every part: (Kind, Text) {
+    every other: Text {
+      (holders.get(part) else []).has(other)
+        == (((old holders).get(part) else []).has(other)
+          or (other == holder and part.0 == kind and names.has(part.1)))
+    }
+  }
+
+  for name in names { holders.get_or_insert((kind, name), []).push(holder) }
 }
 
 // A program as it goes out on one date. Its clips are traced upward, since a search down from the
@@ -162,6 +214,7 @@ pub type Cut {
   pub readonly date: time.Date,
   holders: Holders? = none,  // Most showings never need these.
 }
+  claim if @holders is some(holders) { @catalog.are_holders(holders, @program, @date) }
 
 pub fn Cut.new(catalog: Catalog, program: Text, date: time.Date) -> Cut {
   Cut { catalog, program, date }
@@ -169,15 +222,29 @@ pub fn Cut.new(catalog: Catalog, program: Text, date: time.Date) -> Cut {
 
 pub fn Cut.gets_only_through(edit self, named: Set<Text>, clip: Text) -> Bool {
   claim result == @catalog.gets_only_through(named, @program, clip, @date)
+  claim identical(@catalog, old @catalog) and @program == old @program and @date == old @date
 
   if named.has(@program) { return true }
   if @holders is none { @holders = @catalog.holders_by_part(@program, @date) }
   holders = @holders else panic("they were just found")
   starts = unnamed_holders(holders, :clip, clip, named)
-  not graph.reachable(starts, name => unnamed_holders(holders, :program, name, named)).has(@program)
+  found = graph.reachable(starts, name => unnamed_holders(holders, :program, name, named))
+  prove every levels: Size {
+    if @catalog.bypasses(named, @program, clip, levels, @date) { found.has(@program) }
+  } by {
+    trace_misses_nothing(@catalog, named, @program, clip, @date, found, 0, levels)
+  }
+
+  proof trace_adds_nothing(@catalog, named, clip, @date, found.keys(), found.size)
+  not found.has(@program)
 }
 
 fn unnamed_holders(holders: Holders, kind: Kind, name: Text, named: Set<Text>) -> List<Text> {
+  claim every holder: Text {
+    result.has(holder)
+      == ((holders.get((kind, name)) else []).has(holder) and not named.has(holder))
+  }
+
   (holders.get((kind, name)) else return []).filter(holder => not named.has(holder))
 }
 

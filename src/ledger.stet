@@ -1,14 +1,14 @@
 // All that's kept between runs, and the accounts that follow from it.
 import bytes { Bytes }
-import ./account { Account, Entry, Stage, is_due }
+import ./account { Account, Entry, Stage, is_due, one_choice_needs_no_record }
 import ./catalog { Catalog, Cut }
-import ./license { Grant, License }
+import ./license { Grant, License, Programs }
 import ./names { Names }
 import ./plans { are_pending }
-import ./pool { Pool, Pools, used_up, were_used_up }
-import ./showing { Showing, in_order }
+import ./pool { Pool, Pools, is_earlier, used_up, were_used_up }
+import ./showing { Showing, in_order, is_in_order }
 
-part rules/ledger, proofs/ledger
+part rules/ledger, proofs/ledger, proofs/books
 
 // What a broadcast of a clip came to, with its license's id.
 pub type Outcome = charged(Text) | free(Text) | uncovered
@@ -65,15 +65,69 @@ pub fn Ledger.books(self) -> Books {
   claim @is_booked_in(result)
 
   pending = plans.pending(@schedule, @log)
+  log = in_order(@log)
+  var accounts = @empty_accounts(), pools = @empty_pools()
+  prove @is_tally(accounts, pools)
+  prove @has_entered(accounts, [], [])
+  for at, showing in log {
+    invariant @is_tally(accounts, pools) and @has_entered(accounts, log[..at], [])
+
+    spec before = accounts
+    proof comes_next(self, accounts, log[..at], [], showing, :aired)
+    @enter(showing, :aired, edit accounts, edit pools)
+    proof entering_adds_one(
+      self,
+      before,
+      accounts,
+      log[..at],
+      [],
+      showing,
+      :aired,
+      log[..at + 1],
+      [],
+    )
+  }
+
+  for at, showing in pending {
+    invariant @is_tally(accounts, pools) and @has_entered(accounts, log, pending[..at])
+
+    spec before = accounts
+    proof comes_next(self, accounts, log, pending[..at], showing, :planned)
+    @enter(showing, :planned, edit accounts, edit pools)
+    proof entering_adds_one(
+      self,
+      before,
+      accounts,
+      log,
+      pending[..at],
+      showing,
+      :planned,
+      log,
+      pending[..at + 1],
+    )
+  }
+
+  spec tally = accounts
+  books = Books { accounts: by_name(accounts), pools, pending }
+  proof tally_gives_books(self, tally, log, books)
+  books
+}
+
+fn Ledger.empty_accounts(self) -> Map<Text, Account> {
+  claim @has_accounts(result)
+  claim every clip, account in result {
+    account.entries.is_empty() and @are_licenses_of(clip, account.licenses)
+  }
+
   var accounts = Map<Text, Account>()
   for clip, licenses in @licenses_by_clip() { accounts[clip] = Account.new(licenses) }
-  var pools = @empty_pools()
-  for showing in in_order(@log) { @enter(showing, :aired, edit accounts, edit pools) }
-  for showing in pending { @enter(showing, :planned, edit accounts, edit pools) }
-  Books { accounts: by_name(accounts), pools, pending }
+  accounts
 }
 
 fn Ledger.empty_pools(self) -> Pools {
+  claim @has_pools(result)
+  claim every _, pool in result { pool.aired.size == 0 and pool.planned.size == 0 }
+
   var pools = Map<Text, Pool>()
   for id, license in @licenses {
     if license.terms.counting == :shared { pools[id] = Pool(license.terms.plays) }
@@ -90,20 +144,91 @@ fn Ledger.enter(
   edit accounts: Map<Text, Account>,
   edit pools: Pools,
 ) {
+  proved require @is_tally(accounts, pools), are_all_earlier(accounts, showing, stage)
+  claim @is_tally(accounts, pools)
+  claim @adds_showing(old accounts, accounts, showing, stage)
+
   var cut = Cut(@catalog, showing.program, showing.date)
-  for clip in @catalog.clips_in(showing.program, showing.date) {
+  clips = @catalog.clips_in(showing.program, showing.date).keys()
+  for at, clip in clips {
+    invariant identical(cut.catalog, @catalog)
+      and cut.program == showing.program
+      and cut.date == showing.date
+    invariant @is_tally(accounts, pools)
+    invariant adds_entries(old accounts, accounts, clips[..at], showing, stage)
+
+    spec accounts_before = accounts
+    spec pools_before = pools
+    proof clip_is_ready(self, old accounts, accounts, pools, clips[..at], clip, showing, stage)
     edit account = accounts.get_or_insert_by(clip, () => Account.new([]))
-    earlier = if stage == :aired { @earlier_charge(clip, showing, account) } else { none }
-    cleared = cleared_by_name(account.licenses, clip, edit cut)
-    gone = used_up(pools, account.licenses, showing, stage)
-    :charged(at) = account.add(Entry { showing, stage, cleared }, earlier, gone) else continue
-    license = account.licenses[at]
-    if license.terms.counting == :shared { pools[license.id].charge(showing, stage) }
+    @enter_clip(clip, showing, stage, edit cut, edit account, edit pools)
+    proof clip_keeps_tally(
+      self, accounts_before, accounts, pools_before, pools, clip, showing, stage,
+    )
+    proof clip_adds_entry(
+      old accounts,
+      accounts_before,
+      accounts,
+      clips[..at],
+      clips[..at + 1],
+      clip,
+      showing,
+      stage,
+    )
   }
+}
+
+fn Ledger.enter_clip(
+  self,
+  clip: Text,
+  showing: Showing,
+  stage: Stage,
+  edit cut: Cut,
+  edit account: Account,
+  edit pools: Pools,
+) {
+  proved require identical(cut.catalog, @catalog)
+    and cut.program == showing.program
+    and cut.date == showing.date
+  proved require @has_pools(pools), @are_licenses_of(clip, account.licenses)
+  proved require every _, pool in pools { pool.ends_by(showing, stage) }
+  claim identical(cut.catalog, @catalog)
+    and cut.program == showing.program
+    and cut.date == showing.date
+  claim @is_step(clip, old account, account, old pools, pools, showing, stage)
+
+  earlier = if stage == :aired { @earlier_charge(clip, showing, account) } else { none }
+  cleared = cleared_by_name(account.licenses, clip, edit cut)
+  gone = used_up(pools, account.licenses, showing, stage)
+  cover = account.add(Entry { showing, stage, cleared }, earlier, gone)
+  spec entry = account.entries[account.entries.size - 1]
+  proof one_choice_needs_no_record(
+    entry,
+    earlier,
+    charge_on_record(entry, account.licenses, @history.get(clip)),
+    account.licenses,
+    (old account).entries,
+    gone,
+  )
+  prove @knows_clearances(clip, [entry], account.licenses)
+  :charged(at) = cover else return
+  license = account.licenses[at]
+  if license.terms.counting == :shared { pools[license.id].charge(showing, stage) }
 }
 
 // The ids of the licenses that name programs, and are cleared for the clip in this cut.
 fn cleared_by_name(licenses: [Grant], clip: Text, edit cut: Cut) -> List<Text> {
+  claim identical(cut.catalog, old cut.catalog)
+    and cut.program == old cut.program
+    and cut.date == old cut.date
+  claim every id: Text {
+    result.has(id) == any license in licenses {
+      license.id == id
+        and license.cleared_for is :only(named)
+        and cut.catalog.gets_only_through(named, cut.program, clip, cut.date)
+    }
+  }
+
   var cleared = List<Text>()
   for license in licenses {
     if license.cleared_for is :only(named) and cut.gets_only_through(named, clip) {
@@ -117,6 +242,13 @@ fn cleared_by_name(licenses: [Grant], clip: Text, edit cut: Cut) -> List<Text> {
 // The license that the record has a transmission on. Looking there is slow, so it's only done if
 // there's a choice of license.
 fn Ledger.earlier_charge(self, clip: Text, showing: Showing, account: Account) -> Size? {
+  claim if account.licenses.count(license => license.terms.permits(showing)) < 2 {
+    result is none
+  } else {
+    result
+      == charge_on_record(Entry { showing, stage: :aired }, account.licenses, @history.get(clip))
+  }
+
   if account.licenses.count(license => license.terms.permits(showing)) < 2 { return none }
   record = try @history.get(clip)
 
@@ -133,6 +265,8 @@ fn Ledger.earlier_charge(self, clip: Text, showing: Showing, account: Account) -
 }
 
 fn by_name(take accounts: Map<Text, Account>) -> List<(Text, Account)> {
+  claim lists_accounts(result, old accounts)
+
   var listed = List<(Text, Account)>()
   for clip, account in take accounts { listed.push((clip, account)) }
   listed.sort_with((a, b) => a.0 < b.0)
@@ -144,9 +278,25 @@ fn Ledger.licenses_by_clip(self) -> Map<Text, List<Grant>> {
   claim every clip: Text { @are_licenses_of(clip, result.get(clip) else []) }
 
   var found = Map<Text, List<Grant>>()
-  for id in @licenses.keys().sorted() {
+  ids = @licenses.keys().sorted()
+  for at, id in ids {
+    invariant every clip: Text { @are_granted_by(ids[..at], clip, found.get(clip) else []) }
+
+    spec before = found
     license = @licenses[id]
     for clip, cleared_for in license.clips {
+      invariant every other: Text {
+        identical(
+          found.get(other) else [],
+          (before.get(other) else [])
+            + if license.clips.get(other) is some(programs) and not _rest.has(other) {
+              [Grant { id, terms: license.terms, cleared_for: programs }]
+            } else {
+              []
+            },
+        )
+      }
+
       found.get_or_insert(clip, []).push(Grant { id, terms: license.terms, cleared_for })
     }
   }

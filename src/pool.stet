@@ -27,14 +27,31 @@ pub fn Pool.has_play(self, showing: Showing, stage: Stage) -> Bool {
 
 pub fn Pool.charge(edit self, showing: Showing, stage: Stage) {
   require @has_play(showing, stage)
+  claim @is_after(old self, showing, stage, true)
 
   if stage == :aired { @aired.add(showing) } else { @planned.add(showing) }
 }
 
 // The ids of those of the licenses that are shared, and have no play for the showing.
 pub fn used_up(pools: Pools, licenses: [Grant], showing: Showing, stage: Stage) -> List<Text> {
+  claim if every _, pool in pools { pool.ends_by(showing, stage) } {
+    result == were_used_up(pools, licenses, showing, stage)
+  }
+
   var ids = List<Text>()
-  for grant in licenses {
+  for at, grant in licenses {
+    invariant if every _, pool in pools { pool.ends_by(showing, stage) } {
+      ids == were_used_up(pools, licenses[..at], showing, stage)
+    }
+
+    prove every _, pool in pools {
+      if pool.ends_by(showing, stage) {
+        pool.has_play(showing, stage) != pool.was_used_up(showing, stage)
+      }
+    } by {
+      hindsight_agrees(pool, showing, stage)
+    }
+
     if grant.terms.counting == :shared and not pools[grant.id].has_play(showing, stage) {
       ids.push(grant.id)
     }
@@ -68,4 +85,48 @@ pub spec fn Pool.was_used_up(self, showing: Showing, stage: Stage) -> Bool {
     } else {
       every other in @planned { other < showing }
     }
+}
+
+// Transmissions take their turns before plans.
+pub spec fn is_earlier(a: Showing, a_stage: Stage, b: Showing, b_stage: Stage) -> Bool {
+  if a_stage == b_stage { a < b } else { a_stage == :aired }
+}
+
+// No later showing than this one has taken a play.
+pub spec fn Pool.ends_by(self, showing: Showing, stage: Stage) -> Bool {
+  every other: Showing {
+    every its_stage: Stage {
+      if @is_taken_by(other, its_stage) { not is_earlier(showing, stage, other, its_stage) }
+    }
+  }
+}
+
+// The pool is as it `was`, but for the play that the showing has if it's charged. That makes no
+// difference to the showings up to that one.
+pub spec fn Pool.is_after(
+  self,
+  was: Pool,
+  showing: Showing,
+  stage: Stage,
+  is_charged: Bool,
+) -> Bool {
+  @plays == was.plays and every other: Showing {
+    every its_stage: Stage {
+      @is_taken_by(other, its_stage)
+          == (was.is_taken_by(other, its_stage)
+            or (is_charged and other == showing and its_stage == stage))
+        and (is_earlier(showing, stage, other, its_stage)
+          or @was_used_up(other, its_stage) == was.was_used_up(other, its_stage))
+    }
+  }
+}
+
+proof fn hindsight_agrees(pool: Pool, showing: Showing, stage: Stage) {
+  require pool.ends_by(showing, stage)
+  claim pool.has_play(showing, stage) != pool.was_used_up(showing, stage)
+
+  prove every other in pool.aired { pool.is_taken_by(other, :aired) }
+  prove every other in pool.planned { pool.is_taken_by(other, :planned) }
+
+  if pool.planned.keys().first() is some(plan) { prove pool.is_taken_by(plan, :planned) }
 }

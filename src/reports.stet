@@ -143,7 +143,11 @@ fn balance(
   Grant { id, terms, .. } = account.licenses[license]
   (spent, reserved, mark) = match terms.counting {
     :each => (account.spent[license], account.reserved[license], "")
-    :shared => (pools[id].aired.size, pools[id].planned.size, " (shared)")
+    :shared => {
+      pool = pools[id]
+      if pool.plays != terms.plays { panic("a pool has its license's plays") }
+      (pool.aired.size, pool.planned.size, " (shared)")
+    }
   }
 
   [

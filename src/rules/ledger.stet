@@ -29,7 +29,7 @@ spec fn are_ordered(entries: [Entry]) -> Bool {
 }
 
 spec fn comes_before(a: Entry, b: Entry) -> Bool {
-  if a.stage == b.stage { a.showing < b.showing } else { a.stage == :aired }
+  is_earlier(a.showing, a.stage, b.showing, b.stage)
 }
 
 spec fn Ledger.is_owed(
@@ -73,6 +73,22 @@ spec fn follows_rules(
   }
 }
 
+// Whether the license is cleared for the clip in the showing.
+spec fn Ledger.clears(self, cleared_for: Programs, clip: Text, showing: Showing) -> Bool {
+  if cleared_for is :only(named) {
+    @catalog.gets_only_through(named, showing.program, clip, showing.date)
+  }
+}
+
+// Each entry has it right which of the licenses are cleared for it.
+spec fn Ledger.knows_clearances(self, clip: Text, entries: [Entry], licenses: [Grant]) -> Bool {
+  every entry in entries {
+    every grant in licenses {
+      entry.is_cleared(grant) == @clears(grant.cleared_for, clip, entry.showing)
+    }
+  }
+}
+
 // Whether the ledger has a license that grants just this for the clip.
 spec fn Ledger.grants(self, clip: Text, grant: Grant) -> Bool {
   @licenses.get(grant.id) is some(license)
@@ -102,13 +118,52 @@ spec fn Ledger.is_account_of(
   opaque
   @are_licenses_of(clip, account.licenses)
     and @enters_all(clip, account.entries, pending)
+    and @knows_clearances(clip, account.entries, account.licenses)
     and follows_rules(account.entries, account.licenses, @history.get(clip), pools)
 }
 
-// The books have the right plans, and one right account for each clip that's licensed or shown.
+// Whether the account's clip is charged to the license in that showing.
+spec fn is_charged(account: Account, id: Text, showing: Showing, stage: Stage) -> Bool {
+  any entry in account.entries {
+    entry.showing == showing and entry.stage == stage and is_charged_to(entry, account.licenses, id)
+  }
+}
+
+spec fn is_charged_to(entry: Entry, licenses: [Grant], id: Text) -> Bool {
+  entry.cover is :charged(at) and licenses.get(at)?.id == id
+}
+
+// Each shared license has a pool of its plays, and no other license has.
+spec fn Ledger.has_pools(self, pools: Pools) -> Bool {
+  every id: Text {
+    if @licenses.get(id) is some(license) and license.terms.counting == :shared {
+      pools.get(id)?.plays == license.terms.plays
+    } else {
+      not pools.has(id)
+    }
+  }
+}
+
+// A showing has one of a pool's plays just if any of its clips is charged to that license.
+spec fn Books.pools_every_charge(self) -> Bool {
+  opaque
+  every id, pool in @pools {
+    every showing: Showing {
+      every stage: Stage {
+        pool.is_taken_by(showing, stage)
+          == any (_, account) in @accounts { is_charged(account, id, showing, stage) }
+      }
+    }
+  }
+}
+
+// The books have the right plans and pools, and one right account for each clip that's licensed or
+// shown.
 pub spec fn Ledger.is_booked_in(self, books: Books) -> Bool {
   opaque
   are_pending(books.pending, @schedule, @log)
+    and @has_pools(books.pools)
+    and books.pools_every_charge()
     and books.accounts.all_distinct(each => each.0)
     and (every (clip, account) in books.accounts {
       @is_account_of(clip, account, books.pending, books.pools)
