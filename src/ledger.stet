@@ -1,7 +1,7 @@
 // All that's kept between runs, and the accounts that follow from it.
 import bytes { Bytes }
 import ./account { Account, Entry, Stage, is_due, one_choice_needs_no_record }
-import ./catalog { Catalog, Cut }
+import ./catalog { Catalog, Cut, no_way_around }
 import ./license { Grant, License, Programs }
 import ./names { Names }
 import ./plans { are_pending }

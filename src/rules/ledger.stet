@@ -204,6 +204,104 @@ pub proof fn each_broadcast_counts_once(
   }
 }
 
+// A clip is never passed in a program that it wasn't cleared for, by whatever way it gets there.
+pub proof fn no_cover_without_clearance(
+  current: Ledger,
+  books: Books,
+  clip: Text,
+  account: Account,
+  entry: Entry,
+  way: List<Text>,
+) {
+  require current.is_booked_in(books)
+  require any each in books.accounts { each.0 == clip and identical(each.1, account) }
+  require account.entries.has(entry)
+  require current.catalog.is_way(way, clip, entry.showing.date), way[0] == entry.showing.program
+  claim if entry.cover is :charged(at) | :free(at, _) {
+    account.licenses.get(at) is some(grant)
+      and current.licenses.get(grant.id) is some(license)
+      and license.terms.permits(entry.showing)
+      and license.clips.get(clip) is some(cleared_for)
+      and if cleared_for is :only(named) {
+        any program in way { named.has(program) }
+      }
+  }
+
+  prove current.is_account_of(clip, account, books.pending, books.pools)
+
+  :charged(at) | :free(at, _) = entry.cover else return
+  grant = account.licenses[at]
+  prove current.grants(clip, grant) and entry.fits(grant)
+  if grant.cleared_for is :only(named) {
+    no_way_around(current.catalog, named, way, clip, entry.showing.date)
+  }
+}
+
+// However a shared license's clips are mixed, no more showings are charged to it than it has plays.
+pub proof fn no_pool_is_overdrawn(
+  current: Ledger,
+  books: Books,
+  id: Text,
+  aired: Set<Showing>,
+  planned: Set<Showing>,
+) {
+  require current.is_booked_in(books), current.licenses.get(id)?.terms.counting == :shared
+  require every showing in aired {
+    any (_, account) in books.accounts { is_charged(account, id, showing, :aired) }
+  }
+
+  require every showing in planned {
+    any (_, account) in books.accounts { is_charged(account, id, showing, :planned) }
+  }
+
+  claim if current.licenses[id].terms.plays is :up_to(plays) { aired.size + planned.size <= plays }
+
+  prove books.pools_every_charge() and books.pools.has(id)
+
+  shared_plays = books.pools[id]
+  prove every showing in aired { shared_plays.is_taken_by(showing, :aired) }
+  prove every showing in planned { shared_plays.is_taken_by(showing, :planned) }
+  pigeonhole(aired.keys(), showing => showing, shared_plays.aired.keys())
+  pigeonhole(planned.keys(), showing => showing, shared_plays.planned.keys())
+}
+
+// Nobody is told to relicense a clip while a shared license that's good for it has a play to spare.
+pub proof fn no_shared_play_is_withheld(
+  current: Ledger,
+  books: Books,
+  clip: Text,
+  account: Account,
+  entry: Entry,
+  id: Text,
+) {
+  require current.is_booked_in(books)
+  require any each in books.accounts { each.0 == clip and identical(each.1, account) }
+  require account.entries.has(entry), entry.cover == :uncovered
+  require current.licenses.get(id) is some(license)
+    and license.terms.counting == :shared
+    and license.terms.permits(entry.showing)
+    and license.clips.get(clip) is some(cleared_for)
+    and current.clears(cleared_for, clip, entry.showing)
+  claim books.pools.get(id) is some(pool)
+    and pool.was_used_up(entry.showing, entry.stage)
+    and not pool.is_taken_by(entry.showing, entry.stage)
+
+  prove current.is_account_of(clip, account, books.pending, books.pools)
+
+  at = account.entries.find(entry) else return
+  license = account.licenses.find_where(grant => grant.id == id) else return
+  prove current.grants(clip, account.licenses[license]) and entry.fits(account.licenses[license])
+  gone = were_used_up(books.pools, account.licenses, entry.showing, entry.stage)
+  prove is_due(
+    entry,
+    charge_on_record(entry, account.licenses, current.history.get(clip)),
+    account.licenses,
+    account.entries[..at],
+    gone,
+  )
+  prove gone.has(id)
+}
+
 spec fn is_outcome_of(recorded: Outcome, entry: Entry, account: Account) -> Bool {
   match recorded {
     :charged(id) => entry.cover is :charged(at) and account.licenses.get(at)?.id == id
@@ -280,13 +378,15 @@ pub spec fn Ledger.has_doubtful_plan(self, books: Books, now: Moment) -> Bool {
 }
 
 // If no plan is reported, each clip in each rerun that's still to come has a license of its own
-// that's good on that channel and day.
+// that's good on that channel and day, and cleared for that program.
 pub proof fn no_rerun_goes_unwarned(current: Ledger, books: Books, plan: Showing, clip: Text) {
   require current.is_booked_in(books), not books.has_uncovered_plan()
   require current.schedule.has(plan), current.shows(plan, clip)
   require every aired in current.log { plan.at - aired.at > 15m }
   claim any _, license in current.licenses {
-    license.clips.has(clip) and license.terms.permits(plan)
+    license.clips.get(clip) is some(cleared_for)
+      and current.clears(cleared_for, clip, plan)
+      and license.terms.permits(plan)
   }
 
   plans.reruns_are_pending(books.pending, current.schedule, current.log)
@@ -294,5 +394,7 @@ pub proof fn no_rerun_goes_unwarned(current: Ledger, books: Books, plan: Showing
   prove current.is_account_of(clip, account, books.pending, books.pools)
   prove current.enters_all(clip, account.entries, books.pending)
   prove any entry in account.entries { entry.showing == plan and entry.cover != :uncovered }
-  prove any grant in account.licenses { grant.terms.permits(plan) }
+  prove any grant in account.licenses {
+    grant.terms.permits(plan) and current.clears(grant.cleared_for, clip, plan)
+  }
 }
