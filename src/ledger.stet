@@ -68,24 +68,14 @@ pub fn Ledger.books(self) -> Books {
   log = in_order(@log)
   var accounts = @empty_accounts(), pools = @empty_pools()
   prove @is_tally(accounts, pools)
-  prove @has_entered(accounts, [], [])
   for at, showing in log {
+    // The accounts and the pools are right for the showings so far, and have no others.
     invariant @is_tally(accounts, pools) and @has_entered(accounts, log[..at], [])
 
     spec before = accounts
     proof comes_next(self, accounts, log[..at], [], showing, :aired)
     @enter(showing, :aired, edit accounts, edit pools)
-    proof entering_adds_one(
-      self,
-      before,
-      accounts,
-      log[..at],
-      [],
-      showing,
-      :aired,
-      log[..at + 1],
-      [],
-    )
+    proof entering_adds_one(self, before, accounts, log[..at], [], showing, :aired)
   }
 
   for at, showing in pending {
@@ -94,17 +84,7 @@ pub fn Ledger.books(self) -> Books {
     spec before = accounts
     proof comes_next(self, accounts, log, pending[..at], showing, :planned)
     @enter(showing, :planned, edit accounts, edit pools)
-    proof entering_adds_one(
-      self,
-      before,
-      accounts,
-      log,
-      pending[..at],
-      showing,
-      :planned,
-      log,
-      pending[..at + 1],
-    )
+    proof entering_adds_one(self, before, accounts, log, pending[..at], showing, :planned)
   }
 
   spec tally = accounts
@@ -151,30 +131,17 @@ fn Ledger.enter(
   var cut = Cut(@catalog, showing.program, showing.date)
   clips = @catalog.clips_in(showing.program, showing.date).keys()
   for at, clip in clips {
-    invariant identical(cut.catalog, @catalog)
-      and cut.program == showing.program
-      and cut.date == showing.date
+    invariant @is_cut_of(cut, showing)
     invariant @is_tally(accounts, pools)
     invariant adds_entries(old accounts, accounts, clips[..at], showing, stage)
 
-    spec accounts_before = accounts
+    spec before = accounts
     spec pools_before = pools
     proof clip_is_ready(self, old accounts, accounts, pools, clips[..at], clip, showing, stage)
     edit account = accounts.get_or_insert_by(clip, () => Account.new([]))
     @enter_clip(clip, showing, stage, edit cut, edit account, edit pools)
-    proof clip_keeps_tally(
-      self, accounts_before, accounts, pools_before, pools, clip, showing, stage,
-    )
-    proof clip_adds_entry(
-      old accounts,
-      accounts_before,
-      accounts,
-      clips[..at],
-      clips[..at + 1],
-      clip,
-      showing,
-      stage,
-    )
+    proof clip_keeps_tally(self, before, accounts, pools_before, pools, clip, showing, stage)
+    proof clip_adds_entry(old accounts, before, accounts, clips[..at], clip, showing, stage)
   }
 }
 
@@ -187,14 +154,10 @@ fn Ledger.enter_clip(
   edit account: Account,
   edit pools: Pools,
 ) {
-  proved require identical(cut.catalog, @catalog)
-    and cut.program == showing.program
-    and cut.date == showing.date
+  proved require @is_cut_of(cut, showing)
   proved require @has_pools(pools), @are_licenses_of(clip, account.licenses)
   proved require every _, pool in pools { pool.ends_by(showing, stage) }
-  claim identical(cut.catalog, @catalog)
-    and cut.program == showing.program
-    and cut.date == showing.date
+  claim @is_cut_of(cut, showing)
   claim @is_step(clip, old account, account, old pools, pools, showing, stage)
 
   earlier = if stage == :aired { @earlier_charge(clip, showing, account) } else { none }

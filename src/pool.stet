@@ -124,9 +124,4 @@ pub spec fn Pool.is_after(
 proof fn hindsight_agrees(pool: Pool, showing: Showing, stage: Stage) {
   require pool.ends_by(showing, stage)
   claim pool.has_play(showing, stage) != pool.was_used_up(showing, stage)
-
-  prove every other in pool.aired { pool.is_taken_by(other, :aired) }
-  prove every other in pool.planned { pool.is_taken_by(other, :planned) }
-
-  if pool.planned.keys().first() is some(plan) { prove pool.is_taken_by(plan, :planned) }
 }

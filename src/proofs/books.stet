@@ -14,6 +14,10 @@ spec fn Ledger.are_granted_by(self, ids: [Text], clip: Text, grants: [Grant]) ->
     }
 }
 
+spec fn Ledger.is_cut_of(self, cut: Cut, showing: Showing) -> Bool {
+  identical(cut.catalog, @catalog) and cut.program == showing.program and cut.date == showing.date
+}
+
 spec fn Ledger.has_accounts(self, accounts: Accounts) -> Bool {
   every _, license in @licenses {
     every clip, _ in license.clips { accounts.has(clip) }
@@ -41,6 +45,7 @@ spec fn are_pooled(accounts: Accounts, pools: Pools) -> Bool {
   }
 }
 
+// What holds between one clip and the next, as the books are worked out.
 spec fn Ledger.is_tally(self, accounts: Accounts, pools: Pools) -> Bool {
   opaque
   @has_accounts(accounts)
@@ -215,14 +220,14 @@ proof fn entering_adds_one(
   planned: [Showing],
   showing: Showing,
   stage: Stage,
-  now_aired: [Showing],
-  now_planned: [Showing],
 ) {
   require current.has_entered(before, aired, planned),
     current.adds_showing(before, after, showing, stage)
-  require now_aired == if stage == :aired { aired + [showing] } else { aired }
-  require now_planned == if stage == :planned { planned + [showing] } else { planned }
-  claim current.has_entered(after, now_aired, now_planned)
+  claim if stage == :aired {
+    current.has_entered(after, aired + [showing], planned)
+  } else {
+    current.has_entered(after, aired, planned + [showing])
+  }
 }
 
 proof fn clip_is_ready(
@@ -257,17 +262,14 @@ proof fn clip_adds_entry(
   before: Accounts,
   after: Accounts,
   done: [Text],
-  now_done: [Text],
   clip: Text,
   showing: Showing,
   stage: Stage,
 ) {
-  require adds_entries(first, before, done, showing, stage), now_done == done + [clip]
+  require adds_entries(first, before, done, showing, stage)
   require differ_only_in(before, after, clip)
   require is_one_longer(before.get(clip)?.entries else [], after[clip].entries, showing, stage)
-  claim adds_entries(first, after, now_done, showing, stage)
-
-  prove adds_entries(before, after, [clip], showing, stage)
+  claim adds_entries(first, after, done + [clip], showing, stage)
 }
 
 // A play that's taken later doesn't change what was due to earlier entries.
@@ -371,9 +373,6 @@ proof fn step_keeps_pooled(
     spec is_latest = latest.showing == showing
       and latest.stage == stage
       and is_charged_to(latest, was.licenses, id)
-    prove is_charged(after[clip], id, showing, stage)
-      == (is_charged(was, id, showing, stage) or is_latest)
-    prove pools_before.has(id)
     prove pool.is_taken_by(showing, stage)
       == (pools_before[id].is_taken_by(showing, stage) or is_latest)
     prove pools_before[id].is_taken_by(showing, stage)
@@ -406,11 +405,9 @@ proof fn clip_keeps_tally(
 
   was = account_for(before, clip)
   latest = after[clip].entries.last() else return
-  prove current.is_sound(clip, was, pools_before)
   step_keeps_sound(current, clip, was, after[clip], pools_before, pools, showing, stage)
   step_keeps_pooled(before, after, pools_before, pools, clip, was, latest)
   prove every other, account in before { current.is_sound(other, account, pools) } by {
-    prove current.is_sound(other, account, pools_before)
     past_stays_due(
       account.entries,
       account.licenses,
@@ -421,8 +418,6 @@ proof fn clip_keeps_tally(
       was.licenses,
     )
   }
-
-  prove current.has_pools(pools)
 }
 
 proof fn tally_gives_books(current: Ledger, accounts: Accounts, log: [Showing], books: Books) {
@@ -443,21 +438,9 @@ proof fn tally_gives_books(current: Ledger, accounts: Accounts, log: [Showing], 
           == current.is_owed(clip, showing, stage, books.pending)
       }
     }
-
-    prove current.enters_all(clip, account.entries, books.pending)
   }
 
-  prove are_pooled(accounts, books.pools)
-  prove books.pools_every_charge()
   prove every clip: Text {
     if current.needs_account(clip, books.pending) { accounts.has(clip) }
-  } by {
-    prove every showing in current.log {
-      if current.shows(showing, clip) { has_entry(accounts, clip, showing, :aired) }
-    }
-
-    prove every showing in books.pending {
-      if current.shows(showing, clip) { has_entry(accounts, clip, showing, :planned) }
-    }
   }
 }

@@ -227,8 +227,6 @@ pub proof fn no_cover_without_clearance(
       }
   }
 
-  prove current.is_account_of(clip, account, books.pending, books.pools)
-
   :charged(at) | :free(at, _) = entry.cover else return
   grant = account.licenses[at]
   prove current.grants(clip, grant) and entry.fits(grant)
