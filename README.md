@@ -25,7 +25,8 @@ TIME              CHANNEL  PROGRAM        CLIP             PROBLEM
 | Report | What it lists |
 |-|-|
 | `plays check` | planned showings that lack cover, and why |
-| `plays remaining [CLIP]` | each license's plays: spent, left, reserved by plans, and spare after those |
+| `plays remaining [CLIP]` | each license's plays, for each of its clips: spent, left, reserved by plans, and spare after those |
+| `plays license ID` | a license's clips, with their programs, the transmissions that were charged or free, and the plans that reserve a play |
 | `plays relicense` | the clips to relicense or replace, with channels, dates and the programs to edit |
 | `plays history [CLIP]` | each broadcast of a clip: charged, free or uncovered |
 | `plays planned [CLIP]` | the same for the schedule |
@@ -46,11 +47,15 @@ They're UTF-8 CSV with a header, as in demo/. Other columns are ignored. Names m
 case, their kind of spaces, quotes and dashes, or any invisible marks in them. `load` takes several
 files at once, and one mistake in them means that nothing is loaded.
 
-**Licenses** have a row each. One with an id that's already loaded amends it.
+**Licenses** have a row for each clip, or for each program that a clip is cleared for. A license's rows
+are gathered from all the files of a load, and replace all that it had. They have to agree in all but
+`clip` and `cleared_for`. No row can be repeated, and a clip can't have both `all` and a program.
 
 | Column | Holds |
 |-|-|
 | license, clip | the license's id, and the clip's name |
+| cleared_for | one program that the clip may be used in, listed yet or not, or `all`. A file without this column means `all`, but a cell can't be blank |
+| counting | `each` if each clip has the plays to itself, or `shared`. With one clip it's optional, and means `each` |
 | channels | names such as `One;Two`, or `all` |
 | from, until | the first and last days, such as `2027-01-31`. `until` may be `perpetual` |
 | plays | a number, or `unlimited` |
@@ -64,6 +69,21 @@ a clip, keep its row with an `until` date, and add the new clip with a `from` da
 **Logs and schedules** have `time`, `channel` and `program`. A time such as `2027-01-31 20:00` is in
 the ledger's time zone, unless it has an offset. Logs can overlap and come in any order. A schedule
 replaces the whole coming schedule, on every channel, unless you pass `--add`.
+
+## Named programs and shared plays
+A license is *cleared* for a clip in a showing if the clip has `all`, or if every way that the showing
+gets the clip, in that day's cut, goes through a program that the license names for it. The showing's
+own program counts. Only a cleared license is charged or reserved, or gives a free repeat. So a license
+for Sea Wars covers Convoy in a compilation of Sea Wars, unless that also gets Convoy another way.
+
+Two licenses never combine to cover one clip's showing. If a compilation gets Convoy from both Sea Wars
+and Coming Home, a license for each isn't enough. One license has to name both, or the compilation.
+
+A showing takes one play of a shared license, however many of its clips are charged to it, so the last
+play covers them all. Each clip still chooses its own license, and has its own free periods. A late log
+can take a shared play from another clip's later broadcast, and says so. `remaining` shows the whole
+pool's figures on each of the license's rows, and ends their status with "(shared)". `plays license`
+counts by clip, so its columns can add up to more than the pool has used.
 
 ## When a plan stops reserving
 A plan *waits*, and holds its plays, until you remove or reschedule it, or the log does one of these:
@@ -102,7 +122,9 @@ if the record really is wrong. To take something out:
 
 The ledger's file has a checksum. Every command refuses one that's damaged and leaves it alone, so
 restore it from a backup. A ledger from before checksums still opens, and gets one at its next change,
-after which earlier versions can't read it. Damage from before then may go unnoticed.
+after which earlier versions can't read it. Damage from before then may go unnoticed. A ledger from when
+a license had one clip opens too, with every clip cleared for `all`. Those versions can't read its
+licenses after its next change.
 
 NOTES.md has the finer rules, such as which of two licenses is charged.
 
@@ -116,14 +138,19 @@ commands that finish.
 - Each clip has one account, with all of its licenses and no others. The account has every
   transmission of the clip once, in time order, and then every waiting plan once, in time order.
 - Each of those is charged to one license, recorded as a free repeat or left uncovered.
-- No license is used outside its channels or dates. Its spent and reserved plays add up to no more
-  than it has, and equal the transmissions and plans that are charged to it. Plans spend nothing.
-- A free repeat follows a charged showing on the same license, within the contract's hours, channels
-  and number of repeats. So it never follows from another free repeat. A showing is free whenever
-  such a period has room for it.
+- No license covers a clip outside its channels or dates, or where it isn't cleared, even as a free
+  repeat.
+- A license's spent and reserved plays equal the transmissions and plans that are charged to it, and
+  add up to no more than it has. They're counted for each clip, unless it's shared. Then they're
+  counted across all its clips, and a showing counts once. Plans spend nothing.
+- A free repeat follows a charged showing of the same clip on the same license, within the contract's
+  hours, channels and number of repeats. So it never follows from another free repeat. A showing is
+  free whenever such a period has room for it, and that license is cleared.
 - Otherwise a transmission stays on the license that the record has it on, if that can take it in its
   turn. A new charge goes to a suitable license that no other suitable one ends before. A showing is
-  uncovered only if no suitable license has a play to spare.
+  uncovered only if no suitable license has a play to spare. A suitable license is one that's cleared,
+  and good on that channel and day. A shared one has a play for all of a showing's clips unless
+  earlier showings took them all, with every transmission earlier than any plan.
 - A plan waits just until the log carries it out or encloses it. One transmission carries out one plan
   at most. So the log never ends a plan that's over 15 minutes later than all of it, or one that's over
   three hours from every transmission on its channel.
@@ -138,8 +165,9 @@ commands that finish.
   both.
 - Loading a schedule keeps every plan that was read, and every old one whose time has passed. Only
   that and `remove plan` change the schedule.
-- `remaining` has one row for each license. Its plays, spent, left, reserved and spare are counted
-  from the account, and it says "open" just when the license is in date and has a play to spare.
+- `remaining` has one row for each clip of each license. Its plays, spent, left, reserved and spare are
+  counted from the clip's account, or from all the clips' if it's shared. It says "open", or for a
+  shared one "open (shared)", just when the license is in date and has a play to spare.
 - `check` has one row for each clip that lacks cover in a waiting plan, and no others. Unless it
   fails, it exits with 1 if there's such a row. Otherwise it exits with 3 if it's strict and a waiting
   plan is overdue or unlisted, and else with 0.
@@ -154,17 +182,21 @@ breaks this rule.
 **Only tested:**
 - Reading files, names and times, including which day a time falls on, and which kind of load,
   ledger, time and `--add` a command line means.
+- Gathering a license's rows, and refusing those that don't agree.
 - That loading licenses or programs stores what was read, that `remove` takes out the thing that you
   name, that a loop of programs is refused, and that a fair change is accepted. So is that a row
   which is already in the log replaces nothing.
 - Breaking ties between licenses, and choosing the oldest free period.
 - That a report, which works the accounts out again, agrees with the record.
 - The order of a report's rows, its other columns, how times are written, and printing. So are the
-  other reports, what `check`'s notes say, and what a load or a removal says.
+  other reports, the reason that a showing is uncovered, what `check`'s notes say, and what a load or
+  a removal says.
 - That the ledger's file reads back, that every command writes and tests its checksum, and that older
   files open. So is that a crash, a power cut or two runs at once leave it whole.
 
 Random sessions of commands are also compared with a separate, slow model, from the files' text to the
 reports' cells. They include dated re-edits, late and corrected logs, plans that air off their time,
-both changes of the clocks, and licenses that come, change and go. Each command takes up to about
-2 seconds and 1 GB on five years of five channels, with 876,000 clip broadcasts.
+both changes of the clocks, and licenses that come, change and go, with several clips, named programs
+and shared plays. Each command takes up to about 2 seconds and 1 GB on five years of five channels,
+with 876,000 clip broadcasts. It takes longer if a clip that's often shown has hundreds of licenses that
+name programs.
