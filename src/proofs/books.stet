@@ -290,10 +290,23 @@ proof fn past_stays_due(
 
   claim follows_rules(entries, licenses, record, pools)
 
-  prove every entry in entries {
-    were_used_up(pools, licenses, entry.showing, entry.stage)
-      == were_used_up(before, licenses, entry.showing, entry.stage)
+  // This spells out follows_rules, since the search is slow without it.
+  prove every at, entry in entries {
+    is_due(
+      entry,
+      charge_on_record(entry, licenses, record),
+      licenses,
+      entries[..at],
+      were_used_up(pools, licenses, entry.showing, entry.stage),
+    )
   } by {
+    prove is_due(
+      entry,
+      charge_on_record(entry, licenses, record),
+      licenses,
+      entries[..at],
+      were_used_up(before, licenses, entry.showing, entry.stage),
+    )
     same_were_used_up(licenses, before, pools, entry.showing, entry.stage)
   }
 }
