@@ -1,7 +1,9 @@
 # Notes
 
 ## Open questions about the spec
-None.
+- Should a channel be able to take a name that another has given up, as when two swap names? It's
+  refused while the other is in any license, transmission or plan. An old log doesn't say which of the
+  two it means, so loading it again would count its broadcasts twice, against rule 6.
 
 ## Rules that must always hold
 1. Every broadcast of a clip, however deep inside a compilation, is counted exactly once: it's
@@ -13,7 +15,7 @@ None.
    charged is the suitable one that ends first.
 5. A planned showing only reserves a play. Nothing but a real transmission spends one.
 6. What has been used isn't forgotten or counted twice, whether a log is loaded again, a program is
-   re-edited or the power fails.
+   re-edited, a channel is renamed or the power fails.
 7. A transmission leaves the log only by `remove transmission`, or by a clash under `--correct`.
 8. A plan keeps its plays until the log carries it out or encloses it within six hours, or it's removed
    or rescheduled. But a real transmission takes a play that a plan had reserved.
@@ -21,6 +23,8 @@ None.
 10. No clip is ever covered by a license that isn't cleared for it in that showing.
 11. A showing never takes two plays of a shared license, whose spent and reserved plays, across all
     clips, never exceed what it has.
+12. After a rename, every report shows the channel by its new name alone.
+13. A refused rename changes nothing.
 
 ## Other rules
 - A clip counts once in a broadcast, even if a compilation gets it from two programs.
@@ -70,7 +74,14 @@ None.
 - A program that's in several files of one load has the rows of them all.
 - A part with no dates counts for past broadcasts too. A program can't contain itself, or a program
   that isn't listed.
-- Names are printed as they were first spelled, with single spaces and no direction marks.
+- Names are printed as they were first spelled, or as a channel was last renamed, with single spaces
+  and no direction marks.
+- A channel's earlier names go on meaning it, in files and commands, even as the OLD of a rename.
+- A rename moves no charge or reservation. Showings at the same instant take their turns, and are
+  listed, in the order of their channels' first names. `relicense` sorts by the new names.
+- A channel that's no longer in any license, transmission or plan can't be renamed. Another can take
+  one of its names, and then the rest are forgotten.
+- A new name counts as blank, or as `all`, if it matches that as names do.
 - Look-alike names that an older ledger already has as two, such as "Sea Wars" with an ordinary and a
   no-break space, stay two. If one is in `unlisted`, list it as a program that contains the other.
 - A change is saved before its summary is printed, so it stands even if printing fails.
@@ -79,5 +90,6 @@ None.
   code, even with `--strict`. `relicense` lists those.
 - An uncovered showing's reason looks only at the licenses that are cleared for it. If the clip has
   licenses, but none is cleared, it's "no license cleared for" the showing's own program.
-- `relicense` names every program that has the clip in an uncovered plan, even one that it's cleared for.
+- In `relicense`, "replace in" names every program that holds the clip in an uncovered plan, even one
+  that it's cleared for.
 - `relicense` counts every uncovered showing, including any that a new contract might make a free repeat.
