@@ -6,8 +6,13 @@ import ./problem { Problem }
 
 pub type Subject = channel | clip | license | program
 
-// The keys come from `key`, or in an older ledger from `unicode.name_key`.
-pub data Names { spellings: Map<(Subject, Text), Text> = Map() }
+pub data Names {
+  // The keys come from `key`, or from `unicode.name_key` in an older ledger or after a rename.
+  spellings: Map<(Subject, Text), Text> = Map(),
+  // What to print for each channel that has been renamed. Everything else keeps its first spelling,
+  // which breaks ties between showings, so that a rename can't move a charge.
+  renamed: Map<Text, Text> = Map(),
+}
 
 pub fn Names.learn(edit self, subject: Subject, typed: Str) -> Text {
   if @spelling(subject, typed) is some(known) { return known }
@@ -16,6 +21,34 @@ pub fn Names.learn(edit self, subject: Subject, typed: Str) -> Text {
 
 pub fn Names.find(self, subject: Subject, typed: Str) -> Text {
   @spelling(subject, typed) else fail Problem("there's no {subject.name} named {typed}")
+}
+
+// All that prints a channel has to go through here.
+pub fn Names.channel_name(self, channel: Text) -> Text { @renamed.get(channel) else channel }
+
+// Its earlier names go on meaning it, or an old log that's loaded again would be counted twice. So
+// it can take a name of another channel only if that isn't `in_use`, and is then forgotten.
+pub fn Names.rename_channel(edit self, channel: Text, typed: Str, in_use: Set<Text>) {
+  name = tidy(typed)
+  if key(name) == "" or key(name) == "all" or name.contains(";") {
+    fail Problem("a channel can't be named \"{name}\", since no license could list it")
+  }
+
+  // These two differ only where an older ledger has look-alikes.
+  owners = [@spelling(:channel, typed) else channel, @spelling(:channel, name) else channel]
+  others = owners.filter(owner => owner != channel)
+  if others.first_where(other => in_use.has(other)) is some(other) {
+    fail Problem(
+      "the name {name} belongs to the channel {@channel_name(other)}, and channels are never merged"
+    )
+  }
+
+  @spellings.retain(((subject, _), owner) => subject != :channel or not others.has(owner))
+  @renamed.retain((owner, _) => not others.has(owner))
+  @spellings[(:channel, unicode.name_key(typed))] = channel
+  @spellings[(:channel, unicode.name_key(name))] = channel
+  _ = @spellings.get_or_insert((:channel, key(name)), channel)
+  @renamed[channel] = name
 }
 
 // Look-alikes that an older ledger has as two names stay two, or a log that's loaded again would

@@ -75,3 +75,67 @@ test "a name that's copied from a report is the same name" (seed: u64) {
   in_csv = printf.replace_control_chars(name)
   expect names.learn(:program, in_table) == name and names.learn(:program, in_csv) == name
 }
+
+fn channels(known: [Str]) -> Names {
+  var names = Names {}
+  for name in known { _ = names.learn(:channel, name) }
+  names
+}
+
+fn Names.printed(edit self, typed: Str) -> Text { @channel_name(@learn(:channel, typed)) }
+
+test "every spelling of a channel's old and new names means it" (seed: u64) {
+  var rng = random.new(seed), names = Names {}
+  var had: List<Seen> = [any_name(edit rng)]
+  channel = names.learn(:channel, any_spelling(had[0], edit rng))
+  for _ in 0..10 {
+    had.push(any_name(edit rng))
+    typed = any_spelling(had[had.size - 1], edit rng)
+    names.rename_channel(channel, typed, Set.of([channel]))
+    expect names.channel_name(channel) == Names {}.printed(typed)
+    for name in had {
+      expect names.find(:channel, any_spelling(name, edit rng)) == channel
+    }
+  }
+}
+
+test "a channel can't have a name that no license could list" {
+  var names = channels(["One"])
+  typed = each("", " \u{a0}", "\u{200b}", "all", " ALL ", "a\u{ad}ll", ";", "One;Two")
+  expect names.rename_channel("One", typed, Set.of(["One"])) fails Problem { .. }
+  expect names == channels(["One"])
+}
+
+test "a channel can't take an old or new name of one that's in use" {
+  var names = channels(["One", "Two"])
+  in_use = Set.of<Text>(["One", "Two"])
+  names.rename_channel("Two", "Yesterday", in_use)
+  before = copy names
+  expect names.rename_channel("One", each("two", "YESTERDAY"), in_use) fails Problem { .. }
+  expect names == before
+}
+
+test "a channel that's out of use is forgotten when one of its names is taken" {
+  var names = channels(["One", "Two"])
+  _ = names.learn(:program, "Two")
+  names.rename_channel("Two", "Yesterday", Set.of(["One", "Two"]))
+  (taken, left) = each(("two", "yesterday"), ("yesterday", "Two"))
+  names.rename_channel("One", taken, Set.of(["One"]))
+  expect names.find(:channel, taken) == "One" and names.channel_name("One") == taken
+  expect names.find(:channel, left) fails Problem { .. }
+  expect names.printed(left) == left and names.find(:program, "two") == "Two"
+}
+
+test "look-alike channels that an older ledger has as two stay two through a rename" {
+  var names = Names {}
+  known: List<Text> = ["BBC One", "BBC  One", "Kids' TV", "Kids’ TV"]
+  for name in known { names.spellings[(:channel, unicode.name_key(name))] = name }
+  names.add_missing_keys()
+  in_use = Set.of(known)
+  expect names.rename_channel("BBC One", "bbc  one", in_use) fails Problem { .. }
+  expect names.rename_channel("BBC  One", "bbc  one", in_use) fails Problem { .. }
+  names.rename_channel("BBC  One", "Yesterday", in_use)
+  names.rename_channel("Kids’ TV", "KIDS’ TV", in_use)
+  names.add_missing_keys()
+  expect known.map(name => names.printed(name)) == ["BBC One", "Yesterday", "Kids' TV", "KIDS’ TV"]
+}
