@@ -3,6 +3,7 @@ import ./clashes { Clash, OnClash, adds_no_double, is_merged }
 import ./clocks { Clocks }
 import ./input
 import ./ledger { Books, Ledger, Outcome, Revision, keeps_past }
+import ./names { Names }
 import ./problem { Problem }
 import ./sheet { Sheet }
 import ./showing { Showing }
@@ -62,7 +63,7 @@ pub fn load_log(edit current: Ledger, sheets: [Sheet], now: Moment, on_clash: On
   local = Clocks(current.zone)
   files = input.logs(sheets, local, now, edit current.names)
   merged = clashes.merge(edit current.log, files, on_clash) catch clash {
-    fail refusal(clash, sheets[clash.file].name, local)
+    fail refusal(clash, sheets[clash.file].name, current.names, local)
   }
 
   var loaded = Set<Showing>()
@@ -73,7 +74,7 @@ pub fn load_log(edit current: Ledger, sheets: [Sheet], now: Moment, on_clash: On
     + settle(edit current, may_revise: true)
 }
 
-fn refusal(clash: Clash, file_name: Str, local: Clocks) -> Problem {
+fn refusal(clash: Clash, file_name: Str, names: Names, local: Clocks) -> Problem {
   more = if clash.count > 1 {
     ", the first of {clash.count} that the file clashes with"
   } else {
@@ -81,14 +82,14 @@ fn refusal(clash: Clash, file_name: Str, local: Clocks) -> Problem {
   }
 
   Problem(
-    "nothing was loaded, since {row_text(clash.row, local)} in {file_name} clashes with "
-      + "{row_text(clash.logged, local)}{more}. "
+    "nothing was loaded, since {row_text(clash.row, names, local)} in {file_name} clashes with "
+      + "{row_text(clash.logged, names, local)}{more}. "
       + "Pass --correct to replace the old with the new, or --add to keep both"
   )
 }
 
-fn row_text(row: Showing, local: Clocks) -> Text {
-  "{row.program} on {row.channel} at {local.text(row.at)}"
+fn row_text(row: Showing, names: Names, local: Clocks) -> Text {
+  "{row.program} on {names.channel_name(row.channel)} at {local.text(row.at)}"
 }
 
 // The sheets are the whole coming schedule, unless they're an addition to it. Plans from before
@@ -173,6 +174,19 @@ fn Slot.showing(self, current: Ledger) -> Showing {
   }
 }
 
+pub fn rename_channel(edit current: Ledger, typed_old: Str, typed_new: Str) -> Text {
+  claim if succeeds { settles(old current, current, may_revise: false) }
+  claim identical(current, Ledger { ..old current, names: current.names, history: current.history })
+
+  channel = current.names.find(:channel, typed_old)
+  in_use = current.channels()
+  if not in_use.has(channel) { fail Problem("there's no channel named {typed_old}") }
+  was = current.names.channel_name(channel)
+  current.names.rename_channel(channel, typed_new, in_use)
+  "Renamed the channel {was} to {current.names.channel_name(channel)}.\n"
+    + settle(edit current, may_revise: false)
+}
+
 fn unlisted_note(current: Ledger, showings: Set<Showing>) -> Text {
   unlisted = current.catalog.unlisted(showings.map(each => each.program))
   if unlisted.is_empty() { return "" }
@@ -192,14 +206,17 @@ fn settle(edit current: Ledger, may_revise: Bool) -> Text {
   if not may_revise and revisions.first() is some(first) {
     fail Problem(
       "nothing was changed, since it would revise {broadcasts(revisions.size)} on record. "
-        + "{describe(first, local)}. If the record is wrong, add --correct. "
+        + "{describe(first, current.names, local)}. If the record is wrong, add --correct. "
         + "Otherwise give a renewed license a new id, or give a re-edit its dates"
     )
   }
 
   var notes = ""
   if not revisions.is_empty() { notes += "Revised {broadcasts(revisions.size)}:\n" }
-  for revision in revisions.first_items(max_listed) { notes += "  {describe(revision, local)}\n" }
+  for revision in revisions.first_items(max_listed) {
+    notes += "  {describe(revision, current.names, local)}\n"
+  }
+
   if revisions.size > max_listed { notes += "  and {revisions.size - max_listed} more\n" }
   notes + warnings(books)
 }
@@ -222,8 +239,9 @@ fn warnings(books: Books) -> Text {
 
 fn broadcasts(count: Int) -> Text { count.with_noun("clip broadcast", "clip broadcasts") }
 
-fn describe(revision: Revision, local: Clocks) -> Text {
-  "{revision.clip} on {revision.showing.channel} at {local.text(revision.showing.at)} "
+fn describe(revision: Revision, names: Names, local: Clocks) -> Text {
+  channel = names.channel_name(revision.showing.channel)
+  "{revision.clip} on {channel} at {local.text(revision.showing.at)} "
     + "goes from {standing(revision.was)} to {standing(revision.now)}"
 }
 

@@ -39,6 +39,18 @@ pub data Ledger {
 
 pub Ledger is Bytes { is_saved = true }
 
+// The channels that any license, transmission or plan has.
+pub fn Ledger.channels(self) -> Set<Text> {
+  var found = Set<Text>()
+  for _, license in @licenses {
+    if license.terms.channels is :only(listed) { found.extend(listed) }
+  }
+
+  for aired in @log { found.add(aired.channel) }
+  for plan in @schedule { found.add(plan.channel) }
+  found
+}
+
 pub data Books {
   accounts: List<(Text, Account)>,  // By clip, in order of name.
   pools: Pools,

@@ -26,6 +26,7 @@ type Command =
   | init(zone: Text)        // start a ledger, for a time zone such as Europe/London
   | load(Load)              // add CSV files to the ledger
   | remove(Removal)         // take a mistake out of the ledger
+  | rename(Renaming)        // give a channel a new name
   | remaining(clip: Text?)  // list the plays left on each license, by clip
   | license(id: Text)       // list a license's clips, their programs and what each has used
   // list the planned showings that lack cover, and exit with 1 if there are any
@@ -45,6 +46,9 @@ type Removal =
   | license(id: Text, Correction)                           // remove a license
   | transmission(time: Text, channel: Text, program: Text)  // remove one that never went out
   | plan(time: Text, channel: Text, program: Text)          // remove a planned showing
+
+type Renaming =
+  | channel(old: Text, new: Text)  // call a channel by a new name, also for the past
 
 data Correction {
   correct: Bool,  // allow this to change what's on record for past broadcasts
@@ -138,6 +142,12 @@ fn remove(path: Path, what: Removal) -> Text {
   })
 }
 
+fn rename(path: Path, what: Renaming) -> Text {
+  store.update(path, (edit current) => match what {
+    :channel(from, to) => changes.rename_channel(edit current, from, to)
+  })
+}
+
 // The ledger as a report sees it.
 data View { current: Ledger, books: Books, local: Clocks, now: Moment }
 
@@ -196,7 +206,7 @@ fn run(options: Options) -> u8 {
     last store.load returned current and current.is_booked_in(books)
   }
 
-  claim before reports.remaining(books, _) {
+  claim before reports.remaining(books, _, _) {
     last store.load returned current
       and last Ledger.books returned all
       and current.is_booked_in(all)
@@ -233,8 +243,13 @@ fn run(options: Options) -> u8 {
     }
     :load(what) => print(load(path, what, options))
     :remove(what) => print(remove(path, what))
-    :remaining(clip) =>
-      _ = show(path, options, clip, v => reports.remaining(v.books, v.local.date(v.now)))
+    :rename(what) => print(rename(path, what))
+    :remaining(clip) => _ = show(
+      path,
+      options,
+      clip,
+      v => reports.remaining(v.books, v.current.names, v.local.date(v.now)),
+    )
     :license(id) => _ = show(path, options, none, v => reports.clips_of(v.current, v.books, id))
     :check(flags) => {
       report = show(path, options, none, v => reports.check(v.current, v.books, v.local, v.now))
@@ -242,10 +257,18 @@ fn run(options: Options) -> u8 {
       if flags.strict and report.note is not none { return in_doubt }
     }
     :relicense => _ = show(path, options, none, v => reports.relicense(v.current, v.books))
-    :history(clip) =>
-      _ = show(path, options, clip, v => reports.showings(v.books, :aired, v.local, v.now))
-    :planned(clip) =>
-      _ = show(path, options, clip, v => reports.showings(v.books, :planned, v.local, v.now))
+    :history(clip) => _ = show(
+      path,
+      options,
+      clip,
+      v => reports.showings(v.books, :aired, v.current.names, v.local, v.now),
+    )
+    :planned(clip) => _ = show(
+      path,
+      options,
+      clip,
+      v => reports.showings(v.books, :planned, v.current.names, v.local, v.now),
+    )
     :unlisted => _ = show(path, options, none, v => reports.unlisted(v.current, v.books))
   }
 

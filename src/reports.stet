@@ -5,6 +5,7 @@ import ./account { Account, Stage }
 import ./clocks { Clocks }
 import ./ledger { Books, Ledger, Use }
 import ./license { Allowance, Channels, Grant, Programs, Terms }
+import ./names { Names }
 import ./pool { Pools }
 import ./problem { Problem }
 
@@ -107,7 +108,7 @@ spec fn are_balances(
     }
 }
 
-pub fn remaining(books: Books, today: time.Date) -> Report {
+pub fn remaining(books: Books, names: Names, today: time.Date) -> Report {
   claim result.lists_balances(books.accounts, books.pools, today)
 
   var rows = List<List<Text>>()
@@ -116,7 +117,7 @@ pub fn remaining(books: Books, today: time.Date) -> Report {
     for license in 0..account.licenses.size {
       invariant rows.size == before.size + license and rows[..before.size] == before
 
-      rows.push(balance(clip, account, license, books.pools, today))
+      rows.push(balance(clip, account, license, books.pools, names, today))
     }
   }
 
@@ -135,6 +136,7 @@ fn balance(
   account: Account,
   license: Size,
   pools: Pools,
+  names: Names,
   today: time.Date,
 ) -> List<Text> {
   require license < account.licenses.size
@@ -153,7 +155,7 @@ fn balance(
   [
     clip,
     id,
-    channel_list(terms.channels),
+    channel_list(terms.channels, names),
     if terms.last_day is some(day) { "{day}" } else { "perpetual" },
     plays_after(terms.plays, 0),
     "{spent}",
@@ -164,9 +166,9 @@ fn balance(
   ]
 }
 
-fn channel_list(channels: Channels) -> Text {
+fn channel_list(channels: Channels, names: Names) -> Text {
   match channels {
-    :only(names) => names.join("; ")
+    :only(listed) => listed.map(channel => names.channel_name(channel)).sorted().join("; ")
     :all => "all"
   }
 }
@@ -218,11 +220,11 @@ fn program_list(programs: Programs) -> Text {
   }
 }
 
-spec fn is_row_for(row: [Text], use: Use, local: Clocks) -> Bool {
+spec fn is_row_for(row: [Text], use: Use, names: Names, local: Clocks) -> Bool {
   showing = use.entry.showing
   row.size == 5
     and row[0] == local.text(showing.at)
-    and row[1] == showing.channel
+    and row[1] == names.channel_name(showing.channel)
     and row[2] == showing.program
     and row[3] == use.clip
 }
@@ -232,11 +234,11 @@ spec fn is_row_for(row: [Text], use: Use, local: Clocks) -> Bool {
 pub fn check(current: Ledger, books: Books, local: Clocks, now: Moment) -> Report {
   claim result.rows.size == books.gaps(:planned).size
   claim every gap in books.gaps(:planned) {
-    any row in result.rows { is_row_for(row, gap, local) }
+    any row in result.rows { is_row_for(row, gap, current.names, local) }
   }
 
   claim every row in result.rows {
-    any gap in books.gaps(:planned) { is_row_for(row, gap, local) }
+    any gap in books.gaps(:planned) { is_row_for(row, gap, current.names, local) }
   }
 
   claim result.rows.is_empty() == not books.has_uncovered_plan()
@@ -245,7 +247,8 @@ pub fn check(current: Ledger, books: Books, local: Clocks, now: Moment) -> Repor
   notes = doubts(current, books, now)
   Report {
     headings: ["time", "channel", "program", "clip", "problem"],
-    rows: books.uncovered(:planned).map(use => showing_cells(use, local) + [why_uncovered(use)]),
+    rows: books.uncovered(:planned)
+      .map(use => showing_cells(use, current.names, local) + [why_uncovered(use, current.names)]),
     if_empty: "No planned showing lacks cover ({books.pending.size} checked).",
     note: if notes.is_empty() { none } else { notes.join("\n") },
   }
@@ -273,13 +276,13 @@ fn doubts(current: Ledger, books: Books, now: Moment) -> List<Text> {
   notes
 }
 
-fn showing_cells(use: Use, local: Clocks) -> List<Text> {
+fn showing_cells(use: Use, names: Names, local: Clocks) -> List<Text> {
   showing = use.entry.showing
-  [local.text(showing.at), showing.channel, showing.program, use.clip]
+  [local.text(showing.at), names.channel_name(showing.channel), showing.program, use.clip]
 }
 
 // Names the cleared license that came nearest to covering it.
-fn why_uncovered(use: Use) -> Text {
+fn why_uncovered(use: Use, names: Names) -> Text {
   showing = use.entry.showing
   if use.account.licenses.is_empty() { return "no license" }
   licenses = use.account.licenses.filter(grant => use.entry.is_cleared(grant))
@@ -303,7 +306,7 @@ fn why_uncovered(use: Use) -> Text {
     return "{next.id} is good only from {next.terms.first_day}"
   }
 
-  "no license for {showing.channel}"
+  "no license for {names.channel_name(showing.channel)}"
 }
 
 // A row for each clip and channel, since that's what a new license would have to name.
@@ -324,7 +327,7 @@ pub fn relicense(current: Ledger, books: Books) -> Report {
     holders = plans.flat_map(plan => current.catalog.holders(plan.program, clip, plan.date))
     report.rows.push([
       clip,
-      channel,
+      current.names.channel_name(channel),
       "{uses[0].entry.showing.date}",
       "{uses[uses.size - 1].entry.showing.date}",
       "{aired}",
@@ -349,12 +352,12 @@ fn action(has_aired: Bool, holders: [Text]) -> Text {
 }
 
 // What covers each broadcast of a clip, or each planned one.
-pub fn showings(books: Books, stage: Stage, local: Clocks, now: Moment) -> Report {
+pub fn showings(books: Books, stage: Stage, names: Names, local: Clocks, now: Moment) -> Report {
   uses = books.uses(use => use.entry.stage == stage)
   overdue = stage == :planned and uses.any(use => use.entry.showing.at < now)
   Report {
     headings: ["time", "channel", "program", "clip", "cover", "license", "detail"],
-    rows: uses.map(use => showing_cells(use, local) + cover_cells(use, local)),
+    rows: uses.map(use => showing_cells(use, names, local) + cover_cells(use, names, local)),
     if_empty: if stage == :aired {
       "No broadcasts to list."
     } else {
@@ -368,7 +371,7 @@ pub fn showings(books: Books, stage: Stage, local: Clocks, now: Moment) -> Repor
   }
 }
 
-fn cover_cells(use: Use, local: Clocks) -> List<Text> {
+fn cover_cells(use: Use, names: Names, local: Clocks) -> List<Text> {
   match use.entry.cover {
     :charged(license) => [
       if use.entry.stage == :aired { "charged" } else { "reserved" },
@@ -380,10 +383,10 @@ fn cover_cells(use: Use, local: Clocks) -> List<Text> {
       [
         "free",
         use.account.licenses[license].id,
-        "repeats {local.text(began.at)} on {began.channel}",
+        "repeats {local.text(began.at)} on {names.channel_name(began.channel)}",
       ]
     }
-    :uncovered => ["uncovered", "", why_uncovered(use)]
+    :uncovered => ["uncovered", "", why_uncovered(use, names)]
   }
 }
 

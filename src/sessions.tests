@@ -219,7 +219,8 @@ fn compare_reports(real: Ledger, model: Librarian, london: Clocks) {
   books = real.books()
   now = Moment.epoch()
   for is_plan in [false, true] {
-    rows = reports.showings(books, if is_plan { :planned } else { :aired }, london, now).rows
+    rows =
+      reports.showings(books, if is_plan { :planned } else { :aired }, real.names, london, now).rows
     lines = model.lines.filter(line => line.is_plan == is_plan)
 
     // The model doesn't say why a showing is uncovered, except that no license is cleared.
@@ -243,7 +244,7 @@ fn compare_reports(real: Ledger, model: Librarian, london: Clocks) {
     == model.lines
       .filter(line => line.is_plan and line.deal is none)
       .map(line => model.season.cells(line)[..4].join("|"))
-  expect reports.remaining(books, time.date(now)).rows
+  expect reports.remaining(books, real.names, time.date(now)).rows
       .map(row => (row[..2] + row[4..9], row[9].ends_with(" (shared)")))
     == model.balances()
   for id, _ in model.deals {
