@@ -56,7 +56,15 @@ pub data Librarian {
   cuts: Map<Int, List<Piece>> = Map(),
   log: List<Airing> = [],
   plans: List<Airing> = [],
-  lines: List<Line> = [],  // As the last change left them.
+  lines: List<Line> = [],                                // As the last change left them.
+  channel_names: List<List<Text>> = [["ch0"], ["ch1"]],  // All that each has had, the latest last.
+}
+
+pub fn Librarian.names(self) -> List<Text> { @channel_names.map(had => had[had.size - 1]) }
+
+pub fn Librarian.has_channel(self, channel: Int) -> Bool {
+  (@log + @plans).any(airing => airing.channel == channel)
+    or @deals.values().any(deal => deal.channels is some(listed) and listed.has(channel))
 }
 
 // Lists the programs on each way that the program gets the clip.

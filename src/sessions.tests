@@ -21,6 +21,7 @@ type Step =
   | remove_license(id: Int, correct: Bool)
   | remove_transmission(Airing)
   | remove_plan(Airing)
+  | rename(channel: Int, name: Text)
 
 // Returns the number of broadcasts that it revises, or none if it has to be refused.
 fn Librarian.apply(edit self, step: Step) -> Int? {
@@ -58,6 +59,11 @@ fn Librarian.apply(edit self, step: Step) -> Int? {
       may_revise = true
     }
     :remove_plan(airing) => @plans.remove(try @plans.find(airing))
+    :rename(channel, name) => {
+      is_taken = @has_channel(1 - channel) and @channel_names[1 - channel].has(name)
+      if is_taken or not @has_channel(channel) { return none }
+      @channel_names[channel].push(name)
+    }
   }
 
   revised = @settle()
@@ -80,9 +86,9 @@ fn program_names(programs: List<Int>?) -> List<Text> {
   (programs else return ["all"]).map(name => "show{name}")
 }
 
-fn Season.license_rows(self, id: Int, deal: Deal) -> List<Text> {
-  channels = if deal.channels is some(names) {
-    names.map(name => "ch{name}").join(";")
+fn Season.license_rows(self, id: Int, deal: Deal, names: [Text]) -> List<Text> {
+  channels = if deal.channels is some(listed) {
+    listed.map(channel => names[channel]).join(";")
   } else {
     "all"
   }
@@ -109,26 +115,27 @@ fn Season.program_rows(self, name: Int, pieces: [Piece]) -> List<Text> {
   })
 }
 
-fn Season.slot(self, airing: Airing) -> Slot {
+fn Season.slot(self, airing: Airing, names: [Text]) -> Slot {
   Slot {
     time: @time(airing.minute),
-    channel: "ch{airing.channel}",
+    channel: names[airing.channel],
     program: "show{airing.program}",
   }
 }
 
-fn Season.showings(self, airings: [Airing]) -> List<Sheet> {
-  slots = airings.map(airing => @slot(airing))
+fn Season.showings(self, airings: [Airing], names: [Text]) -> List<Sheet> {
+  slots = airings.map(airing => @slot(airing, names))
   sheet("time,channel,program", slots.map(slot => "{slot.time},{slot.channel},{slot.program}"))
 }
 
 const license_header = "license,clip,cleared_for,counting,channels,from,until,plays,free_repeats,repeat_hours,repeat_channel"
 
-fn run(edit real: Ledger, step: Step, season: Season, london: Clocks) -> Text {
+// `names` is what the command and its files call each channel.
+fn run(edit real: Ledger, step: Step, season: Season, names: [Text], london: Clocks) -> Text {
   match step {
     :license(id, deal, correct) => changes.load_licenses(
       edit real,
-      sheet(license_header, season.license_rows(id, deal)),
+      sheet(license_header, season.license_rows(id, deal, names)),
       correct,
     )
     :program(name, pieces, correct) => changes.load_programs(
@@ -138,28 +145,35 @@ fn run(edit real: Ledger, step: Step, season: Season, london: Clocks) -> Text {
     )
     :log(files, on_clash) => changes.load_log(
       edit real,
-      files.flat_map(file => season.showings(file)),
+      files.flat_map(file => season.showings(file, names)),
       london.read("2028-01-01 00:00"),
       on_clash,
     )
-    :schedule(airings, now, add) =>
-      changes.load_schedule(edit real, season.showings(airings), london.read(season.time(now)), add)
+    :schedule(airings, now, add) => changes.load_schedule(
+      edit real,
+      season.showings(airings, names),
+      london.read(season.time(now)),
+      add,
+    )
     :remove_license(id, correct) => changes.remove_license(edit real, "L{id}", correct)
-    :remove_transmission(airing) => changes.remove_transmission(edit real, season.slot(airing))
-    :remove_plan(airing) => changes.remove_plan(edit real, season.slot(airing))
+    :remove_transmission(airing) =>
+      changes.remove_transmission(edit real, season.slot(airing, names))
+    :remove_plan(airing) => changes.remove_plan(edit real, season.slot(airing, names))
+    :rename(channel, name) => changes.rename_channel(edit real, names[channel], name)
   }
 }
 
-fn Season.cells(self, line: Line) -> List<Text> {
-  slot = @slot(line.airing)
+fn Season.cells(self, line: Line, names: [Text]) -> List<Text> {
+  slot = @slot(line.airing, names)
   start: List<Text> = [slot.time, slot.channel, slot.program, "clip{line.clip}"]
   id = line.deal else return start + ["uncovered", ""]
   first = line.repeats
     else return start + [if line.is_plan { "reserved" } else { "charged" }, "L{id}", ""]
-  start + ["free", "L{id}", "repeats {@time(first.minute)} on ch{first.channel}"]
+  start + ["free", "L{id}", "repeats {@time(first.minute)} on {names[first.channel]}"]
 }
 
-// The columns clip, license, plays, spent, left, reserved and spare, and whether it's shared.
+// The columns clip, license, channels, plays, spent, left, reserved and spare, and whether it's
+// shared.
 fn Librarian.balances(self) -> List<(List<Text>, Bool)> {
   var rows = List<(List<Text>, Bool)>()
   for id, deal in @deals {
@@ -169,6 +183,7 @@ fn Librarian.balances(self) -> List<(List<Text>, Bool)> {
       cells: List<Text> = [
         "clip{clip}",
         "L{id}",
+        deal.channels.map(listed => listed.map(at => @names()[at]).sorted().join("; ")) else "all",
         number(deal.plays),
         "{spent}",
         number(deal.plays.map(n => n - spent)),
@@ -204,7 +219,7 @@ fn Librarian.needs(self) -> List<List<Text>> {
     planned = gaps.count(line => line.is_plan)
     rows.push([
       "clip{clip}",
-      "ch{channel}",
+      @names()[channel],
       @season.date(days.min()),
       @season.date(days.max()),
       "{gaps.size - planned}",
@@ -225,11 +240,14 @@ fn compare_reports(real: Ledger, model: Librarian, london: Clocks) {
 
     // The model doesn't say why a showing is uncovered, except that no license is cleared.
     expect rows.map(row => row.first_items(if row[4] == "uncovered" { 6 } else { 7 }).join("|"))
-      == lines.map(line => model.season.cells(line).join("|"))
+      == lines.map(line => model.season.cells(line, model.names()).join("|"))
     for at, line in lines {
       deals = model.deals.values().filter(deal => deal.clips.has(line.clip))
       expect (rows[at][6] == "no license cleared for show{line.airing.program}")
         == (not deals.is_empty() and not deals.any(deal => model.is_cleared(deal, line)))
+      if rows[at][6].strip_prefix("no license for ") is some(name) {
+        expect name == model.names()[line.airing.channel]
+      }
     }
   }
 
@@ -237,15 +255,15 @@ fn compare_reports(real: Ledger, model: Librarian, london: Clocks) {
     time: london.text(aired.at),
     channel: aired.channel,
     program: aired.program,
-  }) == model.log.sorted().map(airing => model.season.slot(airing))
+  }) == model.log.sorted().map(airing => model.season.slot(airing, ["ch0", "ch1"]))
 
   expect books.pending.size == model.waiting().size
   expect reports.check(real, books, london, now).rows.map(row => row[..4].join("|"))
     == model.lines
       .filter(line => line.is_plan and line.deal is none)
-      .map(line => model.season.cells(line)[..4].join("|"))
+      .map(line => model.season.cells(line, model.names())[..4].join("|"))
   expect reports.remaining(books, real.names, time.date(now)).rows
-      .map(row => (row[..2] + row[4..9], row[9].ends_with(" (shared)")))
+      .map(row => (row[..3] + row[4..9], row[9].ends_with(" (shared)")))
     == model.balances()
   for id, _ in model.deals {
     expect reports.clips_of(real, books, "L{id}").rows.map(row => row.join("|"))
@@ -350,17 +368,35 @@ fn Dice.files(edit self, take known: List<Airing>) -> List<List<Airing>> {
   files
 }
 
+// A new name sorts before or after the other channel's. It's one of that channel's only if that's
+// in use, since the model never forgets a channel.
+fn Dice.rename(edit self, model: Librarian) -> Step {
+  channel = @rng.below(2)
+  owner = if model.has_channel(1 - channel) and @one_in(4) { 1 - channel } else { channel }
+  :rename(
+    channel,
+    if owner == channel {
+      "{["a", "ch", "z"][@rng.below(3)]}{channel}"
+    } else {
+      @name(model.channel_names[owner])
+    },
+  )
+}
+
+fn Dice.name(edit self, had: [Text]) -> Text { had[@rng.below(had.size)] }
+
 fn Dice.step(edit self, model: Librarian) -> Step {
   known = model.log + model.plans
   airings = List.filled_by(@rng.below(4), _ => @airing(known))
   program = @rng.below(4)
-  match @rng.below(16) {
+  match @rng.below(18) {
     0..=3 => :license(@rng.below(5), @deal(), @one_in(3))
     4..=5 => :program(program, @pieces(program), @one_in(3))
     6..=9 => :log(@files(known), OnClash.all[@rng.below(3)])
     10..=12 => :schedule(airings, @airing(known).minute, not @one_in(3))
     13 => :remove_license(@rng.below(5), @one_in(2))
     14 => :remove_transmission(@rng.choice(known) else @airing(known))
+    15..=16 => @rename(model)
     else => :remove_plan(@rng.choice(known) else @airing(known))
   }
 }
@@ -372,11 +408,12 @@ test "after each of a librarian's commands, the reports say what the model does"
   london = Clocks("Europe/London")
   var dice = Dice { rng: random.new(seed) }
   var real = Ledger { zone: "Europe/London" }, model = Librarian { season }
-  for turn in 0..40 {
+  for turn in 0..45 {
     step: Step = if turn < 4 { :program(turn, dice.pieces(turn), false) } else { dice.step(model) }
     var next_real = copy real, next_model = copy model
     revised = next_model.apply(step)
-    summary: Text? = run(edit next_real, step, season, london) catch Problem(_) { none }
+    names = model.channel_names.map(had => dice.name(had))
+    summary: Text? = run(edit next_real, step, season, names, london) catch Problem(_) { none }
     expect (summary is none) == (revised is none)
     if summary is some(text) and revised is some(count) {
       expect text.contains(if count > 0 { "Revised {count} clip" } else { "Revised" })
