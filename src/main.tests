@@ -853,6 +853,8 @@ table Sample     | arguments: Str {
   correction     | "load log fixed.csv --correct"
   schedule       | "load schedule first.csv"
   remove_license | "remove license A"
+  rename         | "rename channel One Yesterday"
+  new_name       | "load log rebranded.csv"
   history        | "history"
 }
 
@@ -864,6 +866,7 @@ fn write_logs() {
   _ = showings(["2027-01-02 20:00,One,Sea Wars"], "first.csv")
   _ = showings(["2027-01-03 08:00,One,Best Of", "2027-01-05 20:00,One,Best Of"], "second.csv")
   _ = showings(["2027-01-02 20:00:12,One,Sea Wars"], "fixed.csv")
+  _ = showings(["2027-01-04 20:00,Yesterday,Sea Wars"], "rebranded.csv")
 }
 
 test "two commands at once act as if one ran after the other" (first: Sample, second: Sample)
@@ -879,6 +882,13 @@ test "whatever fails, a log is loaded whole or not at all" with scenarios {
     write_logs()
     _ = output(Sample.first_log.arguments)
     check_all_or_nothing(each(Sample.second_log, Sample.correction).command(), reads: state_reports)
+  })
+}
+
+test "whatever fails, a channel is renamed everywhere or nowhere" with scenarios {
+  with_ledger(() => {
+    overspend()
+    check_all_or_nothing(Sample.rename.command(), reads: state_reports)
   })
 }
 
@@ -939,6 +949,7 @@ test "every command refuses a ledger with a changed byte, and leaves it alone" (
       "remove license B --correct",
       "remove transmission '2027-01-02 20:00' One 'Sea Wars'",
       "remove plan '2027-02-01 20:00' One 'Best Of'",
+      "rename channel One Yesterday",
       "remaining",
       "license A",
       "check",
@@ -1002,6 +1013,15 @@ test "a ledger from when a license had one clip answers as it did" with scenario
     )
     expect output("load licenses same.csv").lines()[0] == "Read 1 license: 0 new, 0 changed."
     expect output("remaining") == balances
+  })
+}
+
+test "an older ledger's channel can be renamed" with scenarios {
+  with_ledger(() => {
+    write_file("plays.ledger", each(unchecked_ledger, one_clip_ledger))
+    before = output("history --csv")
+    expect output("rename channel one Yesterday").starts_with("Renamed the channel One to")
+    expect output("history --csv") == before.replace("One", "Yesterday")
   })
 }
 

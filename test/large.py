@@ -74,6 +74,13 @@ gaps = report("relicense")
 assert total(gaps, "aired") == count(history, "uncovered") > 0
 assert total(gaps, "planned") == count(planned, "uncovered") == len(report("check", exit_code=1)) > 0
 assert report("unlisted") == []
+
+# The first channel is renamed so that it would sort last. Nothing changes but its name, and the
+# files below still have the old one.
+before = plays("history", "--csv")
+plays("rename", "channel", "channel 0", "yesterday")
+assert plays("history", "--csv") == before.replace("channel 0", "yesterday")
+
 plays("remove", "transmission", "2022-01-01 00:00", "channel 0", "program 0")
 
 # Every row is corrected by 12 seconds, in a file for each day.
