@@ -177,6 +177,12 @@ fn Slot.showing(self, current: Ledger) -> Showing {
 pub fn rename_channel(edit current: Ledger, typed_old: Str, typed_new: Str) -> Text {
   claim if succeeds { settles(old current, current, may_revise: false) }
   claim identical(current, Ledger { ..old current, names: current.names, history: current.history })
+  claim if succeeds {
+    last Names.find returned channel
+      and last Ledger.channels returned in_use
+      and in_use.has(channel)
+      and current.names.is_renaming_of((old current).names, channel, typed_new, in_use)
+  }
 
   channel = current.names.find(:channel, typed_old)
   in_use = current.channels()

@@ -41,13 +41,21 @@ pub Ledger is Bytes { is_saved = true }
 
 // The channels that any license, transmission or plan has.
 pub fn Ledger.channels(self) -> Set<Text> {
+  claim every channel: Text { result.has(channel) == @has_channel(channel) }
+
   var found = Set<Text>()
   for _, license in @licenses {
+    invariant every channel: Text {
+      found.has(channel) == any id, done in @licenses {
+        not _rest.has(id) and done.terms.channels is :only(listed) and listed.has(channel)
+      }
+    }
+
     if license.terms.channels is :only(listed) { found.extend(listed) }
   }
 
-  for aired in @log { found.add(aired.channel) }
-  for plan in @schedule { found.add(plan.channel) }
+  found.extend(@log.map(aired => aired.channel))
+  found.extend(@schedule.map(plan => plan.channel))
   found
 }
 

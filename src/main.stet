@@ -201,6 +201,24 @@ fn run(options: Options) -> u8 {
       or (last store.decode returned was and saved.schedule == was.schedule)
   }
 
+  // A refused rename saves nothing, and one that's accepted leaves the licenses and programs alone.
+  claim before store.encode(saved) {
+    if options.command is :rename(_) {
+      last changes.rename_channel returned _
+        and last store.decode returned was
+        and identical(saved, Ledger { ..was, names: saved.names, history: saved.history })
+    }
+  }
+
+  // The reports take the channels' names from the ledger that was read.
+  claim before reports.check(named, _, _, _) {
+    last store.load returned current and identical(named, current)
+  }
+
+  claim before reports.showings(_, _, names, _, _) {
+    last store.load returned current and identical(names, current.names)
+  }
+
   // The reports are made from the right books for the ledger that was read.
   claim before reports.check(_, books, _, _) {
     last store.load returned current and current.is_booked_in(books)

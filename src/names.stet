@@ -26,9 +26,35 @@ pub fn Names.find(self, subject: Subject, typed: Str) -> Text {
 // All that prints a channel has to go through here.
 pub fn Names.channel_name(self, channel: Text) -> Text { @renamed.get(channel) else channel }
 
+// The channel is printed by its new name, and is found by it. That name meant no other channel
+// that's in use, and those are printed as before. None of them loses a spelling, nor does this one.
+pub spec fn Names.is_renaming_of(
+  self,
+  before: Names,
+  channel: Text,
+  typed: Str,
+  in_use: Set<Text>,
+) -> Bool {
+  @channel_name(channel) == tidy(typed)
+    and @spelling(:channel, typed) == channel
+    and @spelling(:channel, tidy(typed)) == channel
+    and (every other in in_use {
+      if other != channel {
+        before.spelling(:channel, typed) != other
+          and @channel_name(other) == before.channel_name(other)
+      }
+    })
+    and every entry, owner in before.spellings {
+      if entry.0 != :channel or in_use.has(owner) { @spellings.get(entry) == owner }
+    }
+}
+
 // Its earlier names go on meaning it, or an old log that's loaded again would be counted twice. So
 // it can take a name of another channel only if that isn't `in_use`, and is then forgotten.
 pub fn Names.rename_channel(edit self, channel: Text, typed: Str, in_use: Set<Text>) {
+  claim if fails { identical(self, old self) }
+  claim if succeeds { @is_renaming_of(old self, channel, typed, in_use) }
+
   name = tidy(typed)
   if key(name) == "" or key(name) == "all" or name.contains(";") {
     fail Problem("a channel can't be named \"{name}\", since no license could list it")

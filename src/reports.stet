@@ -221,8 +221,12 @@ fn program_list(programs: Programs) -> Text {
 }
 
 spec fn is_row_for(row: [Text], use: Use, names: Names, local: Clocks) -> Bool {
+  row.size == 5 and begins_with_showing(row, use, names, local)
+}
+
+spec fn begins_with_showing(row: [Text], use: Use, names: Names, local: Clocks) -> Bool {
   showing = use.entry.showing
-  row.size == 5
+  row.size >= 4
     and row[0] == local.text(showing.at)
     and row[1] == names.channel_name(showing.channel)
     and row[2] == showing.program
@@ -353,6 +357,10 @@ fn action(has_aired: Bool, holders: [Text]) -> Text {
 
 // What covers each broadcast of a clip, or each planned one.
 pub fn showings(books: Books, stage: Stage, names: Names, local: Clocks, now: Moment) -> Report {
+  claim every row in result.rows {
+    any use in books.all_uses() { begins_with_showing(row, use, names, local) }
+  }
+
   uses = books.uses(use => use.entry.stage == stage)
   overdue = stage == :planned and uses.any(use => use.entry.showing.at < now)
   Report {

@@ -7,6 +7,15 @@ pub spec fn Ledger.shows(self, showing: Showing, clip: Text) -> Bool {
   @catalog.carries(showing.program, clip, showing.date)
 }
 
+// A license for all channels names none of them.
+spec fn Ledger.has_channel(self, channel: Text) -> Bool {
+  (any _, license in @licenses {
+    license.terms.channels is :only(listed) and listed.has(channel)
+  })
+    or (any aired in @log { aired.channel == channel })
+    or any plan in @schedule { plan.channel == channel }
+}
+
 // The entries are every transmission of the clip and then every plan for it, each once and in
 // order.
 spec fn Ledger.enters_all(self, clip: Text, entries: [Entry], pending: [Showing]) -> Bool {
@@ -356,6 +365,8 @@ spec fn uses_of(clip: Str, account: Account) -> [Use] {
 spec fn every_use(accounts: [(Text, Account)]) -> [Use] {
   accounts.flat_map(each => uses_of(each.0, each.1))
 }
+
+pub spec fn Books.all_uses(self) -> [Use] { every_use(@accounts) }
 
 pub spec fn Books.gaps(self, stage: Stage) -> [Use] {
   every_use(@accounts).filter(use => use.entry.stage == stage and use.entry.cover == :uncovered)
