@@ -671,6 +671,17 @@ test "relicense names the rights to buy and the programs to edit" with scenarios
   })
 }
 
+test "relicense names every program that holds the clip, even one that it's cleared for"
+    with scenarios {
+  with_ledger(() => {
+    write_file("more.csv", "program,kind,name\nBest Of,program,Sea Wars\nBest Of,clip,Convoy\n")
+    _ = output("load programs more.csv")
+    _ = output("load licenses {contracts(["A,Convoy,Sea Wars,,5"])}")
+    _ = output("load schedule {showings(["2027-02-01 20:00,One,Best Of"])}")
+    expect output("relicense").ends_with("relicense, or replace in Best Of; Sea Wars")
+  })
+}
+
 test "check owns up to programs that it knows nothing about" with scenarios {
   with_ledger(() => {
     _ = output(
