@@ -97,6 +97,22 @@ of any length goes unnoticed if no plan waits in it, and so does any unplanned s
 The other way round, a canceled plan in a gap of over six hours, as on a channel that closes for the
 night, waits until you use `remove plan`.
 
+## Renaming a channel
+    plays rename channel One Yesterday
+
+It's still the same channel, with the same licenses, transmissions, plans and free periods, and no
+charge moves. Reports and messages show the new name, also for the past. Files and commands can use
+the new name or any earlier one, so an old log that's loaded again isn't counted twice. You can rename
+it again, or back, or just change its spelling, as from `bbc one` to `BBC One`.
+
+**Rename a channel before you load files that have its new name.** Otherwise that name becomes a second
+channel, and two channels are never merged. The rename is then refused until you've taken the second
+out of every license, transmission and plan.
+
+A rename is refused if the channel isn't in any license, transmission or plan, or if the new name is,
+or was, the name of another that is. The new name can't be blank or `all`, or have a `;`. Programs,
+clips and licenses can't be renamed.
+
 ## Mending mistakes
 A row that's new to the log *clashes* with a logged transmission on its channel that the row's own
 file doesn't have, if they start at the same second, or are the same program at most five minutes
@@ -124,7 +140,8 @@ The ledger's file has a checksum. Every command refuses one that's damaged and l
 restore it from a backup. A ledger from before checksums still opens, and gets one at its next change,
 after which earlier versions can't read it. Damage from before then may go unnoticed. A ledger from when
 a license had one clip opens too, with every clip cleared for `all`. Those versions can't read its
-licenses after its next change.
+licenses after its next change. Likewise, versions without `rename` can't read a ledger that this one
+has saved, even if no channel was renamed.
 
 NOTES.md has the finer rules, such as which of two licenses is charged.
 
@@ -165,6 +182,12 @@ commands that finish.
   both.
 - Loading a schedule keeps every plan that was read, and every old one whose time has passed. Only
   that and `remove plan` change the schedule.
+- A rename changes no license, program, transmission or plan, and a refused one saves nothing. It's
+  accepted only for a channel that a license, transmission or plan has, and only if the new name doesn't already mean
+  another such channel. The new name then means the channel and is its name in print, and the other
+  channels in use keep theirs.
+- The channel column of `check`, `history` and `planned` gives each showing's channel by its name in
+  print.
 - `remaining` has one row for each clip of each license. Its plays, spent, left, reserved and spare are
   counted from the clip's account, or from all the clips' if it's shared. It says "open", or for a
   shared one "open (shared)", just when the license is in date and has a play to spare.
@@ -186,6 +209,10 @@ breaks this rule.
 - That loading licenses or programs stores what was read, that `remove` takes out the thing that you
   name, that a loop of programs is refused, and that a fair change is accepted. So is that a row
   which is already in the log replaces nothing.
+- That a fair rename is accepted and one to a name that no license could list isn't, that it's of the
+  channel that you name, that earlier names still find the channel, and that no plan's cover changes.
+  So is that the new name lasts through later commands, and is shown everywhere else in reports and
+  messages.
 - Breaking ties between licenses, and choosing the oldest free period.
 - That a report, which works the accounts out again, agrees with the record.
 - The order of a report's rows, its other columns, how times are written, and printing. So are the
@@ -196,7 +223,7 @@ breaks this rule.
 
 Random sessions of commands are also compared with a separate, slow model, from the files' text to the
 reports' cells. They include dated re-edits, late and corrected logs, plans that air off their time,
-both changes of the clocks, and licenses that come, change and go, with several clips, named programs
-and shared plays. Each command takes up to about 2 seconds and 1 GB on five years of five channels,
-with 876,000 clip broadcasts. It takes longer if a clip that's often shown has hundreds of licenses that
-name programs.
+both changes of the clocks, renamed channels, and licenses that come, change and go, with several clips,
+named programs and shared plays. Each command takes up to about 2 seconds and 1 GB on five years of five
+channels, with 876,000 clip broadcasts. It takes longer if a clip that's often shown has hundreds of
+licenses that name programs.
