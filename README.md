@@ -148,33 +148,35 @@ NOTES.md has the finer rules, such as which of two licenses is charged.
 ## What's proved, and what's tested
 The proofs start from the licenses, programs and showings as they were read, each with its time and
 date. They end at the ledger that's handed over to be saved, and at a report's cells. They're about
-commands that finish.
+commands that finish, and know only what's loaded: a title that matches no listed program has no clips.
 
-**Proved of the accounts,** for any ledger:
+Below, a *showing* is a transmission or a waiting plan. A license is *suitable* for a clip in a showing
+if it's cleared for it, and good on that channel and day. The *record* is what the ledger has saved of
+each clip's cover in each transmission.
+
+**Proved of the counting,** for any ledger:
 - A program's clips are just those that it or its parts list for that date, however deep.
-- Each clip has one account, with all of its licenses and no others. The account has every
-  transmission of the clip once, in time order, and then every waiting plan once, in time order.
-- Each of those is charged to one license, recorded as a free repeat or left uncovered.
-- No license covers a clip outside its channels or dates, or where it isn't cleared, even as a free
-  repeat.
-- A license's spent and reserved plays equal the transmissions and plans that are charged to it, and
-  add up to no more than it has. They're counted for each clip, unless it's shared. Then they're
-  counted across all its clips, and a showing counts once. Plans spend nothing.
+- Each clip in each showing is counted once: charged to one license, recorded as a free repeat or left
+  uncovered. Transmissions take their turns first, in time order, and then plans do.
+- Only a suitable license covers a clip, even as a free repeat.
+- A license's spent plays are the transmissions that are charged to it, and its reserved plays are the
+  plans. Together they're never more than it has. They're counted for each clip, unless it's shared.
+  Then they're counted across all its clips, and a showing counts once.
 - A free repeat follows a charged showing of the same clip on the same license, within the contract's
-  hours, channels and number of repeats. So it never follows from another free repeat. A showing is
-  free whenever such a period has room for it, and that license is cleared.
-- Otherwise a transmission stays on the license that the record has it on, if that can take it in its
-  turn. A new charge goes to a suitable license that no other suitable one ends before. A showing is
-  uncovered only if no suitable license has a play to spare. A suitable license is one that's cleared,
-  and good on that channel and day. A shared one has a play for all of a showing's clips unless
-  earlier showings took them all, with every transmission earlier than any plan.
-- A plan waits just until the log carries it out or encloses it. One transmission carries out one plan
-  at most. So the log never ends a plan that's over 15 minutes later than all of it, or one that's over
-  three hours from every transmission on its channel.
+  hours, channels and number of repeats. So a free repeat never starts another free period. A plan never
+  makes a transmission free.
+- A showing is free whenever a suitable license has such a period with room for it.
+- Otherwise a transmission stays on the license that the record has it on, if that's still suitable and
+  has a play in its turn. A new charge goes to the license that ends first, of the suitable ones that
+  have a play. A clip is uncovered only if there's none.
+- A shared license has a play for all of a showing's clips, unless earlier turns took them all.
+- A plan waits until the log carries it out or encloses it, and no longer. One transmission carries out
+  one plan at most. So a plan always waits if it's over 15 minutes after the log's last transmission, or
+  over three hours from every transmission on its channel.
 
 **Proved of the commands:**
-- Every ledger that's saved has on record just what the accounts came to, for every broadcast of
-  every clip, and no plan.
+- Every saved ledger's record is just what that counting gives, for every broadcast of every clip. It
+  has no plans.
 - Only loading a log or removing a transmission changes the log. Loading adds only transmissions that
   were read, and never one from the future. Without `--correct`, it adds them all and takes none out.
 - With `--correct`, a transmission is taken out only if one of the files lacks it and has a row that
@@ -182,44 +184,45 @@ commands that finish.
   both.
 - Loading a schedule keeps every plan that was read, and every old one whose time has passed. Only
   that and `remove plan` change the schedule.
-- A rename changes no license, program, transmission or plan, and a refused one saves nothing. It's
-  accepted only for a channel that a license, transmission or plan has, and only if the new name doesn't already mean
-  another such channel. The new name then means the channel and is its name in print, and the other
-  channels in use keep theirs.
-- The channel column of `check`, `history` and `planned` gives each showing's channel by its name in
-  print.
-- `remaining` has one row for each clip of each license. Its plays, spent, left, reserved and spare are
-  counted from the clip's account, or from all the clips' if it's shared. It says "open", or for a
-  shared one "open (shared)", just when the license is in date and has a play to spare.
+- A rename changes no license, program, transmission or plan, and a refused one saves nothing.
+- A rename is accepted only for a channel that's in use, in a license, transmission or plan, and only if
+  the new name doesn't mean another that is. It gives that channel the new name, and the others in use
+  keep theirs.
+- In each row of `check`, `history` and `planned`, the channel column has the channel's latest name.
+- `remaining` has one row for each clip of each license. Its plays, spent, left, reserved and spare
+  follow the counting above. It says "open", or "open (shared)", just when the license is in date and
+  has a play to spare.
 - `check` has one row for each clip that lacks cover in a waiting plan, and no others. Unless it
   fails, it exits with 1 if there's such a row. Otherwise it exits with 3 if it's strict and a waiting
   plan is overdue or unlisted, and else with 0.
 
-**Proved of the checksum:** it accepts a file as it was written, and refuses it if any one byte has
-changed.
+**Proved of the checksum:** it accepts a file as this version wrote it, and refuses it if any one byte
+has changed.
 
 **Checked on every change:** only a log, removing a transmission or `--correct` can take a broadcast
 off the record or change a cover that it has. It's proved that no command saves a ledger that
 breaks this rule.
 
 **Only tested:**
-- Reading files, names and times, including which day a time falls on, and which kind of load,
-  ledger, time and `--add` a command line means.
+- Reading files, names and times, including which spellings are one name and which day a time falls on.
+- Which kind of load, which ledger and which time a command line means, and whether it has `--add`.
 - Gathering a license's rows, and refusing those that don't agree.
 - That loading licenses or programs stores what was read, that `remove` takes out the thing that you
-  name, that a loop of programs is refused, and that a fair change is accepted. So is that a row
-  which is already in the log replaces nothing.
-- That a fair rename is accepted and one to a name that no license could list isn't, that it's of the
-  channel that you name, that earlier names still find the channel, and that no plan's cover changes.
-  So is that the new name lasts through later commands, and is shown everywhere else in reports and
-  messages.
+  name, and that a loop of programs is refused.
+- That a fair change or rename is accepted, and that a row which is already in the log replaces nothing.
+- That a rename is of the channel that you name, changes no plan's cover, and is refused if no license
+  could list the new name.
+- That a new name is saved and lasts through later commands, that it's shown everywhere else in reports
+  and messages, and that earlier names still find the channel.
 - Breaking ties between licenses, and choosing the oldest free period.
-- That a report, which works the accounts out again, agrees with the record.
-- The order of a report's rows, its other columns, how times are written, and printing. So are the
-  other reports, the reason that a showing is uncovered, what `check`'s notes say, and what a load or
-  a removal says.
+- That a report, which does the counting again, agrees with the record.
+- That `history` and `planned` list every showing of a clip, with the right cover and license.
+- All of `relicense`, `license` and `unlisted`, and the other columns of `check` and `remaining`, such as
+  the reason that a showing is uncovered.
+- The order of a report's rows, how times are written, printing, and what notes and summaries say.
 - That the ledger's file reads back, that every command writes and tests its checksum, and that older
-  files open. So is that a crash, a power cut or two runs at once leave it whole.
+  files open.
+- That a crash, a power cut or two runs at once leave the ledger whole.
 
 Random sessions of commands are also compared with a separate, slow model, from the files' text to the
 reports' cells. They include dated re-edits, late and corrected logs, plans that air off their time,
