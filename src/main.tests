@@ -134,6 +134,21 @@ test "a license covers its programs in a compilation, unless the clip also comes
   })
 }
 
+test "a header that's nearly cleared_for doesn't clear a clip for everything" with scenarios {
+  with_ledger(() => {
+    header =
+      each("cleared-for", "ClearedFor", "cleared  for", "cleared\u{a0}for", "\"cleared\nfor\"")
+    write_file(
+      "named.csv",
+      "license,clip,{header},channels,from,until,plays\nA,Convoy,News,One,2027-01-01,perpetual,1\n",
+    )
+    _ = output("load licenses named.csv")
+    _ = output("load schedule {showings(["2027-02-01 20:00,One,Sea Wars"])}")
+    checked = plays("check --strict")
+    expect checked.exit_code == 1 and checked.stdout.ends_with("no license cleared for Sea Wars\n")
+  })
+}
+
 test "a change that leaves a past charge uncleared is a correction" with scenarios {
   with_ledger(() => {
     _ = output("load licenses {contracts(["B,Harbor,Sea Wars,,9"])}")
