@@ -1,4 +1,5 @@
-import ./samples { clause, day, for_convoy, good_for }
+import random { Rng }
+import ./samples { clause, dashes, day, for_convoy, good_for }
 
 const license_header =
   "license,clip,channels,from,until,plays,free_repeats,repeat_hours,repeat_channel"
@@ -219,4 +220,96 @@ test "a column that's read can't be there twice" {
 
 test "a row with a cell too many or too few is refused" {
   expect read_programs(each("War, Peace,none,,,", "Sea,clip,c")) fails Problem { .. }
+}
+
+type FileKind = licenses | programs | log | schedule
+
+// Every column of the file, with a cell that reads differently if the column is missed.
+fn FileKind.sample(self) -> List<(Text, Text)> {
+  (header, row) = match self {
+    :licenses => (
+      "license,clip,cleared_for,counting,channels,from,until,plays,free_repeats,repeat_hours,repeat_channel",
+      "A,Convoy,Sea,shared,One,2027-01-01,2027-12-31,3,1,24,any",
+    )
+    :programs => ("program,kind,name,from,until", "Sea,clip,Convoy,2027-01-01,2027-12-31")
+    :log | :schedule => ("time,channel,program", "2027-01-02 20:00,One,Sea")
+  }
+
+  columns = header.split(',').list()
+  cells = row.split(',').list()
+  List.filled_by(columns.size, at => (copy columns[at], copy cells[at]))
+}
+
+type Contents =
+  | licenses(Map<Text, License>)
+  | programs(Map<Text, List<Part>>)
+  | log(List<Set<Showing>>)
+  | schedule(Set<Showing>)
+
+fn FileKind.read(self, columns: [(Text, Text)], has_row: Bool = true) -> Contents {
+  header = columns.map(((name, _)) => "\"{name}\"").join(",")
+  row = if has_row { columns.map(((_, cell)) => cell).join(",") } else { "" }
+  sheets = [Sheet { name: "in.csv", text: "{header}\n{row}" }]
+  var known = Names {}
+  match self {
+    :licenses => :licenses(licenses(sheets, edit known))
+    :programs => :programs(programs(sheets, edit known))
+    :log => :log(logs(sheets, Clocks("UTC"), day(9).start_of_day(), edit known))
+    :schedule => :schedule(schedule(sheets, Clocks("UTC"), edit known))
+  }
+}
+
+// Underscores, spaces, line breaks and invisible marks.
+const fillers = "_\u{ff3f} \t\u{a0}\u{202f}\u{3000}\r\n\u{85}\u{2028}\u{ad}\u{200b}\u{200e}\u{feff}"
+
+fn any_filler(edit rng: Rng) -> Text {
+  var text = ""
+  while rng.below(3) == 0 {
+    choices = if rng.below(3) == 0 { dashes.char_list() } else { fillers.char_list() }
+    text.push_char(choices[rng.below(choices.size)])
+  }
+
+  text
+}
+
+fn any_header(column: Str, edit rng: Rng) -> Text {
+  var text = any_filler(edit rng)
+  for letter in column.replace("_", "").chars {
+    text += if rng.below(2) == 0 { "{letter}" } else { "{letter}".upper_ascii() }
+    text += any_filler(edit rng)
+  }
+
+  text
+}
+
+test "every file reads the same, however its headers are spelled" (kind: FileKind, seed: u64) {
+  var rng = random.new(seed)
+  respelled = kind.sample().map(((column, cell)) => (any_header(column, edit rng), cell))
+  expect kind.read(respelled) == kind.read(kind.sample())
+}
+
+test "a file with two headers for one of its columns is refused, even if no row reads it" (
+  kind: FileKind,
+  has_row: Bool,
+  seed: u64,
+) {
+  var rng = random.new(seed)
+  for (column, cell) in kind.sample() {
+    var columns = kind.sample()
+    columns.insert(rng.below(columns.size + 1), (any_header(column, edit rng), cell))
+    problem = "in.csv: two columns are named {column}"
+    expect kind.read(columns, has_row) fails Problem { message } and message == problem
+  }
+}
+
+test "any other header is ignored, even twice, or if it's a column of another file" {
+  kind = each(FileKind.all)
+  own = kind.sample()
+  var others: List<Text> = ["cleared", "Clip #", "cleared.for", "times", "from 2", "ñame", "-"]
+  for (column, _) in FileKind.all.flat_map(other => other.sample()) {
+    if not own.any(((name, _)) => name == column) { others.push(column) }
+  }
+
+  strays: List<(Text, Text)> = others.map(name => (name, "9"))
+  expect kind.read(strays + own + strays) == kind.read(own)
 }

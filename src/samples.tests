@@ -29,3 +29,8 @@ pub fn for_convoy(terms: Terms) -> License {
 pub fn clause(hours: u32, repeats: Allowance, channel: RepeatChannel = :same) -> RepeatClause {
   RepeatClause { hours, repeats, channel }
 }
+
+// All that have Unicode's property Dash.
+pub const dashes = "-\u{58a}\u{5be}\u{1400}\u{1806}\u{2010}\u{2011}\u{2012}\u{2013}\u{2014}\u{2015}"
+  + "\u{2053}\u{207b}\u{208b}\u{2212}\u{2e17}\u{2e1a}\u{2e3a}\u{2e3b}\u{2e40}\u{2e5d}\u{301c}"
+  + "\u{3030}\u{30a0}\u{fe31}\u{fe32}\u{fe58}\u{fe63}\u{ff0d}\u{10d6e}\u{10ead}"
