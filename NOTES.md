@@ -25,6 +25,7 @@
     clips, never exceed what it has.
 12. After a rename, every report shows the channel by its new name alone.
 13. A refused rename changes nothing.
+14. Matching spellings of a header always give the same counts.
 
 ## Other rules
 - A clip counts once in a broadcast, even if a compilation gets it from two programs.
@@ -67,6 +68,8 @@
   -07:00 is the ledger's own offset at that time. With a `T` or with seconds, it's always an offset.
 - A program's dated parts go by the date of the broadcast, so a compilation follows a re-edit of its
   programs. If it keeps an old cut, list that cut as a program of its own.
+- A file with two headers for one of its columns is refused even if it has no rows. Any other header can
+  be there twice, even one that's a column of another kind of file.
 - A license's rows are compared by what they mean, so `One;Two` agrees with `two;one`, and with one clip
   a blank `counting` agrees with `each`. With several clips, every row has to give it. A row is repeated
   even if the two are in different files. The order of the rows is no change.

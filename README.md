@@ -43,9 +43,15 @@ showing that lacks cover, and 2 if a command is refused or fails. It's 3 if `che
 such showing, but a plan is overdue or unlisted.
 
 ## The files
-They're UTF-8 CSV with a header, as in demo/. Other columns are ignored. Names match whatever their
-case, their kind of spaces, quotes and dashes, or any invisible marks in them. `load` takes several
-files at once, and one mistake in them means that nothing is loaded.
+They're UTF-8 CSV with a header, as in demo/. `load` takes several files at once, and one mistake in
+them means that nothing is loaded.
+
+A header matches a column whatever its case, spaces, line breaks, dashes, underscores and invisible
+marks, so `Cleared-For` and `ClearedFor` are `cleared_for`. A file with two headers for one of its
+columns is refused. **Any other header, such as `cleared` or `Clip #`, is ignored without a word.** So
+if `cleared_for` is misspelled, every clip is cleared for `all`, as `plays license` would show.
+
+Names match whatever their case, their kind of spaces, quotes and dashes, or any invisible marks in them.
 
 **Licenses** have a row for each clip, or for each program that a clip is cleared for. A license's rows
 are gathered from all the files of a load, and replace all that it had. They have to agree in all but
@@ -204,7 +210,8 @@ off the record or change a cover that it has. It's proved that no command saves 
 breaks this rule.
 
 **Only tested:**
-- Reading files, names and times, including which spellings are one name and which day a time falls on.
+- Reading files, names and times, including which spellings are one header or one name, and which day a
+  time falls on.
 - Which kind of load, which ledger and which time a command line means, and whether it has `--add`.
 - Gathering a license's rows, and refusing those that don't agree.
 - That loading licenses or programs stores what was read, that `remove` takes out the thing that you

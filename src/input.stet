@@ -7,14 +7,26 @@ import ./license {
 }
 import ./names { Names }
 import ./problem { Problem }
-import ./sheet { Row, Sheet, each_row }
+import ./sheet { Columns, Row, Sheet, each_row }
 import ./showing { Showing }
+
+const license_columns = Columns {
+  required: ["license", "clip", "channels", "from", "until", "plays"],
+  optional: ["cleared_for", "counting", "free_repeats", "repeat_hours", "repeat_channel"],
+}
+
+const program_columns = Columns {
+  required: ["program", "kind", "name"],
+  optional: ["from", "until"],
+}
+
+const showing_columns = Columns { required: ["time", "channel", "program"] }
 
 // Gathers each license's rows. A blank never means "no limit", since a cell that was forgotten
 // would then grant rights.
 pub fn licenses(sheets: [Sheet], edit known: Names) -> Map<Text, License> {
   var found = Map<Text, License>(), without_counting = Set<Text>()
-  each_row(sheets, ["license", "clip", "channels", "from", "until", "plays"], row => {
+  each_row(sheets, license_columns, row => {
     id = known.learn(:license, row.required("license"))
     clip = known.learn(:clip, row.required("clip"))
     terms = read_terms(row, edit known)
@@ -127,7 +139,7 @@ fn repeat_clause(row: Row) -> RepeatClause? {
 // Each row gives one part of a program. The kind "none" lists a program that has no parts.
 pub fn programs(sheets: [Sheet], edit known: Names) -> Map<Text, List<Part>> {
   var found = Map<Text, List<Part>>()
-  each_row(sheets, ["program", "kind", "name"], row => {
+  each_row(sheets, program_columns, row => {
     edit parts = found.get_or_insert(known.learn(:program, row.required("program")), [])
     if not row.says("kind", "none") {
       parts.push(part(row, edit known))
@@ -188,8 +200,6 @@ pub fn schedule(sheets: [Sheet], local: Clocks, edit known: Names) -> Set<Showin
   each_row(sheets, showing_columns, row => { found.add(read_showing(row, local, edit known)) })
   found
 }
-
-const showing_columns: [Str; 3] = ["time", "channel", "program"]
 
 fn read_showing(row: Row, local: Clocks, edit known: Names) -> Showing {
   at = local.read(row.required("time"))

@@ -3,45 +3,68 @@ import csv
 import time
 import unicode
 import ./problem { Problem }
+import ./punctuation { is_dash }
 
 pub data Sheet { name: Text, text: Text }
 
-// Columns may share a name, so long as nothing reads it.
-type Column = at(Size) | repeated
+// All the columns of one kind of file.
+pub data Columns { required: List<Text>, optional: List<Text> = [] }
 
-pub type Row { header: read Map<Text, Column>, cells: [Text] }
+// Where each of the Columns is in a row, or none if the file leaves it out.
+type Header = Map<Text, Size?>
 
-pub fn each_row(sheets: [Sheet], columns: [Str], handle: fn(Row) fails Problem) fails Problem {
+pub type Row { header: read Header, cells: [Text] }
+
+pub fn each_row(sheets: [Sheet], columns: Columns, handle: fn(Row) fails Problem) fails Problem {
   for sheet in sheets { sheet.each_row(columns, handle) }
 }
 
-// Other columns are ignored, since a log that comes from a playout system has many.
-pub fn Sheet.each_row(self, columns: [Str], handle: fn(Row) fails Problem) fails Problem {
+pub fn Sheet.each_row(self, columns: Columns, handle: fn(Row) fails Problem) fails Problem {
   read_sheet(@text, columns, handle) catch e { fail Problem("{@name}: {e}") }
 }
 
-fn read_sheet(text: Str, columns: [Str], handle: fn(Row) fails Problem) {
+fn read_sheet(text: Str, columns: Columns, handle: fn(Row) fails Problem) {
   var reader = csv.reader(text, ',')
-  var header = Map<Text, Column>(), width = 0
-  if next_row(edit reader) {
-    width = reader.row.size
-    for at, cell in reader.row {
-      name = unicode.trim(cell).lower_ascii().replace(" ", "_")
-      header[name] = if header.has(name) { :repeated } else { :at(at) }
-    }
-  }
-
-  for column in columns {
-    if not header.has(column) { fail Problem("there's no column named {column}") }
-  }
-
+  headings: List<Text> = if next_row(edit reader) { copy reader.row } else { [] }
+  header = find_columns(headings, columns)
   while next_row(edit reader) {
-    if reader.row.size != width {
+    if reader.row.size != headings.size {
       fail Problem("line {reader.line}: the row has a different number of cells than the header")
     }
 
     handle(Row { header, cells: reader.row }) catch e { fail Problem("line {reader.line}: {e}") }
   }
+}
+
+// Other headings are ignored, since a log that comes from a playout system has many.
+fn find_columns(headings: [Text], columns: Columns) -> Header {
+  keys = headings.map(heading => heading_key(heading))
+  var header = Map<Text, Size?>()
+  for column in columns.required + columns.optional {
+    key = heading_key(column)
+    if keys.count(other => other == key) > 1 { fail Problem("two columns are named {column}") }
+    if columns.required.has(column) and not keys.has(key) {
+      fail Problem("there's no column named {column}")
+    }
+
+    header[column] = keys.find(key)
+  }
+
+  header
+}
+
+// A heading means the column that has the same key.
+fn heading_key(heading: Str) -> Text {
+  var kept = ""
+  for character in heading.chars {
+    is_filler = character.is_space()
+      or is_dash(character)
+      or unicode.category(character) == :connector_punctuation  // These are the underscores.
+      or unicode.is_default_ignorable(character)
+    if not is_filler { kept.push_char(character) }
+  }
+
+  unicode.name_key(kept)
 }
 
 // Passes over blank rows, and returns false at the end.
@@ -53,11 +76,11 @@ fn next_row(edit reader: csv.Reader) -> Bool {
   false
 }
 
-pub fn Row.has_column(self, column: Str) -> Bool { @header.has(column) }
+pub fn Row.has_column(self, column: Str) -> Bool { @header[column] is not none }
 
 // Returns none if the cell is blank, or the file has no such column.
 pub fn Row.optional(self, column: Str) -> Str? {
-  :at(at) = try @header.get(column) else fail Problem("two columns are named {column}")
+  at = try @header[column]
   cell = unicode.trim(@cells[at])
   if cell.is_empty() { none } else { cell }
 }
