@@ -799,6 +799,24 @@ test "a title that looks like a listed one has its clips" with scenarios {
   })
 }
 
+test "a title's quotes and dashes don't hide its broadcast" with scenarios {
+  with_ledger(() => {
+    (listed, logged) = each(
+      (`"Operation ""Neptun"""`, "Operation „Neptun“"),
+      (`"""Few"""`, "«Few»"),
+      (`"""Few"""`, "‘Few’"),
+      ("Sea-Wars", "Sea\u{2212}Wars"),
+      ("Sea-Wars", "Sea\u{2015}Wars"),
+    )
+    write_file("more.csv", "program,kind,name\n{listed},clip,Convoy\n")
+    _ = output("load programs more.csv") + output("load licenses {contracts(["A,Convoy,all,,1"])}")
+    _ = output("load log {showings(["2027-01-02 20:00,One,{logged}"])}")
+    _ = output("load schedule {showings(["2027-02-01 20:00,One,{listed}"])}")
+    checked = plays("check --strict")
+    expect checked.exit_code == 1 and checked.stdout.ends_with("no plays left on A\n")
+  })
+}
+
 test "an older ledger's names match their look-alikes, but two that it has stay two"
     with scenarios {
   with_ledger(() => {
