@@ -1060,6 +1060,36 @@ test "a ledger from when a license had one clip answers as it did" with scenario
   })
 }
 
+// This was saved when few quotes and dashes matched, from the log below. Of its five programs,
+// "Few" and Sea−Wars have Convoy, and 'Few' has no clips. One became «Eins», and then Yesterday.
+const few_quotes_ledger: [u8] = embed "golden/few_quotes.ledger"
+
+test "a ledger from when few quotes matched answers as it did, and its log adds nothing"
+    with scenarios {
+  with_ledger(() => {
+    write_file("plays.ledger", few_quotes_ledger)
+    log = showings([
+      "2027-01-02 20:00,One,“Few”",
+      "2027-01-03 20:00,One,‘Few’",
+      "2027-01-04 20:00,«Eins»,„Few“",
+      "2027-01-05 20:00,Kids´ TV,Sea−Wars",
+      "2027-01-06 20:00,Kids’ TV,Sea–Wars",
+    ])
+    for _ in 0..2 {
+      expect output("history") == """
+        TIME              CHANNEL    PROGRAM   CLIP    COVER    LICENSE  DETAIL
+        2027-01-02 20:00  Yesterday  "Few"     Convoy  charged  A
+        2027-01-05 20:00  Kids´ TV   Sea−Wars  Convoy  charged  A
+        """
+      expect output("unlisted --csv").lines()[1..] == ["Sea–Wars,1,0", "„Few“,1,0"]
+      expect output("load log {log}").lines()[0] == "Read 5 transmissions: 0 new."
+    }
+
+    expect output("load log {showings(["2027-01-02 20:00,„Eins“,“Few”"])}")
+      == "Read 1 transmission: 0 new."
+  })
+}
+
 test "an older ledger's channel can be renamed" with scenarios {
   with_ledger(() => {
     write_file("plays.ledger", each(unchecked_ledger, one_clip_ledger))

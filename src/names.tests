@@ -1,5 +1,6 @@
 import printf
 import random { Rng }
+import ./samples { dashes, quotes }
 
 // Each list is the ways in which one character of a name may arrive from other people's software.
 const look_alikes: List<List<Text>> = [
@@ -9,9 +10,8 @@ const look_alikes: List<List<Text>> = [
   ["e", "E"],
   ["é", "É", "e\u{301}", "E\u{301}"],
   ["ש"],
-  ["'", "‘", "’", "ʼ"],
-  ["\"", "“", "”"],
-  ["-", "\u{2010}", "\u{2011}", "–", "—"],
+  quotes.char_list().map(mark => "{mark}"),
+  dashes.char_list().map(mark => "{mark}"),
 ]
 
 const gaps: List<Text> = [" ", "  ", "\t", "\r\n", "\u{a0}", "\u{202f}", "\u{3000}", " \u{200b} "]
@@ -66,6 +66,27 @@ test "two spellings are one name just when they look alike" (subject: Subject, s
   }
 
   expect Set.of(first_spellings.values()).size == first_spellings.size
+}
+
+test "every quote matches a quote, every dash a dash, and no other mark either" {
+  var names = Names {}
+  (quote, dash) = (names.learn(:clip, "a'b"), names.learn(:clip, "a-b"))
+  for code in 0..0x20000 {
+    mark = Char.of(u32(code)) else continue
+    if not unicode.is_punctuation_or_symbol(mark) and not quotes.contains("{mark}") { continue }
+
+    // Unicode takes two Greek accents to be the very same characters as ` and ´.
+    same = unicode.nfc("{mark}")
+    learned = names.learn(:clip, "a{mark}b")
+    expect (learned == quote) == quotes.contains(same)
+    expect (learned == dash) == dashes.contains(same)
+  }
+}
+
+test "the spaces inside quotes count, and so do the dots of Turkish" {
+  var names = Names {}
+  (first, second) = each(("«Few»", "« Few »"), ("Işık", "IŞIK"))
+  expect names.learn(:program, first) != names.learn(:program, second)
 }
 
 test "a name that's copied from a report is the same name" (seed: u64) {
@@ -138,4 +159,71 @@ test "look-alike channels that an older ledger has as two stay two through a ren
   names.rename_channel("Kids’ TV", "KIDS’ TV", in_use)
   names.add_missing_keys()
   expect known.map(name => names.printed(name)) == ["BBC One", "Yesterday", "Kids' TV", "KIDS’ TV"]
+}
+
+// The key that was saved before all quotes and dashes matched. Before that, it was `name_key`.
+fn key_of_few_quotes(typed: Str) -> Text {
+  var text = ""
+  for character in typed.chars {
+    if unicode.is_default_ignorable(character) { continue }
+    text.push_char(match character {
+      '‘' | '’' | 'ʼ' => '\''
+      '“' | '”' => '"'
+      '\u{2010}'..='\u{2014}' => '-'
+      else => character
+    })
+  }
+
+  unicode.name_key(unicode.words(text).join(" "))
+}
+
+fn Names.older_meaning(self, typed: Str) -> Text? {
+  @spellings.get((:channel, unicode.name_key(typed)))
+    else @spellings.get((:channel, key_of_few_quotes(typed)))
+}
+
+test "an older ledger's spellings keep their meanings, and no look-alike is a new name" (
+  seed: u64,
+  has_been_saved_since: Bool,
+) {
+  var rng = random.new(seed), older = Names {}
+  name: Seen = [[0], [6 + rng.below(2)]]
+  new_name: Seen = [[1, 6 + rng.below(2)]]
+  var typed = List.filled_by(1 + rng.below(8), _ => any_spelling(name, edit rng))
+  for first in typed {
+    _ = older.spellings.get_or_insert((:channel, unicode.name_key(first)), unicode.trim(first))
+  }
+
+  var saved = copy older
+  for _, channel in saved.spellings {
+    _ = older.spellings.get_or_insert((:channel, key_of_few_quotes(channel)), channel)
+  }
+
+  // The next version learned more spellings, and gave a channel a new name.
+  if has_been_saved_since {
+    for _ in 0..rng.below(8) {
+      later = any_spelling(name, edit rng)
+      channel = older.older_meaning(later) else tidy(later)
+      _ = older.spellings.get_or_insert((:channel, key_of_few_quotes(later)), channel)
+      typed.push(later)
+    }
+
+    renamed = any_spelling(new_name, edit rng)
+    older.spellings[(:channel, unicode.name_key(renamed))] = unicode.trim(typed[0])
+    older.spellings[(:channel, key_of_few_quotes(renamed))] = unicode.trim(typed[0])
+    typed += List.filled_by(10, _ => any_spelling(new_name, edit rng))
+    saved = copy older
+  }
+
+  typed += List.filled_by(30, _ => any_spelling(name, edit rng))
+  var meanings = Map<Text, Text>()
+  for _ in 0..2 {
+    saved.add_missing_keys()
+    for spelling in typed {
+      learned = saved.learn(:channel, spelling)
+      expect older.spellings.values().has(learned)
+      expect (older.older_meaning(spelling) else learned) == learned
+      expect meanings.get_or_insert(spelling, learned) == learned
+    }
+  }
 }
