@@ -25,7 +25,9 @@
     clips, never exceed what it has.
 12. After a rename, every report shows the channel by its new name alone.
 13. A refused rename changes nothing.
-14. Matching spellings of a header always give the same counts.
+14. Matching spellings of a header or a name always give the same counts, except for names that a ledger
+    already has as two.
+15. An older ledger answers as before, and loading one of its logs again counts nothing twice.
 
 ## Other rules
 - A clip counts once in a broadcast, even if a compilation gets it from two programs.
@@ -86,7 +88,11 @@
   one of its names, and then the rest are forgotten.
 - A new name counts as blank, or as `all`, if it matches that as names do.
 - Look-alike names that an older ledger already has as two, such as "Sea Wars" with an ordinary and a
-  no-break space, stay two. If one is in `unlisted`, list it as a program that contains the other.
+  no-break space, or "Few" and «Few», stay two. Each keeps the spellings that meant it, and any other
+  look-alike always means the same one of them. If one is in `unlisted`, list it as a program that
+  contains the other.
+- A quotation mark or a dash is a character with Unicode's property Quotation_Mark or Dash. So 「 and 〜
+  count, but an ornament such as ❝ doesn't. Two marks never match one, so `''` isn't `"`.
 - A change is saved before its summary is printed, so it stands even if printing fails.
 - An expired license still shows the plays that it didn't use, with the status "expired".
 - `check` is about plans. A broadcast that has already gone out without cover doesn't change its exit

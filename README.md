@@ -52,6 +52,9 @@ columns is refused. **Any other header, such as `cleared` or `Clip #`, is ignore
 if `cleared_for` is misspelled, every clip is cleared for `all`, as `plays license` would show.
 
 Names match whatever their case, their kind of spaces, quotes and dashes, or any invisible marks in them.
+All of Unicode's quotation marks, single or double, match each other and `` ` ``, `´`, `′`, `″` and `ʼ`.
+All of its dashes match `-`. But the spaces in `« Few »` count, so that isn't `"Few"`, and Turkish `IŞIK`
+isn't `Işık`. Names that a ledger already has as two stay two, so look for them in `plays unlisted`.
 
 **Licenses** have a row for each clip, or for each program that a clip is cleared for. A license's rows
 are gathered from all the files of a load, and replace all that it had. They have to agree in all but

@@ -3,11 +3,13 @@
 // text.
 import unicode
 import ./problem { Problem }
+import ./punctuation { is_dash, is_quote }
 
 pub type Subject = channel | clip | license | program
 
 pub data Names {
-  // The keys come from `key`, or from `unicode.name_key` in an older ledger or after a rename.
+  // Each name is here by its `key`. It may also be here by the stricter keys that older ledgers
+  // have, which are `unicode.name_key` and `older_key`.
   spellings: Map<(Subject, Text), Text> = Map(),
   // What to print for each channel that has been renamed. Everything else keeps its first spelling,
   // which breaks ties between showings, so that a rename can't move a charge.
@@ -73,35 +75,55 @@ pub fn Names.rename_channel(edit self, channel: Text, typed: Str, in_use: Set<Te
   @renamed.retain((owner, _) => not others.has(owner))
   @spellings[(:channel, unicode.name_key(typed))] = channel
   @spellings[(:channel, unicode.name_key(name))] = channel
+  _ = @spellings.get_or_insert((:channel, older_key(name)), channel)
   _ = @spellings.get_or_insert((:channel, key(name)), channel)
   @renamed[channel] = name
 }
 
 // Look-alikes that an older ledger has as two names stay two, or a log that's loaded again would
-// be counted twice.
+// be counted twice. So the strictest key is tried first.
 fn Names.spelling(self, subject: Subject, typed: Str) -> Text? {
-  @spellings.get((subject, unicode.name_key(typed))) else @spellings.get((subject, key(typed)))
+  @spellings.get((subject, unicode.name_key(typed)))
+    else @spellings.get((subject, older_key(typed)))
+    else @spellings.get((subject, key(typed)))
 }
 
-// Lets an older ledger's names be found by their look-alikes too.
+// Lets an older ledger's names be found by their look-alikes too. The stricter keys go in first, so
+// that every spelling goes on meaning what it did.
 pub fn Names.add_missing_keys(edit self) {
   for (subject, _), name in copy @spellings {
-    _ = @spellings.get_or_insert((subject, key(name)), name)
+    _ = @spellings.get_or_insert((subject, older_key(name)), name)
+  }
+
+  // This starts from the keys, since they're all that's kept of a channel's earlier names.
+  for (subject, known), name in copy @spellings {
+    _ = @spellings.get_or_insert((subject, key(known)), name)
   }
 }
 
 // Names that look alike have the same key.
 fn key(name: Str) -> Text {
+  var plain = ""
+  for character in older_key(name).chars {
+    plain.push_char(
+      if is_quote(character) { '\'' } else if is_dash(character) { '-' } else { character }
+    )
+  }
+
+  plain
+}
+
+// This knows only a few quotes and dashes. Ledgers have been saved with it, so it mustn't change.
+fn older_key(name: Str) -> Text {
   var seen = ""
   for character in name.chars {
-    if not unicode.is_default_ignorable(character) { seen.push_char(plain_form(character)) }
+    if not unicode.is_default_ignorable(character) { seen.push_char(older_form(character)) }
   }
 
   unicode.name_key(tidy(seen))
 }
 
-// Word processors put these in as people type.
-table plain_form(character: Char) -> Char {
+table older_form(character: Char) -> Char {
   '‘' or '’' or 'ʼ'       => '\''
   '“' or '”'              => '"'
   '\u{2010}'..='\u{2014}' => '-'
