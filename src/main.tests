@@ -406,6 +406,16 @@ test "a re-edit gives no play back, unless it's a correction" with scenarios {
   })
 }
 
+test "a load names the clip that a program loses" with scenarios {
+  with_ledger(() => {
+    _ = output("load schedule {showings(["2027-02-01 20:00,Two,Sea Wars"])}")
+    expect plays("check --strict").exit_code == 1
+    write_file("cut.csv", "program,kind,name\nSea Wars,clip,Harbor\n")
+    expect output("load programs cut.csv")
+      == "Read 1 program: 0 new, 1 changed.\nDropped the clip Convoy from Sea Wars."
+  })
+}
+
 test "a renewal can't wipe a license's past" with scenarios {
   with_ledger(() => {
     _ = output("load log {showings(["2027-01-02 20:00,One,Sea Wars"])}")
