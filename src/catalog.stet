@@ -33,6 +33,13 @@ spec fn Catalog.lists(self, program: Text, kind: Kind, name: Text, date: time.Da
   }
 }
 
+// Whether the program has a row for this part, whatever its dates.
+pub spec fn Catalog.has_row(self, program: Text, kind: Kind, name: Text) -> Bool {
+  @programs.get(program) is some(parts) and any part in parts {
+    part.kind == kind and part.name == name
+  }
+}
+
 // Whether `inner` is that many levels down in the program, which is itself at level 0.
 spec fn Catalog.nests(self, program: Text, inner: Text, levels: Int, date: time.Date) -> Bool {
   if levels <= 0 { return inner == program }

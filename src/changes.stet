@@ -35,6 +35,16 @@ pub fn load_programs(edit current: Ledger, sheets: [Sheet], may_revise: Bool) ->
   claim if succeeds { settles(old current, current, may_revise) }
   claim current.schedule == old current.schedule
 
+  // No program loses a part without the load naming it.
+  claim if succeeds {
+    every program, parts in old current.catalog.programs {
+      every part in parts {
+        current.catalog.has_row(program, part.kind, part.name)
+          or result.contains("Dropped the {part.kind.name} {part.name} from {program}.\n")
+      }
+    }
+  }
+
   loaded = input.programs(sheets, edit current.names)
   edit listed = current.catalog.programs
   added = loaded.count((name, _) => not listed.has(name))

@@ -88,6 +88,22 @@ pub fn Librarian.can_follow(self, program: Int, depth: Int = 0) -> Bool {
   depth <= @cuts.size and pieces.all(piece => piece.is_clip or @can_follow(piece.name, depth + 1))
 }
 
+// What has to be said of the parts that the programs had `before`, and have no row for now.
+pub fn Librarian.dropped_since(self, before: Librarian) -> List<Text> {
+  var lines = List<Text>()
+  for program in before.cuts.keys().sorted() {
+    for (is_clip, part) in [(true, "clip clip"), (false, "program show")] {
+      for name in 0..5 {
+        had = before.cuts[program].any(piece => piece.is_clip == is_clip and piece.name == name)
+        has = @cuts[program].any(piece => piece.is_clip == is_clip and piece.name == name)
+        if had and not has { lines.push("Dropped the {part}{name} from show{program}.") }
+      }
+    }
+  }
+
+  lines
+}
+
 // The transmissions that the file's new rows clash with.
 pub fn Librarian.clashing(self, file: [Airing]) -> List<Airing> {
   @log.filter(

@@ -201,6 +201,12 @@ fn run(options: Options) -> u8 {
       or (last store.decode returned was and saved.schedule == was.schedule)
   }
 
+  // Only `load programs` changes a program, and that names each part that it drops.
+  claim before store.encode(saved) {
+    options.command is :init(_) | :load(:programs(_, _))
+      or (last store.decode returned was and identical(saved.catalog, was.catalog))
+  }
+
   // A refused rename saves nothing, and one that's accepted leaves the licenses and programs alone.
   claim before store.encode(saved) {
     if options.command is :rename(_) {

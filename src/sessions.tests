@@ -418,6 +418,9 @@ test "after each of a librarian's commands, the reports say what the model does"
     if summary is some(text) and revised is some(count) {
       expect text.contains(if count > 0 { "Revised {count} clip" } else { "Revised" })
         == (count > 0)
+      dropped = next_model.dropped_since(model)
+      expect text.lines()[1..].first_items(dropped.size).join("\n") == dropped.join("\n")
+      expect text.count("Dropped the ") == dropped.size
       real = bytes.try_decode<Ledger>(bytes.encode(next_real)) else panic("a ledger reads back")
       model = next_model
       compare_reports(real, model, london)
