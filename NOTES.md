@@ -28,6 +28,7 @@
 14. Matching spellings of a header or a name always give the same counts, except for names that a ledger
     already has as two.
 15. An older ledger answers as before, and loading one of its logs again counts nothing twice.
+16. No program loses a part without the load naming it.
 
 ## Other rules
 - A clip counts once in a broadcast, even if a compilation gets it from two programs.
@@ -77,6 +78,8 @@
   even if the two are in different files. The order of the rows is no change.
 - In `cleared_for`, `all` in any case is never a program's name, and a `;` is part of the name.
 - A program that's in several files of one load has the rows of them all.
+- Dropped parts are named straight after the "Read" line, by program, then clips before programs, then by
+  name. A compilation isn't named for a part that's dropped from one of its programs.
 - A part with no dates counts for past broadcasts too. A program can't contain itself, or a program
   that isn't listed.
 - Names are printed as they were first spelled, or as a channel was last renamed, with single spaces

@@ -73,7 +73,9 @@ are gathered from all the files of a load, and replace all that it had. They hav
 
 **Programs** have a row for each part: `program`, `kind` (`clip` or `program`) and `name`. The kind
 `none` lists a program with no archive clips. Loading a program replaces all of its rows. To replace
-a clip, keep its row with an `until` date, and add the new clip with a `from` date.
+a clip, keep its row with an `until` date, and add the new clip with a `from` date. The load names every
+part that had a row in a program and now has none there, as in "Dropped the clip Convoy from Sea Wars."
+A part whose dates only change isn't dropped.
 
 **Logs and schedules** have `time`, `channel` and `program`. A time such as `2027-01-31 20:00` is in
 the ledger's time zone, unless it has an offset. Logs can overlap and come in any order. A schedule
@@ -193,6 +195,8 @@ each clip's cover in each transmission.
   both.
 - Loading a schedule keeps every plan that was read, and every old one whose time has passed. Only
   that and `remove plan` change the schedule.
+- Only loading programs changes a program. If that leaves a program with no row for a part that it had,
+  the load's summary has a line that says so.
 - A rename changes no license, program, transmission or plan, and a refused one saves nothing.
 - A rename is accepted only for a channel that's in use, in a license, transmission or plan, and only if
   the new name doesn't mean another that is. It gives that channel the new name, and the others in use
@@ -229,7 +233,8 @@ breaks this rule.
 - That `history` and `planned` list every showing of a clip, with the right cover and license.
 - All of `relicense`, `license` and `unlisted`, and the other columns of `check` and `remaining`, such as
   the reason that a showing is uncovered.
-- The order of a report's rows, how times are written, printing, and what notes and summaries say.
+- The order of a report's rows, how times are written, printing, and all else that notes and summaries
+  say. That includes naming each dropped part just once and in order, and no part that was kept.
 - That the ledger's file reads back, that every command writes and tests its checksum, and that older
   files open.
 - That a crash, a power cut or two runs at once leave the ledger whole.

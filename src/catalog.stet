@@ -35,9 +35,8 @@ spec fn Catalog.lists(self, program: Text, kind: Kind, name: Text, date: time.Da
 
 // Whether the program has a row for this part, whatever its dates.
 pub spec fn Catalog.has_row(self, program: Text, kind: Kind, name: Text) -> Bool {
-  @programs.get(program) is some(parts) and any part in parts {
-    part.kind == kind and part.name == name
-  }
+  @programs.get(program) is some(parts)
+    and any part in parts { part.kind == kind and part.name == name }
 }
 
 // Whether `inner` is that many levels down in the program, which is itself at level 0.
@@ -253,6 +252,27 @@ fn unnamed_holders(holders: Holders, kind: Kind, name: Text, named: Set<Text>) -
   }
 
   (holders.get((kind, name)) else return []).filter(holder => not named.has(holder))
+}
+
+// One part of one program, whatever its dates.
+pub data Holding { program: Text, kind: Kind, name: Text }
+
+pub fn Catalog.holdings(self) -> Set<Holding> {
+  claim every each: Holding {
+    result.has(each) == @has_row(each.program, each.kind, each.name)
+  }
+
+  var found = Set<Holding>()
+  for program, parts in @programs {
+    invariant every each: Holding {
+      found.has(each)
+        == (@has_row(each.program, each.kind, each.name) and not _rest.has(each.program))
+    }
+
+    found.extend(parts.map(part => Holding { program, kind: part.kind, name: part.name }))
+  }
+
+  found
 }
 
 // Those of the programs whose contents nobody has given, in order and once each.

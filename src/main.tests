@@ -416,6 +416,35 @@ test "a load names the clip that a program loses" with scenarios {
   })
 }
 
+test "dropped parts are named once each, all of them, and only if the load is accepted"
+    with scenarios {
+  with_ledger(() => {
+    clips = List.filled_by(12, n => "Clip {n + 10}")
+    write_file(
+      "many.csv",
+      "program,kind,name,until\nalso,clip,x,\nBest Of,program,Sea Wars,\nBest Of,clip,news,\n"
+        + "Best Of,clip,Sea Wars,2027-01-01\nBest Of,clip,Sea Wars,\nBest Of,program,News,\n"
+        + clips.reversed().map(clip => "News,clip,{clip},\n").join(""),
+    )
+    expect output("load programs many.csv") == "Read 3 programs: 1 new, 2 changed."
+    _ = output("load log {showings(["2027-01-02 20:00,One,also"])}")
+    write_file("cut.csv", "program,kind,name\nALSO,none,\nNews,none,\nBest Of,clip,News\n")
+    write_file("rest.csv", "program,kind,name,from\nbest of,program,SEA WARS,2027-03-01\n")
+    refused_load = plays("load programs cut.csv rest.csv")
+    expect refused_load.exit_code == 2 and refused_load.stdout == ""
+    expect not refused_load.stderr.contains("Dropped")
+    expect output("load programs --correct cut.csv rest.csv") == """
+      Read 3 programs: 0 new, 3 changed.
+      Dropped the clip Sea Wars from Best Of.
+      Dropped the program News from Best Of.
+      {clips.map(clip => "Dropped the clip {clip} from News.").join("\n")}
+      Dropped the clip x from also.
+      Revised 1 clip broadcast:
+        x on One at 2027-01-02 20:00 goes from uncovered to off the record
+      """
+  })
+}
+
 test "a renewal can't wipe a license's past" with scenarios {
   with_ledger(() => {
     _ = output("load log {showings(["2027-01-02 20:00,One,Sea Wars"])}")
