@@ -1,0 +1,74 @@
+#!/usr/bin/env python3
+# A report mustn't take much longer than the counting that it's made from, which `remaining` times.
+import os
+import resource
+import subprocess
+from datetime import datetime, timedelta
+
+START, NOW = datetime(2022, 1, 1), datetime(2027, 1, 1)
+too_slow = []
+
+
+# Returns the processor time that it took, which other work on the machine hardly changes, and the
+# lines that it printed.
+def plays(*arguments):
+    def used():
+        return resource.getrusage(resource.RUSAGE_CHILDREN).ru_utime
+
+    before = used()
+    ran = subprocess.run([os.environ["PROGRAM"], "--now", str(NOW), *arguments], capture_output=True, encoding="utf-8")
+    assert ran.returncode == (1 if arguments == ("check",) else 0), (arguments, ran.stderr)
+    return used() - before, ran.stdout.splitlines()
+
+
+def load(kind, header, rows):
+    with open("in.csv", "w") as file:
+        file.write("\n".join([header, *rows]))
+    plays("load", kind, "in.csv")
+
+
+# Returns each report's rows.
+def time_reports(name, reports, licenses=(), programs=(), log=(), schedule=()):
+    plays("init", "UTC")
+    load("licenses", "license,clip,cleared_for,channels,from,until,plays", licenses)
+    load("programs", "program,kind,name", programs)
+    load("log", "time,channel,program", log)
+    load("schedule", "time,channel,program", schedule)
+    counting, _ = plays("remaining")
+    rows = {}
+    for report in reports:
+        took, lines = plays(report)
+        rows[report] = lines[1:]
+        print(f"{took:5.1f} s against {counting:.1f} s  {report}, {name}", flush=True)
+        if took > 8 * counting + 1:
+            too_slow.append((report, name))
+    os.remove("plays.ledger")
+    return rows
+
+
+TITLES = [f"program {n},clip,Titles" for n in range(2000)]
+
+
+def hourly(start, days):
+    return [
+        f"{start + timedelta(hours=hour)},channel {channel},program {(hour + 7 * channel) % len(TITLES)}"
+        for hour in range(24 * days)
+        for channel in range(5)
+    ]
+
+
+def yearly_licenses(cleared_for):
+    return time_reports(
+        f"five licenses that are each cleared for {len(cleared_for)}",
+        ["history", "planned", "check"],
+        [f"L{year},Titles,{name},all,{year}-01-01,{year}-12-31,1000" for year in range(2022, 2027) for name in cleared_for],
+        TITLES,
+        hourly(START, (NOW - START).days),
+        hourly(NOW, 365),
+    )
+
+
+EVERY_PROGRAM = [f"program {n}" for n in range(len(TITLES))]
+assert yearly_licenses(EVERY_PROGRAM) == yearly_licenses(["all"])
+
+assert not too_slow, too_slow
