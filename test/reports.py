@@ -6,6 +6,7 @@ import subprocess
 from datetime import datetime, timedelta
 
 START, NOW = datetime(2022, 1, 1), datetime(2027, 1, 1)
+REPORTS = ["history", "planned", "check", "relicense", "unlisted", "license L"]
 too_slow = []
 
 
@@ -17,8 +18,9 @@ def plays(*arguments):
 
     before = used()
     ran = subprocess.run([os.environ["PROGRAM"], "--now", str(NOW), *arguments], capture_output=True, encoding="utf-8")
-    assert ran.returncode == (1 if arguments == ("check",) else 0), (arguments, ran.stderr)
-    return used() - before, ran.stdout.splitlines()
+    lines = ran.stdout.splitlines()
+    assert ran.returncode == (1 if arguments == ("check",) and len(lines) > 1 else 0), (arguments, ran.stderr)
+    return used() - before, lines
 
 
 def load(kind, header, rows):
@@ -37,7 +39,7 @@ def time_reports(name, reports, licenses=(), programs=(), log=(), schedule=()):
     counting, _ = plays("remaining")
     rows = {}
     for report in reports:
-        took, lines = plays(report)
+        took, lines = plays(*report.split())
         rows[report] = lines[1:]
         print(f"{took:5.1f} s against {counting:.1f} s  {report}, {name}", flush=True)
         if took > 8 * counting + 1:
@@ -70,5 +72,19 @@ def yearly_licenses(cleared_for):
 
 EVERY_PROGRAM = [f"program {n}" for n in range(len(TITLES))]
 assert yearly_licenses(EVERY_PROGRAM) == yearly_licenses(["all"])
+
+# Whatever a big license does for a showing, and whichever reason it gives for not covering one.
+OTHER_PROGRAMS = [f"other {n}" for n in range(10_000)]
+for detail, terms, cleared_for in [
+    ("reserved L", "all,2022-01-01,perpetual,unlimited", EVERY_PROGRAM),
+    ("no plays left on L", "all,2022-01-01,perpetual,0", EVERY_PROGRAM),
+    ("L is good only until 2022-12-31", "all,2022-01-01,2022-12-31,9", EVERY_PROGRAM),
+    ("L is good only from 2030-01-01", "all,2030-01-01,perpetual,9", EVERY_PROGRAM),
+    ("no license for channel 4", "another,2022-01-01,perpetual,9", EVERY_PROGRAM),
+    ("no license cleared for program 787", "all,2022-01-01,perpetual,9", []),
+]:
+    licenses = [f"L,Titles,{name},{terms}" for name in cleared_for + OTHER_PROGRAMS]
+    rows = time_reports(detail, REPORTS, licenses, TITLES, hourly(datetime(2026, 1, 1), 365), hourly(NOW, 365))
+    assert " ".join(rows["planned"][-1].split()).endswith(detail), rows["planned"][-1]
 
 assert not too_slow, too_slow
