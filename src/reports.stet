@@ -285,31 +285,32 @@ fn showing_cells(use: Use, names: Names, local: Clocks) -> List<Text> {
   [local.text(showing.at), names.channel_name(showing.channel), showing.program, use.clip]
 }
 
-// Names the cleared license that came nearest to covering it.
+// Names the cleared license that came nearest to covering it. It doesn't `filter` the licenses,
+// since that would copy all the programs that they name, for each row of a report.
 fn why_uncovered(use: Use, names: Names) -> Text {
   showing = use.entry.showing
-  if use.account.licenses.is_empty() { return "no license" }
-  licenses = use.account.licenses.filter(grant => use.entry.is_cleared(grant))
-  if licenses.is_empty() { return "no license cleared for {showing.program}" }
-  on_channel = licenses.filter(grant => grant.terms.channels.has(showing.channel))
-  in_date = on_channel.filter(grant => grant.terms.permits(showing))
-  if not in_date.is_empty() {
-    return "no plays left on {in_date.map(grant => grant.id).join(", ")}"
+  licenses = use.account.licenses
+  if licenses.is_empty() { return "no license" }
+  if not licenses.any(grant => use.entry.is_cleared(grant)) {
+    return "no license cleared for {showing.program}"
   }
 
-  ends = on_channel.filter_map(
-    grant => if grant.terms.last_day is some(day) and day < showing.date {
-      (day, grant.id)
+  var used_up = List<Str>(), ends = List<(time.Date, Str)>(), starts = List<(time.Date, Str)>()
+  for grant in licenses {
+    Grant { id, terms, .. } = grant
+    if not use.entry.is_cleared(grant) or not terms.channels.has(showing.channel) { continue }
+    if terms.permits(showing) {
+      used_up.push(id)
+    } else if terms.last_day is some(day) and day < showing.date {
+      ends.push((day, id))
     } else {
-      none
+      starts.push((terms.first_day, id))
     }
-  )
-
-  if ends.max() is some((day, id)) { return "{id} is good only until {day}" }
-  if on_channel.min_by(grant => grant.terms.first_day) is some(next) {
-    return "{next.id} is good only from {next.terms.first_day}"
   }
 
+  if not used_up.is_empty() { return "no plays left on {used_up.join(", ")}" }
+  if ends.max() is some((day, id)) { return "{id} is good only until {day}" }
+  if starts.min() is some((day, id)) { return "{id} is good only from {day}" }
   "no license for {names.channel_name(showing.channel)}"
 }
 
