@@ -87,4 +87,22 @@ for detail, terms, cleared_for in [
     rows = time_reports(detail, REPORTS, licenses, TITLES, hourly(datetime(2026, 1, 1), 365), hourly(NOW, 365))
     assert " ".join(rows["planned"][-1].split()).endswith(detail), rows["planned"][-1]
 
+
+def episodes(count, clips):
+    return [f"episode {n},clip,clip {n} {clip}" for n in range(count) for clip in range(clips)]
+
+
+def compilation(count):
+    return [f"special,program,episode {n}" for n in range(count)]
+
+
+def daily(days):
+    return [f"{NOW + timedelta(days=day)},One,special" for day in range(days)]
+
+
+rows = time_reports("a compilation of 365 programs", ["relicense"], [], episodes(365, 10) + compilation(365), [], daily(90))
+assert [" ".join(row.split()) for row in rows["relicense"]] == sorted(
+    f"clip {n} {clip} One 2027-01-01 2027-03-31 0 90 relicense, or replace in episode {n}" for n in range(365) for clip in range(10)
+)
+
 assert not too_slow, too_slow
