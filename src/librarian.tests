@@ -82,6 +82,11 @@ fn Librarian.ways(self, program: Int, clip: Int, day: Int) -> List<List<Int>> {
   found
 }
 
+// The programs that list the line's clip themselves.
+pub fn Librarian.holders(self, line: Line) -> List<Int> {
+  @ways(line.airing.program, line.clip, @season.day(line.airing.minute)).map(way => way[0])
+}
+
 // A chain of parts that's longer than the list of programs has a loop in it.
 pub fn Librarian.can_follow(self, program: Int, depth: Int = 0) -> Bool {
   pieces = @cuts.get(program) else return false

@@ -209,7 +209,7 @@ fn Librarian.clip_counts(self, id: Int) -> List<Text> {
   })
 }
 
-// The columns clip, channel, from, until, aired and planned.
+// The rows of `plays relicense`.
 fn Librarian.needs(self) -> List<List<Text>> {
   var rows = List<List<Text>>()
   for (clip, channel), gaps in @lines
@@ -217,6 +217,8 @@ fn Librarian.needs(self) -> List<List<Text>> {
       .group_by(line => (line.clip, line.airing.channel)) {
     days = gaps.map(line => @season.day(line.airing.minute))
     planned = gaps.count(line => line.is_plan)
+    holders = gaps.filter(line => line.is_plan).flat_map(line => @holders(line))
+    replacing = "replace in {Set.of(holders).map(name => "show{name}").sorted().join("; ")}"
     rows.push([
       "clip{clip}",
       @names()[channel],
@@ -224,6 +226,13 @@ fn Librarian.needs(self) -> List<List<Text>> {
       @season.date(days.max()),
       "{gaps.size - planned}",
       "{planned}",
+      if planned == 0 {
+        "relicense"
+      } else if planned == gaps.size {
+        "relicense, or {replacing}"
+      } else {
+        "relicense all, or relicense what aired and {replacing}"
+      },
     ])
   }
 
@@ -270,7 +279,7 @@ fn compare_reports(real: Ledger, model: Librarian, london: Clocks) {
       == model.clip_counts(id)
   }
 
-  expect reports.relicense(real, books).rows.map(row => copy row[..6]) == model.needs()
+  expect reports.relicense(real, books).rows == model.needs()
 }
 
 // Makes up commands that often meet each other, and the edges of the rules.

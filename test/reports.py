@@ -33,7 +33,7 @@ def load(kind, header, rows):
 def time_reports(name, reports, licenses=(), programs=(), log=(), schedule=()):
     plays("init", "UTC")
     load("licenses", "license,clip,cleared_for,channels,from,until,plays", licenses)
-    load("programs", "program,kind,name", programs)
+    load("programs", "program,kind,name,until", programs)
     load("log", "time,channel,program", log)
     load("schedule", "time,channel,program", schedule)
     counting, _ = plays("remaining")
@@ -48,7 +48,7 @@ def time_reports(name, reports, licenses=(), programs=(), log=(), schedule=()):
     return rows
 
 
-TITLES = [f"program {n},clip,Titles" for n in range(2000)]
+TITLES = [f"program {n},clip,Titles," for n in range(2000)]
 
 
 def hourly(start, days):
@@ -89,11 +89,11 @@ for detail, terms, cleared_for in [
 
 
 def episodes(count, clips):
-    return [f"episode {n},clip,clip {n} {clip}" for n in range(count) for clip in range(clips)]
+    return [f"episode {n},clip,clip {n} {clip}," for n in range(count) for clip in range(clips)]
 
 
 def compilation(count):
-    return [f"special,program,episode {n}" for n in range(count)]
+    return [f"special,program,episode {n}," for n in range(count)]
 
 
 def daily(days):
@@ -104,5 +104,19 @@ rows = time_reports("a compilation of 365 programs", ["relicense"], [], episodes
 assert [" ".join(row.split()) for row in rows["relicense"]] == sorted(
     f"clip {n} {clip} One 2027-01-01 2027-03-31 0 90 relicense, or replace in episode {n}" for n in range(365) for clip in range(10)
 )
+
+# Whatever the shape of a compilation, aired or planned.
+CHAIN = ["special,program,episode 0,", *[f"episode {n},program,episode {n + 1}," for n in range(999)]]
+IDENTS = [f"episode {n},clip,ident {ident}," for n in range(500) for ident in range(20)]
+RECUT = [f"episode {n},clip,cut {n} {day},{(NOW + timedelta(days=day)).date()}" for n in range(200) for day in range(30)]
+for shape, programs in [
+    ("wide", episodes(1000, 2) + compilation(1000)),
+    ("deep", episodes(1000, 2) + CHAIN),
+    ("flat", episodes(1, 4000) + compilation(1)),
+    ("made of the same clips throughout", IDENTS + compilation(500)),
+    ("re-edited daily", RECUT + compilation(200)),
+]:
+    aired = [f"{START + timedelta(days=day)},One,special" for day in range(10)]
+    time_reports(f"a compilation that's {shape}", REPORTS, ["L,other,all,all,2022-01-01,perpetual,1"], programs, aired, daily(30))
 
 assert not too_slow, too_slow
