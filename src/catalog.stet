@@ -157,15 +157,6 @@ pub fn Catalog.clips_in(self, program: Text, date: time.Date) -> Set<Text> {
   clips
 }
 
-// The programs that would have to be re-edited to take the clip out of this one.
-pub fn Catalog.holders(self, program: Text, clip: Str, date: time.Date) -> List<Text> {
-  claim every inner: Text {
-    result.has(inner) == (@includes(program, inner, date) and @lists(inner, :clip, clip, date))
-  }
-
-  @programs_in(program, date).keys().filter(name => @parts(name, :clip, date).has(clip)).sorted()
-}
-
 // The programs that list each part.
 type Holders = Map<(Kind, Text), List<Text>>
 
@@ -224,6 +215,20 @@ pub type Cut {
 
 pub fn Cut.new(catalog: Catalog, program: Text, date: time.Date) -> Cut {
   Cut { catalog, program, date }
+}
+
+// The programs that would have to be re-edited to take the clip out of this one.
+pub fn Cut.holders_of(edit self, clip: Text) -> List<Text> {
+  claim every inner: Text {
+    result.has(inner)
+      == (@catalog.includes(@program, inner, @date) and @catalog.lists(inner, :clip, clip, @date))
+  }
+
+  claim identical(@catalog, old @catalog) and @program == old @program and @date == old @date
+
+  if @holders is none { @holders = @catalog.holders_by_part(@program, @date) }
+  holders = @holders else panic("they were just found")
+  holders.get((:clip, clip)) else []
 }
 
 pub fn Cut.gets_only_through(edit self, named: Set<Text>, clip: Text) -> Bool {

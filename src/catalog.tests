@@ -18,7 +18,8 @@ test "clips are followed through compilations, and one that's reached twice coun
   expect catalog.clips_in("Best", day(0)).keys().sorted() == ["convoy", "harbor", "parade", "raid"]
   expect catalog.clips_in("Sea", day(0)).keys().sorted() == ["convoy", "harbor"]
   expect catalog.clips_in("News", day(0)).is_empty()
-  expect catalog.holders("Best", "convoy", day(0)) == ["Air", "Sea"]
+  var cut = Cut(catalog, "Best", day(0))
+  expect cut.holders_of("convoy").sorted() == ["Air", "Sea"]
 }
 
 test "a re-edit changes the clips from its date, in compilations too" {

@@ -2,12 +2,14 @@ import csv
 import time
 import unicode { Align }
 import ./account { Account, Stage }
+import ./catalog { Cut }
 import ./clocks { Clocks }
 import ./ledger { Books, Ledger, Use }
 import ./license { Allowance, Channels, Grant, Programs, Terms }
 import ./names { Names }
 import ./pool { Pools }
 import ./problem { Problem }
+import ./showing { Showing }
 
 pub data Report {
   headings: List<Text>,
@@ -314,11 +316,34 @@ fn why_uncovered(use: Use, names: Names) -> Text {
   "no license for {names.channel_name(showing.channel)}"
 }
 
+// The uncovered showings of one clip on one channel, and the programs that hold it in the plans.
+data Need {
+  first_day: time.Date,
+  last_day: time.Date,
+  aired: Int = 0,
+  planned: Int = 0,
+  holders: Set<Text> = Set(),
+}
+
 // A row for each clip and channel, since that's what a new license would have to name.
 pub fn relicense(current: Ledger, books: Books) -> Report {
-  var gaps = Map<(Text, Text), List<Use>>()
-  for use in books.uses(each => each.entry.cover == :uncovered) {
-    gaps.get_or_insert((use.clip, use.entry.showing.channel), []).push(use)
+  var needs = Map<(Text, Text), Need>()
+  gaps = books.uses(use => use.entry.cover == :uncovered)
+  for uses in gaps.chunks_by(use => use.entry.showing) {
+    // A showing's clips share one Cut, so that a compilation is searched once for them all.
+    Showing { channel, program, date, .. } = uses[0].entry.showing
+    var cut = Cut(current.catalog, program, date)
+    for use in uses {
+      edit need = needs.get_or_insert((use.clip, channel), Need { first_day: date, last_day: date })
+      need.last_day = date
+      match use.entry.stage {
+        :aired => need.aired += 1
+        :planned => {
+          need.planned += 1
+          need.holders.extend(cut.holders_of(use.clip))
+        }
+      }
+    }
   }
 
   var report = Report {
@@ -326,18 +351,15 @@ pub fn relicense(current: Ledger, books: Books) -> Report {
     if_empty: "No clip needs relicensing or replacing.",
   }
 
-  for (clip, channel), uses in gaps {
-    plans = uses.filter(use => use.entry.stage == :planned).map(use => use.entry.showing)
-    aired = uses.size - plans.size
-    holders = plans.flat_map(plan => current.catalog.holders(plan.program, clip, plan.date))
+  for (clip, channel), need in needs {
     report.rows.push([
       clip,
       current.names.channel_name(channel),
-      "{uses[0].entry.showing.date}",
-      "{uses[uses.size - 1].entry.showing.date}",
-      "{aired}",
-      "{plans.size}",
-      action(aired > 0, Set.of(holders).keys().sorted()),
+      "{need.first_day}",
+      "{need.last_day}",
+      "{need.aired}",
+      "{need.planned}",
+      action(need.aired > 0, need.holders.keys().sorted()),
     ])
   }
 
