@@ -1,9 +1,7 @@
 # Notes
 
 ## Open questions about the spec
-- Should a channel be able to take a name that another has given up, as when two swap names? It's
-  refused while the other is in any license, transmission or plan. An old log doesn't say which of the
-  two it means, so loading it again would count its broadcasts twice, against rule 6.
+None.
 
 ## Rules that must always hold
 1. Every broadcast of a clip, however deep inside a compilation, is counted exactly once: it's
@@ -12,7 +10,8 @@
    shared, each of its clips has that many.
 3. A repeat is free only if the contract says so, and a free repeat never starts another free period.
 4. A showing is never reported as uncovered while a license could cover it, and the license that's
-   charged is the suitable one that ends first.
+   charged is the suitable one that ends first. But a charge that's on record stays put while its
+   license can take it.
 5. A planned showing only reserves a play. Nothing but a real transmission spends one.
 6. What has been used isn't forgotten or counted twice, whether a log is loaded again, a program is
    re-edited, a channel is renamed or the power fails.
@@ -44,7 +43,6 @@
   plans, and then by time, channel and program.
 - Each clip chooses its own license, even if another clip's shared play would have covered it. Free
   periods are per clip, and every charged clip starts its own.
-- A charge stays on its license when a more perishable one is loaded later.
 - A license that's loaded later covers past broadcasts that were uncovered, if its dates allow. If
   that would make a showing that's already charged a free repeat, the load needs `--correct`.
 - A log that comes late is counted in its place in time. It can make a later showing free, or take the

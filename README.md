@@ -81,6 +81,10 @@ A part whose dates only change isn't dropped.
 the ledger's time zone, unless it has an offset. Logs can overlap and come in any order. A schedule
 replaces the whole coming schedule, on every channel, unless you pass `--add`.
 
+**The order of loading can matter,** because a charge stays put while its license can take it. It doesn't
+move when a late log or a correction frees a play on a license that ends sooner, or when such a license
+is loaded later. That play may then expire unused, and a plan lack the one that was spent instead.
+
 ## Named programs and shared plays
 A license is *cleared* for a clip in a showing if the clip has `all`, or if every way that the showing
 gets the clip, in that day's cut, goes through a program that the license names for it. The showing's
@@ -121,8 +125,9 @@ channel, and two channels are never merged. The rename is then refused until you
 out of every license, transmission and plan.
 
 A rename is refused if the channel isn't in any license, transmission or plan, or if the new name is,
-or was, the name of another that is. The new name can't be blank or `all`, or have a `;`. Programs,
-clips and licenses can't be renamed.
+or was, the name of another that is. So a channel can't take a former name of another that's in use, and
+two channels can't swap names. The new name can't be blank or `all`, or have a `;`. Programs, clips and
+licenses can't be renamed.
 
 ## Mending mistakes
 A row that's new to the log *clashes* with a logged transmission on its channel that the row's own
@@ -244,4 +249,5 @@ reports' cells. They include dated re-edits, late and corrected logs, plans that
 both changes of the clocks, renamed channels, and licenses that come, change and go, with several clips,
 named programs and shared plays. Each command takes up to about 2 seconds and 1 GB on five years of five
 channels, with 876,000 clip broadcasts. It takes longer if a clip that's often shown has hundreds of
-licenses that name programs.
+licenses that name programs. Scripts check that no report takes much longer than the counting, on
+licenses that name thousands of programs and on big compilations.
