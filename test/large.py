@@ -117,3 +117,10 @@ assert total(report("license", "ident"), "charged") == len(log) // 2
 problems = [row["problem"] for row in report("check", exit_code=1)]
 assert problems.count("no license cleared for special") == SPECIALS
 assert len(problems) == len(overdue) // 2 + SPECIALS + (SPECIALS - 10) * CLIPS
+assert total(report("relicense"), "planned") == len(problems)
+
+# Every program loses its clips, and the load names them all.
+write("emptied.csv", "program,kind,name", [(f"program {n}", "program", "opening") for n in range(PROGRAMS)])
+summary = plays("load", "programs", "--correct", "emptied.csv").splitlines()
+held = sorted((f"program {n % PROGRAMS}", f"clip {n}") for n in range(CLIPS))
+assert summary[1:CLIPS + 1] == [f"Dropped the clip {clip} from {program}." for program, clip in held]
