@@ -49,7 +49,7 @@ them means that nothing is loaded.
 A header matches a column whatever its case, spaces, line breaks, dashes, underscores and invisible
 marks, so `Cleared-For` and `ClearedFor` are `cleared_for`. A file with two headers for one of its
 columns is refused. **Any other header, such as `cleared` or `Clip #`, is ignored without a word.** So
-if `cleared_for` is misspelled, every clip is cleared for `all`, as `plays license` would show.
+with `cleared` in place of `cleared_for`, every clip is cleared for `all`, as `plays license` would show.
 
 Names match whatever their case, their kind of spaces, quotes and dashes, or any invisible marks in them.
 All of Unicode's quotation marks, single or double, match each other and `` ` ``, `´`, `′`, `″` and `ʼ`.
