@@ -35,7 +35,8 @@ TIME              CHANNEL  PROGRAM        CLIP             PROBLEM
 `check` knows only what has been loaded. It adds a note on standard error if a waiting plan's program
 is unlisted, or if any plan is *overdue*: it's still waiting, has a clip, and its time is before now.
 That usually means that a log is missing. In a script, use `check --strict`, which prints the same, but
-doesn't exit with 0 while there's such a note.
+doesn't exit with 0 while there's such a note. `check` is about plans, so a broadcast that has already gone
+out without cover doesn't change its exit code, even with `--strict`. `relicense` lists those.
 
 Add `--csv` for a spreadsheet. Everything is kept in plays.ledger, or in the file that `--ledger`
 names. `--now "2027-01-08 09:00"` stands in for the clock. The exit code is 1 if `check` finds a
@@ -48,13 +49,15 @@ them means that nothing is loaded.
 
 A header matches a column whatever its case, spaces, line breaks, dashes, underscores and invisible
 marks, so `Cleared-For` and `ClearedFor` are `cleared_for`. A file with two headers for one of its
-columns is refused. **Any other header, such as `cleared` or `Clip #`, is ignored without a word.** So
+columns is refused, even if it has no rows. **Any other header, such as `cleared` or `Clip #`, is ignored
+without a word,** even if it's there twice or is a column of another kind of file. So
 with `cleared` in place of `cleared_for`, every clip is cleared for `all`, as `plays license` would show.
 
 Names match whatever their case, their kind of spaces, quotes and dashes, or any invisible marks in them.
 All of Unicode's quotation marks, single or double, match each other and `` ` ``, `´`, `′`, `″` and `ʼ`.
 All of its dashes match `-`. But the spaces in `« Few »` count, so that isn't `"Few"`, and Turkish `IŞIK`
-isn't `Işık`. Names that a ledger already has as two stay two, so look for them in `plays unlisted`.
+isn't `Işık`. Names that a ledger already has as two stay two. If one is in `plays unlisted`, list it as a
+program that contains the other.
 
 **Licenses** have a row for each clip, or for each program that a clip is cleared for. A license's rows
 are gathered from all the files of a load, and replace all that it had. They have to agree in all but
@@ -64,7 +67,7 @@ are gathered from all the files of a load, and replace all that it had. They hav
 |-|-|
 | license, clip | the license's id, and the clip's name |
 | cleared_for | one program that the clip may be used in, listed yet or not, or `all`. A file without this column means `all`, but a cell can't be blank |
-| counting | `each` if each clip has the plays to itself, or `shared`. With one clip it's optional, and means `each` |
+| counting | `each` if each clip has the plays to itself, or `shared`. With several clips, every row has to give it. With one it's optional, and means `each` |
 | channels | names such as `One;Two`, or `all` |
 | from, until | the first and last days, such as `2027-01-31`. `until` may be `perpetual` |
 | plays | a number, or `unlimited` |
@@ -78,7 +81,10 @@ part that had a row in a program and now has none there, as in "Dropped the clip
 A part whose dates only change isn't dropped.
 
 **Logs and schedules** have `time`, `channel` and `program`. A time such as `2027-01-31 20:00` is in
-the ledger's time zone, unless it has an offset. Logs can overlap and come in any order. A schedule
+the ledger's time zone, unless it has an offset. With a `T` or with seconds, an ending such as `-07:00`
+is always an offset. A log with a time in the future is refused. Logs can overlap and come in any order.
+One that comes late is counted in its place in time, so it can make a later showing free, or take the
+play that it had, and the load says what it revised. A schedule
 replaces the whole coming schedule, on every channel, unless you pass `--add`.
 
 **The order of loading can matter,** because a charge stays put while its license can take it. It doesn't
@@ -95,7 +101,8 @@ Two licenses never combine to cover one clip's showing. If a compilation gets Co
 and Coming Home, a license for each isn't enough. One license has to name both, or the compilation.
 
 A showing takes one play of a shared license, however many of its clips are charged to it, so the last
-play covers them all. Each clip still chooses its own license, and has its own free periods. A late log
+play covers them all. Each clip still chooses its own license, even if another clip's shared play would
+have covered it, and every charged clip starts its own free period. A late log
 can take a shared play from another clip's later broadcast, and says so. `remaining` shows the whole
 pool's figures on each of the license's rows, and ends their status with "(shared)". `plays license`
 counts by clip, so its columns can add up to more than the pool has used.
@@ -116,7 +123,7 @@ night, waits until you use `remove plan`.
     plays rename channel One Yesterday
 
 It's still the same channel, with the same licenses, transmissions, plans and free periods, and no
-charge moves. Reports and messages show the new name, also for the past. Files and commands can use
+charge or reservation moves. Reports and messages show the new name, also for the past. Files and commands can use
 the new name or any earlier one, so an old log that's loaded again isn't counted twice. You can rename
 it again, or back, or just change its spelling, as from `bbc one` to `BBC One`.
 
