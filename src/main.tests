@@ -5,62 +5,16 @@ import server/scenarios {
   CommandResult, check_all_or_nothing, check_concurrent, read_file, read_file_bytes, run_command,
   write_file,
 }
-
-const license_header = "license,clip,channels,from,until,plays,free_repeats,repeat_hours\n"
-
-const licenses_csv = license_header
-  + "A,Convoy,One,2027-01-01,2027-06-30,2,1,24\n"
-  + "B,Harbor,all,2027-01-01,perpetual,unlimited,,\n"
-
-const programs_csv = """
-  program,kind,name
-  Sea Wars,clip,Convoy
-  Sea Wars,clip,Harbor
-  Best Of,program,Sea Wars
-  News,none,
-  """
-
-// Runs a command at noon on 10 January 2027.
-fn plays(arguments: Str) -> CommandResult { run_command("--now '2027-01-10 12:00' {arguments}") }
-
-// Runs a command that has to succeed, and returns what it prints, less the last line's end.
-fn output(arguments: Str) -> Text {
-  ran = plays(arguments)
-  expect ran.stderr == "" and ran.exit_code == 0
-  ran.stdout.trim_suffix("\n")
-}
-
-fn refusal(message: Str) -> CommandResult {
-  CommandResult { exit_code: 2, stderr: "plays: {message}\n" }
-}
-
-// Runs a test's commands on a machine that has a ledger with the sample's licenses and programs.
-fn with_ledger(scene: fn()) {
-  scenarios.run(main, autostart: false, files: [("licenses.csv", licenses_csv)], () => {
-    expect output("init Europe/London") == "Started a ledger on Europe/London time."
-    expect output("load licenses licenses.csv") == "Read 2 licenses: 2 new, 0 changed."
-    write_file("programs.csv", programs_csv)
-    expect output("load programs programs.csv") == "Read 3 programs: 3 new, 0 changed."
-    scene()
-  })
-}
-
-// Writes a log or a schedule, and returns its name.
-fn showings(rows: [Str], name: Str = "showings.csv") -> Text {
-  write_file(name, "time,channel,program\n{rows.join("\n")}\n")
-  name
-}
-
-// The columns spent, left, reserved and spare of the license A.
-fn balance() -> Text {
-  output("remaining").lines()[1].words().list()[5..9].join(" ")
+import ./commands/helpers {
+  balance, contracts, covers, damaged_ledger, flip_a_bit_of, licenses_csv, output, overspend, plays,
+  programs_csv, refusal, sample_header, showings, with_ledger, write_logs,
 }
 
 test "licenses are kept, and one with the same id is amended" with scenarios {
   with_ledger(() => {
     write_file(
       "more.csv",
-      license_header
+      sample_header
         + "a,convoy,One;Two,2027-01-01,2027-01-10,5,,\n"
         + "C,Convoy,Two,2026-01-01,2027-01-09,1,,\n"
         + "D,Convoy,Two,2027-01-11,2027-02-01,1,,\n",
@@ -74,16 +28,6 @@ test "licenses are kept, and one with the same id is amended" with scenarios {
       Harbor  B        all       perpetual   unlimited      0  unlimited         0  unlimited  open
       """
   })
-}
-
-// Writes licenses that are good on every channel from 2027 on, and returns the file's name.
-fn contracts(rows: [Str]) -> Text {
-  lines = rows.map(row => "{row},all,2027-01-01,perpetual\n").join("")
-  write_file(
-    "contracts.csv",
-    "license,clip,cleared_for,counting,plays,channels,from,until\n{lines}",
-  )
-  "contracts.csv"
 }
 
 test "each clip of a license has its own plays, and new rows replace all the old" with scenarios {
@@ -169,11 +113,6 @@ fn share(count: Int) {
   _ = output("load licenses {contracts(rows)}")
 }
 
-// The columns clip, cover and license of `history` or `planned`.
-fn covers(report: Str) -> List<Text> {
-  plays("{report} --csv").stdout.lines()[1..].map(line => line.split(',').list()[3..6].join(" "))
-}
-
 test "a showing takes one shared play, and the last play covers all its clips" with scenarios {
   with_ledger(() => {
     share(2)
@@ -232,7 +171,7 @@ test "license counts a plan only if it isn't free, and refuses an id that isn't 
 test "a file with a mistake loads nothing" with scenarios {
   with_ledger(() => {
     before = output("remaining")
-    write_file("bad.csv", license_header + "C,x,all,2027-01-01,perpetual,1,,\nD,x,all,,,,,\n")
+    write_file("bad.csv", sample_header + "C,x,all,2027-01-01,perpetual,1,,\nD,x,all,,,,,\n")
     expect plays("load licenses bad.csv") == refusal("bad.csv: line 3: from can't be blank")
     expect plays("load licenses lost.csv") == refusal("lost.csv: no such file or folder")
     expect output("remaining") == before
@@ -448,7 +387,7 @@ test "dropped parts are named once each, all of them, and only if the load is ac
 test "a renewal can't wipe a license's past" with scenarios {
   with_ledger(() => {
     _ = output("load log {showings(["2027-01-02 20:00,One,Sea Wars"])}")
-    write_file("renewal.csv", license_header + "A,Convoy,One,2027-07-01,2027-12-31,2,,\n")
+    write_file("renewal.csv", sample_header + "A,Convoy,One,2027-07-01,2027-12-31,2,,\n")
     expect plays("load licenses renewal.csv").stderr.contains("from charged to A to uncovered")
     expect balance() == "1 1 0 1"
   })
@@ -461,7 +400,7 @@ test "a new license that would make a charged showing free is a correction" with
     )
     write_file(
       "wide.csv",
-      "repeat_channel,{license_header}any,C,Convoy,all,2027-01-01,perpetual,1,1,24\n",
+      "repeat_channel,{sample_header}any,C,Convoy,all,2027-01-01,perpetual,1,1,24\n",
     )
     expect plays("load licenses wide.csv").stderr
       .contains("from charged to A to a free repeat under C")
@@ -555,7 +494,7 @@ test "check names the license that came nearest, and a showing that lacks two cl
     _ = output("load programs quiz.csv")
     write_file(
       "near.csv",
-      license_header
+      sample_header
         + "P1,Parade,all,2026-01-01,2026-06-30,1,,\n"
         + "P2,Parade,all,2026-01-01,2027-01-31,1,,\n"
         + "R1,Raid,all,2027-09-01,perpetual,1,,\n"
@@ -668,23 +607,6 @@ test "an unplanned transmission warns of the plan that it leaves without cover" 
   })
 }
 
-// Convoy's two plays are gone, one broadcast was on the wrong channel, and more are planned.
-fn overspend() {
-  log = showings([
-    "2027-01-02 20:00,One,Sea Wars",
-    "2027-01-03 08:00,One,Best Of",
-    "2027-01-04 20:00,Two,Sea Wars",
-  ])
-  _ = output("load log {log}")
-  plan = showings([
-    "2027-02-01 20:00,One,Best Of",
-    "2027-03-01 20:00,One,Best Of",
-    "2027-08-01 20:00,One,Sea Wars",
-    "2027-09-01 20:00,Two,Best Of",
-  ])
-  _ = output("load schedule {plan}")
-}
-
 test "history and planned show what covers each showing" with scenarios {
   with_ledger(() => {
     overspend()
@@ -719,7 +641,7 @@ test "relicense names the rights to buy and the programs to edit" with scenarios
     _ = output("load programs cut.csv")
     expect output("relicense").lines()[1..]
       == ["Convoy  Two      2027-01-04  2027-01-04      1        0  relicense"]
-    write_file("new.csv", license_header + "C,Convoy,Two,2027-01-04,2027-01-04,1,,\n")
+    write_file("new.csv", sample_header + "C,Convoy,Two,2027-01-04,2027-01-04,1,,\n")
     expect output("load licenses new.csv") == "Read 1 license: 1 new, 0 changed."
     expect output("relicense") == "No clip needs relicensing or replacing."
   })
@@ -945,13 +867,6 @@ fn Sample.command(self) -> Text { "--now '2027-01-10 12:00' {@arguments}" }
 
 const state_reports: List<Text> = ["history", "--now '2027-01-10 12:00' remaining"]
 
-fn write_logs() {
-  _ = showings(["2027-01-02 20:00,One,Sea Wars"], "first.csv")
-  _ = showings(["2027-01-03 08:00,One,Best Of", "2027-01-05 20:00,One,Best Of"], "second.csv")
-  _ = showings(["2027-01-02 20:00:12,One,Sea Wars"], "fixed.csv")
-  _ = showings(["2027-01-04 20:00,Yesterday,Sea Wars"], "rebranded.csv")
-}
-
 test "two commands at once act as if one ran after the other" (first: Sample, second: Sample)
     with scenarios {
   with_ledger(() => {
@@ -997,14 +912,6 @@ test "a damaged file is loaded or refused, and the ledger still works" (
     if ran.exit_code != 0 { expect ran.exit_code == 2 and output("remaining") == before }
     _ = output("relicense")
   })
-}
-
-const damaged_ledger = "the ledger's file is damaged, is from a later version or isn't a ledger"
-
-fn flip_a_bit_of(name: Str) {
-  var saved = read_file_bytes("plays.ledger") else panic("the ledger was saved")
-  saved[saved.find_bytes(name) else panic("the ledger has the name")] ^= 1
-  write_file("plays.ledger", saved)
 }
 
 test "a ledger in which a name has changed by one bit is refused" with scenarios {
@@ -1091,7 +998,7 @@ test "a ledger from when a license had one clip answers as it did" with scenario
       """
     write_file(
       "same.csv",
-      "repeat_channel,{license_header}"
+      "repeat_channel,{sample_header}"
         + "any,NR-101,Atlantic convoy,One;Two,2026-06-01,2027-02-28,2,1,24\n",
     )
     expect output("load licenses same.csv").lines()[0] == "Read 1 license: 0 new, 0 changed."
@@ -1300,7 +1207,7 @@ test "a channel is renamed, from start to finish" with scenarios {
     expect output("init Europe/London") == "Started a ledger on Europe/London time."
     write_file(
       "licenses.csv",
-      license_header
+      sample_header
         + "A,Convoy,One;Two,2027-01-01,2027-12-31,2,1,24\n"
         + "B,Parade,Two,2027-01-01,2027-12-31,5,,\n",
     )
