@@ -2,12 +2,12 @@
 import bytes
 import unicode
 import server/scenarios {
-  CommandResult, check_all_or_nothing, check_concurrent, read_file, read_file_bytes, run_command,
-  write_file,
+  CommandResult, check_all_or_nothing, check_concurrent, read_file, read_file_bytes, write_file,
 }
 import ./commands/helpers {
-  balance, contracts, covers, damaged_ledger, flip_a_bit_of, licenses_csv, output, overspend, plays,
-  programs_csv, refusal, sample_header, showings, with_ledger, write_logs,
+  balance, command_line, contracts, covers, damaged_ledger, flip_a_bit_of, licenses_csv, load_csv,
+  output, overspend, plays, programs_csv, refusal, sample_header, showings, with_empty_ledger,
+  with_ledger, write_logs,
 }
 
 test "licenses are kept, and one with the same id is amended" with scenarios {
@@ -863,9 +863,9 @@ table Sample     | arguments: Str {
   history        | "history"
 }
 
-fn Sample.command(self) -> Text { "--now '2027-01-10 12:00' {@arguments}" }
+fn Sample.command(self) -> Text { command_line(@arguments) }
 
-const state_reports: List<Text> = ["history", "--now '2027-01-10 12:00' remaining"]
+const state_reports: List<Text> = ["history", command_line("remaining")]
 
 test "two commands at once act as if one ran after the other" (first: Sample, second: Sample)
     with scenarios {
@@ -1046,26 +1046,21 @@ test "an older ledger's channel can be renamed" with scenarios {
 }
 
 test "a corrected log, a hole in the log and a canceled plan, from start to finish" with scenarios {
-  scenarios.run(main, autostart: false, () => {
-    expect output("init Europe/London") == "Started a ledger on Europe/London time."
-    write_file("programs.csv", "program,kind,name\nSea Wars,clip,Convoy\nNews,none,\n")
-    expect output("load programs programs.csv") == "Read 2 programs: 2 new, 0 changed."
-    write_file(
-      "licenses.csv",
-      "license,clip,channels,from,until,plays\nA,Convoy,One,2027-01-01,2027-12-31,4\n",
-    )
-    expect output("load licenses licenses.csv") == "Read 1 license: 1 new, 0 changed."
+  with_empty_ledger(() => {
+    programs = "program,kind,name\nSea Wars,clip,Convoy\nNews,none,\n"
+    expect load_csv("programs", programs) == "Read 2 programs: 2 new, 0 changed."
+    licenses = "license,clip,channels,from,until,plays\nA,Convoy,One,2027-01-01,2027-12-31,4\n"
+    expect load_csv("licenses", licenses) == "Read 1 license: 1 new, 0 changed."
     plans = showings([
       "2027-01-10 12:00,One,Sea Wars",
       "2027-01-10 20:00,One,Sea Wars",
       "2027-01-11 23:30,One,Sea Wars",
       "2027-02-10 20:00,One,Sea Wars",
     ])
-    expect run_command("--now '2027-01-08 09:00' load schedule {plans}") == CommandResult {
-      stdout: "Read 4 planned showings: 4 new. Dropped 0 from the old schedule.\n",
-    }
+    expect output("load schedule {plans}", now: "2027-01-08 09:00")
+      == "Read 4 planned showings: 4 new. Dropped 0 from the old schedule."
 
-    later = "--now '2027-01-12 09:00'"
+    later = "2027-01-12 09:00"
     log = showings([
       "2027-01-09 20:00,One,Sea Wars",
       "2027-01-10 06:00,One,News",
@@ -1074,21 +1069,16 @@ test "a corrected log, a hole in the log and a canceled plan, from start to fini
       "2027-01-11 23:30,One,News",
       "2027-01-12 04:00,One,News",
     ])
-    expect run_command("{later} load log {log}")
-      == CommandResult { stdout: "Read 6 transmissions: 6 new.\n" }
+    expect output("load log {log}", later) == "Read 6 transmissions: 6 new."
     fixed = showings(["2027-01-09 20:00:12,One,Sea Wars"])
-    clash = run_command("{later} load log {fixed}")
+    clash = plays("load log {fixed}", later)
     expect clash.exit_code == 2 and clash.stdout == "" and clash.stderr.contains("--correct")
-    expect run_command("{later} load log {fixed} --correct") == CommandResult {
-      stdout: """
-        Read 1 transmission: 1 new. Replaced 1.
-        Revised 1 clip broadcast:
-          Convoy on One at 2027-01-09 20:00 goes from charged to A to off the record
-
-        """,
-    }
-
-    expect run_command("{later} check --strict") == CommandResult {
+    expect output("load log {fixed} --correct", later) == """
+      Read 1 transmission: 1 new. Replaced 1.
+      Revised 1 clip broadcast:
+        Convoy on One at 2027-01-09 20:00 goes from charged to A to off the record
+      """
+    expect plays("check --strict", later) == CommandResult {
       exit_code: 3,
       stdout: "No planned showing lacks cover (3 checked).\n",
       stderr: "2 planned showings are overdue, so logs may be missing. See `plays planned`.\n",
@@ -1098,76 +1088,53 @@ test "a corrected log, a hole in the log and a canceled plan, from start to fini
 
 test "contracts for several clips, named programs and shared plays, from start to finish"
     with scenarios {
-  scenarios.run(main, autostart: false, () => {
-    expect output("init Europe/London") == "Started a ledger on Europe/London time."
-    write_file(
-      "licenses.csv",
+  with_empty_ledger(() => {
+    licenses = """
+      license,clip,cleared_for,counting,channels,from,until,plays,free_repeats,repeat_hours
+      N,Convoy,Sea Wars,each,One,2027-01-01,2027-12-31,3,1,24
+      N,Harbor,Sea Wars,each,One,2027-01-01,2027-12-31,3,1,24
+      G,Harbor,all,,One,2027-01-01,2027-12-31,5,,
+      S,Parade,all,shared,One,2027-01-01,2027-06-30,3,1,24
+      S,Crowd,Victory,shared,One,2027-01-01,2027-06-30,3,1,24
+      S,Crowd,Coming Home,shared,One,2027-01-01,2027-06-30,3,1,24
       """
-        license,clip,cleared_for,counting,channels,from,until,plays,free_repeats,repeat_hours
-        N,Convoy,Sea Wars,each,One,2027-01-01,2027-12-31,3,1,24
-        N,Harbor,Sea Wars,each,One,2027-01-01,2027-12-31,3,1,24
-        G,Harbor,all,,One,2027-01-01,2027-12-31,5,,
-        S,Parade,all,shared,One,2027-01-01,2027-06-30,3,1,24
-        S,Crowd,Victory,shared,One,2027-01-01,2027-06-30,3,1,24
-        S,Crowd,Coming Home,shared,One,2027-01-01,2027-06-30,3,1,24
-        """,
-    )
-    expect output("load licenses licenses.csv") == "Read 3 licenses: 3 new, 0 changed."
-    write_file(
-      "programs.csv",
+    expect load_csv("licenses", licenses) == "Read 3 licenses: 3 new, 0 changed."
+    programs = """
+      program,kind,name
+      Sea Wars,clip,Convoy
+      Sea Wars,clip,Harbor
+      Coming Home,clip,Convoy
+      Coming Home,clip,Crowd
+      Coming Home,clip,Parade
+      Victory,clip,Parade
+      Sea Night,program,Sea Wars
+      War Years,program,Sea Wars
+      War Years,program,Coming Home
       """
-        program,kind,name
-        Sea Wars,clip,Convoy
-        Sea Wars,clip,Harbor
-        Coming Home,clip,Convoy
-        Coming Home,clip,Crowd
-        Coming Home,clip,Parade
-        Victory,clip,Parade
-        Sea Night,program,Sea Wars
-        War Years,program,Sea Wars
-        War Years,program,Coming Home
-        """,
-    )
-    expect output("load programs programs.csv") == "Read 5 programs: 5 new, 0 changed."
-    write_file(
-      "log.csv",
+    expect load_csv("programs", programs) == "Read 5 programs: 5 new, 0 changed."
+    log = showings([
+      "2027-01-02 20:00,One,Sea Wars",
+      "2027-01-03 10:00,One,Coming Home",
+      "2027-01-03 14:00,One,Sea Night",
+      "2027-01-04 20:00,One,Victory",
+      "2027-01-05 08:00,One,Victory",
+    ])
+    expect output("load log {log}") == """
+      Read 5 transmissions: 5 new.
+      Warning: 1 clip broadcast went out without cover.
       """
-        time,channel,program
-        2027-01-02 20:00,One,Sea Wars
-        2027-01-03 10:00,One,Coming Home
-        2027-01-03 14:00,One,Sea Night
-        2027-01-04 20:00,One,Victory
-        2027-01-05 08:00,One,Victory
-        """,
-    )
-    expect run_command("--now '2027-01-08 09:00' load log log.csv") == CommandResult {
-      stdout: """
-        Read 5 transmissions: 5 new.
-        Warning: 1 clip broadcast went out without cover.
-
-        """,
-    }
-
-    write_file(
-      "schedule.csv",
+    schedule = showings([
+      "2027-02-01 20:00,One,War Years",
+      "2027-02-08 20:00,One,Sea Night",
+      "2027-02-15 20:00,One,Coming Home",
+      "2027-02-22 20:00,One,Sea Wars",
+    ])
+    expect output("load schedule {schedule}") == """
+      Read 4 planned showings: 4 new. Dropped 0 from the old schedule.
+      Warning: 1 clip broadcast went out without cover.
+      Warning: 2 planned showings lack cover. See `plays check`.
       """
-        time,channel,program
-        2027-02-01 20:00,One,War Years
-        2027-02-08 20:00,One,Sea Night
-        2027-02-15 20:00,One,Coming Home
-        2027-02-22 20:00,One,Sea Wars
-        """,
-    )
-    expect run_command("--now '2027-01-08 09:00' load schedule schedule.csv") == CommandResult {
-      stdout: """
-        Read 4 planned showings: 4 new. Dropped 0 from the old schedule.
-        Warning: 1 clip broadcast went out without cover.
-        Warning: 2 planned showings lack cover. See `plays check`.
-
-        """,
-    }
-
-    expect run_command("--now '2027-01-08 09:00' check") == CommandResult {
+    expect plays("check") == CommandResult {
       exit_code: 1,
       stdout: """
         TIME              CHANNEL  PROGRAM      CLIP    PROBLEM
@@ -1179,41 +1146,30 @@ test "contracts for several clips, named programs and shared plays, from start t
         """,
     }
 
-    expect run_command("--now '2027-01-08 09:00' remaining") == CommandResult {
-      stdout: """
-        CLIP    LICENSE  CHANNELS  UNTIL       PLAYS  SPENT  LEFT  RESERVED  SPARE  STATUS
-        Convoy  N        One       2027-12-31      3      1     2         2      0  all reserved
-        Crowd   S        One       2027-06-30      3      2     1         1      0  all reserved (shared)
-        Harbor  G        One       2027-12-31      5      0     5         1      4  open
-        Harbor  N        One       2027-12-31      3      1     2         2      0  all reserved
-        Parade  S        One       2027-06-30      3      2     1         1      0  all reserved (shared)
-
-        """,
-    }
-
-    expect run_command("--now '2027-01-08 09:00' license S") == CommandResult {
-      stdout: """
-        CLIP    PROGRAMS              CHARGED  FREE  RESERVED
-        Crowd   Coming Home; Victory        1     0         1
-        Parade  all                         2     1         1
-
-        """,
-    }
+    expect output("remaining") == """
+      CLIP    LICENSE  CHANNELS  UNTIL       PLAYS  SPENT  LEFT  RESERVED  SPARE  STATUS
+      Convoy  N        One       2027-12-31      3      1     2         2      0  all reserved
+      Crowd   S        One       2027-06-30      3      2     1         1      0  all reserved (shared)
+      Harbor  G        One       2027-12-31      5      0     5         1      4  open
+      Harbor  N        One       2027-12-31      3      1     2         2      0  all reserved
+      Parade  S        One       2027-06-30      3      2     1         1      0  all reserved (shared)
+      """
+    expect output("license S") == """
+      CLIP    PROGRAMS              CHARGED  FREE  RESERVED
+      Crowd   Coming Home; Victory        1     0         1
+      Parade  all                         2     1         1
+      """
   })
 }
 
 test "a channel is renamed, from start to finish" with scenarios {
-  scenarios.run(main, autostart: false, () => {
-    expect output("init Europe/London") == "Started a ledger on Europe/London time."
-    write_file(
-      "licenses.csv",
-      sample_header
-        + "A,Convoy,One;Two,2027-01-01,2027-12-31,2,1,24\n"
-        + "B,Parade,Two,2027-01-01,2027-12-31,5,,\n",
-    )
-    expect output("load licenses licenses.csv") == "Read 2 licenses: 2 new, 0 changed."
-    write_file("programs.csv", "program,kind,name\nSea Wars,clip,Convoy\nVictory,clip,Parade\n")
-    expect output("load programs programs.csv") == "Read 2 programs: 2 new, 0 changed."
+  with_empty_ledger(() => {
+    licenses = sample_header
+      + "A,Convoy,One;Two,2027-01-01,2027-12-31,2,1,24\n"
+      + "B,Parade,Two,2027-01-01,2027-12-31,5,,\n"
+    expect load_csv("licenses", licenses) == "Read 2 licenses: 2 new, 0 changed."
+    programs = "program,kind,name\nSea Wars,clip,Convoy\nVictory,clip,Parade\n"
+    expect load_csv("programs", programs) == "Read 2 programs: 2 new, 0 changed."
     before = showings(["2027-01-02 20:00,One,Sea Wars", "2027-01-03 09:00,Two,Victory"])
     expect output("load log {before}") == "Read 2 transmissions: 2 new."
     expect plays("rename channel One Two")

@@ -18,16 +18,26 @@ pub const programs_csv = """
   News,none,
   """
 
-// Runs a command at noon on 10 January 2027.
-pub fn plays(arguments: Str) -> CommandResult {
-  run_command("--now '2027-01-10 12:00' {arguments}")
+// It's this time unless a test gives another.
+const usual_now = "2027-01-10 12:00"
+
+pub fn command_line(arguments: Str, now: Str = usual_now) -> Text { "--now '{now}' {arguments}" }
+
+pub fn plays(arguments: Str, now: Str = usual_now) -> CommandResult {
+  run_command(command_line(arguments, now))
 }
 
 // Runs a command that has to succeed, and returns what it prints, less the last line's end.
-pub fn output(arguments: Str) -> Text {
-  ran = plays(arguments)
-  expect ran.stderr == "" and ran.exit_code == 0
+pub fn output(arguments: Str, now: Str = usual_now) -> Text {
+  ran = plays(arguments, now)
+  expect ran.stderr == "" and ran.exit_code == 0 and ran.stdout.ends_with("\n")
   ran.stdout.trim_suffix("\n")
+}
+
+// Writes a file that's named for its kind, such as programs.csv, and returns the load's summary.
+pub fn load_csv(kind: Str, text: Str) -> Text {
+  write_file("{kind}.csv", text)
+  output("load {kind} {kind}.csv")
 }
 
 pub fn refusal(message: Str) -> CommandResult {
@@ -36,13 +46,19 @@ pub fn refusal(message: Str) -> CommandResult {
 
 pub const damaged_ledger = "the ledger's file is damaged, is from a later version or isn't a ledger"
 
-// Runs a test's commands on a machine that has a ledger with the sample's licenses and programs.
-pub fn with_ledger(scene: fn()) {
-  scenarios.run(main.main, autostart: false, files: [("licenses.csv", licenses_csv)], () => {
+// Runs a test's commands on a machine that has a new ledger, on London time.
+pub fn with_empty_ledger(scene: fn()) {
+  scenarios.run(main.main, autostart: false, () => {
     expect output("init Europe/London") == "Started a ledger on Europe/London time."
-    expect output("load licenses licenses.csv") == "Read 2 licenses: 2 new, 0 changed."
-    write_file("programs.csv", programs_csv)
-    expect output("load programs programs.csv") == "Read 3 programs: 3 new, 0 changed."
+    scene()
+  })
+}
+
+// The same, but the ledger has the sample's licenses and programs.
+pub fn with_ledger(scene: fn()) {
+  with_empty_ledger(() => {
+    expect load_csv("licenses", licenses_csv) == "Read 2 licenses: 2 new, 0 changed."
+    expect load_csv("programs", programs_csv) == "Read 3 programs: 3 new, 0 changed."
     scene()
   })
 }
