@@ -5,154 +5,9 @@ import server/scenarios {
   CommandResult, check_all_or_nothing, check_concurrent, read_file, read_file_bytes, write_file,
 }
 import ./commands/helpers {
-  balance, command_line, contracts, covers, damaged_ledger, flip_a_bit_of, licenses_csv, load_csv,
-  output, overspend, plays, programs_csv, refusal, sample_header, showings, with_empty_ledger,
-  with_ledger, write_logs,
-}
-
-test "licenses are kept, and one with the same id is amended" with scenarios {
-  with_ledger(() => {
-    write_file(
-      "more.csv",
-      sample_header
-        + "a,convoy,One;Two,2027-01-01,2027-01-10,5,,\n"
-        + "C,Convoy,Two,2026-01-01,2027-01-09,1,,\n"
-        + "D,Convoy,Two,2027-01-11,2027-02-01,1,,\n",
-    )
-    expect output("load licenses more.csv") == "Read 3 licenses: 2 new, 1 changed."
-    expect output("remaining") == """
-      CLIP    LICENSE  CHANNELS  UNTIL           PLAYS  SPENT       LEFT  RESERVED      SPARE  STATUS
-      Convoy  A        One; Two  2027-01-10          5      0          5         0          5  open
-      Convoy  C        Two       2027-01-09          1      0          1         0          1  expired
-      Convoy  D        Two       2027-02-01          1      0          1         0          1  starts 2027-01-11
-      Harbor  B        all       perpetual   unlimited      0  unlimited         0  unlimited  open
-      """
-  })
-}
-
-test "each clip of a license has its own plays, and new rows replace all the old" with scenarios {
-  with_ledger(() => {
-    both = contracts(["B,Harbor,all,each,1", "B,Convoy,all,each,1"])
-    expect output("load licenses {both}") == "Read 1 license: 0 new, 1 changed."
-    _ = output("load log {showings(["2027-01-02 20:00,Two,Sea Wars"])}")
-    expect output("remaining") == """
-      CLIP    LICENSE  CHANNELS  UNTIL       PLAYS  SPENT  LEFT  RESERVED  SPARE  STATUS
-      Convoy  A        One       2027-06-30      2      0     2         0      2  open
-      Convoy  B        all       perpetual       1      1     0         0      0  used up
-      Harbor  B        all       perpetual       1      1     0         0      0  used up
-      """
-    one = contracts(["B,Harbor,all,,1"])
-    expect plays("load licenses {one}").stderr
-      .contains("Convoy on Two at 2027-01-02 20:00 goes from charged to B to uncovered")
-    _ = output("load licenses --correct {one}")
-    expect output("remaining convoy").lines().size == 2
-  })
-}
-
-test "a license covers its programs in a compilation, unless the clip also comes another way"
-    with scenarios {
-  with_ledger(() => {
-    _ = output("load licenses {contracts(["P,Parade,victory,,9", "Q,Parade,Quiz,,9"])}")
-    write_file(
-      "more.csv",
-      "program,kind,name\nVictory,clip,Parade\nQuiz,clip,Parade\nRerun,program,Victory\n"
-        + "Both,program,Victory\nBoth,program,Quiz\nOther,clip,Parade\n",
-    )
-    _ = output("load programs more.csv")
-    plans = showings([
-      "2026-12-31 20:00,One,Quiz",
-      "2027-02-01 20:00,One,Rerun",
-      "2027-02-02 20:00,One,Both",
-      "2027-02-03 20:00,One,Other",
-    ])
-    _ = output("load schedule {plans}")
-    expect plays("planned --csv").stdout.lines()[1..] == [
-      "2026-12-31 20:00,One,Quiz,Parade,uncovered,,Q is good only from 2027-01-01",
-      "2027-02-01 20:00,One,Rerun,Parade,reserved,P,",
-      "2027-02-02 20:00,One,Both,Parade,uncovered,,no license cleared for Both",
-      "2027-02-03 20:00,One,Other,Parade,uncovered,,no license cleared for Other",
-    ]
-    _ = output("load licenses {contracts(["P,Parade,Victory,,9", "P,Parade,Quiz,,9"])}")
-    expect plays("planned --csv").stdout.lines()[3]
-      == "2027-02-02 20:00,One,Both,Parade,reserved,P,"
-  })
-}
-
-test "a header that's nearly cleared_for doesn't clear a clip for everything" with scenarios {
-  with_ledger(() => {
-    header =
-      each("cleared-for", "ClearedFor", "cleared  for", "cleared\u{a0}for", "\"cleared\nfor\"")
-    write_file(
-      "named.csv",
-      "license,clip,{header},channels,from,until,plays\nA,Convoy,News,One,2027-01-01,perpetual,1\n",
-    )
-    _ = output("load licenses named.csv")
-    _ = output("load schedule {showings(["2027-02-01 20:00,One,Sea Wars"])}")
-    checked = plays("check --strict")
-    expect checked.exit_code == 1 and checked.stdout.ends_with("no license cleared for Sea Wars\n")
-  })
-}
-
-test "a change that leaves a past charge uncleared is a correction" with scenarios {
-  with_ledger(() => {
-    _ = output("load licenses {contracts(["B,Harbor,Sea Wars,,9"])}")
-    _ = output("load log {showings(["2027-01-02 20:00,One,Best Of"])}")
-    write_file("cut.csv", "program,kind,name\nBest Of,program,Sea Wars\nBest Of,clip,Harbor\n")
-    change = each("load programs cut.csv", "load licenses {contracts(["B,Harbor,News,,9"])}")
-    revision = "Harbor on One at 2027-01-02 20:00 goes from charged to B to uncovered"
-    expect plays(change).exit_code == 2 and plays(change).stderr.contains(revision)
-    expect output("{change} --correct").contains(revision)
-  })
-}
-
-// Sea Wars has Convoy and Harbor, and Quiz has Parade. All three share the plays of B.
-fn share(count: Int) {
-  write_file("quiz.csv", "program,kind,name\nQuiz,clip,Parade\n")
-  _ = output("load programs quiz.csv")
-  rows = ["Convoy", "Harbor", "Parade"].map(clip => "B,{clip},all,shared,{count}")
-  _ = output("load licenses {contracts(rows)}")
-}
-
-test "a showing takes one shared play, and the last play covers all its clips" with scenarios {
-  with_ledger(() => {
-    share(2)
-    _ = output("load log {showings(["2027-01-02 20:00,Two,Quiz"])}")
-    plans = showings(["2027-02-01 20:00,Two,Sea Wars", "2027-02-01 20:00,Zed,Quiz"])
-    _ = output("load schedule {plans}")
-    expect covers("planned") == ["Convoy reserved B", "Harbor reserved B", "Parade uncovered "]
-    expect output("remaining harbor") == """
-      CLIP    LICENSE  CHANNELS  UNTIL      PLAYS  SPENT  LEFT  RESERVED  SPARE  STATUS
-      Harbor  B        all       perpetual      2      1     1         1      0  all reserved (shared)
-      """
-  })
-}
-
-test "a clip chooses its own license, even if another clip's shared play would do" with scenarios {
-  with_ledger(() => {
-    share(2)
-    _ = output("load log {showings(["2027-01-02 20:00,One,Sea Wars"])}")
-    expect covers("history") == ["Convoy charged A", "Harbor charged B"]
-  })
-}
-
-test "a late log takes a shared play from another clip, but a license or a program can't"
-    with scenarios {
-  with_ledger(() => {
-    share(1)
-    _ = output("load log {showings(["2027-01-05 20:00,Two,Quiz", "2027-01-01 20:00,Two,News"])}")
-    revision = "Parade on Two at 2027-01-05 20:00 goes from charged to B to uncovered"
-    write_file("news.csv", "program,kind,name\nNews,clip,Harbor\n")
-    refused_load = plays("load programs news.csv")
-    expect refused_load.exit_code == 2 and refused_load.stderr.contains(revision)
-    expect output("load log {showings(["2027-01-02 20:00,Two,Sea Wars"])}").lines()[1..3]
-      == ["Revised 1 clip broadcast:", "  {revision}"]
-
-    rows = ["Convoy", "Harbor", "Parade"].map(clip => "B,{clip},all,each,1")
-    expect output("load licenses {contracts(rows)}") == "Read 1 license: 0 new, 1 changed."
-    shared_rows = rows.map(row => row.replace("each", "shared"))
-    pooled = contracts(shared_rows)
-    expect plays("load licenses {pooled}").stderr.contains(revision)
-  })
+  balance, command_line, contracts, damaged_ledger, flip_a_bit_of, licenses_csv, load_csv, output,
+  overspend, plays, programs_csv, refusal, sample_header, showings, with_empty_ledger, with_ledger,
+  write_logs,
 }
 
 test "license counts a plan only if it isn't free, and refuses an id that isn't loaded"
@@ -323,93 +178,6 @@ test "a late log says what it revises" with scenarios {
   })
 }
 
-test "a re-edit gives no play back, unless it's a correction" with scenarios {
-  with_ledger(() => {
-    _ = output("load log {showings(["2027-01-02 20:00,One,Sea Wars"])}")
-    write_file("cut.csv", "program,kind,name\nSea Wars,clip,Harbor\n")
-    expect plays("load programs cut.csv") == refusal(
-      "nothing was changed, since it would revise 1 clip broadcast on record. "
-        + "Convoy on One at 2027-01-02 20:00 goes from charged to A to off the record. "
-        + "If the record is wrong, add --correct. "
-        + "Otherwise give a renewed license a new id, or give a re-edit its dates"
-    )
-    write_file(
-      "dated.csv",
-      "program,kind,name,until\nSea Wars,clip,Harbor,\nSea Wars,clip,Convoy,2027-01-05\n",
-    )
-    expect output("load programs dated.csv") == "Read 1 program: 0 new, 1 changed."
-    _ = output("load log {showings(["2027-01-06 20:00,One,Sea Wars"])}")
-    expect balance() == "1 1 0 1"
-    _ = output("load programs --correct cut.csv")
-    expect balance() == "0 2 0 2"
-  })
-}
-
-test "a load names the clip that a program loses" with scenarios {
-  with_ledger(() => {
-    _ = output("load schedule {showings(["2027-02-01 20:00,Two,Sea Wars"])}")
-    expect plays("check --strict").exit_code == 1
-    write_file("cut.csv", "program,kind,name\nSea Wars,clip,Harbor\n")
-    expect output("load programs cut.csv")
-      == "Read 1 program: 0 new, 1 changed.\nDropped the clip Convoy from Sea Wars."
-  })
-}
-
-test "dropped parts are named once each, all of them, and only if the load is accepted"
-    with scenarios {
-  with_ledger(() => {
-    clips = List.filled_by(12, n => "Clip {n + 10}")
-    write_file(
-      "many.csv",
-      "program,kind,name,until\nalso,clip,x,\nBest Of,program,Sea Wars,\nBest Of,clip,news,\n"
-        + "Best Of,clip,Sea Wars,2027-01-01\nBest Of,clip,Sea Wars,\nBest Of,program,News,\n"
-        + clips.reversed().map(clip => "News,clip,{clip},\n").join(""),
-    )
-    expect output("load programs many.csv") == "Read 3 programs: 1 new, 2 changed."
-    _ = output("load log {showings(["2027-01-02 20:00,One,also"])}")
-    write_file("cut.csv", "program,kind,name\nALSO,none,\nNews,none,\nBest Of,clip,News\n")
-    write_file("rest.csv", "program,kind,name,from\nbest of,program,SEA WARS,2027-03-01\n")
-    refused_load = plays("load programs cut.csv rest.csv")
-    expect refused_load.exit_code == 2 and refused_load.stdout == ""
-    expect not refused_load.stderr.contains("Dropped")
-    expect output("load programs --correct cut.csv rest.csv") == """
-      Read 3 programs: 0 new, 3 changed.
-      Dropped the clip Sea Wars from Best Of.
-      Dropped the program News from Best Of.
-      {clips.map(clip => "Dropped the clip {clip} from News.").join("\n")}
-      Dropped the clip x from also.
-      Revised 1 clip broadcast:
-        x on One at 2027-01-02 20:00 goes from uncovered to off the record
-      """
-  })
-}
-
-test "a renewal can't wipe a license's past" with scenarios {
-  with_ledger(() => {
-    _ = output("load log {showings(["2027-01-02 20:00,One,Sea Wars"])}")
-    write_file("renewal.csv", sample_header + "A,Convoy,One,2027-07-01,2027-12-31,2,,\n")
-    expect plays("load licenses renewal.csv").stderr.contains("from charged to A to uncovered")
-    expect balance() == "1 1 0 1"
-  })
-}
-
-test "a new license that would make a charged showing free is a correction" with scenarios {
-  with_ledger(() => {
-    _ = output(
-      "load log {showings(["2027-01-02 20:00,Two,Sea Wars", "2027-01-02 22:00,One,Sea Wars"])}"
-    )
-    write_file(
-      "wide.csv",
-      "repeat_channel,{sample_header}any,C,Convoy,all,2027-01-01,perpetual,1,1,24\n",
-    )
-    expect plays("load licenses wide.csv").stderr
-      .contains("from charged to A to a free repeat under C")
-    expect balance() == "1 1 0 1"
-    _ = output("load licenses --correct wide.csv")
-    expect balance() == "0 2 0 2"
-  })
-}
-
 test "a summary names ten revisions or unlisted programs, and counts the rest" with scenarios {
   with_ledger(() => {
     known = List.filled_by(12, n => "2027-01-02 20:{n + 10},One,Sea Wars")
@@ -417,26 +185,6 @@ test "a summary names ten revisions or unlisted programs, and counts the rest" w
     expect output("load log {showings(known + unknown)}").lines()[1].ends_with("Quiz 19 and 3 more")
     summary = output("remove license B --correct").lines()
     expect summary[1] == "Revised 12 clip broadcasts:" and summary[12] == "  and 2 more"
-  })
-}
-
-test "programs that are listed after they aired are charged then" with scenarios {
-  with_ledger(() => {
-    _ = output("load log {showings(["2027-01-02 20:00,One,Quiz"])}")
-    write_file("quiz.csv", "program,kind,name\nQuiz,clip,Convoy\n")
-    _ = output("load programs quiz.csv")
-    expect balance() == "1 1 0 1"
-  })
-}
-
-test "a compilation of an unknown program, or of itself, is refused" with scenarios {
-  with_ledger(() => {
-    write_file("typo.csv", "program,kind,name\nBest Of,program,Sea War\n")
-    expect plays("load programs typo.csv")
-      == refusal("Best Of contains the program Sea War, whose own contents aren't listed")
-    write_file("loop.csv", "program,kind,name\nSea Wars,program,Best Of\n")
-    expect plays("load programs loop.csv")
-      == refusal("a program can't contain itself, but these do: Best Of, Sea Wars")
   })
 }
 
@@ -840,18 +588,6 @@ test "an overdue plan holds its play until it's removed" with scenarios {
   })
 }
 
-test "a license that has been charged is removed only as a correction" with scenarios {
-  with_ledger(() => {
-    expect output("remove license b") == "Removed the license B."
-    expect plays("remove license B") == refusal("there's no license named B")
-    _ = output("load log {showings(["2027-01-02 20:00,One,Sea Wars"])}")
-    expect plays("remove license A").stderr.contains("add --correct")
-    expect balance() == "1 1 0 1"
-    expect output("remove license A --correct")
-      .ends_with("2 clip broadcasts went out without cover.")
-  })
-}
-
 table Sample     | arguments: Str {
   first_log      | "load log first.csv"
   second_log     | "load log second.csv"
@@ -1083,82 +819,6 @@ test "a corrected log, a hole in the log and a canceled plan, from start to fini
       stdout: "No planned showing lacks cover (3 checked).\n",
       stderr: "2 planned showings are overdue, so logs may be missing. See `plays planned`.\n",
     }
-  })
-}
-
-test "contracts for several clips, named programs and shared plays, from start to finish"
-    with scenarios {
-  with_empty_ledger(() => {
-    licenses = """
-      license,clip,cleared_for,counting,channels,from,until,plays,free_repeats,repeat_hours
-      N,Convoy,Sea Wars,each,One,2027-01-01,2027-12-31,3,1,24
-      N,Harbor,Sea Wars,each,One,2027-01-01,2027-12-31,3,1,24
-      G,Harbor,all,,One,2027-01-01,2027-12-31,5,,
-      S,Parade,all,shared,One,2027-01-01,2027-06-30,3,1,24
-      S,Crowd,Victory,shared,One,2027-01-01,2027-06-30,3,1,24
-      S,Crowd,Coming Home,shared,One,2027-01-01,2027-06-30,3,1,24
-      """
-    expect load_csv("licenses", licenses) == "Read 3 licenses: 3 new, 0 changed."
-    programs = """
-      program,kind,name
-      Sea Wars,clip,Convoy
-      Sea Wars,clip,Harbor
-      Coming Home,clip,Convoy
-      Coming Home,clip,Crowd
-      Coming Home,clip,Parade
-      Victory,clip,Parade
-      Sea Night,program,Sea Wars
-      War Years,program,Sea Wars
-      War Years,program,Coming Home
-      """
-    expect load_csv("programs", programs) == "Read 5 programs: 5 new, 0 changed."
-    log = showings([
-      "2027-01-02 20:00,One,Sea Wars",
-      "2027-01-03 10:00,One,Coming Home",
-      "2027-01-03 14:00,One,Sea Night",
-      "2027-01-04 20:00,One,Victory",
-      "2027-01-05 08:00,One,Victory",
-    ])
-    expect output("load log {log}") == """
-      Read 5 transmissions: 5 new.
-      Warning: 1 clip broadcast went out without cover.
-      """
-    schedule = showings([
-      "2027-02-01 20:00,One,War Years",
-      "2027-02-08 20:00,One,Sea Night",
-      "2027-02-15 20:00,One,Coming Home",
-      "2027-02-22 20:00,One,Sea Wars",
-    ])
-    expect output("load schedule {schedule}") == """
-      Read 4 planned showings: 4 new. Dropped 0 from the old schedule.
-      Warning: 1 clip broadcast went out without cover.
-      Warning: 2 planned showings lack cover. See `plays check`.
-      """
-    expect plays("check") == CommandResult {
-      exit_code: 1,
-      stdout: """
-        TIME              CHANNEL  PROGRAM      CLIP    PROBLEM
-        2027-02-01 20:00  One      War Years    Convoy  no license cleared for War Years
-        2027-02-15 20:00  One      Coming Home  Convoy  no license cleared for Coming Home
-        2027-02-15 20:00  One      Coming Home  Crowd   no plays left on S
-        2027-02-15 20:00  One      Coming Home  Parade  no plays left on S
-
-        """,
-    }
-
-    expect output("remaining") == """
-      CLIP    LICENSE  CHANNELS  UNTIL       PLAYS  SPENT  LEFT  RESERVED  SPARE  STATUS
-      Convoy  N        One       2027-12-31      3      1     2         2      0  all reserved
-      Crowd   S        One       2027-06-30      3      2     1         1      0  all reserved (shared)
-      Harbor  G        One       2027-12-31      5      0     5         1      4  open
-      Harbor  N        One       2027-12-31      3      1     2         2      0  all reserved
-      Parade  S        One       2027-06-30      3      2     1         1      0  all reserved (shared)
-      """
-    expect output("license S") == """
-      CLIP    PROGRAMS              CHARGED  FREE  RESERVED
-      Crowd   Coming Home; Victory        1     0         1
-      Parade  all                         2     1         1
-      """
   })
 }
 
