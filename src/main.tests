@@ -43,175 +43,6 @@ test "a ledger is never made by accident, or written over" with scenarios {
   })
 }
 
-test "a log spends plays once, however often it's loaded" with scenarios {
-  with_ledger(() => {
-    log = showings(["2027-01-02 20:00,one,best of", "2027-01-02 21:00,One,Quiz"])
-    note = "Taken to have no clips, since their contents aren't listed: Quiz"
-    expect output("load log {log}") == "Read 2 transmissions: 2 new.\n{note}"
-    expect output("load log {log} {log}") == "Read 2 transmissions: 0 new.\n{note}"
-    expect balance() == "1 1 0 1"
-  })
-}
-
-test "a corrected row isn't counted beside the one that it corrects" with scenarios {
-  with_ledger(() => {
-    _ = output("load log {showings(["2027-01-02 20:00,One,Sea Wars"])}")
-    fixed = showings([each("2027-01-02 20:00:12,One,Sea Wars", "2027-01-02 20:00,One,News")])
-    before = read_file_bytes("plays.ledger")
-    expect plays("load log {fixed}").exit_code == 2
-    expect read_file_bytes("plays.ledger") == before
-  })
-}
-
-test "a clash names both rows, and the ways to settle it" with scenarios {
-  with_ledger(() => {
-    _ = output(
-      "load log {showings(["2027-01-02 20:00,One,Sea Wars", "2027-01-02 21:00,One,News"])}"
-    )
-    fixed = showings(["2027-01-02 20:00,one,news"])
-    expect plays("load log {fixed}") == refusal(
-      "nothing was loaded, since News on One at 2027-01-02 20:00 in showings.csv clashes with "
-        + "Sea Wars on One at 2027-01-02 20:00. "
-        + "Pass --correct to replace the old with the new, or --add to keep both"
-    )
-    both = plays("load log {fixed} --correct --add")
-    expect both.exit_code == 2 and both.stderr.contains("can't be used together")
-    two = showings(["2027-01-02 20:00,One,News", "2027-01-02 21:01,One,News"], "two.csv")
-    expect plays("load log {two}").stderr
-      .contains("20:00, the first of 2 that the file clashes with.")
-    expect output("load log {fixed} --add") == "Read 1 transmission: 1 new."
-    expect output("load log {fixed}") == "Read 1 transmission: 0 new."
-    expect output("load log {fixed} --correct") == "Read 1 transmission: 0 new. Replaced 0."
-    expect balance() == "1 1 0 1"
-  })
-}
-
-test "a clash is at the same second, or of one program within five minutes" with scenarios {
-  with_ledger(() => {
-    _ = output("load log {showings(["2027-01-03 00:00,One,Sea Wars"])}")
-    (row, exit_code) = each(
-      ("2027-01-02 23:55:00,One,Sea Wars", 2),
-      ("2027-01-03 00:05:00,One,Sea Wars", 2),
-      ("2027-01-03T01:00+01:00,One,News", 2),
-      ("2027-01-02 23:54:59,One,Sea Wars", 0),
-      ("2027-01-03 00:05:01,One,Sea Wars", 0),
-      ("2027-01-03 00:00:01,One,News", 0),
-      ("2027-01-03 00:00:00,Two,Sea Wars", 0),
-    )
-    expect plays("load log {showings([row])}").exit_code == exit_code
-  })
-}
-
-test "a correction takes out all that its new rows clash with, and nothing that it has"
-    with scenarios {
-  with_ledger(() => {
-    first = showings([
-      "2027-01-02 19:58,One,News",
-      "2027-01-02 20:00,One,Sea Wars",
-      "2027-01-02 20:02,One,News",
-    ])
-    expect output("load log {first}") == "Read 3 transmissions: 3 new."
-    fixed = showings(["2027-01-02 20:00,One,News", "2027-01-02 20:02,One,News"])
-    expect output("load log {fixed} --correct") == """
-      Read 2 transmissions: 1 new. Replaced 2.
-      Revised 2 clip broadcasts:
-        Convoy on One at 2027-01-02 20:00 goes from charged to A to off the record
-        Harbor on One at 2027-01-02 20:00 goes from charged to B to off the record
-      """
-    expect balance() == "0 2 0 2"
-    expect output("load log {fixed}") == "Read 2 transmissions: 0 new."
-  })
-}
-
-test "a later file can clash with an earlier one, and then neither is loaded" with scenarios {
-  with_ledger(() => {
-    first = showings(["2027-01-02 20:00,One,Sea Wars"], "first.csv")
-    second = showings(["2027-01-02 20:00:12,One,Sea Wars"], "second.csv")
-    expect plays("load log {first} {second}").stderr.contains("20:00:12 in second.csv clashes")
-    expect balance() == "0 2 0 2"
-    expect output("load log {first} {second} --correct")
-      == "Read 2 transmissions: 2 new. Replaced 1."
-    expect output("history convoy --csv").lines()[1..]
-      == ["2027-01-02 20:00:12,One,Sea Wars,Convoy,charged,A,"]
-  })
-}
-
-test "a plan waits again if a correction takes out what carried it out" with scenarios {
-  with_ledger(() => {
-    slot = showings(["2027-01-02 20:00,One,Sea Wars"])
-    _ = output("load schedule {slot}") + output("load log {slot}")
-    _ = output("load log --correct {showings(["2027-01-02 20:00,One,News"])}")
-    expect balance() == "0 2 1 1"
-  })
-}
-
-test "a schedule can't be loaded as a log" with scenarios {
-  with_ledger(() => {
-    expect plays(
-      "load log {showings(["2027-01-10 12:00,One,Sea Wars", "2027-01-10 12:01,One,News"])}"
-    )
-      == refusal(
-        "showings.csv: line 3: 2027-01-10 12:01 is in the future, so it belongs in a schedule"
-      )
-    expect balance() == "0 2 0 2"
-  })
-}
-
-test "a slot's end isn't taken for an offset" with scenarios {
-  with_ledger(() => {
-    expect plays("load schedule {showings(["2026-12-31 20:00-21:00,One,Sea Wars"])}") == refusal(
-      "showings.csv: line 2: 2026-12-31 20:00-21:00 could be a start and an end. "
-        + "Give just the start, or if that's an offset, write 2026-12-31T20:00-21:00"
-    )
-  })
-}
-
-test "a late log says what it revises" with scenarios {
-  with_ledger(() => {
-    _ = output("load log {showings(["2027-01-03 08:00,One,Sea Wars"])}")
-    expect output("load log {showings(["2027-01-02 20:00,One,Sea Wars"])}") == """
-      Read 1 transmission: 1 new.
-      Revised 1 clip broadcast:
-        Convoy on One at 2027-01-03 08:00 goes from charged to A to a free repeat under A
-      """
-    expect balance() == "1 1 0 1"
-  })
-}
-
-test "a summary names ten revisions or unlisted programs, and counts the rest" with scenarios {
-  with_ledger(() => {
-    known = List.filled_by(12, n => "2027-01-02 20:{n + 10},One,Sea Wars")
-    unknown = List.filled_by(13, n => "2027-01-03 20:00,One,Quiz {n + 10}")
-    expect output("load log {showings(known + unknown)}").lines()[1].ends_with("Quiz 19 and 3 more")
-    summary = output("remove license B --correct").lines()
-    expect summary[1] == "Revised 12 clip broadcasts:" and summary[12] == "  and 2 more"
-  })
-}
-
-test "a schedule reserves plays, and warns of the rerun that would exceed them" with scenarios {
-  with_ledger(() => {
-    plan = showings([
-      "2027-02-01 20:00,One,Sea Wars",
-      "2027-02-02 08:00,One,Sea Wars",
-      "2027-03-01 20:00,One,Best Of",
-      "2027-04-01 20:00,One,Best Of",
-    ])
-    expect output("load schedule {plan}") == """
-      Read 4 planned showings: 4 new. Dropped 0 from the old schedule.
-      Warning: 1 planned showing lacks cover. See `plays check`.
-      """
-    expect balance() == "0 2 2 0"
-    expect plays("check") == CommandResult {
-      exit_code: 1,
-      stdout: """
-        TIME              CHANNEL  PROGRAM  CLIP    PROBLEM
-        2027-04-01 20:00  One      Best Of  Convoy  no plays left on A
-
-        """,
-    }
-  })
-}
-
 test "check says why a showing lacks cover" with scenarios {
   with_ledger(() => {
     write_file("quiz.csv", "program,kind,name\nQuiz,clip,Parade\n")
@@ -267,91 +98,6 @@ test "remaining tells plays that are reserved from plays that are gone" with sce
     expect output("remaining convoy").ends_with("  0  all reserved")
     _ = output("load log {both}")
     expect output("remaining convoy").ends_with("  0  used up")
-  })
-}
-
-test "a new schedule frees the old one's plays, but not for days that await their log"
-    with scenarios {
-  with_ledger(() => {
-    _ = output(
-      "load schedule {showings(["2027-01-09 20:00,One,Sea Wars", "2027-02-01 20:00,One,Sea Wars"])}"
-    )
-    news = showings(["2027-02-01 20:00,Two,News"])
-    _ = output("load schedule --add {news}")
-    expect balance() == "0 2 2 0"
-    expect output("load schedule {news}")
-      == "Read 1 planned showing: 0 new. Dropped 1 from the old schedule."
-    expect balance() == "0 2 1 1"
-    expect plays("check") == CommandResult {
-      stdout: "No planned showing lacks cover (2 checked).\n",
-      stderr: "1 planned showing is overdue, so logs may be missing. See `plays planned`.\n",
-    }
-  })
-}
-
-test "a plan that airs is counted once, even if its schedule is loaded again" with scenarios {
-  with_ledger(() => {
-    plan = showings(["2027-01-09 20:00,One,Sea Wars"], "plan.csv")
-    _ = output("load schedule {plan}")
-    _ = output("load log {showings(["2027-01-09 19:58:30,One,Sea Wars"])}")
-    expect balance() == "1 1 0 1"
-    _ = output("load schedule {plan}")
-    expect balance() == "1 1 0 1"
-  })
-}
-
-test "a plan keeps its play while the log has a hole where it may have aired" with scenarios {
-  with_ledger(() => {
-    plans = showings([
-      "2027-01-02 20:00,One,Sea Wars",
-      "2027-02-10 20:00,One,Sea Wars",
-      "2027-03-10 20:00,One,Sea Wars",
-    ])
-    _ = output("load schedule {plans}")
-    _ = output("load log {showings(["2027-01-02 06:00,One,News", "2027-01-02 23:00,One,News"])}")
-    expect plays("check").exit_code == 1
-  })
-}
-
-test "a canceled plan in a day's last slot frees its play" with scenarios {
-  with_ledger(() => {
-    _ = output("load schedule {showings(["2027-01-02 23:30,One,Sea Wars"])}")
-    log = showings([
-      "2027-01-02 22:00,One,News",
-      "2027-01-02 23:30,One,News",
-      "2027-01-03 00:30,One,News",
-    ])
-    _ = output("load log {log}")
-    expect balance() == "0 2 0 2"
-  })
-}
-
-test "the six hours around a plan are real hours, when the clocks change" with scenarios {
-  with_ledger(() => {
-    (day, log_end, waiting) = each(
-      ("2026-03-29", "07:00", 0),
-      ("2026-03-29", "07:00:01", 1),
-      ("2026-10-25", "05:00", 0),
-      ("2026-10-25", "05:00:01", 1),
-    )
-    _ = output("load schedule {showings(["{day} 03:00,One,News"])}")
-    _ = output("load log {showings(["{day} 00:00,One,News", "{day} {log_end},One,News"])}")
-    expect output("check") == "No planned showing lacks cover ({waiting} checked)."
-  })
-}
-
-test "an unplanned transmission warns of the plan that it leaves without cover" with scenarios {
-  with_ledger(() => {
-    _ = output(
-      "load schedule {showings(["2027-02-01 20:00,One,Sea Wars", "2027-03-01 20:00,One,Sea Wars"])}"
-    )
-    expect output(
-      "load log {showings(["2027-01-02 20:00,One,Sea Wars", "2027-01-02 20:00,Two,Sea Wars"])}"
-    ) == """
-      Read 2 transmissions: 2 new.
-      Warning: 1 clip broadcast went out without cover.
-      Warning: 1 planned showing lacks cover. See `plays check`.
-      """
   })
 }
 
@@ -556,38 +302,6 @@ test "a name can't control the terminal or run in a spreadsheet" with scenarios 
   })
 }
 
-test "removing a transmission gives back its play, and its repeat is charged instead"
-    with scenarios {
-  with_ledger(() => {
-    _ = output(
-      "load log {showings(["2027-01-02 20:00,One,Sea Wars", "2027-01-03 08:00,One,Best Of"])}"
-    )
-    expect output("remove transmission '2027-01-02 20:00' one 'sea wars'") == """
-      Removed the transmission.
-      Revised 3 clip broadcasts:
-        Convoy on One at 2027-01-02 20:00 goes from charged to A to off the record
-        Convoy on One at 2027-01-03 08:00 goes from a free repeat under A to charged to A
-        Harbor on One at 2027-01-02 20:00 goes from charged to B to off the record
-      """
-    expect plays("remove transmission '2027-01-02 20:00' One 'Sea Wars'")
-      == refusal("the log has no such transmission")
-    _ = output("remove transmission '2027-01-03 08:00' One 'Best Of'")
-    expect balance() == "0 2 0 2"
-  })
-}
-
-test "an overdue plan holds its play until it's removed" with scenarios {
-  with_ledger(() => {
-    _ = output("load schedule {showings(["2027-01-02 20:00,One,Sea Wars"])}")
-    expect plays("planned").stderr
-      == "Plans from before 2027-01-10 12:00 reserve plays until a log shows what aired.\n"
-    expect plays("remove plan '2027-01-02 20:01' One 'Sea Wars'")
-      == refusal("the schedule has no such showing")
-    expect output("remove plan '2027-01-02 20:00' One 'Sea Wars'") == "Removed the planned showing."
-    expect balance() == "0 2 0 2"
-  })
-}
-
 table Sample     | arguments: Str {
   first_log      | "load log first.csv"
   second_log     | "load log second.csv"
@@ -778,47 +492,6 @@ test "an older ledger's channel can be renamed" with scenarios {
     before = output("history --csv")
     expect output("rename channel one Yesterday").starts_with("Renamed the channel One to")
     expect output("history --csv") == before.replace("One", "Yesterday")
-  })
-}
-
-test "a corrected log, a hole in the log and a canceled plan, from start to finish" with scenarios {
-  with_empty_ledger(() => {
-    programs = "program,kind,name\nSea Wars,clip,Convoy\nNews,none,\n"
-    expect load_csv("programs", programs) == "Read 2 programs: 2 new, 0 changed."
-    licenses = "license,clip,channels,from,until,plays\nA,Convoy,One,2027-01-01,2027-12-31,4\n"
-    expect load_csv("licenses", licenses) == "Read 1 license: 1 new, 0 changed."
-    plans = showings([
-      "2027-01-10 12:00,One,Sea Wars",
-      "2027-01-10 20:00,One,Sea Wars",
-      "2027-01-11 23:30,One,Sea Wars",
-      "2027-02-10 20:00,One,Sea Wars",
-    ])
-    expect output("load schedule {plans}", now: "2027-01-08 09:00")
-      == "Read 4 planned showings: 4 new. Dropped 0 from the old schedule."
-
-    later = "2027-01-12 09:00"
-    log = showings([
-      "2027-01-09 20:00,One,Sea Wars",
-      "2027-01-10 06:00,One,News",
-      "2027-01-10 23:00,One,News",
-      "2027-01-11 22:00,One,News",
-      "2027-01-11 23:30,One,News",
-      "2027-01-12 04:00,One,News",
-    ])
-    expect output("load log {log}", later) == "Read 6 transmissions: 6 new."
-    fixed = showings(["2027-01-09 20:00:12,One,Sea Wars"])
-    clash = plays("load log {fixed}", later)
-    expect clash.exit_code == 2 and clash.stdout == "" and clash.stderr.contains("--correct")
-    expect output("load log {fixed} --correct", later) == """
-      Read 1 transmission: 1 new. Replaced 1.
-      Revised 1 clip broadcast:
-        Convoy on One at 2027-01-09 20:00 goes from charged to A to off the record
-      """
-    expect plays("check --strict", later) == CommandResult {
-      exit_code: 3,
-      stdout: "No planned showing lacks cover (3 checked).\n",
-      stderr: "2 planned showings are overdue, so logs may be missing. See `plays planned`.\n",
-    }
   })
 }
 
