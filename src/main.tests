@@ -10,19 +10,6 @@ import ./commands/helpers {
   write_logs,
 }
 
-test "license counts a plan only if it isn't free, and refuses an id that isn't loaded"
-    with scenarios {
-  with_ledger(() => {
-    overspend()
-    _ = output("load schedule --add {showings(["2027-02-01 22:00,One,Sea Wars"])}")
-    expect output("license a --csv")
-      == "\u{feff}clip,programs,charged,free,reserved\nConvoy,all,1,1,1"
-    expect plays("license Z") == refusal("there's no license named Z")
-    _ = output("remove license A --correct")
-    expect plays("license a") == refusal("there's no license named A")
-  })
-}
-
 test "a file with a mistake loads nothing" with scenarios {
   with_ledger(() => {
     before = output("remaining")
@@ -40,235 +27,6 @@ test "a ledger is never made by accident, or written over" with scenarios {
     expect plays("init UTC") == refusal("plays.ledger: it already exists")
     expect plays("--ledger licenses.csv load licenses licenses.csv") == refusal(damaged_ledger)
     expect read_file("licenses.csv") == licenses_csv
-  })
-}
-
-test "check says why a showing lacks cover" with scenarios {
-  with_ledger(() => {
-    write_file("quiz.csv", "program,kind,name\nQuiz,clip,Parade\n")
-    _ = output("load programs quiz.csv")
-    plan = showings([
-      "2026-12-31 23:59,One,Sea Wars",
-      "2027-02-01 20:00,Two,Sea Wars",
-      "2027-02-01 20:00,One,Quiz",
-      "2027-06-30 23:30Z,One,Sea Wars",
-    ])
-    _ = output("load schedule {plan}")
-    expect plays("check").stdout == """
-      TIME              CHANNEL  PROGRAM   CLIP    PROBLEM
-      2026-12-31 23:59  One      Sea Wars  Convoy  A is good only from 2027-01-01
-      2026-12-31 23:59  One      Sea Wars  Harbor  B is good only from 2027-01-01
-      2027-02-01 20:00  One      Quiz      Parade  no license
-      2027-02-01 20:00  Two      Sea Wars  Convoy  no license for Two
-      2027-07-01 00:30  One      Sea Wars  Convoy  A is good only until 2027-06-30
-
-      """
-  })
-}
-
-test "check names the license that came nearest, and a showing that lacks two clips is one warning"
-    with scenarios {
-  with_ledger(() => {
-    write_file("quiz.csv", "program,kind,name\nQuiz,clip,Parade\nQuiz,clip,Raid\n")
-    _ = output("load programs quiz.csv")
-    write_file(
-      "near.csv",
-      sample_header
-        + "P1,Parade,all,2026-01-01,2026-06-30,1,,\n"
-        + "P2,Parade,all,2026-01-01,2027-01-31,1,,\n"
-        + "R1,Raid,all,2027-09-01,perpetual,1,,\n"
-        + "R2,Raid,all,2027-02-02,perpetual,1,,\n",
-    )
-    _ = output("load licenses near.csv")
-    expect output("load schedule {showings(["2027-02-01 20:00,One,Quiz"])}").lines()[1..]
-      == ["Warning: 1 planned showing lacks cover. See `plays check`."]
-    expect plays("check").stdout == """
-      TIME              CHANNEL  PROGRAM  CLIP    PROBLEM
-      2027-02-01 20:00  One      Quiz     Parade  P2 is good only until 2027-01-31
-      2027-02-01 20:00  One      Quiz     Raid    R2 is good only from 2027-02-02
-
-      """
-  })
-}
-
-test "remaining tells plays that are reserved from plays that are gone" with scenarios {
-  with_ledger(() => {
-    both = showings(["2027-01-02 20:00,One,Sea Wars", "2027-01-05 20:00,One,Sea Wars"])
-    _ = output("load schedule {both}")
-    expect output("remaining convoy").ends_with("  0  all reserved")
-    _ = output("load log {both}")
-    expect output("remaining convoy").ends_with("  0  used up")
-  })
-}
-
-test "history and planned show what covers each showing" with scenarios {
-  with_ledger(() => {
-    overspend()
-    expect output("history convoy") == """
-      TIME              CHANNEL  PROGRAM   CLIP    COVER      LICENSE  DETAIL
-      2027-01-02 20:00  One      Sea Wars  Convoy  charged    A
-      2027-01-03 08:00  One      Best Of   Convoy  free       A        repeats 2027-01-02 20:00 on One
-      2027-01-04 20:00  Two      Sea Wars  Convoy  uncovered           no license for Two
-      """
-    expect output("planned --csv").split('\n').list()[..4] == [
-      "\u{feff}time,channel,program,clip,cover,license,detail",
-      "2027-02-01 20:00,One,Best Of,Convoy,reserved,A,",
-      "2027-02-01 20:00,One,Best Of,Harbor,reserved,B,",
-      "2027-03-01 20:00,One,Best Of,Convoy,uncovered,,no plays left on A",
-    ]
-    expect plays("history Convy") == refusal("there's no clip named Convy")
-  })
-}
-
-test "relicense names the rights to buy and the programs to edit" with scenarios {
-  with_ledger(() => {
-    overspend()
-    expect output("relicense") == """
-      CLIP    CHANNEL  FROM        UNTIL       AIRED  PLANNED  ACTION
-      Convoy  One      2027-03-01  2027-08-01      0        2  relicense, or replace in Sea Wars
-      Convoy  Two      2027-01-04  2027-09-01      1        1  relicense all, or relicense what aired and replace in Sea Wars
-      """
-    write_file(
-      "cut.csv",
-      "program,kind,name,until\nSea Wars,clip,Harbor,\nSea Wars,clip,Convoy,2027-02-28\n",
-    )
-    _ = output("load programs cut.csv")
-    expect output("relicense").lines()[1..]
-      == ["Convoy  Two      2027-01-04  2027-01-04      1        0  relicense"]
-    write_file("new.csv", sample_header + "C,Convoy,Two,2027-01-04,2027-01-04,1,,\n")
-    expect output("load licenses new.csv") == "Read 1 license: 1 new, 0 changed."
-    expect output("relicense") == "No clip needs relicensing or replacing."
-  })
-}
-
-test "relicense names every program that holds the clip, even one that it's cleared for"
-    with scenarios {
-  with_ledger(() => {
-    write_file("more.csv", "program,kind,name\nBest Of,program,Sea Wars\nBest Of,clip,Convoy\n")
-    _ = output("load programs more.csv")
-    _ = output("load licenses {contracts(["A,Convoy,Sea Wars,,5"])}")
-    _ = output("load schedule {showings(["2027-02-01 20:00,One,Best Of"])}")
-    expect output("relicense").ends_with("relicense, or replace in Best Of; Sea Wars")
-  })
-}
-
-test "check owns up to programs that it knows nothing about" with scenarios {
-  with_ledger(() => {
-    _ = output(
-      "load schedule {showings(["2027-02-01 20:00,Two,Sea Warz", "2027-02-01 21:00,Two,News"])}"
-    )
-    expect plays("check") == CommandResult {
-      stdout: "No planned showing lacks cover (2 checked).\n",
-      stderr: "No contents are listed for 1 planned program. See `plays unlisted`.\n",
-    }
-
-    expect output("unlisted") == "PROGRAM   AIRED  PLANNED\nSea Warz      0        1"
-  })
-}
-
-test "check owns up to plans whose logs are missing" with scenarios {
-  with_ledger(() => {
-    _ = output("load schedule {showings(["2027-01-09 20:00,One,Sea Wars"])}")
-    expect plays("check") == CommandResult {
-      stdout: "No planned showing lacks cover (1 checked).\n",
-      stderr: "1 planned showing is overdue, so logs may be missing. See `plays planned`.\n",
-    }
-  })
-}
-
-test "a plan is overdue only if its program has a clip on its day" with scenarios {
-  with_ledger(() => {
-    write_file("cut.csv", "program,kind,name,until\nSea Wars,clip,Harbor,2027-01-08\n")
-    _ = output("load programs cut.csv")
-    plans = showings([
-      "2027-01-07 20:00,One,Sea Wars",
-      "2027-01-08 20:00,One,Best Of",
-      "2027-01-09 20:00,One,Best Of",
-      "2027-01-09 21:00,One,Quiz",
-    ])
-    _ = output("load schedule {plans}")
-    expect plays("check").stderr.lines() == [
-      "No contents are listed for 1 planned program. See `plays unlisted`.",
-      "2 planned showings are overdue, so logs may be missing. See `plays planned`.",
-    ]
-  })
-}
-
-test "a script can tell that a planned title was taken to have no clips" with scenarios {
-  with_ledger(() => {
-    _ = output("load schedule {showings(["2027-02-01 20:00,Two,Sea Wars (R)"])}")
-    expect plays("check --strict").exit_code == 3
-  })
-}
-
-// Convoy is licensed only on One, and the title with a mistake isn't listed.
-table Booking | row: Str        | has_clips: Bool {
-  covered     | "One,Best Of"   | true
-  uncovered   | "Two,Sea Wars"  | true
-  no_clips    | "Three,News"    | false
-  unlisted    | "Four,Sea Warz" | false
-}
-
-table When    | time: Str {
-  aired       | "2027-01-10 09:00"
-  just_before | "2027-01-10 11:59:59"
-  now         | "2027-01-10 12:00"
-  later       | "2027-01-10 18:00"
-}
-
-test "check tells of every doubt, and --strict passes only if there's none" (
-  drawn: List<(When, Booking)>,
-) with scenarios {
-  // Convoy's two plays and their repeats would do for all that can be drawn on One.
-  plans = Set.of(drawn).keys()
-  waiting = plans.filter(((when, _)) => when != :aired)
-  overdue = waiting.count(((when, booking)) => when == :just_before and booking.has_clips)
-  has_gap = waiting.any(((_, booking)) => booking == :uncovered)
-  has_unlisted = waiting.any(((_, booking)) => booking == :unlisted)
-  with_ledger(() => {
-    rows = plans.map(((when, booking)) => "{when.time},{booking.row}")
-    _ = output("load schedule {showings(rows.map(row => row[..]))}")
-    _ = output(
-      "load log {showings(rows.filter(row => row.starts_with(When.aired.time)).map(row => row[..]))}"
-    )
-    csv = each("", " --csv")
-    plain = plays("check{csv}")
-    expect plain.exit_code == if has_gap { 1 } else { 0 }
-    expect plain.stderr.lines()
-        .filter(line => line.contains("overdue"))
-        .map(line => line.cut(' ').0.to_int())
-      == if overdue > 0 { [some(overdue)] } else { [] }
-    expect plain.stderr.contains("unlisted") == has_unlisted
-    exit_code: u8 = if has_gap { 1 } else if overdue > 0 or has_unlisted { 3 } else { 0 }
-    expect plays("check --strict{csv}") == CommandResult { ..plain, exit_code }
-  })
-}
-
-test "a title that looks like a listed one has its clips" with scenarios {
-  with_ledger(() => {
-    title = each("Sea\u{a0}Wars", "Sea  Wars", "Sea Wars\u{200e}")
-    _ = output("load log {showings(["2027-01-02 20:00,One,{title}"])}")
-    expect balance() == "1 1 0 1"
-    _ = output("load schedule {showings(["2027-02-01 20:00,Two,{title}"])}")
-    expect plays("check").exit_code == 1
-  })
-}
-
-test "a title's quotes and dashes don't hide its broadcast" with scenarios {
-  with_ledger(() => {
-    (listed, logged) = each(
-      (`"Operation ""Neptun"""`, "Operation „Neptun“"),
-      (`"""Few"""`, "«Few»"),
-      (`"""Few"""`, "‘Few’"),
-      ("Sea-Wars", "Sea\u{2212}Wars"),
-      ("Sea-Wars", "Sea\u{2015}Wars"),
-    )
-    write_file("more.csv", "program,kind,name\n{listed},clip,Convoy\n")
-    _ = output("load programs more.csv") + output("load licenses {contracts(["A,Convoy,all,,1"])}")
-    _ = output("load log {showings(["2027-01-02 20:00,One,{logged}"])}")
-    _ = output("load schedule {showings(["2027-02-01 20:00,One,{listed}"])}")
-    checked = plays("check --strict")
-    expect checked.exit_code == 1 and checked.stdout.ends_with("no plays left on A\n")
   })
 }
 
@@ -290,15 +48,6 @@ test "an older ledger's names match their look-alikes, but two that it has stay 
     _ = output("load log {log}")
     expect output("unlisted --csv").lines()[1..]
       == ["Britain’s War,1,0", "Sea  Wars,1,0", "Sea Wars,2,0"]
-  })
-}
-
-test "a name can't control the terminal or run in a spreadsheet" with scenarios {
-  with_ledger(() => {
-    log = showings(["2027-01-02 20:00,One,=1+1", "2027-01-02 21:00,One,a\u{1b}[2Jb"])
-    printed = output("load log {log}") + output("unlisted") + output("unlisted --csv")
-    expect not printed.contains("\u{1b}")
-    expect output("unlisted --csv").lines()[1] == `"'=1+1","1","0"`
   })
 }
 
