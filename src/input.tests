@@ -1,7 +1,8 @@
 import random { Rng }
-import ./samples { clause, dashes, day, for_convoy, good_for }
+import ./samples { clause, dashes, day, for_convoy, full_license_header, good_for }
 
-const license_header =
+// It leaves out cleared_for and counting.
+const one_clip_header =
   "license,clip,channels,from,until,plays,free_repeats,repeat_hours,repeat_channel"
 
 fn read_licenses(text: Str) -> List<(Text, License)> {
@@ -10,7 +11,7 @@ fn read_licenses(text: Str) -> List<(Text, License)> {
 }
 
 fn license_problem(row: Str) -> Text {
-  _ = read_licenses("{license_header}\n{row}\n") catch e {
+  _ = read_licenses("{one_clip_header}\n{row}\n") catch e {
     return e.message.trim_prefix("in.csv: ")
   }
 
@@ -38,7 +39,7 @@ test "a spreadsheet's licenses are read, whatever their case, spaces and other c
 }
 
 test "other columns are ignored even if two have the same name" {
-  text = "Note,{license_header},note\nx,A,Convoy,all,2027-01-01,2027-12-31,3,,,,y\n"
+  text = "Note,{one_clip_header},note\nx,A,Convoy,all,2027-01-01,2027-12-31,3,,,,y\n"
   expect read_licenses(text) == [("A", for_convoy(good_for(3)))]
 }
 
@@ -74,10 +75,9 @@ fn gathered(rows: [Str], last_terms: Str = "One;Two,2027-01-01,2027-12-31,3,1,24
   var known = Names {}
   sheets = List.filled_by(rows.size, at => {
     terms = if at == rows.size - 1 { last_terms } else { "two;one,2027-01-01,2027-12-31,3,1,24," }
-    header = "license,clip,cleared_for,counting,{license_header.trim_prefix("license,clip,")}"
     Sheet {
       name: "{at}.csv",
-      text: "{header}\n{if at == 0 { "A" } else { "a" }},{rows[at]},{terms}",
+      text: "{full_license_header}\n{if at == 0 { "A" } else { "a" }},{rows[at]},{terms}",
     }
   })
 
@@ -194,7 +194,7 @@ test "a file reads the same with other columns and blank lines anywhere" (
   columns: List<(u8, Stray)>,
   blank_lines: List<(u8, Stray)>,
 ) {
-  header: List<Text> = license_header.split(',').map(name => copy name)
+  header: List<Text> = one_clip_header.split(',').map(name => copy name)
   row: List<Text> = ["A", "Convoy", "all", "2027-01-01", "2027-12-31", "3", "1", "24", "any"]
   var wide_header = copy header, wide_row = copy row
   for (place, stray) in columns {
@@ -213,8 +213,8 @@ test "a file reads the same with other columns and blank lines anywhere" (
 }
 
 test "a column that's read can't be there twice" {
-  name = license_header.split(',').list()[each(0..9)]
-  text = "{license_header},{name.upper_ascii()}\nA,c,all,2027-01-01,perpetual,1,1,24,any,1\n"
+  name = one_clip_header.split(',').list()[each(0..9)]
+  text = "{one_clip_header},{name.upper_ascii()}\nA,c,all,2027-01-01,perpetual,1,1,24,any,1\n"
   expect read_licenses(text) fails Problem { .. }
 }
 
@@ -227,10 +227,7 @@ type FileKind = licenses | programs | log | schedule
 // Every column of the file, with a cell that reads differently if the column is missed.
 fn FileKind.sample(self) -> List<(Text, Text)> {
   (header, row) = match self {
-    :licenses => (
-      "license,clip,cleared_for,counting,channels,from,until,plays,free_repeats,repeat_hours,repeat_channel",
-      "A,Convoy,Sea,shared,One,2027-01-01,2027-12-31,3,1,24,any",
-    )
+    :licenses => (full_license_header, "A,Convoy,Sea,shared,One,2027-01-01,2027-12-31,3,1,24,any")
     :programs => ("program,kind,name,from,until", "Sea,clip,Convoy,2027-01-01,2027-12-31")
     :log | :schedule => ("time,channel,program", "2027-01-02 20:00,One,Sea")
   }

@@ -30,6 +30,9 @@ pub fn clause(hours: u32, repeats: Allowance, channel: RepeatChannel = :same) ->
   RepeatClause { hours, repeats, channel }
 }
 
+// Every column that a file of licenses can have.
+pub const full_license_header = "license,clip,cleared_for,counting,channels,from,until,plays,free_repeats,repeat_hours,repeat_channel"
+
 // All that have Unicode's property Dash.
 pub const dashes = "-\u{58a}\u{5be}\u{1400}\u{1806}\u{2010}\u{2011}\u{2012}\u{2013}\u{2014}\u{2015}"
   + "\u{2053}\u{207b}\u{208b}\u{2212}\u{2e17}\u{2e1a}\u{2e3a}\u{2e3b}\u{2e40}\u{2e5d}\u{301c}"

@@ -10,6 +10,7 @@ import ./ledger { Ledger }
 import ./librarian { Airing, Deal, Librarian, Line, Piece, Repeats, Season }
 import ./problem { Problem }
 import ./reports
+import ./samples { full_license_header }
 import ./sheet { Sheet }
 import ./showing
 
@@ -128,14 +129,12 @@ fn Season.showings(self, airings: [Airing], names: [Text]) -> List<Sheet> {
   sheet("time,channel,program", slots.map(slot => "{slot.time},{slot.channel},{slot.program}"))
 }
 
-const license_header = "license,clip,cleared_for,counting,channels,from,until,plays,free_repeats,repeat_hours,repeat_channel"
-
 // `names` is what the command and its files call each channel.
 fn run(edit real: Ledger, step: Step, season: Season, names: [Text], london: Clocks) -> Text {
   match step {
     :license(id, deal, correct) => changes.load_licenses(
       edit real,
-      sheet(license_header, season.license_rows(id, deal, names)),
+      sheet(full_license_header, season.license_rows(id, deal, names)),
       correct,
     )
     :program(name, pieces, correct) => changes.load_programs(
