@@ -38,11 +38,6 @@ test "a spreadsheet's licenses are read, whatever their case, spaces and other c
   ]
 }
 
-test "other columns are ignored even if two have the same name" {
-  text = "Note,{one_clip_header},note\nx,A,Convoy,all,2027-01-01,2027-12-31,3,,,,y\n"
-  expect read_licenses(text) == [("A", for_convoy(good_for(3)))]
-}
-
 test "a blank grants nothing" {
   expect license_problem("A,c,,2027-01-01,2027-12-31,3,,,") == "line 2: channels can't be blank"
   expect license_problem("A,c,all,2027-01-01,,3,,,") == "line 2: until can't be blank"
@@ -212,12 +207,6 @@ test "a file reads the same with other columns and blank lines anywhere" (
     == [("A", for_convoy(Terms { ..good_for(3), free_repeats: clause(24, :up_to(1), :any) }))]
 }
 
-test "a column that's read can't be there twice" {
-  name = one_clip_header.split(',').list()[each(0..9)]
-  text = "{one_clip_header},{name.upper_ascii()}\nA,c,all,2027-01-01,perpetual,1,1,24,any,1\n"
-  expect read_licenses(text) fails Problem { .. }
-}
-
 test "a row with a cell too many or too few is refused" {
   expect read_programs(each("War, Peace,none,,,", "Sea,clip,c")) fails Problem { .. }
 }
@@ -302,7 +291,9 @@ test "a file with two headers for one of its columns is refused, even if no row 
 test "any other header is ignored, even twice, or if it's a column of another file" {
   kind = each(FileKind.all)
   own = kind.sample()
-  var others: List<Text> = ["cleared", "Clip #", "cleared.for", "times", "from 2", "ñame", "-"]
+  var others: List<Text> = [
+    "Note", "note", "cleared", "Clip #", "cleared.for", "times", "from 2", "ñame", "-",
+  ]
   for (column, _) in FileKind.all.flat_map(other => other.sample()) {
     if not own.any(((name, _)) => name == column) { others.push(column) }
   }
