@@ -1,5 +1,7 @@
-// A slow model of all that a librarian can do, written from SPEC.md and NOTES.md. It shares no code
-// with the program. sessions.tests compares the two.
+// A slow model of the commands, for what happens when one change follows another: late and
+// corrected logs, re-edits, plans that end, renames and refusals. sessions.tests compares the
+// program with it. It's written from SPEC.md, README.md and NOTES.md, and shares no code with the
+// program or with model.tests, which tries the charging rule alone.
 
 // The model has a few days in London. The clocks change at 01:00 UTC on day 1.
 pub table Season | days: [Str; 5] | offset_before: Int                                         | offset_after: Int {

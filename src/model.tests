@@ -1,5 +1,7 @@
-// Compares the ledger with a slow model that's written from the spec's words, and shares no code
-// with it. The worlds are small, so that licenses and free periods often compete.
+// A slow model of the charging rule alone, and the tests that compare a Ledger with it. It's
+// written from the spec's words, and shares no code with the program or with librarian.tests, which
+// models whole commands. Its worlds are small, so that licenses and free periods often compete, and
+// they're generated values, so that a failure shrinks to a few licenses and showings.
 import ./catalog { Part }
 import ./ledger { Ledger, outcome }
 import ./license { License, RepeatClause, Terms }
