@@ -5,12 +5,26 @@ import unicode
 import ./problem { Problem }
 import ./punctuation { is_dash, is_quote }
 
+part older_names
+
 pub type Subject = channel | clip | license | program
 
+// Spellings that have the same key are one name. Ledgers have been saved with three generations of
+// keys, each of which matches more spellings than the one before, and so none of them may change.
+// A lookup tries them in this order, and the first that it finds wins. That keeps two look-alikes
+// apart if an older ledger has them as two, or a log that's loaded again would be counted twice.
+type Generation = first | second | current
+
+fn Generation.key(self, name: Str) -> Text {
+  match self {
+    :first => first_key(name)
+    :second => second_key(name)
+    :current => current_key(name)
+  }
+}
+
 pub data Names {
-  // Each name is here by its `key`. It may also be here by the stricter keys that older ledgers
-  // have, which are `unicode.name_key` and `older_key`.
-  spellings: Map<(Subject, Text), Text> = Map(),
+  spellings: Map<(Subject, Text), Text> = Map(),  // By the keys of any generation.
   // What to print for each channel that has been renamed. Everything else keeps its first spelling,
   // which breaks ties between showings, so that a rename can't move a charge.
   renamed: Map<Text, Text> = Map(),
@@ -18,11 +32,21 @@ pub data Names {
 
 pub fn Names.learn(edit self, subject: Subject, typed: Str) -> Text {
   if @spelling(subject, typed) is some(known) { return known }
-  @spellings.get_or_insert((subject, key(typed)), tidy(typed))
+  @spellings.get_or_insert((subject, current_key(typed)), tidy(typed))
 }
 
 pub fn Names.find(self, subject: Subject, typed: Str) -> Text {
   @spelling(subject, typed) else fail Problem("there's no {subject.name} named {typed}")
+}
+
+fn Names.spelling(self, subject: Subject, typed: Str) -> Text? {
+  claim if @spellings.get((subject, first_key(typed))) is some(known) { result == known }
+
+  for generation in Generation.all {
+    if @spellings.get((subject, generation.key(typed))) is some(known) { return known }
+  }
+
+  none
 }
 
 // All that prints a channel has to go through here.
@@ -38,8 +62,8 @@ pub spec fn Names.is_renaming_of(
   in_use: Set<Text>,
 ) -> Bool {
   @channel_name(channel) == tidy(typed)
-    and @spelling(:channel, typed) == channel
-    and @spelling(:channel, tidy(typed)) == channel
+    and (if @spelling(:channel, typed) returns found { found == channel })
+    and (if @spelling(:channel, tidy(typed)) returns found { found == channel })
     and (every other in in_use {
       if other != channel {
         before.spelling(:channel, typed) != other
@@ -58,7 +82,7 @@ pub fn Names.rename_channel(edit self, channel: Text, typed: Str, in_use: Set<Te
   claim if succeeds { @is_renaming_of(old self, channel, typed, in_use) }
 
   name = tidy(typed)
-  if key(name) == "" or key(name) == "all" or name.contains(";") {
+  if current_key(name) == "" or current_key(name) == "all" or name.contains(";") {
     fail Problem("a channel can't be named \"{name}\", since no license could list it")
   }
 
@@ -71,63 +95,64 @@ pub fn Names.rename_channel(edit self, channel: Text, typed: Str, in_use: Set<Te
     )
   }
 
-  @spellings.retain(((subject, _), owner) => subject != :channel or not others.has(owner))
-  @renamed.retain((owner, _) => not others.has(owner))
-  @spellings[(:channel, unicode.name_key(typed))] = channel
-  @spellings[(:channel, unicode.name_key(name))] = channel
-  _ = @spellings.get_or_insert((:channel, older_key(name)), channel)
-  _ = @spellings.get_or_insert((:channel, key(name)), channel)
+  @forget_channels(others)
+  prove (@spellings.get((:channel, first_key(typed))) else channel) == channel
+  prove (@spellings.get((:channel, first_key(name))) else channel) == channel
+  @add_keys(channel, typed)
+  @add_keys(channel, name)
   @renamed[channel] = name
 }
 
-// Look-alikes that an older ledger has as two names stay two, or a log that's loaded again would
-// be counted twice. So the strictest key is tried first.
-fn Names.spelling(self, subject: Subject, typed: Str) -> Text? {
-  @spellings.get((subject, unicode.name_key(typed)))
-    else @spellings.get((subject, older_key(typed)))
-    else @spellings.get((subject, key(typed)))
-}
-
-// Lets an older ledger's names be found by their look-alikes too. The stricter keys go in first, so
-// that every spelling goes on meaning what it did.
-pub fn Names.add_missing_keys(edit self) {
-  for (subject, _), name in copy @spellings {
-    _ = @spellings.get_or_insert((subject, older_key(name)), name)
+fn Names.forget_channels(edit self, channels: [Text]) {
+  claim every entry: (Subject, Text) {
+    @spellings.get(entry)
+      == if (old @spellings).get(entry) is some(owner)
+          and (entry.0 != :channel or not channels.has(owner)) {
+            some(owner)
+          } else {
+            none
+          }
   }
 
-  // This starts from the keys, since they're all that's kept of a channel's earlier names.
-  for (subject, known), name in copy @spellings {
-    _ = @spellings.get_or_insert((subject, key(known)), name)
+  claim every other: Text {
+    channels.has(other) or @renamed.get(other) == (old @renamed).get(other)
+  }
+
+  @spellings.retain(((subject, _), owner) => subject != :channel or not channels.has(owner))
+  @renamed.retain((owner, _) => not channels.has(owner))
+}
+
+// Makes the spelling mean the channel, if it means no other. Its first key is enough for that,
+// since that one wins. A later key may belong to a look-alike from an older ledger, which has to
+// keep it.
+fn Names.add_keys(edit self, channel: Text, typed: Str) {
+  claim @spellings.has((:channel, first_key(typed))) and identical(@renamed, old @renamed)
+  claim every entry: (Subject, Text) {
+    @spellings.get(entry) == (old @spellings).get(entry)
+      or (not (old @spellings).has(entry) and @spellings.get(entry) == channel)
+  }
+
+  for generation in Generation.all {
+    _ = @spellings.get_or_insert((:channel, generation.key(typed)), channel)
   }
 }
 
-// Names that look alike have the same key.
-fn key(name: Str) -> Text {
+// Ignores case, invisible marks, and the kinds of spaces, quotes and dashes.
+fn current_key(name: Str) -> Text {
+  var seen = ""
+  for character in name.chars {
+    if not unicode.is_default_ignorable(character) { seen.push_char(character) }
+  }
+
+  // The marks are replaced last, since folding the case or the accents can bring one out.
   var plain = ""
-  for character in older_key(name).chars {
+  for character in unicode.name_key(unicode.words(seen).join(" ")).chars {
     plain.push_char(
       if is_quote(character) { '\'' } else if is_dash(character) { '-' } else { character }
     )
   }
 
   plain
-}
-
-// This knows only a few quotes and dashes. Ledgers have been saved with it, so it mustn't change.
-fn older_key(name: Str) -> Text {
-  var seen = ""
-  for character in name.chars {
-    if not unicode.is_default_ignorable(character) { seen.push_char(older_form(character)) }
-  }
-
-  unicode.name_key(tidy(seen))
-}
-
-table older_form(character: Char) -> Char {
-  '‘' or '’' or 'ʼ'       => '\''
-  '“' or '”'              => '"'
-  '\u{2010}'..='\u{2014}' => '-'
-  else                    => character
 }
 
 // Leaves single spaces, and no direction marks, which a report couldn't print.
