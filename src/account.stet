@@ -159,10 +159,10 @@ spec fn has_repeat_for(entry: Entry, first: Int, licenses: [Grant], before: [Ent
 }
 
 // Whether the entry has the cover that's due to it after those in `before`. That's a free repeat,
-// or else the license of its `earlier` charge, or else the license that ends first, or else none.
+// or else the charge that's `on_record`, or else the license that ends first, or else none.
 pub spec fn is_due(
   entry: Entry,
-  earlier: Size?,
+  on_record: Size?,
   licenses: [Grant],
   before: [Entry],
   used_up: [Text],
@@ -170,7 +170,7 @@ pub spec fn is_due(
   opaque
   if entry.cover is :free(_, first) { return has_repeat_for(entry, first, licenses, before) }
   if any first in 0..before.size { has_repeat_for(entry, first, licenses, before) } { return false }
-  if earlier is some(kept) and has_play_for(entry, kept, licenses, before, used_up) {
+  if on_record is some(kept) and has_play_for(entry, kept, licenses, before, used_up) {
     return entry.cover == :charged(kept)
   }
 
@@ -188,15 +188,15 @@ pub spec fn is_due(
 pub proof fn one_choice_needs_no_record(
   entry: Entry,
   given: Size?,
-  earlier: Size?,
+  on_record: Size?,
   licenses: [Grant],
   before: [Entry],
   used_up: [Text],
 ) {
   require is_due(entry, given, licenses, before, used_up)
-  require given == earlier
+  require given == on_record
     or (given is none and licenses.count(license => license.terms.permits(entry.showing)) < 2)
-  claim is_due(entry, earlier, licenses, before, used_up)
+  claim is_due(entry, on_record, licenses, before, used_up)
 }
 
 pub fn Account.new(licenses: [Grant]) -> Account {
@@ -357,11 +357,11 @@ fn Account.free_repeat(self, entry: Entry) -> Cover? {
   found
 }
 
-fn Account.choose_cover(self, entry: Entry, earlier: Size?, used_up: [Text]) -> Cover {
+fn Account.choose_cover(self, entry: Entry, on_record: Size?, used_up: [Text]) -> Cover {
   require @clock == entry.showing.at
 
   if @free_repeat(entry) is some(free) { return free }
-  if earlier is some(license)
+  if on_record is some(license)
       and license < @licenses.size
       and @can_charge(license, entry, used_up) {
     return :charged(license)
@@ -370,12 +370,12 @@ fn Account.choose_cover(self, entry: Entry, earlier: Size?, used_up: [Text]) -> 
   :charged(@most_perishable(entry, used_up) else return :uncovered)
 }
 
-// Adds a showing's entry, and covers it if it can be covered. `earlier` is the license that an
-// earlier run charged it to. It stays there if it can, since the licensor may have been told.
+// Adds a showing's entry, and covers it if it can be covered. `on_record` is the license that the
+// record has it charged to. It stays there if it can, since the licensor may have been told.
 pub fn Account.add(
   edit self,
   take entry: Entry,
-  earlier: Size? = none,
+  on_record: Size? = none,
   used_up: [Text] = [],
 ) -> Cover {
   claim identical(@licenses, old @licenses)
@@ -384,7 +384,7 @@ pub fn Account.add(
   // The showing gets exactly one entry.
   claim @entries == old @entries + [Entry { ..entry, cover: result }]
 
-  claim is_due(Entry { ..entry, cover: result }, earlier, @licenses, old @entries, used_up)
+  claim is_due(Entry { ..entry, cover: result }, on_record, @licenses, old @entries, used_up)
 
   // It's free whenever a contract says so.
   claim every first in 0..(old @entries).size {
@@ -395,21 +395,21 @@ pub fn Account.add(
   claim every other in 0..@licenses.size {
     if (old self).can_charge(other, entry, used_up) {
       result is not :uncovered
-        and (if result is :charged(chosen) and earlier != chosen {
+        and (if result is :charged(chosen) and on_record != chosen {
           not ends_before(@licenses[other].terms, @licenses[chosen].terms)
         })
     }
   }
 
   // A charge doesn't move while its license can take it.
-  claim if earlier is some(kept)
+  claim if on_record is some(kept)
       and kept < @licenses.size
       and (old self).can_charge(kept, entry, used_up) {
     result is :free(_, _) or result == :charged(kept)
   }
 
   @set_clock(entry.showing.at)
-  cover = @choose_cover(entry, earlier, used_up)
+  cover = @choose_cover(entry, on_record, used_up)
   match cover {
     :charged(license) if entry.stage == :aired => @spent[license] += 1
     :charged(license) => @reserved[license] += 1

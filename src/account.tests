@@ -79,7 +79,7 @@ test "a repeat after the license has ended isn't free" {
 test "a license that isn't cleared gives no play and no free repeat, even if it was charged before" {
   named = Grant { ..with_repeats(9, clause(24, :unlimited)), cleared_for: :only(Set.of(["Sea"])) }
   var account = Account.new([named])
-  _ = account.add(Entry { showing: at_hour(0), stage: :aired }, earlier: 0)
+  _ = account.add(Entry { showing: at_hour(0), stage: :aired }, on_record: 0)
   account.enter(at_hour(1), :aired, ["A"])
   account.enter(at_hour(2), :aired)
   account.enter(at_hour(3), :planned)

@@ -12,10 +12,9 @@ import ./showing { Showing }
 // A summary names this many things of a kind, and counts the rest.
 const max_listed = 10
 
-// Every command leaves the history settled, and keeps the past unless it may revise it.
+// Every command leaves the record settled, and keeps the past unless it may revise it.
 spec fn settles(before: Ledger, after: Ledger, may_revise: Bool) -> Bool {
-  after.is_settled_from(before.history)
-    and (may_revise or keeps_past(before.history, after.history))
+  after.is_settled_from(before.record) and (may_revise or keeps_past(before.record, after.record))
 }
 
 // A license's rows replace all that it had.
@@ -208,7 +207,7 @@ fn Slot.showing(self, current: Ledger) -> Showing {
 
 pub fn rename_channel(edit current: Ledger, typed_old: Str, typed_new: Str) -> Text {
   claim if succeeds { settles(old current, current, may_revise: false) }
-  claim identical(current, Ledger { ..old current, names: current.names, history: current.history })
+  claim identical(current, Ledger { ..old current, names: current.names, record: current.record })
   claim if succeeds {
     last Names.find returned channel
       and last Ledger.channels returned in_use
@@ -235,12 +234,12 @@ fn unlisted_note(current: Ledger, showings: Set<Showing>) -> Text {
 
 // Charges whatever the change calls for. Every change ends with this.
 fn settle(edit current: Ledger, may_revise: Bool) -> Text {
-  claim identical(current, Ledger { ..old current, history: current.history })
+  claim identical(current, Ledger { ..old current, record: current.record })
   claim if succeeds { settles(old current, current, may_revise) }
 
   local = Clocks(current.zone)
   books = current.books()
-  revisions = current.remember(books)
+  revisions = current.update_record(books)
   if not may_revise and revisions.first() is some(first) {
     fail Problem(
       "nothing was changed, since it would revise {broadcasts(revisions.size)} on record. "

@@ -5,7 +5,7 @@ import ./catalog { Catalog, Cut, no_way_around }
 import ./license { Grant, License, Programs }
 import ./names { Names }
 import ./plans { are_pending }
-import ./pool { Pool, Pools, is_earlier, used_up, were_used_up }
+import ./pool { Pool, Pools, find_used_up, is_earlier, were_used_up }
 import ./showing { Showing, in_order, is_in_order }
 
 part rules/ledger, proofs/ledger, proofs/books
@@ -13,11 +13,15 @@ part rules/ledger, proofs/ledger, proofs/books
 // What a broadcast of a clip came to, with its license's id.
 pub type Outcome = charged(Text) | free(Text) | uncovered
 
-// The outcome of every broadcast, by clip.
-pub type History = Map<Text, Map<Showing, Outcome>>
+// What each broadcast of one clip came to.
+pub type Outcomes = Map<Showing, Outcome>
+
+// The outcomes of every clip, as the last change saved them. The `history` report doesn't list
+// these, but works the books out again.
+pub type Record = Map<Text, Outcomes>
 
 // Every broadcast is still on record, and each that was covered has the same cover.
-pub spec fn keeps_past(before: History, after: History) -> Bool {
+pub spec fn keeps_past(before: Record, after: Record) -> Bool {
   every clip, outcomes in before {
     every showing, was in outcomes {
       after.get(clip) is some(latest)
@@ -34,10 +38,13 @@ pub data Ledger {
   catalog: Catalog = Catalog {},
   log: Set<Showing> = Set(),
   schedule: Set<Showing> = Set(),
-  history: History = Map(),  // As it was last settled.
+  record: Record = Map(),
 }
 
-pub Ledger is Bytes { is_saved = true }
+pub Ledger is Bytes {
+  is_saved = true
+  record as "history"  // Ledgers have been saved with this name.
+}
 
 // The channels that any license, transmission or plan has.
 pub fn Ledger.channels(self) -> Set<Text> {
@@ -180,18 +187,18 @@ fn Ledger.enter_clip(
   claim @is_cut_of(cut, showing)
   claim @is_step(clip, old account, account, old pools, pools, showing, stage)
 
-  earlier = if stage == :aired { @earlier_charge(clip, showing, account) } else { none }
+  on_record = if stage == :aired { @find_charge_on_record(clip, showing, account) } else { none }
   cleared = cleared_by_name(account.licenses, clip, edit cut)
-  gone = used_up(pools, account.licenses, showing, stage)
-  cover = account.add(Entry { showing, stage, cleared }, earlier, gone)
+  used_up = find_used_up(pools, account.licenses, showing, stage)
+  cover = account.add(Entry { showing, stage, cleared }, on_record, used_up)
   spec entry = account.entries[account.entries.size - 1]
   proof one_choice_needs_no_record(
     entry,
-    earlier,
-    charge_on_record(entry, account.licenses, @history.get(clip)),
+    on_record,
+    charge_on_record(entry, account.licenses, @record.get(clip)),
     account.licenses,
     (old account).entries,
-    gone,
+    used_up,
   )
   prove @knows_clearances(clip, [entry], account.licenses)
   :charged(at) = cover else return
@@ -224,26 +231,26 @@ fn cleared_by_name(licenses: [Grant], clip: Text, edit cut: Cut) -> List<Text> {
 
 // The license that the record has a transmission on. Looking there is slow, so it's only done if
 // there's a choice of license.
-fn Ledger.earlier_charge(self, clip: Text, showing: Showing, account: Account) -> Size? {
+fn Ledger.find_charge_on_record(self, clip: Text, showing: Showing, account: Account) -> Size? {
   claim if account.licenses.count(license => license.terms.permits(showing)) < 2 {
     result is none
   } else {
     result
-      == charge_on_record(Entry { showing, stage: :aired }, account.licenses, @history.get(clip))
+      == charge_on_record(Entry { showing, stage: :aired }, account.licenses, @record.get(clip))
   }
 
   if account.licenses.count(license => license.terms.permits(showing)) < 2 { return none }
-  record = try @history.get(clip)
+  outcomes = try @record.get(clip)
 
   // The record is in the order of the entries, unless the log or a program has changed.
   next = account.entries.size
-  at = if next < record.size and record.key_at(next) == showing {
+  at = if next < outcomes.size and outcomes.key_at(next) == showing {
     next
   } else {
-    try record.position(showing)
+    try outcomes.position(showing)
   }
 
-  :charged(id) = record.value_at(at) else return none
+  :charged(id) = outcomes.value_at(at) else return none
   account.licenses.find_where(license => license.id == id)
 }
 
@@ -314,61 +321,61 @@ pub fn Books.uncovered(self, stage: Stage) -> List<Use> {
   @uses(use => use.entry.stage == stage and use.entry.cover == :uncovered)
 }
 
-// Remembers what the books say of each transmission, and returns how that differs from before. It
+// Records what the books say of each transmission, and returns how that differs from before. It
 // isn't a revision when an uncovered broadcast gains cover, since that's what relicensing is for.
-pub fn Ledger.remember(edit self, books: Books) -> List<Revision> {
+pub fn Ledger.update_record(edit self, books: Books) -> List<Revision> {
   proved require @is_booked_in(books)
-  claim identical(self, Ledger { ..old self, history: @history })
-  claim books.are_recorded_in(@history)
+  claim identical(self, Ledger { ..old self, record: @record })
+  claim books.are_recorded_in(@record)
   claim @has_every_broadcast()
-  claim result.is_empty() == keeps_past(old @history, @history)
+  claim result.is_empty() == keeps_past(old @record, @record)
 
-  history = books.history()
-  proof record_has_every_broadcast(self, books, history)
-  revised = revisions(@history, history)
-  @history = history
+  record = books.record()
+  proof record_has_every_broadcast(self, books, record)
+  revised = revisions(@record, record)
+  @record = record
   revised
 }
 
-fn Books.history(self) -> History {
+fn Books.record(self) -> Record {
   proved require @accounts.all_distinct(each => each.0)
   proved require every (_, account) in @accounts { are_ordered(account.entries) }
   claim @are_recorded_in(result)
 
-  var history = Map<Text, Map<Showing, Outcome>>()
+  var record = Record()
   for at, (clip, account) in @accounts {
-    invariant every (done, its) in @accounts[..at] { is_record_of(history.get(done), its) }
-    invariant every done, _ in history {
+    invariant every (done, its) in @accounts[..at] { are_outcomes_of(record.get(done), its) }
+    invariant every done, _ in record {
       any each in @accounts[..at] { each.0 == done }
     }
 
-    record = record_of(account)
-    if not record.is_empty() { history[clip] = record }
-  }
-
-  history
-}
-
-fn record_of(account: Account) -> Map<Showing, Outcome> {
-  proved require are_ordered(account.entries)
-  claim is_record_of(result, account)
-  claim if result.is_empty() { is_record_of(none, account) }
-
-  var record = Map<Showing, Outcome>()
-  for at, entry in account.entries {
-    invariant every done in account.entries[..at] {
-      if done.stage == :aired {
-        record.get(done.showing) is some(was) and is_outcome_of(was, done, account)
-      }
-    }
-
-    if entry.stage == :aired { record[entry.showing] = outcome(account, entry) }
+    outcomes = outcomes_of(account)
+    if not outcomes.is_empty() { record[clip] = outcomes }
   }
 
   record
 }
 
-fn revisions(before: History, after: History) -> List<Revision> {
+fn outcomes_of(account: Account) -> Outcomes {
+  proved require are_ordered(account.entries)
+  claim are_outcomes_of(result, account)
+  claim if result.is_empty() { are_outcomes_of(none, account) }
+
+  var outcomes = Outcomes()
+  for at, entry in account.entries {
+    invariant every done in account.entries[..at] {
+      if done.stage == :aired {
+        outcomes.get(done.showing) is some(was) and is_outcome_of(was, done, account)
+      }
+    }
+
+    if entry.stage == :aired { outcomes[entry.showing] = outcome(account, entry) }
+  }
+
+  outcomes
+}
+
+fn revisions(before: Record, after: Record) -> List<Revision> {
   claim result.is_empty() == keeps_past(before, after)
 
   var found = List<Revision>()

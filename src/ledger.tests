@@ -8,7 +8,7 @@ fn ledger_with(licenses: [Grant]) -> Ledger {
   ledger
 }
 
-fn Ledger.settle(edit self) -> List<Revision> { @remember(@books()) }
+fn Ledger.settle(edit self) -> List<Revision> { @update_record(@books()) }
 
 fn Ledger.transmit(edit self, hours: [Int]) -> List<Revision> {
   for hour in hours { @log.add(at_hour(hour)) }
@@ -16,7 +16,7 @@ fn Ledger.transmit(edit self, hours: [Int]) -> List<Revision> {
 }
 
 fn Ledger.outcomes(self) -> List<Outcome> {
-  (@history.get("Convoy") else panic("the clip has aired")).values()
+  (@record.get("Convoy") else panic("the clip has aired")).values()
 }
 
 test "a charge stays where it is when a more perishable license turns up" {

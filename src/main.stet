@@ -93,9 +93,9 @@ spec fn Command.is_correction(self) -> Bool {
 
 // Only real transmissions spend plays, and only they or a correction revise what's on record.
 spec fn Command.allows(self, was: Ledger, saved: Ledger) -> Bool {
-  saved.is_settled_from(was.history)
+  saved.is_settled_from(was.record)
     and (@may_change_log()
-      or (saved.log == was.log and (@is_correction() or keeps_past(was.history, saved.history))))
+      or (saved.log == was.log and (@is_correction() or keeps_past(was.record, saved.record))))
 }
 
 const lacks_cover: u8 = 1
@@ -212,7 +212,7 @@ fn run(options: Options) -> u8 {
     if options.command is :rename(_) {
       last changes.rename_channel returned _
         and last store.decode returned was
-        and identical(saved, Ledger { ..was, names: saved.names, history: saved.history })
+        and identical(saved, Ledger { ..was, names: saved.names, record: saved.record })
     }
   }
 

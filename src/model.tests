@@ -178,7 +178,7 @@ test "the forecast for a schedule comes true as its logs arrive" (
       if slot.quarter == quarter { transmit(edit real, slot) }
     }
 
-    expect real.remember(real.books()).is_empty()
+    expect real.update_record(real.books()).is_empty()
   }
 
   expect real.books().pending.is_empty()
@@ -192,17 +192,17 @@ test "after late logs, settling again or planning changes nothing on record" (
   var real = ledger_of(deals)
   for slot in slots {
     transmit(edit real, slot)
-    _ = real.remember(real.books())
+    _ = real.update_record(real.books())
   }
 
-  history = real.history
+  record = real.record
   for slot in plans {
     real.schedule.add(at_hour(6 * slot.quarter, "{slot.channel}", "{slot.program}"))
   }
 
-  expect real.remember(real.books()).is_empty() and real.history == history
+  expect real.update_record(real.books()).is_empty() and real.record == record
   for clip in 0..2 {
-    recorded = history.get("{clip}")?.size else 0
+    recorded = record.get("{clip}")?.size else 0
     expect recorded == in_order(slots).count(slot => has_clip(slot.program, clip))
   }
 }

@@ -33,7 +33,7 @@ pub fn Pool.charge(edit self, showing: Showing, stage: Stage) {
 }
 
 // The ids of those of the licenses that are shared, and have no play for the showing.
-pub fn used_up(pools: Pools, licenses: [Grant], showing: Showing, stage: Stage) -> List<Text> {
+pub fn find_used_up(pools: Pools, licenses: [Grant], showing: Showing, stage: Stage) -> List<Text> {
   claim if every _, pool in pools { pool.ends_by(showing, stage) } {
     result == were_used_up(pools, licenses, showing, stage)
   }

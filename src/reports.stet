@@ -297,12 +297,14 @@ fn why_uncovered(use: Use, names: Names) -> Text {
     return "no license cleared for {showing.program}"
   }
 
-  var used_up = List<Str>(), ends = List<(time.Date, Str)>(), starts = List<(time.Date, Str)>()
+  var without_plays = List<Str>()
+  var ends = List<(time.Date, Str)>()
+  var starts = List<(time.Date, Str)>()
   for grant in licenses {
     Grant { id, terms, .. } = grant
     if not use.entry.is_cleared(grant) or not terms.channels.has(showing.channel) { continue }
     if terms.permits(showing) {
-      used_up.push(id)
+      without_plays.push(id)
     } else if terms.last_day is some(day) and day < showing.date {
       ends.push((day, id))
     } else {
@@ -310,7 +312,7 @@ fn why_uncovered(use: Use, names: Names) -> Text {
     }
   }
 
-  if not used_up.is_empty() { return "no plays left on {used_up.join(", ")}" }
+  if not without_plays.is_empty() { return "no plays left on {without_plays.join(", ")}" }
   if ends.max() is some((day, id)) { return "{id} is good only until {day}" }
   if starts.min() is some((day, id)) { return "{id} is good only from {day}" }
   "no license for {names.channel_name(showing.channel)}"

@@ -30,7 +30,7 @@ spec fn Ledger.is_sound(self, clip: Text, account: Account, pools: Pools) -> Boo
   @are_licenses_of(clip, account.licenses)
     and are_ordered(account.entries)
     and @knows_clearances(clip, account.entries, account.licenses)
-    and follows_rules(account.entries, account.licenses, @history.get(clip), pools)
+    and follows_rules(account.entries, account.licenses, @record.get(clip), pools)
 }
 
 spec fn are_pooled(accounts: Accounts, pools: Pools) -> Bool {
@@ -159,7 +159,7 @@ spec fn Ledger.is_step(
     and @knows_clearances(clip, [entry], account.licenses)
     and is_due(
       entry,
-      charge_on_record(entry, account.licenses, @history.get(clip)),
+      charge_on_record(entry, account.licenses, @record.get(clip)),
       account.licenses,
       was.entries,
       were_used_up(before, account.licenses, showing, stage),
@@ -276,25 +276,25 @@ proof fn clip_adds_entry(
 proof fn past_stays_due(
   entries: [Entry],
   licenses: [Grant],
-  record: read Map<Showing, Outcome>?,
+  outcomes: read Outcomes?,
   before: Pools,
   pools: Pools,
   latest: Entry,
   its_licenses: [Grant],
 ) {
-  require follows_rules(entries, licenses, record, before),
+  require follows_rules(entries, licenses, outcomes, before),
     pools_follow(before, pools, latest, its_licenses)
   require every entry in entries {
     not is_earlier(latest.showing, latest.stage, entry.showing, entry.stage)
   }
 
-  claim follows_rules(entries, licenses, record, pools)
+  claim follows_rules(entries, licenses, outcomes, pools)
 
   // This spells out follows_rules, since the search is slow without it.
   prove every at, entry in entries {
     is_due(
       entry,
-      charge_on_record(entry, licenses, record),
+      charge_on_record(entry, licenses, outcomes),
       licenses,
       entries[..at],
       were_used_up(pools, licenses, entry.showing, entry.stage),
@@ -302,7 +302,7 @@ proof fn past_stays_due(
   } by {
     prove is_due(
       entry,
-      charge_on_record(entry, licenses, record),
+      charge_on_record(entry, licenses, outcomes),
       licenses,
       entries[..at],
       were_used_up(before, licenses, entry.showing, entry.stage),
@@ -347,11 +347,11 @@ proof fn step_keeps_sound(
   claim current.is_sound(clip, account, pools)
 
   latest = account.entries.last() else return
-  prove follows_rules(account.entries, account.licenses, current.history.get(clip), before)
+  prove follows_rules(account.entries, account.licenses, current.record.get(clip), before)
   past_stays_due(
     account.entries,
     account.licenses,
-    current.history.get(clip),
+    current.record.get(clip),
     before,
     pools,
     latest,
@@ -424,7 +424,7 @@ proof fn clip_keeps_tally(
     past_stays_due(
       account.entries,
       account.licenses,
-      current.history.get(other),
+      current.record.get(other),
       pools_before,
       pools,
       latest,

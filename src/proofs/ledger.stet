@@ -12,19 +12,19 @@ proof fn ordered_entries_differ(entries: [Entry], showing: Showing) {
   if entries.size > 0 { ordered_entries_differ(entries[..entries.size - 1], showing) }
 }
 
-proof fn record_has_every_broadcast(current: Ledger, books: Books, history: History) {
-  require current.is_booked_in(books), books.are_recorded_in(history)
-  claim Ledger { ..current, history }.has_every_broadcast()
+proof fn record_has_every_broadcast(current: Ledger, books: Books, record: Record) {
+  require current.is_booked_in(books), books.are_recorded_in(record)
+  claim Ledger { ..current, record }.has_every_broadcast()
 
   prove every clip: Text {
     every showing: Showing {
-      (history.get(clip)?.get(showing) is not none)
+      (record.get(clip)?.get(showing) is not none)
         == (current.log.has(showing) and current.shows(showing, clip))
     }
   } by {
     if books.accounts.first_where(each => each.0 == clip) is some((_, account)) {
       prove current.enters_all(clip, account.entries, books.pending)
-      prove is_record_of(history.get(clip), account)
+      prove are_outcomes_of(record.get(clip), account)
     }
   }
 }

@@ -1,4 +1,4 @@
-// What it means for the books and the history to be right. The claims in ledger.stet are in these
+// What it means for the books and the record to be right. The claims in ledger.stet are in these
 // terms.
 part of ledger
 
@@ -52,29 +52,25 @@ spec fn Ledger.is_owed(
 }
 
 // The license that the record has a transmission charged to.
-spec fn charge_on_record(
-  entry: Entry,
-  licenses: [Grant],
-  record: read Map<Showing, Outcome>?,
-) -> Size? {
-  if entry.stage == :aired and record?.get(entry.showing) is some(:charged(id)) {
+spec fn charge_on_record(entry: Entry, licenses: [Grant], outcomes: read Outcomes?) -> Size? {
+  if entry.stage == :aired and outcomes?.get(entry.showing) is some(:charged(id)) {
     licenses.find_where(license => license.id == id)
   } else {
     none
   }
 }
 
-// Each entry has the cover that's due to it in its turn, given the clip's record.
+// Each entry has the cover that's due to it in its turn, given the clip's outcomes on record.
 spec fn follows_rules(
   entries: [Entry],
   licenses: [Grant],
-  record: read Map<Showing, Outcome>?,
+  outcomes: read Outcomes?,
   pools: Pools,
 ) -> Bool {
   every at, entry in entries {
     is_due(
       entry,
-      charge_on_record(entry, licenses, record),
+      charge_on_record(entry, licenses, outcomes),
       licenses,
       entries[..at],
       were_used_up(pools, licenses, entry.showing, entry.stage),
@@ -128,7 +124,7 @@ spec fn Ledger.is_account_of(
   @are_licenses_of(clip, account.licenses)
     and @enters_all(clip, account.entries, pending)
     and @knows_clearances(clip, account.entries, account.licenses)
-    and follows_rules(account.entries, account.licenses, @history.get(clip), pools)
+    and follows_rules(account.entries, account.licenses, @record.get(clip), pools)
 }
 
 // Whether the account's clip is charged to the license in that showing.
@@ -298,15 +294,15 @@ pub proof fn no_shared_play_is_withheld(
   at = account.entries.find(entry) else return
   license = account.licenses.find_where(grant => grant.id == id) else return
   prove current.grants(clip, account.licenses[license]) and entry.fits(account.licenses[license])
-  gone = were_used_up(books.pools, account.licenses, entry.showing, entry.stage)
+  used_up = were_used_up(books.pools, account.licenses, entry.showing, entry.stage)
   prove is_due(
     entry,
-    charge_on_record(entry, account.licenses, current.history.get(clip)),
+    charge_on_record(entry, account.licenses, current.record.get(clip)),
     account.licenses,
     account.entries[..at],
-    gone,
+    used_up,
   )
-  prove gone.has(id)
+  prove used_up.has(id)
 }
 
 spec fn is_outcome_of(recorded: Outcome, entry: Entry, account: Account) -> Bool {
@@ -317,44 +313,43 @@ spec fn is_outcome_of(recorded: Outcome, entry: Entry, account: Account) -> Bool
   }
 }
 
-// The record has what each of the account's transmissions came to, and nothing else.
-spec fn is_record_of(record: read Map<Showing, Outcome>?, account: Account) -> Bool {
+// They're what each of the account's transmissions came to, and nothing else.
+spec fn are_outcomes_of(outcomes: read Outcomes?, account: Account) -> Bool {
   opaque
   (every entry in account.entries {
     if entry.stage == :aired {
-      record?.get(entry.showing) is some(recorded) and is_outcome_of(recorded, entry, account)
+      outcomes?.get(entry.showing) is some(recorded) and is_outcome_of(recorded, entry, account)
     }
   })
-    and if record is some(outcomes) {
-      every showing, _ in outcomes {
+    and if outcomes is some(recorded) {
+      every showing, _ in recorded {
         any entry in account.entries { entry.stage == :aired and entry.showing == showing }
       }
     }
 }
 
-pub spec fn Books.are_recorded_in(self, history: History) -> Bool {
+pub spec fn Books.are_recorded_in(self, record: Record) -> Bool {
   opaque
-  (every (clip, account) in @accounts { is_record_of(history.get(clip), account) })
-    and every clip, _ in history {
+  (every (clip, account) in @accounts { are_outcomes_of(record.get(clip), account) })
+    and every clip, _ in record {
       any each in @accounts { each.0 == clip }
     }
 }
 
-// No broadcast of a clip is missing from the history, and nothing else is in it, such as a plan.
+// No broadcast of a clip is missing from the record, and nothing else is in it, such as a plan.
 pub spec fn Ledger.has_every_broadcast(self) -> Bool {
   every clip: Text {
     every showing: Showing {
-      (@history.get(clip)?.get(showing) is not none)
-        == (@log.has(showing) and @shows(showing, clip))
+      (@record.get(clip)?.get(showing) is not none) == (@log.has(showing) and @shows(showing, clip))
     }
   }
 }
 
-// The history is what the accounts come to, when `before` is the record of their earlier charges.
-pub spec fn Ledger.is_settled_from(self, before: History) -> Bool {
+// The record is what the accounts come to, when `before` is the record of their earlier charges.
+pub spec fn Ledger.is_settled_from(self, before: Record) -> Bool {
   opaque
   @has_every_broadcast() and any books: Books {
-    Ledger { ..self, history: before }.is_booked_in(books) and books.are_recorded_in(@history)
+    Ledger { ..self, record: before }.is_booked_in(books) and books.are_recorded_in(@record)
   }
 }
 
