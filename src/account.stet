@@ -1,12 +1,12 @@
-// The account of one clip: its licenses, and what covers each of its showings.
+// The account of one clip: what each of its licenses grants, and what covers each of its showings.
 import ./license { Grant, Terms }
 import ./showing { Showing }
 
 pub type Stage = aired | planned
 
-// `license` is a position in the account's licenses, and `first` is the position of the entry that
-// began the free period.
-pub type Cover = charged(license: Size) | free(license: Size, first: Size) | uncovered
+// `grant_index` is a position in the account's grants, and `first` is the position of the entry
+// that began the free period.
+pub type Cover = charged(grant_index: Size) | free(grant_index: Size, first: Size) | uncovered
 
 pub data Entry {
   showing: Showing,
@@ -25,7 +25,7 @@ pub fn Entry.fits(self, grant: Grant) -> Bool {
 }
 
 pub type Account {
-  pub readonly licenses: List<Grant>,
+  pub readonly grants: List<Grant>,
   // These count this clip's charges to each license. A shared license's plays are in its Pool.
   pub readonly spent: List<Size>,     // By transmissions.
   pub readonly reserved: List<Size>,  // By plans.
@@ -38,39 +38,39 @@ pub type Account {
   upcoming: List<(Moment, Size)> = [],  // With their starts, latest first.
   clock: Moment = Moment.epoch(),
 }
-  claim @spent.size == @licenses.size and @reserved.size == @licenses.size
+  claim @spent.size == @grants.size and @reserved.size == @grants.size
   // Only transmissions spend plays, and only plans reserve them.
-  claim every license in 0..@licenses.size {
-    @spent[license] == @entries.count(entry => is_charge(entry, :aired, license))
-      and @reserved[license] == @entries.count(entry => is_charge(entry, :planned, license))
+  claim every grant_index in 0..@grants.size {
+    @spent[grant_index] == @entries.count(entry => is_charge(entry, :aired, grant_index))
+      and @reserved[grant_index] == @entries.count(entry => is_charge(entry, :planned, grant_index))
   }
   // No license is overdrawn. Pool has this rule for the shared ones.
-  claim every license, grant in @licenses {
+  claim every grant_index, grant in @grants {
     if grant.terms.counting == :each and grant.terms.plays is :up_to(plays) {
-      @spent[license] + @reserved[license] <= plays
+      @spent[grant_index] + @reserved[grant_index] <= plays
     }
   }
   // No license is used outside its channels or dates, or where it isn't cleared.
   claim every entry in @entries {
-    if entry.cover is :charged(license) {
-      license < @licenses.size and entry.fits(@licenses[license])
+    if entry.cover is :charged(grant_index) {
+      grant_index < @grants.size and entry.fits(@grants[grant_index])
     }
   }
   // Nothing is uncovered while a license that it fits has a play to spare. For a shared one,
   // that's part of is_due.
   claim every entry in @entries {
-    every license, grant in @licenses {
+    every grant_index, grant in @grants {
       if entry.cover == :uncovered and entry.fits(grant) and grant.terms.counting == :each {
-        grant.terms.plays is :up_to(plays) and @spent[license] + @reserved[license] == plays
+        grant.terms.plays is :up_to(plays) and @spent[grant_index] + @reserved[grant_index] == plays
       }
     }
   }
   // Every free repeat is one that the contract gives.
   claim every at, entry in @entries {
-    if entry.cover is :free(license, first) {
+    if entry.cover is :free(grant_index, first) {
       first < at
-        and license < @licenses.size
-        and is_repeat_of(@entries[first], entry, license, @licenses[license])
+        and grant_index < @grants.size
+        and is_repeat_of(@entries[first], entry, grant_index, @grants[grant_index])
     }
   }
   // No free period has more repeats than the contract gives.
@@ -79,8 +79,8 @@ pub type Account {
     @repeats[first] == @entries.count(entry => is_free_after(entry, first))
   }
   claim every first, entry in @entries {
-    if entry.cover is :charged(license)
-        and @licenses[license].terms.free_repeats is some(clause)
+    if entry.cover is :charged(grant_index)
+        and @grants[grant_index].terms.free_repeats is some(clause)
         and clause.repeats is :up_to(limit) {
       @repeats[first] <= limit
     }
@@ -91,7 +91,7 @@ pub type Account {
     first < @entries.size and start == @entries[first].showing.at and @clock <= start
   }
   claim every first, entry in @entries {
-    if has_room(entry, @repeats[first], @licenses, @clock) {
+    if has_room(entry, @repeats[first], @grants, @clock) {
       @begun.has(first) or @upcoming.has((entry.showing.at, first))
     }
   }
@@ -104,9 +104,9 @@ spec fn is_latest_first(periods: [(Moment, Size)]) -> Bool {
 
 // The contract's terms for a free repeat. `first` has to have been charged, so a free repeat starts
 // no period of its own, and it has to have aired if the repeat has.
-spec fn is_repeat_of(first: Entry, repeat: Entry, license: Int, grant: Grant) -> Bool {
+spec fn is_repeat_of(first: Entry, repeat: Entry, grant_index: Int, grant: Grant) -> Bool {
   first.cover is :charged(charged)
-    and charged == license
+    and charged == grant_index
     and (if repeat.stage == :aired { first.stage == :aired })
     and repeat.fits(grant)
     and grant.terms.free_repeats is some(clause)
@@ -119,39 +119,39 @@ spec fn is_free_after(entry: Entry, first: Int) -> Bool {
   entry.cover is :free(_, began) and began == first
 }
 
-spec fn is_charge(entry: Entry, stage: Stage, license: Int) -> Bool {
-  entry.stage == stage and entry.cover is :charged(charged) and charged == license
+spec fn is_charge(entry: Entry, stage: Stage, grant_index: Int) -> Bool {
+  entry.stage == stage and entry.cover is :charged(charged) and charged == grant_index
 }
 
-pub spec fn Account.charges(self, stage: Stage, license: Int) -> Int {
-  @entries.count(entry => is_charge(entry, stage, license))
+pub spec fn Account.charges(self, stage: Stage, grant_index: Int) -> Int {
+  @entries.count(entry => is_charge(entry, stage, grant_index))
 }
 
 // Whether the license can take the entry, after the charges in `before`. `used_up` has the ids of
 // the shared licenses whose plays had all gone to earlier showings.
 spec fn has_play_for(
   entry: Entry,
-  license: Int,
-  licenses: [Grant],
+  grant_index: Int,
+  grants: [Grant],
   before: [Entry],
   used_up: [Text],
 ) -> Bool {
-  licenses.get(license) is some(grant) and entry.fits(grant) and match grant.terms.counting {
+  grants.get(grant_index) is some(grant) and entry.fits(grant) and match grant.terms.counting {
     :shared => not used_up.has(grant.id)
     :each => if grant.terms.plays is :up_to(plays) {
-      before.count(each => is_charge(each, :aired, license))
-          + before.count(each => is_charge(each, :planned, license))
+      before.count(each => is_charge(each, :aired, grant_index))
+          + before.count(each => is_charge(each, :planned, grant_index))
         < plays
     }
   }
 }
 
 // Whether the free period that began at `first` can take the entry, after the repeats in `before`.
-spec fn has_repeat_for(entry: Entry, first: Int, licenses: [Grant], before: [Entry]) -> Bool {
+spec fn has_repeat_for(entry: Entry, first: Int, grants: [Grant], before: [Entry]) -> Bool {
   before.get(first) is some(began)
-    and began.cover is :charged(license)
-    and licenses.get(license) is some(grant)
-    and is_repeat_of(began, entry, license, grant)
+    and began.cover is :charged(grant_index)
+    and grants.get(grant_index) is some(grant)
+    and is_repeat_of(began, entry, grant_index, grant)
     and grant.terms.free_repeats is some(clause)
     and (if clause.repeats is :up_to(limit) {
       before.count(each => is_free_after(each, first)) < limit
@@ -163,22 +163,22 @@ spec fn has_repeat_for(entry: Entry, first: Int, licenses: [Grant], before: [Ent
 pub spec fn is_due(
   entry: Entry,
   on_record: Size?,
-  licenses: [Grant],
+  grants: [Grant],
   before: [Entry],
   used_up: [Text],
 ) -> Bool {
   opaque
-  if entry.cover is :free(_, first) { return has_repeat_for(entry, first, licenses, before) }
-  if any first in 0..before.size { has_repeat_for(entry, first, licenses, before) } { return false }
-  if on_record is some(kept) and has_play_for(entry, kept, licenses, before, used_up) {
+  if entry.cover is :free(_, first) { return has_repeat_for(entry, first, grants, before) }
+  if any first in 0..before.size { has_repeat_for(entry, first, grants, before) } { return false }
+  if on_record is some(kept) and has_play_for(entry, kept, grants, before, used_up) {
     return entry.cover == :charged(kept)
   }
 
-  every other in 0..licenses.size {
-    if has_play_for(entry, other, licenses, before, used_up) {
+  every other in 0..grants.size {
+    if has_play_for(entry, other, grants, before, used_up) {
       entry.cover is :charged(chosen)
-        and has_play_for(entry, chosen, licenses, before, used_up)
-        and not ends_before(licenses[other].terms, licenses[chosen].terms)
+        and has_play_for(entry, chosen, grants, before, used_up)
+        and not ends_before(grants[other].terms, grants[chosen].terms)
     }
   }
 }
@@ -189,33 +189,33 @@ pub proof fn one_choice_needs_no_record(
   entry: Entry,
   given: Size?,
   on_record: Size?,
-  licenses: [Grant],
+  grants: [Grant],
   before: [Entry],
   used_up: [Text],
 ) {
-  require is_due(entry, given, licenses, before, used_up)
+  require is_due(entry, given, grants, before, used_up)
   require given == on_record
-    or (given is none and licenses.count(license => license.terms.permits(entry.showing)) < 2)
-  claim is_due(entry, on_record, licenses, before, used_up)
+    or (given is none and grants.count(grant => grant.terms.permits(entry.showing)) < 2)
+  claim is_due(entry, on_record, grants, before, used_up)
 }
 
-pub fn Account.new(licenses: [Grant]) -> Account {
-  claim identical(result.licenses, licenses) and result.entries.is_empty()
+pub fn Account.new(grants: [Grant]) -> Account {
+  claim identical(result.grants, grants) and result.entries.is_empty()
 
   Account {
-    licenses: copy licenses,
-    spent: List.filled(licenses.size, 0),
-    reserved: List.filled(licenses.size, 0),
+    grants: copy grants,
+    spent: List.filled(grants.size, 0),
+    reserved: List.filled(grants.size, 0),
   }
 }
 
-fn Account.can_charge(self, license: Size, entry: Entry, used_up: [Text]) -> Bool {
-  require license < @licenses.size
-  claim result == has_play_for(entry, license, @licenses, @entries, used_up)
+fn Account.can_charge(self, grant_index: Size, entry: Entry, used_up: [Text]) -> Bool {
+  require grant_index < @grants.size
+  claim result == has_play_for(entry, grant_index, @grants, @entries, used_up)
 
-  grant = @licenses[license]
+  grant = @grants[grant_index]
   entry.fits(grant) and match grant.terms.counting {
-    :each => grant.terms.plays.has_more(@spent[license] + @reserved[license])
+    :each => grant.terms.plays.has_more(@spent[grant_index] + @reserved[grant_index])
     :shared => not used_up.has(grant.id)
   }
 }
@@ -226,32 +226,32 @@ spec fn ends_before(a: Terms, b: Terms) -> Bool {
 
 fn Account.most_perishable(self, entry: Entry, used_up: [Text]) -> Size? {
   claim if result is some(chosen) {
-    chosen < @licenses.size and @can_charge(chosen, entry, used_up)
+    chosen < @grants.size and @can_charge(chosen, entry, used_up)
   }
 
-  claim every other in 0..@licenses.size {
+  claim every other in 0..@grants.size {
     if @can_charge(other, entry, used_up) {
-      result is some(chosen) and not ends_before(@licenses[other].terms, @licenses[chosen].terms)
+      result is some(chosen) and not ends_before(@grants[other].terms, @grants[chosen].terms)
     }
   }
 
   var best: Size? = none
-  for license, grant in @licenses {
-    if not @can_charge(license, entry, used_up) { continue }
-    if best is some(rival) and @licenses[rival].charging_order() <= grant.charging_order() {
+  for grant_index, grant in @grants {
+    if not @can_charge(grant_index, entry, used_up) { continue }
+    if best is some(rival) and @grants[rival].charging_order() <= grant.charging_order() {
       continue
     }
 
-    best = license
+    best = grant_index
   }
 
   best
 }
 
 // Whether the entry has a free period that isn't full after `repeats`, and hasn't closed by `now`.
-fn has_room(entry: Entry, repeats: Size, licenses: [Grant], now: Moment) -> Bool {
-  entry.cover is :charged(license)
-    and licenses.get(license)?.terms.free_repeats is some(clause)
+fn has_room(entry: Entry, repeats: Size, grants: [Grant], now: Moment) -> Bool {
+  entry.cover is :charged(grant_index)
+    and grants.get(grant_index)?.terms.free_repeats is some(clause)
     and clause.repeats.has_more(repeats)
     and not clause.has_closed(entry.showing, now)
 }
@@ -262,11 +262,11 @@ fn Account.set_clock(edit self, now: Moment) {
 
   if now < @clock {
     @begun.clear()
-    @upcoming = periods_with_room(@entries, @repeats, @licenses, now)
+    @upcoming = periods_with_room(@entries, @repeats, @grants, now)
   }
 
   take_begun(edit @upcoming, now, edit @begun)
-  @begun.retain(first => has_room(@entries[first], @repeats[first], @licenses, now))
+  @begun.retain(first => has_room(@entries[first], @repeats[first], @grants, now))
   @clock = now
 }
 
@@ -290,7 +290,7 @@ fn take_begun(edit upcoming: List<(Moment, Size)>, now: Moment, edit begun: List
 fn periods_with_room(
   entries: [Entry],
   repeats: [Size],
-  licenses: [Grant],
+  grants: [Grant],
   now: Moment,
 ) -> List<(Moment, Size)> {
   require repeats.size == entries.size
@@ -300,12 +300,12 @@ fn periods_with_room(
   }
 
   claim every first, entry in entries {
-    if has_room(entry, repeats[first], licenses, now) { result.has((entry.showing.at, first)) }
+    if has_room(entry, repeats[first], grants, now) { result.has((entry.showing.at, first)) }
   }
 
   var periods = List<(Moment, Size)>()
   for first, entry in entries {
-    if has_room(entry, repeats[first], licenses, now) { periods.push((entry.showing.at, first)) }
+    if has_room(entry, repeats[first], grants, now) { periods.push((entry.showing.at, first)) }
   }
 
   periods.sort_with((a, b) => a.0 > b.0)
@@ -315,9 +315,9 @@ fn periods_with_room(
 // Whether the contract would make the showing a free repeat of the entry at `first`.
 spec fn Account.can_repeat(self, first: Int, entry: Entry) -> Bool {
   0 <= first < @entries.size
-    and @entries[first].cover is :charged(license)
-    and is_repeat_of(@entries[first], entry, license, @licenses[license])
-    and @licenses[license].terms.free_repeats is some(clause)
+    and @entries[first].cover is :charged(grant_index)
+    and is_repeat_of(@entries[first], entry, grant_index, @grants[grant_index])
+    and @grants[grant_index].terms.free_repeats is some(clause)
     and (if clause.repeats is :up_to(limit) { @repeats[first] < limit })
 }
 
@@ -325,9 +325,9 @@ spec fn Account.can_repeat(self, first: Int, entry: Entry) -> Bool {
 fn Account.free_repeat(self, entry: Entry) -> Cover? {
   require @clock == entry.showing.at
   claim if result is some(cover) {
-    cover is :free(license, first)
+    cover is :free(grant_index, first)
       and @can_repeat(first, entry)
-      and @entries[first].cover == :charged(license)
+      and @entries[first].cover == :charged(grant_index)
       and every earlier in 0..first { not @can_repeat(earlier, entry) }
   }
 
@@ -343,14 +343,14 @@ fn Account.free_repeat(self, entry: Entry) -> Cover? {
 
     if found is some(:free(_, earlier)) and earlier < first { continue }
     began = @entries[first]
-    :charged(license) = began.cover else continue
-    grant = @licenses[license]
+    :charged(grant_index) = began.cover else continue
+    grant = @grants[grant_index]
     clause = grant.terms.free_repeats else continue
     if entry.stage == :aired and began.stage == :planned { continue }
     if clause.repeats.has_more(@repeats[first])
         and clause.reaches(began.showing, entry.showing)
         and entry.fits(grant) {
-      found = :free(license, first)
+      found = :free(grant_index, first)
     }
   }
 
@@ -361,10 +361,10 @@ fn Account.choose_cover(self, entry: Entry, on_record: Size?, used_up: [Text]) -
   require @clock == entry.showing.at
 
   if @free_repeat(entry) is some(free) { return free }
-  if on_record is some(license)
-      and license < @licenses.size
-      and @can_charge(license, entry, used_up) {
-    return :charged(license)
+  if on_record is some(grant_index)
+      and grant_index < @grants.size
+      and @can_charge(grant_index, entry, used_up) {
+    return :charged(grant_index)
   }
 
   :charged(@most_perishable(entry, used_up) else return :uncovered)
@@ -378,13 +378,13 @@ pub fn Account.add(
   on_record: Size? = none,
   used_up: [Text] = [],
 ) -> Cover {
-  claim identical(@licenses, old @licenses)
+  claim identical(@grants, old @grants)
   claim if entry.stage == :planned { @spent == old @spent }
 
   // The showing gets exactly one entry.
   claim @entries == old @entries + [Entry { ..entry, cover: result }]
 
-  claim is_due(Entry { ..entry, cover: result }, on_record, @licenses, old @entries, used_up)
+  claim is_due(Entry { ..entry, cover: result }, on_record, @grants, old @entries, used_up)
 
   // It's free whenever a contract says so.
   claim every first in 0..(old @entries).size {
@@ -392,18 +392,18 @@ pub fn Account.add(
   }
 
   // It's uncovered only if no license can take it, and none that can ends before a new charge's.
-  claim every other in 0..@licenses.size {
+  claim every other in 0..@grants.size {
     if (old self).can_charge(other, entry, used_up) {
       result is not :uncovered
         and (if result is :charged(chosen) and on_record != chosen {
-          not ends_before(@licenses[other].terms, @licenses[chosen].terms)
+          not ends_before(@grants[other].terms, @grants[chosen].terms)
         })
     }
   }
 
   // A charge doesn't move while its license can take it.
   claim if on_record is some(kept)
-      and kept < @licenses.size
+      and kept < @grants.size
       and (old self).can_charge(kept, entry, used_up) {
     result is :free(_, _) or result == :charged(kept)
   }
@@ -411,8 +411,8 @@ pub fn Account.add(
   @set_clock(entry.showing.at)
   cover = @choose_cover(entry, on_record, used_up)
   match cover {
-    :charged(license) if entry.stage == :aired => @spent[license] += 1
-    :charged(license) => @reserved[license] += 1
+    :charged(grant_index) if entry.stage == :aired => @spent[grant_index] += 1
+    :charged(grant_index) => @reserved[grant_index] += 1
     :free(_, first) => @repeats[first] += 1
     :uncovered => {}
   }

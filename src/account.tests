@@ -1,12 +1,12 @@
 import ./license { RepeatClause }
-import ./samples { clause, contract, day, at_hour, good_for, grant }
+import ./samples { clause, day, at_hour, good_for, grant, limited_grant }
 
 // Lists each entry's license, which is in parentheses for a free repeat, or a dash if it has none.
 fn Account.summary(self) -> Text {
   @entries
     .map(entry => match entry.cover {
-      :charged(charged) => "{@licenses[charged].id}"
-      :free(free, _) => "({@licenses[free].id})"
+      :charged(grant_index) => "{@grants[grant_index].id}"
+      :free(grant_index, _) => "({@grants[grant_index].id})"
       :uncovered => "-"
     })
     .join(" ")
@@ -16,35 +16,35 @@ fn Account.enter(edit self, showing: Showing, stage: Stage, take cleared: List<T
   _ = @add(Entry { showing, stage, cleared })
 }
 
-fn aired(licenses: [Grant], showings: [Showing]) -> Account {
-  var account = Account.new(licenses)
+fn aired(grants: [Grant], showings: [Showing]) -> Account {
+  var account = Account.new(grants)
   for each in showings { account.enter(each, :aired) }
   account
 }
 
 test "the license that ends first is used up first" {
-  licenses = [contract("late", 1), contract("soon", 2, last_day: 30)]
-  expect aired(licenses, [at_hour(1), at_hour(2), at_hour(3), at_hour(4)]).summary()
+  grants = [limited_grant("late", 1), limited_grant("soon", 2, last_day: 30)]
+  expect aired(grants, [at_hour(1), at_hour(2), at_hour(3), at_hour(4)]).summary()
     == "soon soon late -"
 }
 
 test "a license for other channels or dates is passed over" {
-  licenses = [
+  grants = [
     grant("two", Terms { ..good_for(9, last_day: 1), channels: :only(["Two"]) }),
     grant("february", Terms { ..good_for(9, last_day: 58), first_day: day(31) }),
-    contract("year", 9),
+    limited_grant("year", 9),
   ]
   showings = [at_hour(1), at_hour(2, "Two"), at_hour(48, "Two"), at_hour(800), at_hour(9000)]
-  expect aired(licenses, showings).summary() == "year two year february -"
+  expect aired(grants, showings).summary() == "year two year february -"
 }
 
 test "a clip with no license, or no plays, is uncovered" {
   expect aired([], [at_hour(1)]).summary() == "-"
-  expect aired([contract("A", 0)], [at_hour(1)]).summary() == "-"
+  expect aired([limited_grant("A", 0)], [at_hour(1)]).summary() == "-"
 }
 
 test "plans reserve what's left, and spend nothing" {
-  var account = aired([contract("A", 3)], [at_hour(1)])
+  var account = aired([limited_grant("A", 3)], [at_hour(1)])
   for hour in 2..5 { account.enter(at_hour(hour), :planned) }
   expect account.summary() == "A A A -"
   expect account.spent == [1] and account.reserved == [2]
@@ -72,8 +72,8 @@ test "each channel has a period of its own, unless the contract allows any chann
 }
 
 test "a repeat after the license has ended isn't free" {
-  licenses = [with_repeats(9, clause(24, :unlimited), last_day: 0)]
-  expect aired(licenses, [at_hour(22), at_hour(23), at_hour(24)]).summary() == "A (A) -"
+  grants = [with_repeats(9, clause(24, :unlimited), last_day: 0)]
+  expect aired(grants, [at_hour(22), at_hour(23), at_hour(24)]).summary() == "A (A) -"
 }
 
 test "a license that isn't cleared gives no play and no free repeat, even if it was charged before" {
@@ -88,10 +88,10 @@ test "a license that isn't cleared gives no play and no free repeat, even if it 
 }
 
 test "an uncovered showing starts no free period" {
-  licenses = [
+  grants = [
     grant("A", Terms { ..with_repeats(9, clause(24, :unlimited)).terms, first_day: day(1) }),
   ]
-  expect aired(licenses, [at_hour(23), at_hour(24)]).summary() == "- A"
+  expect aired(grants, [at_hour(23), at_hour(24)]).summary() == "- A"
 }
 
 test "a plan can repeat a transmission, even an old one, but a transmission can't repeat a plan" {

@@ -80,8 +80,8 @@ pub data Revision { clip: Text, showing: Showing, was: Outcome, now: Outcome? }
 
 pub fn outcome(account: Account, entry: Entry) -> Outcome {
   match entry.cover {
-    :charged(license) => :charged(account.licenses[license].id)
-    :free(license, _) => :free(account.licenses[license].id)
+    :charged(grant_index) => :charged(account.grants[grant_index].id)
+    :free(grant_index, _) => :free(account.grants[grant_index].id)
     :uncovered => :uncovered
   }
 }
@@ -123,11 +123,11 @@ pub fn Ledger.books(self) -> Books {
 fn Ledger.empty_accounts(self) -> Map<Text, Account> {
   claim @has_accounts(result)
   claim every clip, account in result {
-    account.entries.is_empty() and @are_licenses_of(clip, account.licenses)
+    account.entries.is_empty() and @are_grants_of(clip, account.grants)
   }
 
   var accounts = Map<Text, Account>()
-  for clip, licenses in @licenses_by_clip() { accounts[clip] = Account.new(licenses) }
+  for clip, grants in @grants_by_clip() { accounts[clip] = Account.new(grants) }
   accounts
 }
 
@@ -182,47 +182,47 @@ fn Ledger.enter_clip(
   edit pools: Pools,
 ) {
   proved require @is_cut_of(cut, showing)
-  proved require @has_pools(pools), @are_licenses_of(clip, account.licenses)
+  proved require @has_pools(pools), @are_grants_of(clip, account.grants)
   proved require every _, pool in pools { pool.ends_by(showing, stage) }
   claim @is_cut_of(cut, showing)
   claim @is_step(clip, old account, account, old pools, pools, showing, stage)
 
   on_record = if stage == :aired { @find_charge_on_record(clip, showing, account) } else { none }
-  cleared = cleared_by_name(account.licenses, clip, edit cut)
-  used_up = find_used_up(pools, account.licenses, showing, stage)
+  cleared = cleared_by_name(account.grants, clip, edit cut)
+  used_up = find_used_up(pools, account.grants, showing, stage)
   cover = account.add(Entry { showing, stage, cleared }, on_record, used_up)
   spec entry = account.entries[account.entries.size - 1]
   proof one_choice_needs_no_record(
     entry,
     on_record,
-    charge_on_record(entry, account.licenses, @record.get(clip)),
-    account.licenses,
+    charge_on_record(entry, account.grants, @record.get(clip)),
+    account.grants,
     (old account).entries,
     used_up,
   )
-  prove @knows_clearances(clip, [entry], account.licenses)
-  :charged(at) = cover else return
-  license = account.licenses[at]
-  if license.terms.counting == :shared { pools[license.id].charge(showing, stage) }
+  prove @knows_clearances(clip, [entry], account.grants)
+  :charged(grant_index) = cover else return
+  grant = account.grants[grant_index]
+  if grant.terms.counting == :shared { pools[grant.id].charge(showing, stage) }
 }
 
 // The ids of the licenses that name programs, and are cleared for the clip in this cut.
-fn cleared_by_name(licenses: [Grant], clip: Text, edit cut: Cut) -> List<Text> {
+fn cleared_by_name(grants: [Grant], clip: Text, edit cut: Cut) -> List<Text> {
   claim identical(cut.catalog, old cut.catalog)
     and cut.program == old cut.program
     and cut.date == old cut.date
   claim every id: Text {
-    result.has(id) == any license in licenses {
-      license.id == id
-        and license.cleared_for is :only(named)
+    result.has(id) == any grant in grants {
+      grant.id == id
+        and grant.cleared_for is :only(named)
         and cut.catalog.gets_only_through(named, cut.program, clip, cut.date)
     }
   }
 
   var cleared = List<Text>()
-  for license in licenses {
-    if license.cleared_for is :only(named) and cut.gets_only_through(named, clip) {
-      cleared.push(license.id)
+  for grant in grants {
+    if grant.cleared_for is :only(named) and cut.gets_only_through(named, clip) {
+      cleared.push(grant.id)
     }
   }
 
@@ -232,14 +232,13 @@ fn cleared_by_name(licenses: [Grant], clip: Text, edit cut: Cut) -> List<Text> {
 // The license that the record has a transmission on. Looking there is slow, so it's only done if
 // there's a choice of license.
 fn Ledger.find_charge_on_record(self, clip: Text, showing: Showing, account: Account) -> Size? {
-  claim if account.licenses.count(license => license.terms.permits(showing)) < 2 {
+  claim if account.grants.count(grant => grant.terms.permits(showing)) < 2 {
     result is none
   } else {
-    result
-      == charge_on_record(Entry { showing, stage: :aired }, account.licenses, @record.get(clip))
+    result == charge_on_record(Entry { showing, stage: :aired }, account.grants, @record.get(clip))
   }
 
-  if account.licenses.count(license => license.terms.permits(showing)) < 2 { return none }
+  if account.grants.count(grant => grant.terms.permits(showing)) < 2 { return none }
   outcomes = try @record.get(clip)
 
   // The record is in the order of the entries, unless the log or a program has changed.
@@ -251,7 +250,7 @@ fn Ledger.find_charge_on_record(self, clip: Text, showing: Showing, account: Acc
   }
 
   :charged(id) = outcomes.value_at(at) else return none
-  account.licenses.find_where(license => license.id == id)
+  account.grants.find_where(grant => grant.id == id)
 }
 
 fn by_name(take accounts: Map<Text, Account>) -> List<(Text, Account)> {
@@ -264,8 +263,8 @@ fn by_name(take accounts: Map<Text, Account>) -> List<(Text, Account)> {
 }
 
 // Each clip's are in order of id.
-fn Ledger.licenses_by_clip(self) -> Map<Text, List<Grant>> {
-  claim every clip: Text { @are_licenses_of(clip, result.get(clip) else []) }
+fn Ledger.grants_by_clip(self) -> Map<Text, List<Grant>> {
+  claim every clip: Text { @are_grants_of(clip, result.get(clip) else []) }
 
   var found = Map<Text, List<Grant>>()
   ids = @licenses.keys().sorted()

@@ -1,9 +1,9 @@
 import ./catalog { Part }
 import ./license { Terms }
-import ./samples { at_hour, clause, contract, day, for_convoy, good_for, grant }
+import ./samples { at_hour, clause, day, for_convoy, good_for, grant, limited_grant }
 
-fn ledger_with(licenses: [Grant]) -> Ledger {
-  var ledger = Ledger { licenses: Map.of(licenses, each => (each.id, for_convoy(each.terms))) }
+fn ledger_with(grants: [Grant]) -> Ledger {
+  var ledger = Ledger { licenses: Map.of(grants, each => (each.id, for_convoy(each.terms))) }
   ledger.catalog.programs["Sea Wars"] = [Part { kind: :clip, name: "Convoy" }]
   ledger
 }
@@ -20,7 +20,7 @@ fn Ledger.outcomes(self) -> List<Outcome> {
 }
 
 test "a charge stays where it is when a more perishable license turns up" {
-  var ledger = ledger_with([contract("year", 5)])
+  var ledger = ledger_with([limited_grant("year", 5)])
   _ = ledger.transmit([1])
   ledger.licenses["month"] = for_convoy(good_for(5, last_day: 30))
   expect ledger.transmit([2]).is_empty()
@@ -28,7 +28,7 @@ test "a charge stays where it is when a more perishable license turns up" {
 }
 
 test "a new license covers broadcasts that were uncovered" {
-  var ledger = ledger_with([contract("A", 1)])
+  var ledger = ledger_with([limited_grant("A", 1)])
   _ = ledger.transmit([1, 2])
   expect ledger.outcomes() == [:charged("A"), :uncovered]
   ledger.licenses["B"] = for_convoy(good_for(1, last_day: 30))
@@ -55,7 +55,7 @@ test "taking a clip out of a program is a revision, unless it's dated" {
 }
 
 test "a transmission takes the last play, even from an earlier plan" {
-  var ledger = ledger_with([contract("A", 1)])
+  var ledger = ledger_with([limited_grant("A", 1)])
   ledger.schedule.add(at_hour(1))
   _ = ledger.transmit([50])
   expect ledger.outcomes() == [:charged("A")]

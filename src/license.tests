@@ -1,4 +1,4 @@
-import ./samples { clause, contract, day, at_hour, good_for, grant }
+import ./samples { clause, day, at_hour, good_for, grant, limited_grant }
 
 test "a license includes its first and last days" {
   week = good_for(1, last_day: 6)
@@ -22,15 +22,15 @@ test "a free period includes its last instant, but not a simulcast" {
 }
 
 test "licenses are charged by their end, then unlimited, named and narrowest first" {
-  licenses = [
+  grants = [
     grant("perpetual", Terms { ..good_for(1), last_day: none }),
-    contract("wide b", 1),
-    Grant { ..contract("x named", 1), cleared_for: :only(Set.of(["Sea Wars"])) },
-    contract("wide a", 1),
+    limited_grant("wide b", 1),
+    Grant { ..limited_grant("x named", 1), cleared_for: :only(Set.of(["Sea Wars"])) },
+    limited_grant("wide a", 1),
     grant("narrow", Terms { ..good_for(1), channels: :only(["One"]) }),
     grant("unlimited", Terms { ..good_for(1), plays: :unlimited }),
     grant("soon", Terms { ..good_for(1), last_day: day(5) }),
   ]
-  expect licenses.sorted_by(each => each.charging_order()).map(each => each.id).join(", ")
+  expect grants.sorted_by(each => each.charging_order()).map(each => each.id).join(", ")
     == "soon, unlimited, x named, narrow, wide a, wide b, perpetual"
 }

@@ -33,15 +33,15 @@ pub fn Pool.charge(edit self, showing: Showing, stage: Stage) {
 }
 
 // The ids of those of the licenses that are shared, and have no play for the showing.
-pub fn find_used_up(pools: Pools, licenses: [Grant], showing: Showing, stage: Stage) -> List<Text> {
+pub fn find_used_up(pools: Pools, grants: [Grant], showing: Showing, stage: Stage) -> List<Text> {
   claim if every _, pool in pools { pool.ends_by(showing, stage) } {
-    result == were_used_up(pools, licenses, showing, stage)
+    result == were_used_up(pools, grants, showing, stage)
   }
 
   var ids = List<Text>()
-  for at, grant in licenses {
+  for at, grant in grants {
     invariant if every _, pool in pools { pool.ends_by(showing, stage) } {
-      ids == were_used_up(pools, licenses[..at], showing, stage)
+      ids == were_used_up(pools, grants[..at], showing, stage)
     }
 
     prove every _, pool in pools {
@@ -62,13 +62,8 @@ pub fn find_used_up(pools: Pools, licenses: [Grant], showing: Showing, stage: St
 
 // The same, but worked out afterward. A pool had no play for a showing if all of its plays have
 // gone to showings before that one.
-pub spec fn were_used_up(
-  pools: Pools,
-  licenses: [Grant],
-  showing: Showing,
-  stage: Stage,
-) -> [Text] {
-  licenses
+pub spec fn were_used_up(pools: Pools, grants: [Grant], showing: Showing, stage: Stage) -> [Text] {
+  grants
     .filter(
       grant => grant.terms.counting == :shared
         and pools.get(grant.id) is some(pool)

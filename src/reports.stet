@@ -49,19 +49,19 @@ spec fn is_balance(
   row: [Text],
   clip: Text,
   account: Account,
-  license: Int,
+  grant_index: Int,
   pools: Pools,
   today: time.Date,
 ) -> Bool {
   opaque
-  Grant { id, terms, .. } = account.licenses.get(license) else return false
+  Grant { id, terms, .. } = account.grants.get(grant_index) else return false
   is_shared = terms.counting == :shared
-  spent = (if is_shared { pools.get(id)?.aired.size } else { account.charges(:aired, license) })
+  spent = (if is_shared { pools.get(id)?.aired.size } else { account.charges(:aired, grant_index) })
     else return false
   reserved = (if is_shared {
     pools.get(id)?.planned.size
   } else {
-    account.charges(:planned, license)
+    account.charges(:planned, grant_index)
   }) else return false
 
   row.size == 10
@@ -102,11 +102,11 @@ spec fn are_balances(
   today: time.Date,
 ) -> Bool {
   (clip, account) = accounts.last() else return rows.size == 0
-  first = rows.size - account.licenses.size
+  first = rows.size - account.grants.size
   first >= 0
     and are_balances(rows[..first], accounts[..accounts.size - 1], pools, today)
-    and every license in 0..account.licenses.size {
-      is_balance(rows[first + license], clip, account, license, pools, today)
+    and every grant_index in 0..account.grants.size {
+      is_balance(rows[first + grant_index], clip, account, grant_index, pools, today)
     }
 }
 
@@ -116,10 +116,10 @@ pub fn remaining(books: Books, names: Names, today: time.Date) -> Report {
   var rows = List<List<Text>>()
   for (clip, account) in books.accounts {
     spec before = rows
-    for license in 0..account.licenses.size {
-      invariant rows.size == before.size + license and rows[..before.size] == before
+    for grant_index in 0..account.grants.size {
+      invariant rows.size == before.size + grant_index and rows[..before.size] == before
 
-      rows.push(balance(clip, account, license, books.pools, names, today))
+      rows.push(balance(clip, account, grant_index, books.pools, names, today))
     }
   }
 
@@ -136,17 +136,17 @@ pub fn remaining(books: Books, names: Names, today: time.Date) -> Report {
 fn balance(
   clip: Text,
   account: Account,
-  license: Size,
+  grant_index: Size,
   pools: Pools,
   names: Names,
   today: time.Date,
 ) -> List<Text> {
-  require license < account.licenses.size
-  claim is_balance(result, clip, account, license, pools, today)
+  require grant_index < account.grants.size
+  claim is_balance(result, clip, account, grant_index, pools, today)
 
-  Grant { id, terms, .. } = account.licenses[license]
+  Grant { id, terms, .. } = account.grants[grant_index]
   (spent, reserved, mark) = match terms.counting {
-    :each => (account.spent[license], account.reserved[license], "")
+    :each => (account.spent[grant_index], account.reserved[grant_index], "")
     :shared => {
       pool = pools[id]
       if pool.plays != terms.plays { panic("a pool has its license's plays") }
@@ -199,16 +199,16 @@ pub fn clips_of(current: Ledger, books: Books, typed_id: Str) -> Report {
   }
 
   for (clip, account) in books.accounts {
-    license = account.licenses.find_where(grant => grant.id == id) else continue
+    grant_index = account.grants.find_where(grant => grant.id == id) else continue
     free = account.entries.count(
-      entry => entry.stage == :aired and entry.cover is :free(under, _) and under == license
+      entry => entry.stage == :aired and entry.cover is :free(under, _) and under == grant_index
     )
     report.rows.push([
       clip,
-      program_list(account.licenses[license].cleared_for),
-      "{account.spent[license]}",
+      program_list(account.grants[grant_index].cleared_for),
+      "{account.spent[grant_index]}",
       "{free}",
-      "{account.reserved[license]}",
+      "{account.reserved[grant_index]}",
     ])
   }
 
@@ -291,16 +291,16 @@ fn showing_cells(use: Use, names: Names, local: Clocks) -> List<Text> {
 // since that would copy all the programs that they name, for each row of a report.
 fn why_uncovered(use: Use, names: Names) -> Text {
   showing = use.entry.showing
-  licenses = use.account.licenses
-  if licenses.is_empty() { return "no license" }
-  if not licenses.any(grant => use.entry.is_cleared(grant)) {
+  grants = use.account.grants
+  if grants.is_empty() { return "no license" }
+  if not grants.any(grant => use.entry.is_cleared(grant)) {
     return "no license cleared for {showing.program}"
   }
 
   var without_plays = List<Str>()
   var ends = List<(time.Date, Str)>()
   var starts = List<(time.Date, Str)>()
-  for grant in licenses {
+  for grant in grants {
     Grant { id, terms, .. } = grant
     if not use.entry.is_cleared(grant) or not terms.channels.has(showing.channel) { continue }
     if terms.permits(showing) {
@@ -406,16 +406,16 @@ pub fn showings(books: Books, stage: Stage, names: Names, local: Clocks, now: Mo
 
 fn cover_cells(use: Use, names: Names, local: Clocks) -> List<Text> {
   match use.entry.cover {
-    :charged(license) => [
+    :charged(grant_index) => [
       if use.entry.stage == :aired { "charged" } else { "reserved" },
-      use.account.licenses[license].id,
+      use.account.grants[grant_index].id,
       "",
     ]
-    :free(license, first) => {
+    :free(grant_index, first) => {
       began = use.account.entries[first].showing
       [
         "free",
-        use.account.licenses[license].id,
+        use.account.grants[grant_index].id,
         "repeats {local.text(began.at)} on {names.channel_name(began.channel)}",
       ]
     }

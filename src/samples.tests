@@ -18,7 +18,7 @@ pub fn good_for(plays: Size, last_day: Int = 364) -> Terms {
 
 pub fn grant(id: Str, terms: Terms) -> Grant { Grant { id, terms, cleared_for: :all } }
 
-pub fn contract(id: Str, plays: Size, last_day: Int = 364) -> Grant {
+pub fn limited_grant(id: Str, plays: Size, last_day: Int = 364) -> Grant {
   grant(id, good_for(plays, last_day))
 }
 

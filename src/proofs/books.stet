@@ -3,10 +3,10 @@ part of ledger
 
 type Accounts = Map<Text, Account>
 
-// They're the clip's licenses among those with these ids.
+// They're the clip's grants from the licenses with these ids.
 spec fn Ledger.are_granted_by(self, ids: [Text], clip: Text, grants: [Grant]) -> Bool {
   grants.all_distinct(grant => grant.id)
-    and (every grant in grants { ids.has(grant.id) and @grants(clip, grant) })
+    and (every grant in grants { ids.has(grant.id) and @is_grant_of(clip, grant) })
     and every id in ids {
       if @licenses.get(id) is some(license) and license.clips.has(clip) {
         any grant in grants { grant.id == id }
@@ -27,10 +27,10 @@ spec fn Ledger.has_accounts(self, accounts: Accounts) -> Bool {
 // The account is right for the showings that it has so far.
 spec fn Ledger.is_sound(self, clip: Text, account: Account, pools: Pools) -> Bool {
   opaque
-  @are_licenses_of(clip, account.licenses)
+  @are_grants_of(clip, account.grants)
     and are_ordered(account.entries)
-    and @knows_clearances(clip, account.entries, account.licenses)
-    and follows_rules(account.entries, account.licenses, @record.get(clip), pools)
+    and @knows_clearances(clip, account.entries, account.grants)
+    and follows_rules(account.entries, account.grants, @record.get(clip), pools)
 }
 
 spec fn are_pooled(accounts: Accounts, pools: Pools) -> Bool {
@@ -131,11 +131,11 @@ spec fn is_one_longer(was: [Entry], entries: [Entry], showing: Showing, stage: S
     and entry.stage == stage
 }
 
-spec fn pools_follow(before: Pools, pools: Pools, entry: Entry, licenses: [Grant]) -> Bool {
+spec fn pools_follow(before: Pools, pools: Pools, entry: Entry, grants: [Grant]) -> Bool {
   every id: Text {
     if before.get(id) is some(was) {
       pools.get(id) is some(pool)
-        and pool.is_after(was, entry.showing, entry.stage, is_charged_to(entry, licenses, id))
+        and pool.is_after(was, entry.showing, entry.stage, is_charged_to(entry, grants, id))
     } else {
       not pools.has(id)
     }
@@ -153,18 +153,18 @@ spec fn Ledger.is_step(
   showing: Showing,
   stage: Stage,
 ) -> Bool {
-  identical(account.licenses, was.licenses)
+  identical(account.grants, was.grants)
     and is_one_longer(was.entries, account.entries, showing, stage)
     and account.entries.last() is some(entry)
-    and @knows_clearances(clip, [entry], account.licenses)
+    and @knows_clearances(clip, [entry], account.grants)
     and is_due(
       entry,
-      charge_on_record(entry, account.licenses, @record.get(clip)),
-      account.licenses,
+      charge_on_record(entry, account.grants, @record.get(clip)),
+      account.grants,
       was.entries,
-      were_used_up(before, account.licenses, showing, stage),
+      were_used_up(before, account.grants, showing, stage),
     )
-    and pools_follow(before, pools, entry, account.licenses)
+    and pools_follow(before, pools, entry, account.grants)
 }
 
 spec fn lists_accounts(listed: [(Text, Account)], accounts: Accounts) -> Bool {
@@ -244,7 +244,7 @@ proof fn clip_is_ready(
   require adds_entries(first, accounts, done, showing, stage), not done.has(clip)
   claim is_turn_of(accounts, clip, showing, stage)
   claim current.has_pools(pools)
-  claim current.are_licenses_of(clip, accounts.get(clip)?.licenses else [])
+  claim current.are_grants_of(clip, accounts.get(clip)?.grants else [])
   claim every _, pool in pools { pool.ends_by(showing, stage) }
 
   prove every name, account in accounts {
@@ -275,44 +275,44 @@ proof fn clip_adds_entry(
 // A play that's taken later doesn't change what was due to earlier entries.
 proof fn past_stays_due(
   entries: [Entry],
-  licenses: [Grant],
+  grants: [Grant],
   outcomes: read Outcomes?,
   before: Pools,
   pools: Pools,
   latest: Entry,
-  its_licenses: [Grant],
+  its_grants: [Grant],
 ) {
-  require follows_rules(entries, licenses, outcomes, before),
-    pools_follow(before, pools, latest, its_licenses)
+  require follows_rules(entries, grants, outcomes, before),
+    pools_follow(before, pools, latest, its_grants)
   require every entry in entries {
     not is_earlier(latest.showing, latest.stage, entry.showing, entry.stage)
   }
 
-  claim follows_rules(entries, licenses, outcomes, pools)
+  claim follows_rules(entries, grants, outcomes, pools)
 
   // This spells out follows_rules, since the search is slow without it.
   prove every at, entry in entries {
     is_due(
       entry,
-      charge_on_record(entry, licenses, outcomes),
-      licenses,
+      charge_on_record(entry, grants, outcomes),
+      grants,
       entries[..at],
-      were_used_up(pools, licenses, entry.showing, entry.stage),
+      were_used_up(pools, grants, entry.showing, entry.stage),
     )
   } by {
     prove is_due(
       entry,
-      charge_on_record(entry, licenses, outcomes),
-      licenses,
+      charge_on_record(entry, grants, outcomes),
+      grants,
       entries[..at],
-      were_used_up(before, licenses, entry.showing, entry.stage),
+      were_used_up(before, grants, entry.showing, entry.stage),
     )
-    same_were_used_up(licenses, before, pools, entry.showing, entry.stage)
+    same_were_used_up(grants, before, pools, entry.showing, entry.stage)
   }
 }
 
 proof fn same_were_used_up(
-  licenses: [Grant],
+  grants: [Grant],
   before: Pools,
   pools: Pools,
   showing: Showing,
@@ -323,11 +323,10 @@ proof fn same_were_used_up(
       == (before.get(id) is some(was) and was.was_used_up(showing, stage))
   }
 
-  claim were_used_up(pools, licenses, showing, stage)
-    == were_used_up(before, licenses, showing, stage)
+  claim were_used_up(pools, grants, showing, stage) == were_used_up(before, grants, showing, stage)
 
-  if licenses.size > 0 {
-    same_were_used_up(licenses[..licenses.size - 1], before, pools, showing, stage)
+  if grants.size > 0 {
+    same_were_used_up(grants[..grants.size - 1], before, pools, showing, stage)
   }
 }
 
@@ -347,15 +346,15 @@ proof fn step_keeps_sound(
   claim current.is_sound(clip, account, pools)
 
   latest = account.entries.last() else return
-  prove follows_rules(account.entries, account.licenses, current.record.get(clip), before)
+  prove follows_rules(account.entries, account.grants, current.record.get(clip), before)
   past_stays_due(
     account.entries,
-    account.licenses,
+    account.grants,
     current.record.get(clip),
     before,
     pools,
     latest,
-    account.licenses,
+    account.grants,
   )
 }
 
@@ -370,9 +369,8 @@ proof fn step_keeps_pooled(
 ) {
   require are_pooled(before, pools_before), differ_only_in(before, after, clip)
   require if before.get(clip) is some(its) { identical(its, was) } else { was.entries.size == 0 }
-  require identical(after[clip].licenses, was.licenses),
-    after[clip].entries == was.entries + [latest]
-  require pools_follow(pools_before, pools, latest, was.licenses)
+  require identical(after[clip].grants, was.grants), after[clip].entries == was.entries + [latest]
+  require pools_follow(pools_before, pools, latest, was.grants)
   claim are_pooled(after, pools)
 
   prove every id, pool in pools {
@@ -383,9 +381,8 @@ proof fn step_keeps_pooled(
       }
     }
   } by {
-    spec is_latest = latest.showing == showing
-      and latest.stage == stage
-      and is_charged_to(latest, was.licenses, id)
+    spec is_latest =
+      latest.showing == showing and latest.stage == stage and is_charged_to(latest, was.grants, id)
     prove pool.is_taken_by(showing, stage)
       == (pools_before[id].is_taken_by(showing, stage) or is_latest)
     prove pools_before[id].is_taken_by(showing, stage)
@@ -423,12 +420,12 @@ proof fn clip_keeps_tally(
   prove every other, account in before { current.is_sound(other, account, pools) } by {
     past_stays_due(
       account.entries,
-      account.licenses,
+      account.grants,
       current.record.get(other),
       pools_before,
       pools,
       latest,
-      was.licenses,
+      was.grants,
     )
   }
 }

@@ -52,9 +52,9 @@ spec fn Ledger.is_owed(
 }
 
 // The license that the record has a transmission charged to.
-spec fn charge_on_record(entry: Entry, licenses: [Grant], outcomes: read Outcomes?) -> Size? {
+spec fn charge_on_record(entry: Entry, grants: [Grant], outcomes: read Outcomes?) -> Size? {
   if entry.stage == :aired and outcomes?.get(entry.showing) is some(:charged(id)) {
-    licenses.find_where(license => license.id == id)
+    grants.find_where(grant => grant.id == id)
   } else {
     none
   }
@@ -63,17 +63,17 @@ spec fn charge_on_record(entry: Entry, licenses: [Grant], outcomes: read Outcome
 // Each entry has the cover that's due to it in its turn, given the clip's outcomes on record.
 spec fn follows_rules(
   entries: [Entry],
-  licenses: [Grant],
+  grants: [Grant],
   outcomes: read Outcomes?,
   pools: Pools,
 ) -> Bool {
   every at, entry in entries {
     is_due(
       entry,
-      charge_on_record(entry, licenses, outcomes),
-      licenses,
+      charge_on_record(entry, grants, outcomes),
+      grants,
       entries[..at],
-      were_used_up(pools, licenses, entry.showing, entry.stage),
+      were_used_up(pools, grants, entry.showing, entry.stage),
     )
   }
 }
@@ -86,26 +86,26 @@ spec fn Ledger.clears(self, cleared_for: Programs, clip: Text, showing: Showing)
 }
 
 // Each entry has it right which of the licenses are cleared for it.
-spec fn Ledger.knows_clearances(self, clip: Text, entries: [Entry], licenses: [Grant]) -> Bool {
+spec fn Ledger.knows_clearances(self, clip: Text, entries: [Entry], grants: [Grant]) -> Bool {
   every entry in entries {
-    every grant in licenses {
+    every grant in grants {
       entry.is_cleared(grant) == @clears(grant.cleared_for, clip, entry.showing)
     }
   }
 }
 
 // Whether the ledger has a license that grants just this for the clip.
-spec fn Ledger.grants(self, clip: Text, grant: Grant) -> Bool {
+spec fn Ledger.is_grant_of(self, clip: Text, grant: Grant) -> Bool {
   @licenses.get(grant.id) is some(license)
     and license.terms == grant.terms
     and license.clips.get(clip) is some(programs)
     and identical(programs, grant.cleared_for)
 }
 
-// They're all of the clip's licenses, once each, and no others.
-spec fn Ledger.are_licenses_of(self, clip: Text, grants: [Grant]) -> Bool {
+// They're the grants of all of the clip's licenses, once each, and no others.
+spec fn Ledger.are_grants_of(self, clip: Text, grants: [Grant]) -> Bool {
   grants.all_distinct(grant => grant.id)
-    and (every grant in grants { @grants(clip, grant) })
+    and (every grant in grants { @is_grant_of(clip, grant) })
     and every id, license in @licenses {
       if license.clips.has(clip) {
         any grant in grants { grant.id == id }
@@ -121,21 +121,21 @@ spec fn Ledger.is_account_of(
   pools: Pools,
 ) -> Bool {
   opaque
-  @are_licenses_of(clip, account.licenses)
+  @are_grants_of(clip, account.grants)
     and @enters_all(clip, account.entries, pending)
-    and @knows_clearances(clip, account.entries, account.licenses)
-    and follows_rules(account.entries, account.licenses, @record.get(clip), pools)
+    and @knows_clearances(clip, account.entries, account.grants)
+    and follows_rules(account.entries, account.grants, @record.get(clip), pools)
 }
 
 // Whether the account's clip is charged to the license in that showing.
 spec fn is_charged(account: Account, id: Text, showing: Showing, stage: Stage) -> Bool {
   any entry in account.entries {
-    entry.showing == showing and entry.stage == stage and is_charged_to(entry, account.licenses, id)
+    entry.showing == showing and entry.stage == stage and is_charged_to(entry, account.grants, id)
   }
 }
 
-spec fn is_charged_to(entry: Entry, licenses: [Grant], id: Text) -> Bool {
-  entry.cover is :charged(at) and licenses.get(at)?.id == id
+spec fn is_charged_to(entry: Entry, grants: [Grant], id: Text) -> Bool {
+  entry.cover is :charged(grant_index) and grants.get(grant_index)?.id == id
 }
 
 // Each shared license has a pool of its plays, and no other license has.
@@ -222,8 +222,8 @@ pub proof fn no_cover_without_clearance(
   require any each in books.accounts { each.0 == clip and identical(each.1, account) }
   require account.entries.has(entry)
   require current.catalog.is_way(way, clip, entry.showing.date), way[0] == entry.showing.program
-  claim if entry.cover is :charged(at) | :free(at, _) {
-    account.licenses.get(at) is some(grant)
+  claim if entry.cover is :charged(grant_index) | :free(grant_index, _) {
+    account.grants.get(grant_index) is some(grant)
       and current.licenses.get(grant.id) is some(license)
       and license.terms.permits(entry.showing)
       and license.clips.get(clip) is some(cleared_for)
@@ -232,9 +232,9 @@ pub proof fn no_cover_without_clearance(
       }
   }
 
-  :charged(at) | :free(at, _) = entry.cover else return
-  grant = account.licenses[at]
-  prove current.grants(clip, grant) and entry.fits(grant)
+  :charged(grant_index) | :free(grant_index, _) = entry.cover else return
+  grant = account.grants[grant_index]
+  prove current.is_grant_of(clip, grant) and entry.fits(grant)
   if grant.cleared_for is :only(named) {
     no_way_around(current.catalog, named, way, clip, entry.showing.date)
   }
@@ -292,13 +292,14 @@ pub proof fn no_shared_play_is_withheld(
   prove current.is_account_of(clip, account, books.pending, books.pools)
 
   at = account.entries.find(entry) else return
-  license = account.licenses.find_where(grant => grant.id == id) else return
-  prove current.grants(clip, account.licenses[license]) and entry.fits(account.licenses[license])
-  used_up = were_used_up(books.pools, account.licenses, entry.showing, entry.stage)
+  grant_index = account.grants.find_where(grant => grant.id == id) else return
+  prove current.is_grant_of(clip, account.grants[grant_index])
+    and entry.fits(account.grants[grant_index])
+  used_up = were_used_up(books.pools, account.grants, entry.showing, entry.stage)
   prove is_due(
     entry,
-    charge_on_record(entry, account.licenses, current.record.get(clip)),
-    account.licenses,
+    charge_on_record(entry, account.grants, current.record.get(clip)),
+    account.grants,
     account.entries[..at],
     used_up,
   )
@@ -307,8 +308,9 @@ pub proof fn no_shared_play_is_withheld(
 
 spec fn is_outcome_of(recorded: Outcome, entry: Entry, account: Account) -> Bool {
   match recorded {
-    :charged(id) => entry.cover is :charged(at) and account.licenses.get(at)?.id == id
-    :free(id) => entry.cover is :free(at, _) and account.licenses.get(at)?.id == id
+    :charged(id) =>
+      entry.cover is :charged(grant_index) and account.grants.get(grant_index)?.id == id
+    :free(id) => entry.cover is :free(grant_index, _) and account.grants.get(grant_index)?.id == id
     :uncovered => entry.cover == :uncovered
   }
 }
@@ -398,7 +400,7 @@ pub proof fn no_rerun_goes_unwarned(current: Ledger, books: Books, plan: Showing
   prove current.is_account_of(clip, account, books.pending, books.pools)
   prove current.enters_all(clip, account.entries, books.pending)
   prove any entry in account.entries { entry.showing == plan and entry.cover != :uncovered }
-  prove any grant in account.licenses {
+  prove any grant in account.grants {
     grant.terms.permits(plan) and current.clears(grant.cleared_for, clip, plan)
   }
 }
