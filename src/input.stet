@@ -43,35 +43,36 @@ pub fn licenses(sheets: [Sheet], edit known: Names) -> Map<Text, License> {
       fail Problem("the rows of the license {id} differ in more than clip and cleared_for")
     }
 
-    add_clip(edit license.clips, clip, cleared_for(row, id, edit known), id)
+    add_clip(edit license.clips, clip, read_cleared_for(row, id, edit known), id)
   })
 
   found
 }
 
-// Returns none for all programs.
-fn cleared_for(row: Row, id: Str, edit known: Names) -> Text? {
-  if not row.has_column("cleared_for") or row.says("cleared_for", "all") { return none }
+// One row clears its clip for all programs, or for one.
+fn read_cleared_for(row: Row, id: Str, edit known: Names) -> Programs {
+  if not row.has_column("cleared_for") or row.says("cleared_for", "all") { return :all }
   program = row.optional("cleared_for")
     else fail Problem("cleared_for can't be blank, so give the license {id} a program or \"all\"")
-  known.learn(:program, program)
+  :only(Set.of([known.learn(:program, program)]))
 }
 
-fn add_clip(edit clips: Map<Text, Programs>, clip: Text, program: Text?, id: Str) {
-  if edit clips.get(clip) is some(programs) {
-    if edit programs is :only(named) and program is some(name) {
-      if named.has(name) {
-        fail Problem("the license {id} clears {clip} for {name} twice")
-      }
+fn add_clip(edit clips: Map<Text, Programs>, clip: Text, take cleared_for: Programs, id: Str) {
+  edit so_far = clips.get(clip) else {
+    clips[clip] = cleared_for
+    return
+  }
 
-      named.add(name)
-    } else if programs is :all and program is none {
-      fail Problem("the license {id} lists {clip} twice")
-    } else {
-      fail Problem("the license {id} clears {clip} both for all programs and for a named one")
+  if edit so_far is :only(named) and cleared_for is :only(more) {
+    for program in more {
+      if not named.add(program) {
+        fail Problem("the license {id} clears {clip} for {program} twice")
+      }
     }
+  } else if so_far is :all and cleared_for is :all {
+    fail Problem("the license {id} lists {clip} twice")
   } else {
-    clips[clip] = if program is some(name) { :only(Set.of([name])) } else { :all }
+    fail Problem("the license {id} clears {clip} both for all programs and for a named one")
   }
 }
 
