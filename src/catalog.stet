@@ -260,21 +260,21 @@ fn unnamed_holders(holders: Holders, kind: Kind, name: Text, named: Set<Text>) -
 }
 
 // One part of one program, whatever its dates.
-pub data Holding { program: Text, kind: Kind, name: Text }
+pub data ProgramPart { program: Text, kind: Kind, name: Text }
 
-pub fn Catalog.holdings(self) -> Set<Holding> {
-  claim every each: Holding {
+pub fn Catalog.all_parts(self) -> Set<ProgramPart> {
+  claim every each: ProgramPart {
     result.has(each) == @has_row(each.program, each.kind, each.name)
   }
 
-  var found = Set<Holding>()
+  var found = Set<ProgramPart>()
   for program, parts in @programs {
-    invariant every each: Holding {
+    invariant every each: ProgramPart {
       found.has(each)
         == (@has_row(each.program, each.kind, each.name) and not _rest.has(each.program))
     }
 
-    found.extend(parts.map(part => Holding { program, kind: part.kind, name: part.name }))
+    found.extend(parts.map(part => ProgramPart { program, kind: part.kind, name: part.name }))
   }
 
   found

@@ -1,5 +1,5 @@
 // The commands that change the ledger. Each returns what to tell the user.
-import ./catalog { Holding }
+import ./catalog { ProgramPart }
 import ./clashes { Clash, OnClash, adds_no_double, is_merged }
 import ./clocks { Clocks }
 import ./input
@@ -46,19 +46,19 @@ pub fn load_programs(edit current: Ledger, sheets: [Sheet], may_revise: Bool) ->
   }
 
   loaded = input.programs(sheets, edit current.names)
-  had = current.catalog.holdings()
+  had = current.catalog.all_parts()
   edit listed = current.catalog.programs
   added = loaded.count((name, _) => not listed.has(name))
   changed = loaded.count((name, parts) => listed.get(name) is some(was) and was != parts)
   for name, parts in loaded { listed[name] = parts }
   current.catalog.check() catch flaw { fail Problem("{flaw}") }
   "Read {loaded.size.with_noun("program", "programs")}: {added} new, {changed} changed.\n"
-    + dropped_note(had.difference(current.catalog.holdings()))
+    + dropped_note(had.difference(current.catalog.all_parts()))
     + settle(edit current, may_revise)
 }
 
 // This list is never cut short, since no report shows a clip that has been dropped.
-fn dropped_note(dropped: Set<Holding>) -> Text {
+fn dropped_note(dropped: Set<ProgramPart>) -> Text {
   claim every part in dropped {
     result.contains("Dropped the {part.kind.name} {part.name} from {part.program}.\n")
   }
