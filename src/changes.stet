@@ -161,8 +161,8 @@ pub fn remove_license(edit current: Ledger, typed_id: Str, may_revise: Bool) -> 
   claim if succeeds { settles(old current, current, may_revise) }
   claim current.log == old current.log and current.schedule == old current.schedule
 
-  id = current.names.find(:license, typed_id)
-  if current.licenses.swap_remove(id) is none { fail Problem("there's no license named {id}") }
+  id = current.license_id(typed_id)
+  _ = current.licenses.swap_remove(id)
   "Removed the license {id}.\n" + settle(edit current, may_revise)
 }
 
@@ -194,15 +194,14 @@ pub fn remove_plan(edit current: Ledger, slot: Slot) -> Text {
   "Removed the planned showing.\n" + settle(edit current, may_revise: false)
 }
 
+// Unlike a file's row, it can't bring in a new name.
 fn Slot.showing(self, current: Ledger) -> Showing {
   local = Clocks(current.zone)
-  at = local.read(@time)
-  Showing {
-    at,
-    channel: current.names.find(:channel, @channel),
-    program: current.names.find(:program, @program),
-    date: local.date(at),
-  }
+  local.showing(
+    local.read(@time),
+    current.names.find(:channel, @channel),
+    current.names.find(:program, @program),
+  )
 }
 
 pub fn rename_channel(edit current: Ledger, typed_old: Str, typed_new: Str) -> Text {

@@ -4,6 +4,7 @@ import time
 import tzdata
 import zone { Zone }
 import ./problem { Problem }
+import ./showing { Showing }
 
 pub type Clocks { zone: Zone }
 
@@ -45,6 +46,10 @@ fn not_a_time(text: Str) -> Problem {
 }
 
 pub fn Clocks.date(self, at: Moment) -> time.Date { @zone.to_local(at).date }
+
+pub fn Clocks.showing(self, at: Moment, take channel: Text, take program: Text) -> Showing {
+  Showing { at, channel, program, date: @date(at) }
+}
 
 pub fn Clocks.text(self, at: Moment) -> Text {
   wall = @zone.to_local(at)

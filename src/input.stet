@@ -203,11 +203,9 @@ pub fn schedule(sheets: [Sheet], local: Clocks, edit known: Names) -> Set<Showin
 }
 
 fn read_showing(row: Row, local: Clocks, edit known: Names) -> Showing {
-  at = local.read(row.required("time"))
-  Showing {
-    at,
-    channel: known.learn(:channel, row.required("channel")),
-    program: known.learn(:program, row.required("program")),
-    date: local.date(at),
-  }
+  local.showing(
+    local.read(row.required("time")),
+    known.learn(:channel, row.required("channel")),
+    known.learn(:program, row.required("program")),
+  )
 }

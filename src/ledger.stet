@@ -6,6 +6,7 @@ import ./license { Grant, License, Programs }
 import ./names { Names }
 import ./plans { are_pending }
 import ./pool { Pool, Pools, find_used_up, is_earlier, were_used_up }
+import ./problem { Problem }
 import ./showing { Showing, in_order, is_in_order }
 
 part rules/ledger, proofs/ledger, proofs/books
@@ -44,6 +45,13 @@ pub data Ledger {
 pub Ledger is Bytes {
   is_saved = true
   record as "history"  // Ledgers have been saved with this name.
+}
+
+// The names still have a license that has been removed, so finding it there isn't enough.
+pub fn Ledger.license_id(self, typed: Str) -> Text {
+  id = @names.find(:license, typed)
+  if not @licenses.has(id) { fail Problem("there's no license named {id}") }
+  id
 }
 
 // The channels that any license, transmission or plan has.

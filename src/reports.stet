@@ -8,7 +8,6 @@ import ./ledger { Books, Ledger, Use }
 import ./license { Allowance, Channels, Grant, Programs, Terms }
 import ./names { Names }
 import ./pool { Pools }
-import ./problem { Problem }
 import ./showing { Showing }
 
 pub data Report {
@@ -191,8 +190,7 @@ fn status(terms: Terms, spent: Int, reserved: Int, today: time.Date) -> Text {
 
 // What each of a license's clips has had from it.
 pub fn clips_of(current: Ledger, books: Books, typed_id: Str) -> Report {
-  id = current.names.find(:license, typed_id)
-  if not current.licenses.has(id) { fail Problem("there's no license named {id}") }
+  id = current.license_id(typed_id)
   var report = Report {
     headings: ["clip", "programs", "charged", "free", "reserved"],
     if_empty: "The license has no clips.",
