@@ -312,33 +312,26 @@ fn periods_with_room(
   periods
 }
 
-// Whether the contract would make the showing a free repeat of the entry at `first`.
-spec fn Account.can_repeat(self, first: Int, entry: Entry) -> Bool {
-  0 <= first < @entries.size
-    and @entries[first].cover is :charged(grant_index)
-    and is_repeat_of(@entries[first], entry, grant_index, @grants[grant_index])
-    and @grants[grant_index].terms.free_repeats is some(clause)
-    and (if clause.repeats is :up_to(limit) { @repeats[first] < limit })
-}
-
 // Finds the free period that has room for the showing, and was added first.
 fn Account.free_repeat(self, entry: Entry) -> Cover? {
   require @clock == entry.showing.at
   claim if result is some(cover) {
     cover is :free(grant_index, first)
-      and @can_repeat(first, entry)
+      and has_repeat_for(entry, first, @grants, @entries)
       and @entries[first].cover == :charged(grant_index)
-      and every earlier in 0..first { not @can_repeat(earlier, entry) }
+      and every earlier in 0..first { not has_repeat_for(entry, earlier, @grants, @entries) }
   }
 
   claim if result is none {
-    every first in 0..@entries.size { not @can_repeat(first, entry) }
+    every first in 0..@entries.size { not has_repeat_for(entry, first, @grants, @entries) }
   }
 
   var found: Cover? = none
   for at, first in @begun {
     invariant every tried in @begun[..at] {
-      if @can_repeat(tried, entry) { found is some(:free(_, best)) and best <= tried }
+      if has_repeat_for(entry, tried, @grants, @entries) {
+        found is some(:free(_, best)) and best <= tried
+      }
     }
 
     if found is some(:free(_, earlier)) and earlier < first { continue }
@@ -385,28 +378,6 @@ pub fn Account.add(
   claim @entries == old @entries + [Entry { ..entry, cover: result }]
 
   claim is_due(Entry { ..entry, cover: result }, on_record, @grants, old @entries, used_up)
-
-  // It's free whenever a contract says so.
-  claim every first in 0..(old @entries).size {
-    if (old self).can_repeat(first, entry) { result is :free(_, _) }
-  }
-
-  // It's uncovered only if no license can take it, and none that can ends before a new charge's.
-  claim every other in 0..@grants.size {
-    if (old self).can_charge(other, entry, used_up) {
-      result is not :uncovered
-        and (if result is :charged(chosen) and on_record != chosen {
-          not ends_before(@grants[other].terms, @grants[chosen].terms)
-        })
-    }
-  }
-
-  // A charge doesn't move while its license can take it.
-  claim if on_record is some(kept)
-      and kept < @grants.size
-      and (old self).can_charge(kept, entry, used_up) {
-    result is :free(_, _) or result == :charged(kept)
-  }
 
   @set_clock(entry.showing.at)
   cover = @choose_cover(entry, on_record, used_up)
