@@ -1,5 +1,6 @@
 // The account of one clip: what each of its licenses grants, and what covers each of its showings.
 import ./license { Grant, Terms }
+import ./periods { Periods }
 import ./showing { Showing }
 
 pub type Stage = aired | planned
@@ -30,13 +31,7 @@ pub type Account {
   pub readonly spent: List<Size>,     // By transmissions.
   pub readonly reserved: List<Size>,  // By plans.
   pub readonly entries: List<Entry> = [],
-  repeats: List<Size> = [],  // The free repeats that each entry has had.
-  // These only save searching years of entries for each showing. They have the position of every
-  // entry whose free period still has room at `clock`. Plans are added after all transmissions, so
-  // an overdue plan sets the clock back, and then some periods are yet to begin.
-  begun: List<Size> = [],
-  upcoming: List<(Moment, Size)> = [],  // With their starts, latest first.
-  clock: Moment = Moment.epoch(),
+  periods: Periods = Periods(),
 }
   claim @spent.size == @grants.size and @reserved.size == @grants.size
   // Only transmissions spend plays, and only plans reserve them.
@@ -74,33 +69,14 @@ pub type Account {
     }
   }
   // No free period has more repeats than the contract gives.
-  claim @repeats.size == @entries.size
-  claim every first in 0..@entries.size {
-    @repeats[first] == @entries.count(entry => is_free_after(entry, first))
-  }
   claim every first, entry in @entries {
     if entry.cover is :charged(grant_index)
         and @grants[grant_index].terms.free_repeats is some(clause)
         and clause.repeats is :up_to(limit) {
-      @repeats[first] <= limit
+      @entries.count(each => is_free_after(each, first)) <= limit
     }
   }
-  claim every first in @begun { first < @entries.size }
-  claim is_latest_first(@upcoming)
-  claim every (start, first) in @upcoming {
-    first < @entries.size and start == @entries[first].showing.at and @clock <= start
-  }
-  claim every first, entry in @entries {
-    if has_room(entry, @repeats[first], @grants, @clock) {
-      @begun.has(first) or @upcoming.has((entry.showing.at, first))
-    }
-  }
-
-spec fn is_latest_first(periods: [(Moment, Size)]) -> Bool {
-  every b in 0..periods.size {
-    every a in 0..b { periods[b].0 <= periods[a].0 }
-  }
-}
+  claim @periods.are_of(@entries, @grants)
 
 // The contract's terms for a free repeat. `first` has to have been charged, so a free repeat starts
 // no period of its own, and it has to have aired if the repeat has.
@@ -115,7 +91,7 @@ spec fn is_repeat_of(first: Entry, repeat: Entry, grant_index: Int, grant: Grant
     and (if clause.channel == :same { first.showing.channel == repeat.showing.channel })
 }
 
-spec fn is_free_after(entry: Entry, first: Int) -> Bool {
+pub spec fn is_free_after(entry: Entry, first: Int) -> Bool {
   entry.cover is :free(_, began) and began == first
 }
 
@@ -147,7 +123,7 @@ spec fn has_play_for(
 }
 
 // Whether the free period that began at `first` can take the entry, after the repeats in `before`.
-spec fn has_repeat_for(entry: Entry, first: Int, grants: [Grant], before: [Entry]) -> Bool {
+pub spec fn has_repeat_for(entry: Entry, first: Int, grants: [Grant], before: [Entry]) -> Bool {
   before.get(first) is some(began)
     and began.cover is :charged(grant_index)
     and grants.get(grant_index) is some(grant)
@@ -209,162 +185,12 @@ pub fn Account.new(grants: [Grant]) -> Account {
   }
 }
 
-fn Account.can_charge(self, grant_index: Size, entry: Entry, used_up: [Text]) -> Bool {
-  require grant_index < @grants.size
-  claim result == has_play_for(entry, grant_index, @grants, @entries, used_up)
-
-  grant = @grants[grant_index]
-  entry.fits(grant) and match grant.terms.counting {
-    :each => grant.terms.plays.has_more(@spent[grant_index] + @reserved[grant_index])
-    :shared => not used_up.has(grant.id)
-  }
-}
-
 spec fn ends_before(a: Terms, b: Terms) -> Bool {
   a.last_day is some(a_ends) and (if b.last_day is some(b_ends) { a_ends < b_ends })
 }
 
-fn Account.most_perishable(self, entry: Entry, used_up: [Text]) -> Size? {
-  claim if result is some(chosen) {
-    chosen < @grants.size and @can_charge(chosen, entry, used_up)
-  }
-
-  claim every other in 0..@grants.size {
-    if @can_charge(other, entry, used_up) {
-      result is some(chosen) and not ends_before(@grants[other].terms, @grants[chosen].terms)
-    }
-  }
-
-  var best: Size? = none
-  for grant_index, grant in @grants {
-    if not @can_charge(grant_index, entry, used_up) { continue }
-    if best is some(rival) and @grants[rival].charging_order() <= grant.charging_order() {
-      continue
-    }
-
-    best = grant_index
-  }
-
-  best
-}
-
-// Whether the entry has a free period that isn't full after `repeats`, and hasn't closed by `now`.
-fn has_room(entry: Entry, repeats: Size, grants: [Grant], now: Moment) -> Bool {
-  entry.cover is :charged(grant_index)
-    and grants.get(grant_index)?.terms.free_repeats is some(clause)
-    and clause.repeats.has_more(repeats)
-    and not clause.has_closed(entry.showing, now)
-}
-
-fn Account.set_clock(edit self, now: Moment) {
-  claim @clock == now
-  claim identical(self, Account { ..old self, begun: @begun, upcoming: @upcoming, clock: @clock })
-
-  if now < @clock {
-    @begun.clear()
-    @upcoming = periods_with_room(@entries, @repeats, @grants, now)
-  }
-
-  take_begun(edit @upcoming, now, edit @begun)
-  @begun.retain(first => has_room(@entries[first], @repeats[first], @grants, now))
-  @clock = now
-}
-
-// Moves the periods that start before `now`.
-fn take_begun(edit upcoming: List<(Moment, Size)>, now: Moment, edit begun: List<Size>) {
-  proved require is_latest_first(upcoming)
-  claim is_latest_first(upcoming)
-  claim every period in upcoming { (old upcoming).has(period) and now <= period.0 }
-  claim every period in old upcoming { upcoming.has(period) or begun.has(period.1) }
-  claim every first in old begun { begun.has(first) }
-  claim every first in begun {
-    (old begun).has(first) or any period in old upcoming { period.1 == first }
-  }
-
-  while upcoming.last() is some((start, first)) and start < now {
-    begun.push(first)
-    _ = upcoming.pop()
-  }
-}
-
-fn periods_with_room(
-  entries: [Entry],
-  repeats: [Size],
-  grants: [Grant],
-  now: Moment,
-) -> List<(Moment, Size)> {
-  require repeats.size == entries.size
-  claim is_latest_first(result)
-  claim every (start, first) in result {
-    first < entries.size and start == entries[first].showing.at
-  }
-
-  claim every first, entry in entries {
-    if has_room(entry, repeats[first], grants, now) { result.has((entry.showing.at, first)) }
-  }
-
-  var periods = List<(Moment, Size)>()
-  for first, entry in entries {
-    if has_room(entry, repeats[first], grants, now) { periods.push((entry.showing.at, first)) }
-  }
-
-  periods.sort_with((a, b) => a.0 > b.0)
-  periods
-}
-
-// Finds the free period that has room for the showing, and was added first.
-fn Account.free_repeat(self, entry: Entry) -> Cover? {
-  require @clock == entry.showing.at
-  claim if result is some(cover) {
-    cover is :free(grant_index, first)
-      and has_repeat_for(entry, first, @grants, @entries)
-      and @entries[first].cover == :charged(grant_index)
-      and every earlier in 0..first { not has_repeat_for(entry, earlier, @grants, @entries) }
-  }
-
-  claim if result is none {
-    every first in 0..@entries.size { not has_repeat_for(entry, first, @grants, @entries) }
-  }
-
-  var found: Cover? = none
-  for at, first in @begun {
-    invariant every tried in @begun[..at] {
-      if has_repeat_for(entry, tried, @grants, @entries) {
-        found is some(:free(_, best)) and best <= tried
-      }
-    }
-
-    if found is some(:free(_, earlier)) and earlier < first { continue }
-    began = @entries[first]
-    :charged(grant_index) = began.cover else continue
-    grant = @grants[grant_index]
-    clause = grant.terms.free_repeats else continue
-    if entry.stage == :aired and began.stage == :planned { continue }
-    if clause.repeats.has_more(@repeats[first])
-        and clause.reaches(began.showing, entry.showing)
-        and entry.fits(grant) {
-      found = :free(grant_index, first)
-    }
-  }
-
-  found
-}
-
-fn Account.choose_cover(self, entry: Entry, on_record: Size?, used_up: [Text]) -> Cover {
-  require @clock == entry.showing.at
-
-  if @free_repeat(entry) is some(free) { return free }
-  if on_record is some(grant_index)
-      and grant_index < @grants.size
-      and @can_charge(grant_index, entry, used_up) {
-    return :charged(grant_index)
-  }
-
-  :charged(@most_perishable(entry, used_up) else return :uncovered)
-}
-
 // Adds a showing's entry, and covers it if it can be covered. `on_record` is the license that the
-// record has it charged to. It stays there if it can, since the licensor may have been told.
+// record has it charged to. `used_up` has the ids of the shared licenses that have no play for it.
 pub fn Account.add(
   edit self,
   take entry: Entry,
@@ -379,17 +205,62 @@ pub fn Account.add(
 
   claim is_due(Entry { ..entry, cover: result }, on_record, @grants, old @entries, used_up)
 
-  @set_clock(entry.showing.at)
-  cover = @choose_cover(entry, on_record, used_up)
-  match cover {
-    :charged(grant_index) if entry.stage == :aired => @spent[grant_index] += 1
-    :charged(grant_index) => @reserved[grant_index] += 1
-    :free(_, first) => @repeats[first] += 1
-    :uncovered => {}
+  cover = @periods.free_repeat(entry, @entries, @grants)
+    else @kept_charge(entry, on_record, used_up)
+    else @new_charge(entry, used_up)
+    else :uncovered
+
+  if cover is :charged(grant_index) {
+    match entry.stage {
+      :aired => @spent[grant_index] += 1
+      :planned => @reserved[grant_index] += 1
+    }
   }
 
-  if cover is :charged(_) { @begun.push(@entries.size) }
+  @periods.add(cover)
   @entries.push(Entry { ..entry, cover })
-  @repeats.push(0)
   cover
+}
+
+// A charge stays where it is if it can, since the licensor may have been told.
+fn Account.kept_charge(self, entry: Entry, on_record: Size?, used_up: [Text]) -> Cover? {
+  kept = try on_record
+  if kept < @grants.size and @can_charge(kept, entry, used_up) { :charged(kept) } else { none }
+}
+
+// A new charge goes to the most perishable license that can take it.
+fn Account.new_charge(self, entry: Entry, used_up: [Text]) -> Cover? {
+  claim if result is some(cover) {
+    cover is :charged(chosen) and chosen < @grants.size and @can_charge(chosen, entry, used_up)
+  }
+
+  claim every other in 0..@grants.size {
+    if @can_charge(other, entry, used_up) {
+      result is some(:charged(chosen))
+        and not ends_before(@grants[other].terms, @grants[chosen].terms)
+    }
+  }
+
+  var best: Size? = none
+  for grant_index, grant in @grants {
+    if not @can_charge(grant_index, entry, used_up) { continue }
+    if best is some(rival) and @grants[rival].charging_order() <= grant.charging_order() {
+      continue
+    }
+
+    best = grant_index
+  }
+
+  :charged(try best)
+}
+
+fn Account.can_charge(self, grant_index: Size, entry: Entry, used_up: [Text]) -> Bool {
+  require grant_index < @grants.size
+  claim result == has_play_for(entry, grant_index, @grants, @entries, used_up)
+
+  grant = @grants[grant_index]
+  entry.fits(grant) and match grant.terms.counting {
+    :each => grant.terms.plays.has_more(@spent[grant_index] + @reserved[grant_index])
+    :shared => not used_up.has(grant.id)
+  }
 }
