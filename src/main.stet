@@ -9,8 +9,9 @@ import ./clocks { Clocks }
 import ./input
 import ./ledger { Books, Ledger, keeps_past }
 import ./names { Names }
+import ./printing { Report }
 import ./problem { Problem }
-import ./reports { Report }
+import ./reports
 import ./sheet { Sheet }
 import ./store
 

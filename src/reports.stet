@@ -1,6 +1,4 @@
-import csv
 import time
-import unicode { Align }
 import ./account { Account, Stage }
 import ./catalog { Cut }
 import ./clocks { Clocks }
@@ -8,32 +6,8 @@ import ./ledger { Books, Ledger, Use }
 import ./license { Allowance, Channels, Grant, Programs, Terms }
 import ./names { Names }
 import ./pool { Pools }
+import ./printing { Report }
 import ./showing { Showing }
-
-pub data Report {
-  headings: List<Text>,
-  rows: List<List<Text>> = [],
-  if_empty: Text,
-  note: Text? = none,
-}
-
-const number_columns: List<Text> = [
-  "plays", "spent", "left", "reserved", "spare", "aired", "planned", "charged", "free",
-]
-
-pub fn Report.for_terminal(self) -> Text {
-  if @rows.is_empty() { return "{@if_empty}\n" }
-  alignments =
-    @headings.map(name => if number_columns.has(name) { Align.right } else { Align.left })
-  unicode.format_table([@headings.map(name => name.upper_ascii())] + @rows, alignments)
-}
-
-pub fn Report.for_spreadsheet(self) -> Text {
-  var writer = csv.Writer.for_people(',', line_ending: :lf)
-  writer.write_row(@headings)
-  for row in @rows { writer.write_row(row) }
-  "\u{feff}{writer.take_text()}"  // Without this mark, Excel garbles accents.
-}
 
 // What's written for the plays that a license has after some are used.
 spec fn is_figure(cell: Text, plays: Allowance, used: Int) -> Bool {
@@ -82,16 +56,22 @@ spec fn is_usable(terms: Terms, used: Int, today: time.Date) -> Bool {
 }
 
 // There's one row for each license of each account, and it's that license's balance.
-pub spec fn Report.lists_balances(
-  self,
+spec fn lists_balances(
+  report: Report,
   accounts: [(Text, Account)],
   pools: Pools,
   today: time.Date,
 ) -> Bool {
   opaque
-  @headings.size == 10
-    and @headings[4..9] == ["plays", "spent", "left", "reserved", "spare"]
-    and are_balances(@rows, accounts, pools, today)
+  report.columns.size == 10
+    and report.columns[4..9] == [
+      :number("plays"),
+      :number("spent"),
+      :number("left"),
+      :number("reserved"),
+      :number("spare"),
+    ]
+    and are_balances(report.rows, accounts, pools, today)
 }
 
 spec fn are_balances(
@@ -110,7 +90,7 @@ spec fn are_balances(
 }
 
 pub fn remaining(books: Books, names: Names, today: time.Date) -> Report {
-  claim result.lists_balances(books.accounts, books.pools, today)
+  claim lists_balances(result, books.accounts, books.pools, today)
 
   var rows = List<List<Text>>()
   for (clip, account) in books.accounts {
@@ -123,9 +103,17 @@ pub fn remaining(books: Books, names: Names, today: time.Date) -> Report {
   }
 
   Report {
-    headings: [
-      "clip", "license", "channels", "until", "plays", "spent", "left", "reserved", "spare",
-      "status",
+    columns: [
+      :text("clip"),
+      :text("license"),
+      :text("channels"),
+      :text("until"),
+      :number("plays"),
+      :number("spent"),
+      :number("left"),
+      :number("reserved"),
+      :number("spare"),
+      :text("status"),
     ],
     rows,
     if_empty: "There are no licenses.",
@@ -192,7 +180,13 @@ fn status(terms: Terms, spent: Int, reserved: Int, today: time.Date) -> Text {
 pub fn clips_of(current: Ledger, books: Books, typed_id: Str) -> Report {
   id = current.license_id(typed_id)
   var report = Report {
-    headings: ["clip", "programs", "charged", "free", "reserved"],
+    columns: [
+      :text("clip"),
+      :text("programs"),
+      :number("charged"),
+      :number("free"),
+      :number("reserved"),
+    ],
     if_empty: "The license has no clips.",
   }
 
@@ -250,7 +244,7 @@ pub fn check(current: Ledger, books: Books, local: Clocks, now: Moment) -> Repor
 
   notes = doubts(current, books, now)
   Report {
-    headings: ["time", "channel", "program", "clip", "problem"],
+    columns: [:text("time"), :text("channel"), :text("program"), :text("clip"), :text("problem")],
     rows: books.uncovered(:planned)
       .map(use => showing_cells(use, current.names, local) + [why_uncovered(use, current.names)]),
     if_empty: "No planned showing lacks cover ({books.pending.size} checked).",
@@ -347,7 +341,15 @@ pub fn relicense(current: Ledger, books: Books) -> Report {
   }
 
   var report = Report {
-    headings: ["clip", "channel", "from", "until", "aired", "planned", "action"],
+    columns: [
+      :text("clip"),
+      :text("channel"),
+      :text("from"),
+      :text("until"),
+      :number("aired"),
+      :number("planned"),
+      :text("action"),
+    ],
     if_empty: "No clip needs relicensing or replacing.",
   }
 
@@ -387,7 +389,15 @@ pub fn showings(books: Books, stage: Stage, names: Names, local: Clocks, now: Mo
   uses = books.uses(use => use.entry.stage == stage)
   overdue = stage == :planned and uses.any(use => use.entry.showing.at < now)
   Report {
-    headings: ["time", "channel", "program", "clip", "cover", "license", "detail"],
+    columns: [
+      :text("time"),
+      :text("channel"),
+      :text("program"),
+      :text("clip"),
+      :text("cover"),
+      :text("license"),
+      :text("detail"),
+    ],
     rows: uses.map(use => showing_cells(use, names, local) + cover_cells(use, names, local)),
     if_empty: if stage == :aired {
       "No broadcasts to list."
@@ -427,7 +437,7 @@ pub fn unlisted(current: Ledger, books: Books) -> Report {
   for showing in current.log { aired.increment(showing.program) }
   for showing in books.pending { planned.increment(showing.program) }
   Report {
-    headings: ["program", "aired", "planned"],
+    columns: [:text("program"), :number("aired"), :number("planned")],
     rows: current.catalog.unlisted(aired.keys() + planned.keys())
       .map(name => [name, "{aired.get(name) else 0}", "{planned.get(name) else 0}"]),
     if_empty: "Every program's contents are listed.",
