@@ -7,11 +7,11 @@ import ./changes { Slot }
 import ./clashes { OnClash, is_contradicted }
 import ./clocks { Clocks }
 import ./input
-import ./ledger { Books, Ledger, keeps_past }
+import ./ledger { Ledger, keeps_past }
 import ./names { Names }
 import ./printing { Report }
 import ./problem { Problem }
-import ./reports
+import ./reports { View }
 import ./sheet { Sheet }
 import ./store
 
@@ -99,6 +99,8 @@ spec fn Command.allows(self, was: Ledger, saved: Ledger) -> Bool {
       or (saved.log == was.log and (@is_correction() or keeps_past(was.record, saved.record))))
 }
 
+// The exit codes.
+const passed: u8 = 0
 const lacks_cover: u8 = 1
 const refused: u8 = 2
 const in_doubt: u8 = 3
@@ -115,6 +117,12 @@ fn current_time(options: Options, current: Ledger) -> Moment {
 
 fn read_sheets(files: [cli.File]) -> List<Sheet> {
   files.map(file => Sheet { name: file.text(), text: io.read_text(file.path()) })
+}
+
+fn init(path: Path, zone: Text) -> Text {
+  _ = Clocks(zone)  // This refuses a zone that isn't known.
+  store.create(path, Ledger { zone })
+  "Started a ledger on {zone} time.\n"
 }
 
 fn load(path: Path, what: Load, options: Options) -> Text {
@@ -149,10 +157,12 @@ fn rename(path: Path, what: Renaming) -> Text {
   })
 }
 
-// The ledger as a report sees it.
-data View { current: Ledger, books: Books, local: Clocks, now: Moment }
+fn finish_change(summary: Str) -> u8 {
+  print(summary)
+  passed
+}
 
-fn view(path: Path, options: Options, only_clip: Text?) -> View {
+fn read_view(path: Path, options: Options, only_clip: Text? = none) -> View {
   current = store.load(path)
   var books = current.books()
   if only_clip is some(typed) {
@@ -166,16 +176,19 @@ fn view(path: Path, options: Options, only_clip: Text?) -> View {
 }
 
 // A note goes to standard error, to keep it out of a saved report.
-fn show(
-  path: Path,
-  options: Options,
-  only_clip: Text?,
-  make: fn(View) -> Report fails Problem,
-) -> Report {
-  report = make(view(path, options, only_clip))
+fn show(report: Report, options: Options) {
   print(if options.csv { report.for_spreadsheet() } else { report.for_terminal() })
   if report.note is some(note) { io.print_error(note) }
-  report
+}
+
+fn check(view: View, flags: Strictness, options: Options) -> u8 {
+  checked = reports.check(view)
+  show(checked.report, options)
+  match checked.verdict {
+    :lacks_cover => lacks_cover
+    :in_doubt if flags.strict => in_doubt
+    :in_doubt | :all_clear => passed
+  }
 }
 
 fn run(options: Options) -> u8 {
@@ -218,29 +231,31 @@ fn run(options: Options) -> u8 {
   }
 
   // The reports take the channels' names from the ledger that was read.
-  claim before reports.check(named, _, _, _) {
-    last store.load returned current and identical(named, current)
+  claim before reports.history(view) {
+    last store.load returned current and identical(view.current, current)
   }
 
-  claim before reports.showings(_, _, names, _, _) {
-    last store.load returned current and identical(names, current.names)
+  claim before reports.planned(view) {
+    last store.load returned current and identical(view.current, current)
   }
 
   // The reports are made from the right books for the ledger that was read.
-  claim before reports.check(_, books, _, _) {
-    last store.load returned current and current.is_booked_in(books)
+  claim before reports.check(view) {
+    last store.load returned current
+      and identical(view.current, current)
+      and current.is_booked_in(view.books)
   }
 
-  claim before reports.remaining(books, _, _) {
+  claim before reports.remaining(view) {
     last store.load returned current
       and last Ledger.books returned all
       and current.is_booked_in(all)
       and if options.command is :remaining(some(_)) {
         last Names.find returned name
-          and identical(books.accounts, all.accounts.filter(each => each.0 == name))
-          and identical(books.pools, all.pools)
+          and identical(view.books.accounts, all.accounts.filter(each => each.0 == name))
+          and identical(view.books.pools, all.pools)
       } else {
-        identical(books, all)
+        identical(view.books, all)
       }
   }
 
@@ -260,44 +275,22 @@ fn run(options: Options) -> u8 {
   }
 
   path: Path = options.ledger?.path() else "plays.ledger"
-  match options.command {
-    :init(zone) => {
-      _ = Clocks(zone)
-      store.create(path, Ledger { zone })
-      print("Started a ledger on {zone} time.\n")
-    }
-    :load(what) => print(load(path, what, options))
-    :remove(what) => print(remove(path, what))
-    :rename(what) => print(rename(path, what))
-    :remaining(clip) => _ = show(
-      path,
-      options,
-      clip,
-      v => reports.remaining(v.books, v.current.names, v.local.date(v.now)),
-    )
-    :license(id) => _ = show(path, options, none, v => reports.clips_of(v.current, v.books, id))
-    :check(flags) => {
-      report = show(path, options, none, v => reports.check(v.current, v.books, v.local, v.now))
-      if not report.rows.is_empty() { return lacks_cover }
-      if flags.strict and report.note is not none { return in_doubt }
-    }
-    :relicense => _ = show(path, options, none, v => reports.relicense(v.current, v.books))
-    :history(clip) => _ = show(
-      path,
-      options,
-      clip,
-      v => reports.showings(v.books, :aired, v.current.names, v.local, v.now),
-    )
-    :planned(clip) => _ = show(
-      path,
-      options,
-      clip,
-      v => reports.showings(v.books, :planned, v.current.names, v.local, v.now),
-    )
-    :unlisted => _ = show(path, options, none, v => reports.unlisted(v.current, v.books))
+  report = match options.command {
+    :init(zone) => return finish_change(init(path, zone))
+    :load(what) => return finish_change(load(path, what, options))
+    :remove(what) => return finish_change(remove(path, what))
+    :rename(what) => return finish_change(rename(path, what))
+    :check(flags) => return check(read_view(path, options), flags, options)
+    :remaining(clip) => reports.remaining(read_view(path, options, clip))
+    :license(id) => reports.license(read_view(path, options), id)
+    :relicense => reports.relicense(read_view(path, options))
+    :history(clip) => reports.history(read_view(path, options, clip))
+    :planned(clip) => reports.planned(read_view(path, options, clip))
+    :unlisted => reports.unlisted(read_view(path, options))
   }
 
-  0
+  show(report, options)
+  passed
 }
 
 fn main() -> u8 {

@@ -1,5 +1,5 @@
 import time
-import ./account { Account, Stage }
+import ./account { Account }
 import ./catalog { Cut }
 import ./clocks { Clocks }
 import ./ledger { Books, Ledger, Use }
@@ -8,6 +8,9 @@ import ./names { Names }
 import ./pool { Pools }
 import ./printing { Report }
 import ./showing { Showing }
+
+// The ledger as a report sees it. If a command names a clip, the books have only that account.
+pub data View { current: Ledger, books: Books, local: Clocks, now: Moment }
 
 // What's written for the plays that a license has after some are used.
 spec fn is_figure(cell: Text, plays: Allowance, used: Int) -> Bool {
@@ -89,16 +92,19 @@ spec fn are_balances(
     }
 }
 
-pub fn remaining(books: Books, names: Names, today: time.Date) -> Report {
-  claim lists_balances(result, books.accounts, books.pools, today)
+// Each license's plays, with a row for each of its clips.
+pub fn remaining(view: View) -> Report {
+  claim lists_balances(result, view.books.accounts, view.books.pools, view.local.date(view.now))
 
+  View { current, books, local, now } = view
+  today = local.date(now)
   var rows = List<List<Text>>()
   for (clip, account) in books.accounts {
     spec before = rows
     for grant_index in 0..account.grants.size {
       invariant rows.size == before.size + grant_index and rows[..before.size] == before
 
-      rows.push(balance(clip, account, grant_index, books.pools, names, today))
+      rows.push(balance(clip, account, grant_index, books.pools, current.names, today))
     }
   }
 
@@ -136,6 +142,9 @@ fn balance(
     :each => (account.spent[grant_index], account.reserved[grant_index], "")
     :shared => {
       pool = pools[id]
+
+      // `Ledger.books` is proved to make these equal, but a View could hold any books. A pool keeps
+      // only to its own limit, so if they differed, the row could show fewer than no plays left.
       if pool.plays != terms.plays { panic("a pool has its license's plays") }
       (pool.aired.size, pool.planned.size, " (shared)")
     }
@@ -177,8 +186,8 @@ fn status(terms: Terms, spent: Int, reserved: Int, today: time.Date) -> Text {
 }
 
 // What each of a license's clips has had from it.
-pub fn clips_of(current: Ledger, books: Books, typed_id: Str) -> Report {
-  id = current.license_id(typed_id)
+pub fn license(view: View, typed_id: Str) -> Report {
+  id = view.current.license_id(typed_id)
   var report = Report {
     columns: [
       :text("clip"),
@@ -190,7 +199,7 @@ pub fn clips_of(current: Ledger, books: Books, typed_id: Str) -> Report {
     if_empty: "The license has no clips.",
   }
 
-  for (clip, account) in books.accounts {
+  for (clip, account) in view.books.accounts {
     grant_index = account.grants.find_where(grant => grant.id == id) else continue
     free = account.entries.count(
       entry => entry.stage == :aired and entry.cover is :free(under, _) and under == grant_index
@@ -227,33 +236,58 @@ spec fn begins_with_showing(row: [Text], use: Use, names: Names, local: Clocks) 
     and row[3] == use.clip
 }
 
-// The planned showings that lack cover, with a row for each clip that's the cause. It has a
-// note just when something that hasn't been loaded could hide one.
-pub fn check(current: Ledger, books: Books, local: Clocks, now: Moment) -> Report {
-  claim result.rows.size == books.gaps(:planned).size
-  claim every gap in books.gaps(:planned) {
-    any row in result.rows { is_row_for(row, gap, current.names, local) }
+// It's in doubt if no plan lacks cover, but something that hasn't been loaded could hide one.
+pub type Verdict = lacks_cover | in_doubt | all_clear
+
+pub data Checked { report: Report, verdict: Verdict }
+
+// The planned showings that lack cover, with a row for each clip that's the cause. The report's
+// note gives every doubt, whatever the verdict.
+pub fn check(view: View) -> Checked {
+  claim result.report.rows.size == view.books.gaps(:planned).size
+  claim every gap in view.books.gaps(:planned) {
+    any row in result.report.rows { is_row_for(row, gap, view.current.names, view.local) }
   }
 
-  claim every row in result.rows {
-    any gap in books.gaps(:planned) { is_row_for(row, gap, current.names, local) }
+  claim every row in result.report.rows {
+    any gap in view.books.gaps(:planned) { is_row_for(row, gap, view.current.names, view.local) }
   }
 
-  claim result.rows.is_empty() == not books.has_uncovered_plan()
-  claim (result.note is not none) == current.has_doubtful_plan(books, now)
+  claim result.report.rows.is_empty() == not view.books.has_uncovered_plan()
+  claim (result.report.note is not none) == view.current.has_doubtful_plan(view.books, view.now)
+  claim result.verdict
+    == if view.books.has_uncovered_plan() {
+      :lacks_cover
+    } else if view.current.has_doubtful_plan(view.books, view.now) {
+      :in_doubt
+    } else {
+      :all_clear
+    }
 
-  notes = doubts(current, books, now)
-  Report {
-    columns: [:text("time"), :text("channel"), :text("program"), :text("clip"), :text("problem")],
-    rows: books.uncovered(:planned)
-      .map(use => showing_cells(use, current.names, local) + [why_uncovered(use, current.names)]),
-    if_empty: "No planned showing lacks cover ({books.pending.size} checked).",
-    note: if notes.is_empty() { none } else { notes.join("\n") },
+  View { current, books, local, now } = view
+  gaps = books.uncovered(:planned)
+  doubts = find_doubts(current, books, now)
+  Checked {
+    report: Report {
+      columns: [:text("time"), :text("channel"), :text("program"), :text("clip"), :text("problem")],
+      rows: gaps.map(
+        use => showing_cells(use, current.names, local) + [why_uncovered(use, current.names)]
+      ),
+      if_empty: "No planned showing lacks cover ({books.pending.size} checked).",
+      note: if doubts.is_empty() { none } else { doubts.join("\n") },
+    },
+    verdict: if not gaps.is_empty() {
+      :lacks_cover
+    } else if not doubts.is_empty() {
+      :in_doubt
+    } else {
+      :all_clear
+    },
   }
 }
 
 // The reasons that an all-clear might be wrong.
-fn doubts(current: Ledger, books: Books, now: Moment) -> List<Text> {
+fn find_doubts(current: Ledger, books: Books, now: Moment) -> List<Text> {
   claim result.is_empty() == not current.has_doubtful_plan(books, now)
 
   var notes = List<Text>()
@@ -320,7 +354,8 @@ data Need {
 }
 
 // A row for each clip and channel, since that's what a new license would have to name.
-pub fn relicense(current: Ledger, books: Books) -> Report {
+pub fn relicense(view: View) -> Report {
+  View { current, books, .. } = view
   var needs = Map<(Text, Text), Need>()
   gaps = books.uses(use => use.entry.cover == :uncovered)
   for uses in gaps.chunks_by(use => use.entry.showing) {
@@ -380,14 +415,38 @@ fn action(has_aired: Bool, holders: [Text]) -> Text {
   }
 }
 
-// What covers each broadcast of a clip, or each planned one.
-pub fn showings(books: Books, stage: Stage, names: Names, local: Clocks, now: Moment) -> Report {
-  claim every row in result.rows {
-    any use in books.all_uses() { begins_with_showing(row, use, names, local) }
+// What covered each broadcast of a clip.
+pub fn history(view: View) -> Report {
+  claim has_only_uses(result, view)
+
+  list_covers(view, view.books.uses(use => use.entry.stage == :aired), "No broadcasts to list.")
+}
+
+// What covers each planned showing of a clip.
+pub fn planned(view: View) -> Report {
+  claim has_only_uses(result, view)
+
+  uses = view.books.uses(use => use.entry.stage == :planned)
+  var report = list_covers(view, uses, "No planned showings to list.")
+  if uses.any(use => use.entry.showing.at < view.now) {
+    now = view.local.text(view.now)
+    report.note = "Plans from before {now} reserve plays until a log shows what aired."
   }
 
-  uses = books.uses(use => use.entry.stage == stage)
-  overdue = stage == :planned and uses.any(use => use.entry.showing.at < now)
+  report
+}
+
+// Each row begins with one of the books' uses, and has its channel's latest name.
+spec fn has_only_uses(report: Report, view: View) -> Bool {
+  every row in report.rows {
+    any use in view.books.all_uses() {
+      begins_with_showing(row, use, view.current.names, view.local)
+    }
+  }
+}
+
+fn list_covers(view: View, uses: [Use], if_empty: Str) -> Report {
+  View { current, local, .. } = view
   Report {
     columns: [
       :text("time"),
@@ -398,17 +457,10 @@ pub fn showings(books: Books, stage: Stage, names: Names, local: Clocks, now: Mo
       :text("license"),
       :text("detail"),
     ],
-    rows: uses.map(use => showing_cells(use, names, local) + cover_cells(use, names, local)),
-    if_empty: if stage == :aired {
-      "No broadcasts to list."
-    } else {
-      "No planned showings to list."
-    },
-    note: if overdue {
-      "Plans from before {local.text(now)} reserve plays until a log shows what aired."
-    } else {
-      none
-    },
+    rows: uses.map(
+      use => showing_cells(use, current.names, local) + cover_cells(use, current.names, local)
+    ),
+    if_empty,
   }
 }
 
@@ -432,14 +484,15 @@ fn cover_cells(use: Use, names: Names, local: Clocks) -> List<Text> {
 }
 
 // The programs that are taken to have no clips, among which a misspelled title would hide.
-pub fn unlisted(current: Ledger, books: Books) -> Report {
-  var aired = Map<Text, Int>(), planned = Map<Text, Int>()
-  for showing in current.log { aired.increment(showing.program) }
-  for showing in books.pending { planned.increment(showing.program) }
+pub fn unlisted(view: View) -> Report {
+  View { current, books, .. } = view
+  var transmissions = Map<Text, Int>(), plans = Map<Text, Int>()
+  for showing in current.log { transmissions.increment(showing.program) }
+  for showing in books.pending { plans.increment(showing.program) }
   Report {
     columns: [:text("program"), :number("aired"), :number("planned")],
-    rows: current.catalog.unlisted(aired.keys() + planned.keys())
-      .map(name => [name, "{aired.get(name) else 0}", "{planned.get(name) else 0}"]),
+    rows: current.catalog.unlisted(transmissions.keys() + plans.keys())
+      .map(name => [name, "{transmissions.get(name) else 0}", "{plans.get(name) else 0}"]),
     if_empty: "Every program's contents are listed.",
   }
 }

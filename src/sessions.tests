@@ -2,14 +2,13 @@
 // their files to the cells of the reports.
 import bytes
 import random { Rng }
-import time
 import ./changes { Slot }
 import ./clashes { OnClash }
 import ./clocks { Clocks }
 import ./ledger { Ledger }
 import ./librarian { Airing, Deal, Librarian, Line, Piece, Repeats, Season }
 import ./problem { Problem }
-import ./reports
+import ./reports { View }
 import ./samples { full_license_header }
 import ./sheet { Sheet }
 import ./showing
@@ -239,11 +238,9 @@ fn Librarian.needs(self) -> List<List<Text>> {
 }
 
 fn compare_reports(real: Ledger, model: Librarian, london: Clocks) {
-  books = real.books()
-  now = Moment.epoch()
+  view = View { current: real, books: real.books(), local: london, now: Moment.epoch() }
   for is_plan in [false, true] {
-    rows =
-      reports.showings(books, if is_plan { :planned } else { :aired }, real.names, london, now).rows
+    rows = (if is_plan { reports.planned(view) } else { reports.history(view) }).rows
     lines = model.lines.filter(line => line.is_plan == is_plan)
 
     // The model doesn't say why a showing is uncovered, except that no license is cleared.
@@ -265,20 +262,19 @@ fn compare_reports(real: Ledger, model: Librarian, london: Clocks) {
     program: aired.program,
   }) == model.log.sorted().map(airing => model.season.slot(airing, ["ch0", "ch1"]))
 
-  expect books.pending.size == model.waiting().size
-  expect reports.check(real, books, london, now).rows.map(row => row[..4].join("|"))
+  expect view.books.pending.size == model.waiting().size
+  expect reports.check(view).report.rows.map(row => row[..4].join("|"))
     == model.lines
       .filter(line => line.is_plan and line.deal is none)
       .map(line => model.season.cells(line, model.names())[..4].join("|"))
-  expect reports.remaining(books, real.names, time.date(now)).rows
+  expect reports.remaining(view).rows
       .map(row => (row[..3] + row[4..9], row[9].ends_with(" (shared)")))
     == model.balances()
   for id, _ in model.deals {
-    expect reports.clips_of(real, books, "L{id}").rows.map(row => row.join("|"))
-      == model.clip_counts(id)
+    expect reports.license(view, "L{id}").rows.map(row => row.join("|")) == model.clip_counts(id)
   }
 
-  expect reports.relicense(real, books).rows == model.needs()
+  expect reports.relicense(view).rows == model.needs()
 }
 
 // Makes up commands that often meet each other, and the edges of the rules.
