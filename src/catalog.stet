@@ -209,20 +209,22 @@ pub type Cut {
   pub readonly catalog: read Catalog,
   pub readonly program: Text,
   pub readonly date: time.Date,
-  holders: Holders = Map(),  // Empty until they're needed, which for most showings is never.
+  holders: Holders? = none,  // Most showings never need these, and even an empty Map costs time.
 }
-  claim @holders.is_empty() or @catalog.are_holders(@holders, @program, @date)
+  claim if @holders is some(holders) { @catalog.are_holders(holders, @program, @date) }
 
 pub fn Cut.new(catalog: Catalog, program: Text, date: time.Date) -> Cut {
   Cut { catalog, program, date }
 }
 
 fn Cut.find_holders(edit self) {
-  claim @catalog.are_holders(@holders, @program, @date)
+  claim @holders is not none
   claim identical(@catalog, old @catalog) and @program == old @program and @date == old @date
 
-  if @holders.is_empty() { @holders = @catalog.holders_by_part(@program, @date) }
+  if @holders is none { @holders = @catalog.holders_by_part(@program, @date) }
 }
+
+fn Cut.found_holders(self) -> read Holders { @holders else panic("find_holders is called first") }
 
 // The programs that would have to be re-edited to take the clip out of this one.
 pub fn Cut.holders_of(edit self, clip: Text) -> List<Text> {
@@ -234,7 +236,7 @@ pub fn Cut.holders_of(edit self, clip: Text) -> List<Text> {
   claim identical(@catalog, old @catalog) and @program == old @program and @date == old @date
 
   @find_holders()
-  @holders.get((:clip, clip)) else []
+  @found_holders().get((:clip, clip)) else []
 }
 
 pub fn Cut.gets_only_through(edit self, named: Set<Text>, clip: Text) -> Bool {
@@ -243,8 +245,9 @@ pub fn Cut.gets_only_through(edit self, named: Set<Text>, clip: Text) -> Bool {
 
   if named.has(@program) { return true }
   @find_holders()
-  starts = unnamed_holders(@holders, :clip, clip, named)
-  found = graph.reachable(starts, name => unnamed_holders(@holders, :program, name, named))
+  holders = @found_holders()
+  starts = unnamed_holders(holders, :clip, clip, named)
+  found = graph.reachable(starts, name => unnamed_holders(holders, :program, name, named))
   prove every levels: Size {
     if @catalog.bypasses(named, @program, clip, levels, @date) { found.has(@program) }
   } by {
