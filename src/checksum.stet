@@ -38,8 +38,6 @@ pub proof fn changed_byte_is_refused(contents: [u8], damaged: [u8], at: Int, byt
   claim verified(damaged) is none
 
   if at >= header_size {
-    prove damaged[header_size..] == contents.with_item_at(at - header_size, byte)
-
     // A CRC-32 changes with any one byte, however long the contents are.
     crc.crc32_shows_change(0, contents, at - header_size, byte)
   }

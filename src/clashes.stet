@@ -73,6 +73,7 @@ pub fn merge(edit log: Rows, files: [Rows], on_clash: OnClash) -> Merged {
   var index = Index {}, merged = Merged {}
   for logged in log { index.add(logged) }
   for at, file in files {
+    // The claims hold for the files so far.
     invariant is_merged(log, old log, files[..at], on_clash)
     invariant if on_clash != :keep_both { adds_no_double(log, old log, files[..at]) }
 

@@ -102,7 +102,6 @@ pub fn Ledger.books(self) -> Books {
   pending = plans.pending(@schedule, @log)
   log = in_order(@log)
   var accounts = @empty_accounts(), pools = @empty_pools()
-  prove @is_tally(accounts, pools)
   for at, showing in log {
     // The accounts and the pools are right for the showings so far, and have no others.
     invariant @is_tally(accounts, pools) and @has_entered(accounts, log[..at], [])
@@ -114,6 +113,7 @@ pub fn Ledger.books(self) -> Books {
   }
 
   for at, showing in pending {
+    // The same, for the whole log and the plans so far.
     invariant @is_tally(accounts, pools) and @has_entered(accounts, log, pending[..at])
 
     spec before = accounts

@@ -300,13 +300,6 @@ proof fn past_stays_due(
       were_used_up(pools, grants, entry.showing, entry.stage),
     )
   } by {
-    prove is_due(
-      entry,
-      charge_on_record(entry, grants, outcomes),
-      grants,
-      entries[..at],
-      were_used_up(before, grants, entry.showing, entry.stage),
-    )
     same_were_used_up(grants, before, pools, entry.showing, entry.stage)
   }
 }
